@@ -1,0 +1,61 @@
+// A supplier's exact words, and what the reader has made of them.
+import json { Json }
+import ./allergens { Allergen, Certainty }
+
+// A stretch of a statement's text, in bytes.
+pub data Span is Json { start: Size, end: Size }
+
+pub fn Span.overlaps(self, other: Span) -> Bool { @start < other.end and other.start < @end }
+
+// Whether this is one or more whole characters of the text.
+pub fn Span.is_phrase_of(self, text: Str) -> Bool {
+  @start < @end <= text.size and text.is_boundary(@start) and text.is_boundary(@end)
+}
+
+pub data Mark is Json { span: Span, allergen: Allergen, certainty: Certainty }
+
+pub fn Mark.label(self) -> Text { "{@certainty.label} {@allergen.label.lower_ascii()}" }
+
+pub type Statement {
+  pub readonly text: Text,
+  pub readonly marks: List<Mark>,
+  // The suggestions that the reader has turned down.
+  pub readonly dismissed: List<Mark>,
+  pub readonly is_read: Bool,
+}
+  // Every mark is on words that the supplier wrote.
+  claim every mark in @marks { mark.span.is_phrase_of(@text) }
+
+pub Statement is Json
+
+pub fn Statement.new(text: Str) -> Statement {
+  claim result.text == text and not result.is_read
+
+  Statement { text, marks: [], dismissed: [], is_read: false }
+}
+
+pub fn Statement.phrase(self, span: Span) -> Str { @text[span.start..span.end] }
+
+// A definite mark takes the place of a possible one for the same phrase and allergen, but not the
+// other way round.
+pub fn Statement.add_mark(edit self, mark: Mark) {
+  require mark.span.is_phrase_of(@text)
+  claim @marks.has(mark) or @marks.has(Mark { ..mark, certainty: :definite })
+  claim every kept in old @marks {
+    if kept.certainty == :definite { @marks.has(kept) }
+  }
+
+  claim @text == old @text and @is_read == old @is_read
+
+  if @marks.has(Mark { ..mark, certainty: :definite }) { return }
+  @remove_mark(Mark { ..mark, certainty: :possible })
+  @marks.push(mark)
+}
+
+pub fn Statement.remove_mark(edit self, mark: Mark) { @marks.retain(other => other != mark) }
+
+pub fn Statement.dismiss(edit self, suggested: Mark) { @dismissed.push(suggested) }
+
+pub fn Statement.restore_dismissed(edit self) { @dismissed.clear() }
+
+pub fn Statement.set_read(edit self, is_read: Bool) { @is_read = is_read }
