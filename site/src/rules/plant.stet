@@ -1,0 +1,165 @@
+// What a snack maker buys, mixes, makes and fries, and what goes into what.
+import json { Json }
+import unicode
+import ./statement { Statement }
+
+pub type Id = Int
+
+pub data Ingredient is Json { supplier: Text, statement: Statement }
+
+pub type Body =
+  | ingredient(Ingredient)
+  | seasoning(recipe: List<Id>)
+  | product(recipe: List<Id>)
+  | fryer(products: List<Id>)
+
+pub Body is Json
+
+pub table Kind | label: Str {
+  ingredient   | "Ingredient"
+  seasoning    | "Seasoning"
+  product      | "Product"
+  fryer        | "Fryer"
+}
+
+pub data Item is Json { name: Text, body: Body }
+
+pub fn Item.kind(self) -> Kind {
+  match @body {
+    :ingredient(_) => :ingredient
+    :seasoning(_) => :seasoning
+    :product(_) => :product
+    :fryer(_) => :fryer
+  }
+}
+
+// A recipe's parts, or the products that share a fryer's oil.
+pub fn Item.members(self) -> [Id] {
+  match @body {
+    :ingredient(_) => []
+    :seasoning(ids) | :product(ids) | :fryer(ids) => ids
+  }
+}
+
+fn Item.set_members(edit self, take members: List<Id>) {
+  match edit @body {
+    :ingredient(_) => {}
+    :seasoning(ids) | :product(ids) | :fryer(ids) => ids = members
+  }
+}
+
+// A product can be part of another, as in a party mix, or chips that are seasoned after frying.
+table kind_may_hold(holder: Kind, member: Kind) -> Bool {
+  :seasoning or :product | :ingredient or :seasoning => true
+  :product or :fryer     | :product                  => true
+  _                      | _                         => false
+}
+
+pub type Plant { pub readonly items: Map<Id, Item>, next_id: Id }
+  // A new item never takes the place of an old one.
+  claim every id, _ in @items { id < @next_id }
+
+pub Plant is Json
+
+pub fn Plant.new() -> Plant { Plant { items: Map(), next_id: 1 } }
+
+pub fn Plant.name(self, id: Id) -> Str { @items.get(id)?.name else "A deleted item" }
+
+pub fn Plant.kind(self, id: Id) -> Kind? { @items.get(id)?.kind() }
+
+// In the order that they were added.
+pub fn Plant.ids(self, kind: Kind) -> List<Id> { @items.keys().filter(id => @kind(id) == kind) }
+
+pub fn Plant.ingredient(self, id: Id) -> read Ingredient? {
+  if (try @items.get(id)).body is :ingredient(ingredient) { ingredient } else { none }
+}
+
+pub fn Plant.statement(self, id: Id) -> read Statement? { (try @ingredient(id)).statement }
+
+// What's put into a seasoning or a product on purpose. Anything else has no recipe.
+pub fn Plant.recipe(self, id: Id) -> [Id] {
+  item = @items.get(id) else return []
+  if item.body is :seasoning(parts) | :product(parts) { parts } else { [] }
+}
+
+pub fn Plant.fried_in(self, fryer: Id) -> [Id] {
+  item = @items.get(fryer) else return []
+  if item.body is :fryer(products) { products } else { [] }
+}
+
+// The recipes and the fryers that name this item.
+pub fn Plant.holders(self, member: Id) -> List<Id> {
+  @items.keys().filter(id => @items[id].members().has(member))
+}
+
+pub fn Plant.find_named(self, name: Str) -> Id? {
+  wanted = unicode.name_key(name)
+  @items.keys().first_where(id => unicode.name_key(@name(id)) == wanted)
+}
+
+pub fn Plant.add(edit self, name: Str, take body: Body) -> Id {
+  id = @next_id
+  @next_id += 1
+  @items[id] = Item { name, body }
+  id
+}
+
+pub fn Plant.add_ingredient(edit self, name: Str, supplier: Str, text: Str) -> Id {
+  @add(name, :ingredient(Ingredient { supplier, statement: Statement(text) }))
+}
+
+pub fn Plant.rename(edit self, id: Id, name: Str) {
+  if edit @items.get(id) is some(item) { item.name = name }
+}
+
+pub fn Plant.change_ingredient(edit self, id: Id, change: fn(edit Ingredient)) {
+  if edit @items.get(id) is some(item) {
+    if edit item.body is :ingredient(ingredient) { change(edit ingredient) }
+  }
+}
+
+pub fn Plant.set_members(edit self, holder: Id, take members: List<Id>) {
+  if edit @items.get(holder) is some(item) { item.set_members(members) }
+}
+
+// It's also taken out of every recipe and fryer.
+pub fn Plant.remove(edit self, removed: Id) {
+  @items.retain((id, _) => id != removed)
+  for holder in @holders(removed) {
+    @set_members(holder, @items[holder].members().filter(id => id != removed))
+  }
+}
+
+// The items that a recipe or a fryer may have. Nothing can be part of itself, however indirectly.
+pub fn Plant.possible_members(self, holder: Id) -> List<Id> {
+  kind = @kind(holder) else return []
+  ruled_out = @with_all_holders(holder)
+  @items.keys().filter(id => kind_may_hold(kind, @items[id].kind()) and not ruled_out.has(id))
+}
+
+fn Plant.with_all_holders(self, id: Id) -> Set<Id> {
+  var found = Set.of([id])
+  var waiting: List<Id> = [id]
+  while waiting.pop() is some(member) {
+    for holder in @holders(member) {
+      if found.has(holder) { continue }
+      found.add(holder)
+      waiting.push(holder)
+    }
+  }
+
+  found
+}
+
+// Returns none unless it's a plant that the page could have made.
+pub fn Plant.from_json(text: Str) -> Plant? {
+  plant = try json.try_decode<Plant>(text)
+  for id, item in plant.items {
+    if item.members().is_empty() { continue }
+    allowed = plant.possible_members(id)
+    if not item.members().all(member => allowed.has(member)) { return none }
+    if Set.of(item.members()).size != item.members().size { return none }
+  }
+
+  plant
+}

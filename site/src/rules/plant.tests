@@ -1,0 +1,47 @@
+const salt = 1
+const rub = 2
+const chips = 3
+const mix = 4
+const fryer = 5
+
+fn small_plant() -> Plant {
+  var plant = Plant()
+  _ = plant.add_ingredient("Salt", "Saltworks", "Sea salt")
+  _ = plant.add("Rub", :seasoning([salt]))
+  _ = plant.add("Chips", :product([salt, rub]))
+  _ = plant.add("Mix", :product([chips]))
+  _ = plant.add("Fryer", :fryer([chips]))
+  plant
+}
+
+test "each kind is offered only what it can hold, and never what it's a part of" {
+  plant = small_plant()
+  expect plant.possible_members(salt) == []
+  expect plant.possible_members(rub) == [salt]
+  expect plant.possible_members(chips) == [salt, rub]
+  expect plant.possible_members(mix) == [salt, rub, chips]
+  expect plant.possible_members(fryer) == [chips, mix]
+}
+
+test "a removed item leaves its recipes and fryers, and its id isn't used again" {
+  var plant = small_plant()
+  plant.remove(chips)
+  expect plant.ids(:product) == [mix]
+  expect plant.recipe(mix).is_empty() and plant.fried_in(fryer).is_empty()
+  plant.remove(fryer)
+  expect plant.add("Kettle", :fryer([])) == 6
+}
+
+test "a name is found whatever its case" {
+  expect small_plant().find_named("CHIPS") == chips
+  expect small_plant().find_named("Chip") is none
+}
+
+test "a plant reads back, unless a recipe is circular, repeats a part or has a wrong one" {
+  var plant = small_plant()
+  expect Plant.from_json(json.encode(plant)) == plant
+  plant.set_members(chips, [salt, each(mix, chips, salt, fryer, 99)])
+  expect Plant.from_json(json.encode(plant)) is none
+}
+
+expect Plant.from_json("\{}") is none
