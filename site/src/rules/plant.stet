@@ -3,7 +3,7 @@ import json { Json }
 import unicode
 import ./statement { Statement }
 
-pub type Id = Int
+pub type Id = Size
 
 pub data Ingredient is Json { supplier: Text, statement: Statement }
 

@@ -1,0 +1,100 @@
+// Finds everything that can get into an item, through recipes and shared oil.
+import ./plant { Id, Plant }
+
+// Whether what's in `from` gets straight into `to`. Oil works both ways: a product leaves traces in
+// its fryer, and takes up whatever is there.
+pub spec fn feeds(plant: Plant, from: Id, to: Id, with_oil: Bool) -> Bool {
+  plant.recipe(to).has(from)
+    or (with_oil and (plant.fried_in(to).has(from) or plant.fried_in(from).has(to)))
+}
+
+pub spec fn is_route(plant: Plant, route: [Id], from: Id, to: Id, with_oil: Bool) -> Bool {
+  route.size > 0
+    and route[0] == from
+    and route[route.size - 1] == to
+    and every at in 1..route.size { feeds(plant, route[at - 1], route[at], with_oil) }
+}
+
+pub spec fn reaches(plant: Plant, from: Id, to: Id, with_oil: Bool) -> Bool {
+  any route: List<Id> { is_route(plant, route, from, to, with_oil) }
+}
+
+pub fn feeders(plant: Plant, to: Id, with_oil: Bool) -> List<Id> {
+  claim every from: Id { result.has(from) == feeds(plant, from, to, with_oil) }
+
+  if not with_oil { return plant.recipe(to) }
+  fryers = plant.items.keys().filter(id => plant.fried_in(id).has(to))
+  plant.recipe(to) + plant.fried_in(to) + fryers
+}
+
+spec fn has_feeders(
+  plant: Plant,
+  to: Id,
+  with_oil: Bool,
+  routes: Map<Id, List<Id>>,
+  avoided: [Id],
+) -> Bool {
+  every from: Id {
+    if feeds(plant, from, to, with_oil) { routes.has(from) or avoided.has(from) }
+  }
+}
+
+// Returns the target and everything that has a route to it, each with one of its shortest routes.
+// No route goes through an item that's `avoided`.
+pub fn upstream(plant: Plant, target: Id, with_oil: Bool, avoided: [Id] = []) -> Map<Id, List<Id>> {
+  claim every id, route in result { is_route(plant, route, id, target, with_oil) }
+  claim if avoided.is_empty() {
+    every id: Id { result.has(id) == reaches(plant, id, target, with_oil) }
+  }
+
+  var routes = Map<Id, List<Id>>()
+  routes[target] = [target]
+  var found: List<Id> = [target]
+  var done = 0
+  while done < found.size {
+    invariant every id: Id { routes.has(id) == found.has(id) }
+    invariant every at in 0..done { has_feeders(plant, found[at], with_oil, routes, avoided) }
+
+    to = found[done]
+    direct = feeders(plant, to, with_oil)
+    for tried, from in direct {
+      invariant done < found.size and found[done] == to
+      invariant every id: Id { routes.has(id) == found.has(id) }
+      invariant every at in 0..done { has_feeders(plant, found[at], with_oil, routes, avoided) }
+      invariant every id in direct[..tried] { routes.has(id) or avoided.has(id) }
+
+      if routes.has(from) or avoided.has(from) { continue }
+      routes[from] = [from] + routes[to]
+      found.push(from)
+    }
+
+    done += 1
+  }
+
+  if avoided.is_empty() {
+    prove every id: Id, route: List<Id> {
+      if is_route(plant, route, id, target, with_oil) { routes.has(id) }
+    } by {
+      route_stays_inside(plant, routes, route, id, target, with_oil)
+    }
+  }
+
+  routes
+}
+
+// If some items include all that feeds any of them, they include every route to any of them.
+proof fn route_stays_inside(
+  plant: Plant,
+  routes: Map<Id, List<Id>>,
+  route: [Id],
+  from: Id,
+  to: Id,
+  with_oil: Bool,
+) {
+  require every id, _ in routes { has_feeders(plant, id, with_oil, routes, []) }
+  claim if routes.has(to) and is_route(plant, route, from, to, with_oil) { routes.has(from) }
+
+  if route.size > 1 {
+    route_stays_inside(plant, routes, route[1..], route[1], to, with_oil)
+  }
+}
