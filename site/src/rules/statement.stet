@@ -7,6 +7,8 @@ pub data Span is Json { start: Size, end: Size }
 
 pub fn Span.overlaps(self, other: Span) -> Bool { @start < other.end and other.start < @end }
 
+pub fn Span.includes(self, other: Span) -> Bool { @start <= other.start and other.end <= @end }
+
 // Whether this is one or more whole characters of the text.
 pub fn Span.is_phrase_of(self, text: Str) -> Bool {
   @start < @end <= text.size and text.is_boundary(@start) and text.is_boundary(@end)
