@@ -12,13 +12,18 @@ spec fn Entry.shows(self, sign: Sign) -> Bool {
   review(@plant, @product, @doubted).signs(@allergen).has(sign)
 }
 
+// Whether the entry says so, or the line under the product's name does.
+spec fn Entry.is_called_clear(self) -> Bool {
+  @shows(:clear) or review(@plant, @product, @doubted).standing() == :clear
+}
+
 // A product is never clear while anything unread can reach it, by any route of any length.
 pub proof fn unread_is_never_clear(entry: Entry, source: Id) {
   require review(entry.plant, entry.product, entry.doubted) returns _
   require reaches(entry.plant, source, entry.product, true)
   require entry.plant.statement(source) is some(statement)
     and (not statement.is_read or entry.doubted.has(source))
-  claim not entry.shows(:clear)
+  claim not entry.is_called_clear()
 }
 
 // Nobody with an allergy is told that a product is clear when a marked phrase can reach it.
@@ -26,7 +31,7 @@ pub proof fn marked_is_never_clear(entry: Entry, source: Id, mark: Mark) {
   require review(entry.plant, entry.product, entry.doubted) returns _
   require reaches(entry.plant, source, entry.product, true)
   require is_marked(entry.plant, source, mark) and mark.allergen == entry.allergen
-  claim not entry.shows(:clear)
+  claim not entry.is_called_clear()
 }
 
 // A definite mark shows as definite, whatever else is marked. If it comes by recipes alone, it

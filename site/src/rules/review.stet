@@ -51,6 +51,18 @@ pub fn Review.signs(self, allergen: Allergen) -> List<Sign> {
   if @gaps.is_empty() { [:clear] } else { [:unknown] }
 }
 
+// What's said of a product as a whole.
+pub table Standing | label: Str {
+  incomplete       | "Review incomplete"
+  has_allergens    | "Allergens found"
+  clear            | "Clear of all 14"
+}
+
+pub fn Review.standing(self) -> Standing {
+  if not @gaps.is_empty() { return :incomplete }
+  if @findings.is_empty() { :clear } else { :has_allergens }
+}
+
 pub spec fn is_marked(plant: Plant, source: Id, mark: Mark) -> Bool {
   plant.statement(source) is some(statement) and statement.marks.has(mark)
 }

@@ -1,0 +1,22 @@
+// Reads the review table back, for the tests of every screen.
+import test_tabs { BrowserTab, css, in_row }
+import ../rules/allergens { Allergen }
+
+// The entries in a product's row that aren't clear, as in "Milk Contains, Soy May".
+pub fn row(tab: BrowserTab, product: Str) -> Text {
+  if tab.address() != "/" { tab.click("Review") }
+  entries = tab.texts(in_row(product, css(".entry")))
+  expect entries.size == 14
+  var shown = List<Text>()
+  for at, entry in entries {
+    if entry != "Clear" { shown.push("{Allergen.all[at].label} {entry}") }
+  }
+
+  shown.join(", ")
+}
+
+pub fn clear_count(tab: BrowserTab, product: Str) -> Int {
+  if tab.address() != "/" { tab.click("Review") }
+  expect tab.count(in_row(product, css(".entry"))) == 14
+  tab.count(in_row(product, css(".sign-clear")))
+}

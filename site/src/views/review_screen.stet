@@ -1,0 +1,51 @@
+// The review table, with a row for each product and a column for each allergen.
+import fields
+import extra/data_table
+import ../rules/allergens { Allergen }
+import ../rules/plant { Id }
+import ../workspace
+import ./frame { Frame }
+import ./signs { Legend, SignBadge }
+
+pub data ProductRow { id: Id, name: Text }
+pub ProductRow is fields.Fields
+
+view ReviewScreen() at "/" in Frame {
+  live rows =
+    workspace.current.ids(:product).map(id => ProductRow { id, name: workspace.current.name(id) })
+  live columns = [data_table.column("name", "Product")]
+    + Allergen.all.map(it => data_table.column(it.name, it.label, has_data: false))
+  live table = data_table.table(@rows, row => "{row.id}", @columns)
+
+  <title>"Allergen Trail Highlighter"</title>
+  <header>
+    <hgroup>
+      <h1>"Allergen review"</h1>
+      <p>"What reaches each product, and how."</p>
+    </hgroup>
+    <div class="row tools">
+      <div><data_table.Search table={@table} label="Find a product"/></div>
+    </div>
+  </header>
+  <data_table.Table
+    table={@table}
+    label="Allergen review"
+    empty="There are no products yet."
+    cards={false}
+    class="matrix pin-first"
+  >
+    view cell(row, field) {
+      review = workspace.reviews.get(row.id) else return
+      if Allergen.from_name(field) is some(allergen) {
+        <div class="entry">
+          for sign in review.signs(allergen) { <SignBadge sign={sign}/> }
+        </div>
+      } else {
+        <strong>{row.name}</strong>
+        <small class="standing-{review.standing().name}">{review.standing().label}</small>
+      }
+    }
+  </data_table.Table>
+  if @rows.size > data_table.Query {}.page_size { <data_table.Footer table={@table}/> }
+  <Legend/>
+}

@@ -1,0 +1,32 @@
+import test_tabs { css, in_row, open_tab }
+import ./reading_back { clear_count, row }
+
+with test_tabs
+
+test "the sample's table is as worked out by hand" {
+  tab = open_tab("/")
+  expect row(tab, "Nacho triangles") == "Milk Contains, Gluten May, Soy May, Celery May"
+  expect row(tab, "Sea salt chips") == "Milk Oil, Gluten Oil?, Soy Oil?, Celery Oil?"
+  expect row(tab, "Teriyaki peanuts")
+    == "Gluten Contains May Oil?, Soy Contains, Peanut Contains, Tree nuts May, Sesame May"
+  expect row(tab, "Tortilla strips")
+    == "Gluten Oil May Oil?, Soy Oil, Peanut Oil, Tree nuts Oil?, Sesame Oil?"
+  expect row(tab, "Party mix")
+    == "Milk Oil, Gluten Contains May Oil?, Soy Contains Oil?, Peanut Contains, Tree nuts May, Sesame May, Celery Oil?"
+  expect row(tab, "Salted popcorn") == ""
+  expect tab.texts(in_row("Salted popcorn", css("small"))) == ["Clear of all 14"]
+}
+
+test "a product with an unread ingredient shows what's known, and nothing as clear" {
+  tab = open_tab("/")
+  expect clear_count(tab, "Barbecue popcorn") == 0
+  expect row(tab, "Barbecue popcorn").contains("Mustard ?, Celery May, Fish ?")
+  expect tab.texts(in_row("Barbecue popcorn", css("small"))) == ["Review incomplete"]
+}
+
+test "a search leaves each product with its own entries" {
+  tab = open_tab("/")
+  tab.type("Find a product", "salt")
+  expect tab.texts(css(".matrix strong")) == ["Sea salt chips", "Salted popcorn"]
+  expect clear_count(tab, "Salted popcorn") == 14
+}

@@ -1,0 +1,32 @@
+import icons { Icon }
+import ../rules/allergens { Allergen }
+import ../rules/review { Sign }
+
+// Signs differ in their words and their fill as well as their color, so they survive a photocopy.
+pub view SignBadge(sign: Sign) {
+  <span class="sign sign-{sign.name}">
+    if sign is :oil | :may_oil { <Icon name={icons.droplet}/> }
+    {sign.short}
+  </span>
+}
+
+pub view Legend() {
+  <ul class="legend" aria-label="What the signs mean">
+    for sign in Sign.all {
+      <li><SignBadge sign={sign}/>{meaning(sign)}</li>
+    }
+  </ul>
+}
+
+table meaning(sign: Sign) -> Str {
+  :contains    => "A deliberate ingredient contains it"
+  :oil         => "It's in oil shared with another product"
+  :may_contain => "A deliberate ingredient may carry it"
+  :may_oil     => "It may be in the shared oil"
+  :unknown     => "Something is unread, or has no recipe"
+  :clear       => "All is read, and no mark reaches it"
+}
+
+pub view AllergenName(allergen: Allergen) {
+  <span class="allergen-name" style.--hue={allergen.hue}>{allergen.label}</span>
+}
