@@ -1,0 +1,44 @@
+// Lists the routes from an ingredient to a product.
+import ./plant { Id, Plant }
+import ./review { Way }
+import ./trace { feeders, upstream }
+
+pub data Route { stops: List<Id>, way: Way }
+
+// Returns the routes that pass no item twice, shortest first. Products that share several fryers
+// can have millions, so it stops at `limit`.
+pub fn routes(plant: Plant, source: Id, product: Id, with_oil: Bool, limit: Int) -> List<Route> {
+  var found = List<Route>()
+  var begun: List<Beginning> = [Beginning { stops: [source], shortest: 0 }]
+  while found.size < limit and begun.pop() is some(best) {
+    if best.stops.last() == product {
+      found.push(Route { stops: best.stops, way: way_of(plant, best.stops) })
+      continue
+    }
+
+    begun.append(continuations(plant, best.stops, product, with_oil))
+    begun.sort_by(it => (-it.shortest, it.stops.size))
+  }
+
+  found
+}
+
+// The first stops of a route, and how many stops it has if it's finished by the shortest way.
+data Beginning { stops: List<Id>, shortest: Int }
+
+// Each of these can still get to the product, so no time is spent on dead ends.
+fn continuations(plant: Plant, stops: [Id], product: Id, with_oil: Bool) -> List<Beginning> {
+  last = stops[stops.size - 1]
+  var longer = List<Beginning>()
+  for next, onward in upstream(plant, product, with_oil, avoided: stops) {
+    if feeders(plant, next, with_oil).has(last) {
+      longer.push(Beginning { stops: stops + [next], shortest: stops.size + onward.size })
+    }
+  }
+
+  longer
+}
+
+fn way_of(plant: Plant, stops: [Id]) -> Way {
+  if stops.any(id => plant.kind(id) == :fryer) { :oil } else { :recipe }
+}

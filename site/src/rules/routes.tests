@@ -1,0 +1,32 @@
+import ./plants { add_read, tangled_plant }
+
+// A slow model, which tries every way on from the last stop.
+fn every_route(plant: Plant, stops: [Id], product: Id) -> List<List<Id>> {
+  last = stops[stops.size - 1]
+  if last == product { return [stops] }
+  var found = List<List<Id>>()
+  for next in plant.holders(last) + plant.fried_in(last) {
+    if not stops.has(next) { found.append(every_route(plant, stops + [next], product)) }
+  }
+
+  found
+}
+
+test "every route is listed once, shortest first" (links: List<(u8, u8)>) {
+  plant = tangled_plant(links)
+  (salt, snack) = (3, 9)
+  found = routes(plant, salt, snack, true, 1000)
+  expect found.map(it => it.stops).sorted() == every_route(plant, [salt], snack).sorted()
+  lengths = found.map(it => it.stops.size)
+  expect lengths == lengths.sorted()
+  expect found.count(it => it.way == :recipe) == routes(plant, salt, snack, false, 1000).size
+}
+
+test "thirty products that all share six fryers give their first routes at once" {
+  var plant = Plant()
+  salt = add_read(edit plant, "Salt")
+  for number in 0..30 { _ = plant.add("Snack {number}", :product([salt])) }
+  snacks = plant.ids(:product)
+  for number in 0..6 { _ = plant.add("Fryer {number}", :fryer(snacks)) }
+  expect routes(plant, salt, snacks[0], true, 3).map(it => it.way) == [:recipe, :oil, :oil]
+}
