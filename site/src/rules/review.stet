@@ -51,6 +51,18 @@ pub fn Review.signs(self, allergen: Allergen) -> List<Sign> {
   if @gaps.is_empty() { [:clear] } else { [:unknown] }
 }
 
+// The findings behind an entry, by their ingredient, with the strongest first.
+pub fn Review.by_source(self, allergen: Allergen) -> Map<Id, List<Finding>> {
+  var grouped = Map<Id, List<Finding>>()
+  for finding in @findings
+      .filter(it => it.mark.allergen == allergen)
+      .sorted_by(it => Int(it.sign())) {
+    grouped.get_or_insert(finding.source, []).push(finding)
+  }
+
+  grouped
+}
+
 // What's said of a product as a whole.
 pub table Standing | label: Str {
   incomplete       | "Review incomplete"

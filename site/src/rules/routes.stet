@@ -5,9 +5,17 @@ import ./trace { feeders, upstream }
 
 pub data Route { stops: List<Id>, way: Way }
 
+// Returns up to `limit` routes, so that no deliberate one is left out for one through oil.
+pub fn recipes_first(plant: Plant, source: Id, product: Id, limit: Size) -> List<Route> {
+  var found = routes(plant, source, product, false, limit)
+  found.append(routes(plant, source, product, true, limit).filter(it => it.way == :oil))
+  found.truncate(limit)
+  found
+}
+
 // Returns the routes that pass no item twice, shortest first. Products that share several fryers
 // can have millions, so it stops at `limit`.
-pub fn routes(plant: Plant, source: Id, product: Id, with_oil: Bool, limit: Int) -> List<Route> {
+fn routes(plant: Plant, source: Id, product: Id, with_oil: Bool, limit: Int) -> List<Route> {
   var found = List<Route>()
   var begun: List<Beginning> = [Beginning { stops: [source], shortest: 0 }]
   while found.size < limit and begun.pop() is some(best) {

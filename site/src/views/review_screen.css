@@ -7,6 +7,8 @@
   border-radius: 0.4rem;
 }
 
+.entry:hover { background: var(--wash); box-shadow: 0 0 0 1px var(--border); }
+
 small { font-size: 0.75rem; font-weight: 400; }
 .standing-incomplete { color: var(--unread); font-weight: 600; }
 .standing-has_allergens { color: var(--muted-foreground); }

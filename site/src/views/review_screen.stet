@@ -4,6 +4,7 @@ import extra/data_table
 import ../rules/allergens { Allergen }
 import ../rules/plant { Id }
 import ../workspace
+import ./evidence { Evidence }
 import ./frame { Frame }
 import ./signs { Legend, SignBadge }
 
@@ -11,6 +12,7 @@ pub data ProductRow { id: Id, name: Text }
 pub ProductRow is fields.Fields
 
 view ReviewScreen() at "/" in Frame {
+  var opened: (Id, Allergen)? = none
   live rows =
     workspace.current.ids(:product).map(id => ProductRow { id, name: workspace.current.name(id) })
   live columns = [data_table.column("name", "Product")]
@@ -21,7 +23,7 @@ view ReviewScreen() at "/" in Frame {
   <header>
     <hgroup>
       <h1>"Allergen review"</h1>
-      <p>"What reaches each product, and how."</p>
+      <p>"What reaches each product, and how. Open any entry for the supplier's exact words."</p>
     </hgroup>
     <div class="row tools">
       <div><data_table.Search table={@table} label="Find a product"/></div>
@@ -37,9 +39,15 @@ view ReviewScreen() at "/" in Frame {
     view cell(row, field) {
       review = workspace.reviews.get(row.id) else return
       if Allergen.from_name(field) is some(allergen) {
-        <div class="entry">
-          for sign in review.signs(allergen) { <SignBadge sign={sign}/> }
-        </div>
+        signs = review.signs(allergen)
+        <button
+          class="plain entry"
+          aria-label="{allergen.label} in {row.name}"
+          aria-description={signs.map(sign => sign.label).join(", ")}
+          on.click={@opened = (row.id, allergen)}
+        >
+          for sign in signs { <SignBadge sign={sign}/> }
+        </button>
       } else {
         <strong>{row.name}</strong>
         <small class="standing-{review.standing().name}">{review.standing().label}</small>
@@ -48,4 +56,7 @@ view ReviewScreen() at "/" in Frame {
   </data_table.Table>
   if @rows.size > data_table.Query {}.page_size { <data_table.Footer table={@table}/> }
   <Legend/>
+  if @opened is some((product, allergen)) {
+    <Evidence product={product} allergen={allergen} on.close={@opened = none}/>
+  }
 }

@@ -1,5 +1,6 @@
 import icons { Icon }
 import ../rules/allergens { Allergen }
+import ../rules/plant { Kind }
 import ../rules/review { Sign }
 
 // Signs differ in their words and their fill as well as their color, so they survive a photocopy.
@@ -29,4 +30,14 @@ table meaning(sign: Sign) -> Str {
 
 pub view AllergenName(allergen: Allergen) {
   <span class="allergen-name" style.--hue={allergen.hue}>{allergen.label}</span>
+}
+
+pub view KindIcon(kind: Kind?) {
+  match kind {
+    some(:ingredient) => <Icon name={icons.file_text}/>
+    some(:seasoning) => <Icon name={icons.blend}/>
+    some(:product) => <Icon name={icons.package}/>
+    some(:fryer) => <Icon name={icons.droplet}/>
+    none => {}
+  }
 }

@@ -1,0 +1,44 @@
+import test_tabs { css, open_tab }
+
+with test_tabs
+
+test "an entry opens the supplier's exact words, with that allergen's phrases and their route" {
+  tab = open_tab("/")
+  tab.click("Milk in Sea salt chips")
+  expect tab.texts(css(".verdict")) == ["Contact through shared oil"]
+  expect tab.texts(css(".quotation")) == [
+    "Cheddar cheese (pasteurized milk, salt, cultures, enzymes [microbial rennet, lipase]), whey, "
+      + "emulsifier (disodium phosphate), color (annatto [carrier: sunflower oil]). May contain soy.",
+  ]
+  expect tab.is_visible("Dale & Daughters")
+  expect tab.texts(css("mark")) == ["Cheddar cheese", "milk", "whey"]
+  expect tab.texts(css(".by-oil li"))
+    == ["Cheese powder", "Nacho dust", "Nacho triangles", "Main fryer", "Sea salt chips"]
+  tab.click("Close")
+  expect tab.count(css(".quotation")) == 0
+}
+
+test "definite contact and a possible ingredient each keep their own words and route" {
+  tab = open_tab("/")
+  tab.click("Gluten in Tortilla strips")
+  expect tab.texts(css(".cited h3")) == ["Soy sauce powder", "Corn masa"]
+  expect tab.texts(css(".cited .sign")) == ["Oil", "Oil?", "May"]
+  expect tab.texts(css(".mark-definite")) == ["wheat"]
+  expect tab.texts(css(".mark-possible")) == ["yeast extract", "wheat"]
+  expect tab.texts(css(".by-recipe li")) == ["Corn masa", "Tortilla strips"]
+}
+
+test "an unknown entry opens what's unread" {
+  tab = open_tab("/")
+  tab.click("Egg in Barbecue popcorn")
+  expect tab.texts(css(".verdict")) == ["Not known yet"]
+  expect tab.texts(css(".gap .badge")) == ["Unread"]
+  expect tab.texts(css(".gap li")) == ["Smoke flavor", "Barbecue rub", "Barbecue popcorn"]
+}
+
+test "a clear entry opens every statement that it rests on, including those in shared oil" {
+  tab = open_tab("/")
+  tab.click("Egg in Sea salt chips")
+  expect tab.texts(css(".checked h3"))
+    == ["Potatoes", "Sunflower oil", "Sea salt", "Corn masa", "Cheese powder", "Onion powder"]
+}
