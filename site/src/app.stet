@@ -1,6 +1,7 @@
 import calls { CallError }
 import ./views/frame { Frame }
 import ./views/review_screen
+import ./views/statements_screen
 
 view NoSuchScreen(error: CallError) at else in Frame {
   <title>"Not found · Allergen Trail"</title>

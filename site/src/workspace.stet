@@ -1,17 +1,36 @@
 // The plant that's being worked on, and all that follows from it.
 import storage
+import text_search
+import extra/undo
+import widgets/toasts
 import ./rules/plant { Id, Plant }
 import ./rules/review { review }
 import ./rules/sample { sample_plant }
+import ./rules/statement { Statement }
 import ./rules/suggestions { open_suggestions }
 
+var history = undo.History<Plant>.new(max_steps: 100)
+
 // The area `:unsent` keeps the latest marks even if the browser is killed.
-live saved = storage.slot("plant", sample_plant(), from_text: Plant.from_json, area: :unsent)
+live saved = storage.slot(
+  "plant",
+  sample_plant(),
+  from_text: Plant.from_json,
+  area: :unsent,
+  on.outside_change: @history.clear(),
+)
 
 pub live current = @saved.value
 pub live suggested = open_suggestions(@current)
 pub live doubted = Set.of(@suggested.keys())
 pub live reviews = Map.of(@current.ids(:product), id => (id, review(@current, id, @doubted)))
+
+pub live ingredients =
+  @current.ids(:ingredient).sorted_by(id => text_search.fold(@current.name(id)))
+
+pub live to_read = @ingredients.filter(id => reading(id) != :done)
+pub live can_undo = @history.can_undo()
+pub live can_redo = @history.can_redo()
 
 pub table Reading | label: Str {
   unread          | "Unread"
@@ -23,4 +42,41 @@ pub table Reading | label: Str {
 pub fn reading(id: Id) -> Reading? {
   if not (try @current.statement(id)).is_read { return :unread }
   if @doubted.has(id) { :doubted } else { :done }
+}
+
+// Makes a change as one step that can be undone. Returns false if it wasn't made.
+pub fn change(make_change: fn(edit Plant)) -> ignorable Bool {
+  var next = plant_on_screen() else return false
+  make_change(edit next)
+  if next != @current {
+    @history.record(@current)
+    @saved.set(next)
+  }
+
+  true
+}
+
+pub fn change_statement(id: Id, make_change: fn(edit Statement)) {
+  change(plant => plant.change_ingredient(id, it => make_change(edit it.statement)))
+}
+
+pub fn undo_step() {
+  var next = plant_on_screen() else return
+  if @history.undo(edit next) { @saved.set(next) }
+}
+
+pub fn redo_step() {
+  var next = plant_on_screen() else return
+  if @history.redo(edit next) { @saved.set(next) }
+}
+
+// Returns none if another tab has changed the plant since it was drawn. Going on might erase that
+// tab's work, or sign off words that nobody has seen.
+fn plant_on_screen() -> Plant? {
+  drawn = copy @current
+  @saved.read_again()
+  if @current == drawn { return drawn }
+  @history.clear()
+  toasts.show("Another tab has just made a change. Check it, and try again.", kind: :warning)
+  none
 }

@@ -72,7 +72,13 @@ view AllThatWasRead(product: Id, allergen: Allergen) {
 
 view Byline(id: Id, children: view()) {
   <div class="row">
-    <h3>{workspace.current.name(id)}</h3>
+    <h3>
+      if workspace.current.kind(id) == :ingredient {
+        <a href="/statements/{id}">{workspace.current.name(id)}</a>
+      } else {
+        {workspace.current.name(id)}
+      }
+    </h3>
     <span class="muted">{workspace.current.ingredient(id)?.supplier else ""}</span>
     <span class="row end">children()</span>
   </div>

@@ -1,19 +1,69 @@
 // What's around every screen.
 import icons { Icon }
 import router
+import widgets/shortcuts { Command }
+import widgets/toasts
+import widgets/tooltips
+import ../workspace
+
+type Shortcut = undo | redo
+
+const commands: List<Command<Shortcut>> = [
+  Command { id: Shortcut.undo, label: "Undo", keys: "mod+z" },
+  Command { id: Shortcut.redo, label: "Redo", keys: "mod+shift+z" },
+]
 
 pub view Frame(children: view()) {
-  live section = router.segments().first() else ""
+  var listener = shortcuts.Listener()
 
-  <div class="shell">
+  fn press(key: KeyEvent) {
+    match @listener.press(key, commands) {
+      some(:undo) => workspace.undo_step()
+      some(:redo) => workspace.redo_step()
+      none => {}
+    }
+  }
+
+  <div class="shell" on.keydown={press(event)}>
     <header>
       <a class="brand" href="/"><Icon name={icons.highlighter}/>"Allergen Trail"</a>
-      <nav>
-        <a href="/" aria-current={if @section == "" { "page" }}>
-          <Icon name={icons.table_2}/>"Review"
-        </a>
-      </nav>
+      <Sections/>
+      <div class="row tools">
+        <button
+          class="ghost icon"
+          aria-label="Undo"
+          data-tip="Undo"
+          disabled={not workspace.can_undo}
+          on.click={workspace.undo_step()}
+        >
+          <Icon name={icons.undo_2}/>
+        </button>
+        <button
+          class="ghost icon"
+          aria-label="Redo"
+          data-tip="Redo"
+          disabled={not workspace.can_redo}
+          on.click={workspace.redo_step()}
+        >
+          <Icon name={icons.redo_2}/>
+        </button>
+      </div>
     </header>
     <main class="flow">children()</main>
+    <toasts.ToastList/>
+    <tooltips.Tooltips/>
   </div>
+}
+
+view Sections() {
+  live section = router.segments().first() else ""
+
+  <nav>
+    <a href="/" aria-current={if @section == "" { "page" }}>
+      <Icon name={icons.table_2}/>"Review"
+    </a>
+    <a href="/statements" aria-current={if @section == "statements" { "page" }}>
+      <Icon name={icons.file_text}/>"Statements"
+    </a>
+  </nav>
 }

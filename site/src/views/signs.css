@@ -44,3 +44,5 @@
   padding-inline: 0.2em;
   background: linear-gradient(transparent 45%, var(--highlight) 45% 95%, transparent 95%);
 }
+
+.badge { flex: none; font-family: var(--font-sans); letter-spacing: 0; }

@@ -1,7 +1,8 @@
 import icons { Icon }
 import ../rules/allergens { Allergen }
-import ../rules/plant { Kind }
+import ../rules/plant { Id, Kind }
 import ../rules/review { Sign }
+import ../workspace
 
 // Signs differ in their words and their fill as well as their color, so they survive a photocopy.
 pub view SignBadge(sign: Sign) {
@@ -40,4 +41,12 @@ pub view KindIcon(kind: Kind?) {
     some(:fryer) => <Icon name={icons.droplet}/>
     none => {}
   }
+}
+
+pub view ReadingBadge(id: Id) {
+  reading = workspace.reading(id) else return
+
+  <span class="badge" class.success={reading == :done} class.warning={reading != :done}>
+    {reading.label}
+  </span>
 }

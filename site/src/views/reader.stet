@@ -1,0 +1,160 @@
+// One statement, with its marks, its suggestions and its sign-off.
+import icons { Icon }
+import ../rules/plant { Id, Ingredient }
+import ../rules/statement { Mark, Statement }
+import ../rules/suggestions { Suggestion }
+import ../rules/wording
+import ../workspace
+import ./quotation { Quotation }
+import ./signs { ReadingBadge }
+
+var is_outline = false
+
+pub view Reader(id: Id, ingredient: Ingredient) {
+  live suggestions: List<Suggestion> = workspace.suggested.get(id) else []
+
+  statement = ingredient.statement
+
+  <article class="reader">
+    <header class="row">
+      <hgroup>
+        <h2>{workspace.current.name(id)} <ReadingBadge id={id}/></h2>
+        <p class="origin">{origin(id, ingredient)}</p>
+      </hgroup>
+      <div class="segmented end" role="group" aria-label="Layout">
+        <button aria-pressed={not @is_outline} on.click={@is_outline = false}>"As written"</button>
+        <button aria-pressed={@is_outline} on.click={@is_outline = true}>"Outline"</button>
+      </div>
+    </header>
+    if not wording.brackets_pair_up(statement.text) {
+      <p class="alert warning">"The brackets don't pair up. Was the whole statement pasted?"</p>
+    }
+    <Quotation
+      text={statement.text}
+      marks={statement.marks}
+      suggested={@suggestions.map(it => it.mark)}
+      is_outline={@is_outline}
+    />
+    <SignOff id={id} is_read={statement.is_read} open={@suggestions.size}/>
+    <div class="lists">
+      <Suggestions id={id} statement={statement} suggestions={@suggestions}/>
+      <Marks id={id} statement={statement}/>
+    </div>
+  </article>
+}
+
+fn origin(id: Id, ingredient: Ingredient) -> Text {
+  holders = workspace.current.holders(id).map(holder => "{workspace.current.name(holder)}")
+  use = if holders.is_empty() { "Not in any recipe yet" } else { "Goes into {holders.join(", ")}" }
+  if ingredient.supplier.is_empty() { use } else { "{ingredient.supplier} · {use}" }
+}
+
+view SignOff(id: Id, is_read: Bool, open: Int) {
+  <div class="sign-off row">
+    <p role="status">
+      if open > 0 {
+        "Answer {open.with_noun("suggestion", "suggestions")} before this counts as read."
+      } else if is_read {
+        "You've read this statement."
+      } else {
+        "Suggestions can miss things, so read every word."
+      }
+    </p>
+    <button
+      class="end"
+      class.primary={not is_read}
+      disabled={open > 0 and not is_read}
+      on.click={workspace.change_statement(id, it => it.set_read(not is_read))}
+    >
+      if is_read { "Mark as unread" } else { "Mark as read" }
+    </button>
+    if is_read and open == 0 {
+      if workspace.to_read.first() is some(next) {
+        <a class="button primary" href="/statements/{next}">"Read the next"</a>
+      } else {
+        <a class="button primary" href="/">"See the review"</a>
+      }
+    }
+  </div>
+}
+
+view Suggestions(id: Id, statement: Statement, suggestions: List<Suggestion>) {
+  <section class="suggestions" tabindex="-1">
+    <h3>"Suggestions"</h3>
+    if suggestions.is_empty() { <p class="muted">"There are none to answer."</p> }
+    <ul>
+      for suggestion in suggestions key row_key(suggestion.mark) {
+        mark = suggestion.mark
+        name = "{statement.phrase(mark.span)}: {mark.label()}"
+        <li>
+          <Phrase statement={statement} mark={mark}>" · {reason(suggestion)}"</Phrase>
+          <button
+            class="small"
+            aria-label="Accept {name}"
+            on.click={
+              if is_first_click(event) { workspace.change_statement(id, it => it.add_mark(mark)) }
+            }
+          >
+            "Accept"
+          </button>
+          <button
+            class="small ghost"
+            aria-label="Dismiss {name}"
+            on.click={
+              if is_first_click(event) { workspace.change_statement(id, it => it.dismiss(mark)) }
+            }
+          >
+            "Dismiss"
+          </button>
+        </li>
+      }
+    </ul>
+    if not statement.dismissed.is_empty() {
+      <button class="link" on.click={workspace.change_statement(id, it => it.restore_dismissed())}>
+        "Bring back {statement.dismissed.size} dismissed"
+      </button>
+    }
+  </section>
+}
+
+fn reason(suggestion: Suggestion) -> Text {
+  teacher = suggestion.taught_by else return "a common word for it"
+  "marked in {workspace.current.name(teacher)}"
+}
+
+view Marks(id: Id, statement: Statement) {
+  <section class="marks" tabindex="-1">
+    <h3>"Your marks"</h3>
+    if statement.marks.is_empty() { <p class="muted">"Nothing is marked."</p> }
+    <ul>
+      for at, mark in statement.marks.sorted_by(it => it.span.start) key at {
+        <li>
+          <Phrase statement={statement} mark={mark}/>
+          <button
+            class="small ghost icon"
+            aria-label="Remove {statement.phrase(mark.span)}: {mark.label()}"
+            on.click={
+              if is_first_click(event) {
+                workspace.change_statement(id, it => it.remove_mark(mark))
+              }
+            }
+          >
+            <Icon name={icons.x}/>
+          </button>
+        </li>
+      }
+    </ul>
+  </section>
+}
+
+view Phrase(statement: Statement, mark: Mark, children: view()) {
+  <div class="phrase" style.--hue={mark.allergen.hue}>
+    <q>{statement.phrase(mark.span)}</q>
+    <small><b>{mark.label()}</b>children()</small>
+  </div>
+}
+
+fn row_key(mark: Mark) -> Text { "{mark.span.start} {mark.span.end} {mark.label()}" }
+
+// A row goes at the first click, so the second half of a double click would hit the next row.
+fn is_first_click(click: PointerEvent) -> Bool { click.click_count < 2 }

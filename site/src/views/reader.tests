@@ -1,0 +1,112 @@
+import test_tabs { BrowserTab, css, open_tab }
+import ./reading_back { clear_count, row }
+
+with test_tabs
+
+fn paste(tab: BrowserTab, name: Str, text: Str) {
+  tab.click("Paste a statement")
+  tab.type("Ingredient", name)
+  tab.type("The supplier's exact words", text)
+  tab.click("Save")
+}
+
+test "answering the suggestions isn't enough, until the statement is marked as read" {
+  tab = open_tab("/statements")
+  expect tab.texts(css(".suggestions q"))
+    == ["barley", "anchovies", "whey", "butter", "yeast extract", "mustard"]
+  expect tab.is_visible("May contain gluten · marked in Soy sauce powder")
+  tab.click("Accept barley: Contains gluten")
+  tab.click("Accept anchovies: Contains fish")
+  tab.click("Accept whey: Contains milk")
+  tab.click("Dismiss butter: Contains milk")
+  tab.click("Dismiss yeast extract: May contain gluten")
+  expect tab.is_disabled("Mark as read")
+  tab.click("Accept mustard: May contain mustard")
+  expect tab.texts(css("mark")) == ["barley", "anchovies", "whey", "mustard"]
+  expect clear_count(tab, "Barbecue popcorn") == 0
+
+  tab.click("Statements")
+  tab.click("Mark as read")
+  tab.click("See the review")
+  tab.reload()
+  expect row(tab, "Barbecue popcorn")
+    == "Milk Contains, Gluten Contains, Mustard May, Celery May, Fish Contains"
+}
+
+test "a dismissed suggestion can be brought back, and a removed mark is suggested again" {
+  tab = open_tab("/statements")
+  tab.click("Dismiss butter: Contains milk")
+  tab.click("Accept whey: Contains milk")
+  expect tab.count(css(".suggestions q")) == 4
+  tab.click("Bring back 1 dismissed")
+  tab.click("Remove whey: Contains milk")
+  expect tab.count(css(".suggestions q")) == 6
+}
+
+test "an unread statement takes Clear from a product that only shares oil with it" {
+  tab = open_tab("/")
+  expect clear_count(tab, "Sea salt chips") == 10
+  tab.click("Milk in Sea salt chips")
+  tab.click(css("h3 a"))
+  tab.click("Mark as unread")
+  expect clear_count(tab, "Sea salt chips") == 0
+  tab.press("ctrl+z")
+  expect clear_count(tab, "Sea salt chips") == 10
+  tab.click("Redo")
+  expect clear_count(tab, "Sea salt chips") == 0
+}
+
+test "a pasted statement opens unread, with a warning if it looks cut off" {
+  tab = open_tab("/statements")
+  paste(tab, "Batter", "Flour (wheat, <b>iron</b>")
+  expect tab.texts(css(".quotation")) == ["Flour (wheat, <b>iron</b>"]
+  expect tab.texts(css("h2 .badge")) == ["Unread"]
+  expect tab.texts(css(".origin")) == ["Not in any recipe yet"]
+  expect tab.is_visible("The brackets don't pair up. Was the whole statement pasted?")
+  tab.click("Undo")
+  expect tab.is_visible("That statement isn't here any more.")
+}
+
+test "a statement needs some words and a name of its own" {
+  tab = open_tab("/statements")
+  tab.click("Paste a statement")
+  (name, text) = each(("Batter", " (). "), (" ", "Flour"), ("sea SALT ", "Salt"))
+  tab.type("The supplier's exact words", text)
+  tab.type("Ingredient", name)
+  expect tab.is_disabled("Save")
+  tab.press("enter")
+  tab.click("Cancel")
+  expect tab.is_disabled("Undo")
+}
+
+test "the list is searched by wording too" {
+  tab = open_tab("/statements")
+  tab.type("Search statements", "WHEY")
+  expect tab.texts(css(".shelf nav strong")) == ["Cheese powder", "Smoke flavor"]
+}
+
+test "two tabs keep each other's marks, and neither can undo the other's" {
+  (first, second) = (open_tab("/statements"), open_tab("/statements"))
+  first.click("Accept barley: Contains gluten")
+  second.click("Accept whey: Contains milk")
+  expect first.texts(css("mark")) == ["barley", "whey"]
+  expect first.is_disabled("Undo")
+}
+
+test "a click that races with another tab's new wording marks nothing" {
+  tab = open_tab("/statements")
+  tab.click("Accept barley: Contains gluten")
+  saved = tab.stored(:unsent, "plant") else panic("the mark was saved")
+  tab.store(:unsent, "plant", saved.replace("tamarind], whey", "tamarind], salt"), is_heard: false)
+  tab.click("Accept whey: Contains milk")
+  expect tab.texts(css("mark")) == ["barley"]
+  expect tab.is_visible("Another tab has just made a change. Check it, and try again.")
+}
+
+test "marks stay on the screen while the browser has no room to save them" {
+  tab = open_tab("/statements")
+  tab.set_storage_full(true)
+  tab.click("Accept barley: Contains gluten")
+  tab.click("Accept whey: Contains milk")
+  expect tab.texts(css("mark")) == ["barley", "whey"]
+}
