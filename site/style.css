@@ -44,3 +44,15 @@ h1 { font-size: 1.9rem; }
   :is(th, td):first-child { padding-inline: 0.9rem 0.5rem; text-align: start; }
   strong { display: block; min-width: 8.5rem; font-size: 0.9rem; white-space: normal; }
 }
+
+.pens { display: flex; flex-wrap: wrap; gap: 0.35rem; }
+
+.pen {
+  flex: 1 0 calc(100% / 7 - 0.35rem);
+  padding-inline: 0.6rem;
+  border-color: transparent;
+  background: var(--highlight);
+  color: var(--foreground);
+
+  &:hover:enabled { border-color: var(--pen); }
+}

@@ -1,8 +1,10 @@
 .evidence { width: min(44rem, 100vw); max-width: none; }
 header { flex-wrap: nowrap; align-items: start; }
-h2 { font-size: 1.6rem; }
+h2 { font: 600 1.7rem var(--font-heading); overflow-wrap: anywhere; }
 h3 { font: 600 0.95rem var(--font-sans); }
-section { display: grid; gap: 0.55rem; margin-block: 0.6rem; }
+section { display: grid; gap: 0.55rem; }
+section, .evidence > p { margin-block: 1.75rem 0; }
+section > :global(*) { margin-block: 0; }
 button.link { justify-self: start; }
 
 .route {

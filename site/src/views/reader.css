@@ -1,5 +1,6 @@
 .reader { display: grid; flex: 1; grid-template-columns: minmax(0, 1fr); gap: 1rem; min-width: 0; }
-h2 { display: flex; align-items: center; gap: 0.7rem; font-size: 1.45rem; overflow-wrap: anywhere; }
+.reader > :global(*) { margin-block: 0; }
+h2 { display: flex; align-items: center; gap: 0.7rem; font: 600 1.5rem var(--font-heading); overflow-wrap: anywhere; }
 hgroup { flex: 1 1 16rem; }
 h3 { margin-block-end: 0.4rem; font: 600 0.95rem var(--font-sans); }
 

@@ -5,7 +5,7 @@ import ../rules/statement { Mark, Statement }
 import ../rules/suggestions { Suggestion }
 import ../rules/wording
 import ../workspace
-import ./quotation { Quotation }
+import ./highlighter { Highlighter }
 import ./signs { ReadingBadge }
 
 var is_outline = false
@@ -29,11 +29,12 @@ pub view Reader(id: Id, ingredient: Ingredient) {
     if not wording.brackets_pair_up(statement.text) {
       <p class="alert warning">"The brackets don't pair up. Was the whole statement pasted?"</p>
     }
-    <Quotation
-      text={statement.text}
-      marks={statement.marks}
+    <Highlighter
+      key={statement.text}
+      statement={statement}
       suggested={@suggestions.map(it => it.mark)}
       is_outline={@is_outline}
+      on.mark={workspace.change_statement(id, it => it.add_mark(value))}
     />
     <SignOff id={id} is_read={statement.is_read} open={@suggestions.size}/>
     <div class="lists">
