@@ -15,6 +15,12 @@ const precaution_cues: List<Text> = [
   "cross contact", "cross contamination",
 ]
 
+// Words that belong to a precaution when they lead up to its cue, as in "packed in a facility".
+const lead_ins: List<Text> = [
+  "made", "manufactured", "milled", "packaged", "packed", "prepared", "processed", "produced",
+  "at", "in", "on", "a", "the", "same", "shared",
+]
+
 // How a byte changes the depth of brackets.
 pub table depth_change(byte: u8) -> Int {
   '(' or '[' or '{' => 1
@@ -35,7 +41,7 @@ pub fn words(text: Str) -> List<Word> {
     }
 
     if found[at].folded is "contains" | "ingredients" { hedge_depth = none }
-    if hedge_depth is none and begins_with_cue(found[at..]) { hedge_depth = 0 }
+    if hedge_depth is none and begins_precaution(found[at..]) { hedge_depth = 0 }
     found[at].is_hedged = hedge_depth is not none
   }
 
@@ -51,6 +57,15 @@ fn depth_after(punctuation: Str, before: Int) -> Int? {
   }
 
   depth
+}
+
+fn begins_precaution(rest: [Word]) -> Bool {
+  for at, word in rest {
+    if begins_with_cue(rest[at..]) { return true }
+    if not lead_ins.has(word.folded) { break }
+  }
+
+  false
 }
 
 fn begins_with_cue(rest: [Word]) -> Bool {

@@ -12,7 +12,8 @@ expect hedged("Wheat. MAY CONTAIN: soy, egg. Milk") == "may contain soy egg"
 expect hedged("Spice (may contain mustard), whey") == "may contain mustard"
 expect hedged("Spice (may contain mustard) (whey)") == "may contain mustard"
 expect hedged("May contain nuts (almond, pecan) and soy") == "may contain nuts almond pecan and soy"
-expect hedged("Made in a facility that handles egg") == "facility that handles egg"
+expect hedged("Made in a facility that handles egg") == "made in a facility that handles egg"
+expect hedged("Made in Italy from milk") == ""
 expect hedged("May contain soy and contains milk") == "may contain soy and"
 expect hedged("May contain soy\nWhey") == "may contain soy"
 expect hedged("Contains traces of milk. Packed in May") == ""

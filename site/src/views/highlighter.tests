@@ -40,6 +40,8 @@ test "each new selection takes its certainty from the wording" {
   tab.click("May contain")
   tab.click(word("onion"))
   expect tab.texts(pressed) == ["Contains"]
+  tab.drag(word("Packed"), word("celery"))
+  expect tab.texts(pressed) == ["May contain"]
   tab.drag(word("agent"), word("celery"))
   expect tab.texts(pressed) == ["Contains"]
 }
