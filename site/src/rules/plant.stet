@@ -65,6 +65,8 @@ pub fn Plant.new() -> Plant { Plant { items: Map(), next_id: 1 } }
 
 pub fn Plant.name(self, id: Id) -> Str { @items.get(id)?.name else "A deleted item" }
 
+pub fn Plant.names(self, ids: [Id]) -> List<Text> { ids.map(id => "{@name(id)}") }
+
 pub fn Plant.kind(self, id: Id) -> Kind? { @items.get(id)?.kind() }
 
 // In the order that they were added.

@@ -1,12 +1,15 @@
 // One statement, with its marks, its suggestions and its sign-off.
 import icons { Icon }
+import router
 import ../rules/plant { Id, Ingredient }
 import ../rules/statement { Mark, Statement }
 import ../rules/suggestions { Suggestion }
 import ../rules/wording
 import ../workspace
 import ./highlighter { Highlighter }
+import ./items { ask_to_delete }
 import ./signs { ReadingBadge }
+import ./statement_form { StatementForm }
 
 var is_outline = false
 
@@ -25,6 +28,7 @@ pub view Reader(id: Id, ingredient: Ingredient) {
         <button aria-pressed={not @is_outline} on.click={@is_outline = false}>"As written"</button>
         <button aria-pressed={@is_outline} on.click={@is_outline = true}>"Outline"</button>
       </div>
+      <Tools id={id}/>
     </header>
     if not wording.brackets_pair_up(statement.text) {
       <p class="alert warning">"The brackets don't pair up. Was the whole statement pasted?"</p>
@@ -44,8 +48,38 @@ pub view Reader(id: Id, ingredient: Ingredient) {
   </article>
 }
 
+view Tools(id: Id) {
+  var is_editing = false
+
+  name = workspace.current.name(id)
+
+  <button
+    class="ghost icon"
+    aria-label="Edit {name}"
+    data-tip="Edit, or paste new wording"
+    on.click={@is_editing = true}
+  >
+    <Icon name={icons.pencil}/>
+  </button>
+  <button
+    class="ghost icon"
+    aria-label="Delete {name}"
+    data-tip="Delete this ingredient"
+    on.click={delete(id)}
+  >
+    <Icon name={icons.trash_2}/>
+  </button>
+  if @is_editing { <StatementForm id={id} on.close={@is_editing = false}/> }
+}
+
+action delete(id: Id) {
+  skip if running
+
+  if await ask_to_delete(id) { router.replace("/statements") }
+}
+
 fn origin(id: Id, ingredient: Ingredient) -> Text {
-  holders = workspace.current.holders(id).map(holder => "{workspace.current.name(holder)}")
+  holders = workspace.current.names(workspace.current.holders(id))
   use = if holders.is_empty() { "Not in any recipe yet" } else { "Goes into {holders.join(", ")}" }
   if ingredient.supplier.is_empty() { use } else { "{ingredient.supplier} · {use}" }
 }

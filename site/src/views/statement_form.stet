@@ -1,45 +1,78 @@
+// Takes a new statement, or new details for an old one.
 import router
 import unicode
 import widgets/dialog
+import widgets/toasts
+import ../rules/plant { Id }
+import ../rules/revision { revised }
 import ../rules/wording
 import ../workspace
-import ../rules/plant
+import ./items { NameField, is_usable_name }
 
-pub view StatementForm(on.close) {
-  var name = ""
-  var supplier = ""
-  var text = ""
-  live is_name_taken = workspace.current.find_named(@name) is not none
-  live is_complete = not unicode.trim(@name).is_empty()
-    and not @is_name_taken
-    and not wording.words(@text).is_empty()
+pub view StatementForm(id: Id? = none, on.close) {
+  live saved = workspace.current.ingredient(try id)
+  var name: Text = if id is some(known) { workspace.current.name(known) } else { "" }
+  var supplier: Text = @saved?.supplier else ""
+  var text: Text = @saved?.statement.text else ""
+  live is_complete = is_usable_name(@name, id) and not wording.words(@text).is_empty()
 
-  fn save() {
-    if not @is_complete { return }
-    var id: plant.Id = 0
+  fn add() {
+    var added: Id = 0
     if not workspace.change(
-      plant => id = plant.add_ingredient(unicode.trim(@name), unicode.trim(@supplier), @text)
+      plant => added = plant.add_ingredient(unicode.trim(@name), unicode.trim(@supplier), @text)
     ) {
       return
     }
 
     on.close()
-    router.push("/statements/{id}")
+    router.push("/statements/{added}")
+  }
+
+  fn update(known: Id) {
+    marks_before = @saved?.statement.marks.size else 0
+    is_made = workspace.change(plant => {
+      plant.rename(known, unicode.trim(@name))
+      plant.change_ingredient(known, it => {
+        it.supplier = unicode.trim(@supplier)
+        it.statement = revised(it.statement, @text)
+      })
+    })
+
+    if not is_made { return }
+
+    lost = marks_before - (@saved?.statement.marks.size else 0)
+    if lost > 0 {
+      toasts.show(
+        "Removed {lost.with_noun("mark", "marks")} whose words have changed.",
+        kind: :warning,
+      )
+    }
+
+    on.close()
+  }
+
+  fn save() {
+    if not @is_complete { return }
+    if id is some(known) { update(known) } else { add() }
   }
 
   // A stray click outside an AlertDialog doesn't throw away what was pasted.
   <dialog.AlertDialog aria-labelledby="form-title" on.close={on.close()}>
-    <h2 id="form-title">"Paste a statement"</h2>
+    <h2 id="form-title">
+      if id is none { "Paste a statement" } else { "Edit the statement" }
+    </h2>
     <form on.submit={save()}>
-      <label>"Ingredient" <input autofocus placeholder="Cheese powder" value={edit @name}/></label>
-      if @is_name_taken {
-        <p class="danger" role="alert">"Something else already has that name."</p>
-      }
+      <NameField label="Ingredient" owner={id} name={edit @name}/>
       <label>"Supplier (optional)" <input value={edit @supplier}/></label>
       <label>
         "The supplier's exact words"
         <textarea style.min-height="9rem" value={edit @text}></textarea>
       </label>
+      if @saved is some(saved) and saved.statement.text != @text {
+        <p class="alert warning">
+          "New wording has to be read again. Marks on unchanged phrases are kept."
+        </p>
+      }
       <footer>
         <button type="button" on.click={on.close()}>"Cancel"</button>
         <button class="primary" disabled={not @is_complete}>"Save"</button>

@@ -1,0 +1,39 @@
+// Naming and deleting, which are the same for every kind of item.
+import unicode
+import widgets/dialog
+import ../rules/plant { Id }
+import ../workspace
+
+// Routes are told by names alone, so no two items may have the same one.
+fn is_taken(name: Str, owner: Id?) -> Bool {
+  workspace.current.find_named(name) is some(other) and other != owner
+}
+
+pub fn is_usable_name(name: Str, owner: Id?) -> Bool {
+  not unicode.trim(name).is_empty() and not is_taken(name, owner)
+}
+
+pub view NameField(label: Str, owner: Id?, edit name: Text) {
+  <label>{label} <input autofocus autocomplete="off" value={edit @name}/></label>
+  if is_taken(@name, owner) {
+    <p class="danger" role="alert">"Something else already has that name."</p>
+  }
+}
+
+// Returns whether it was deleted.
+pub fn ask_to_delete(id: Id) -> Bool {
+  holders = workspace.current.names(workspace.current.holders(id))
+  detail = if holders.is_empty() {
+    "You can undo this."
+  } else {
+    "It will be taken out of {holders.join(", ")}, along with any allergens that it carries."
+  }
+
+  is_agreed = await dialog.confirm(
+    "Delete {workspace.current.name(id)}?",
+    detail: detail,
+    accept: "Delete",
+    is_destructive: true,
+  )
+  is_agreed and workspace.change(plant => plant.remove(id))
+}

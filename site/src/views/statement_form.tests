@@ -1,0 +1,41 @@
+import test_tabs { css, open_tab }
+import ./reading_back { clear_count, row }
+
+with test_tabs
+
+const cheese_powder = "/statements/1"
+
+test "new wording keeps the marks that still apply, and has to be read again" {
+  tab = open_tab(cheese_powder)
+  tab.click(css(".word", text: "annatto"))
+  tab.click("Edit Cheese powder")
+  tab.type("The supplier's exact words", "Aged Cheddar cheese (milk). Contains soy.")
+  tab.click("Save")
+  expect tab.texts(css("mark")) == ["Cheddar cheese", "milk", "soy"]
+  expect tab.is_visible("Removed 1 mark whose words have changed.")
+  expect tab.texts(css(".suggestions b")) == ["Contains soy"]
+  expect tab.is_disabled("Milk")
+  expect clear_count(tab, "Nacho triangles") == 0
+}
+
+test "a new name or supplier leaves the statement read" {
+  tab = open_tab(cheese_powder)
+  tab.click("Edit Cheese powder")
+  tab.type("Ingredient", "Cheddar powder")
+  tab.type("Supplier (optional)", "Hill Dairy")
+  tab.click("Save")
+  expect tab.texts(css(".origin")) == ["Hill Dairy · Goes into Nacho dust"]
+  expect tab.title() == "Cheddar powder · Allergen Trail"
+  expect tab.texts(css("h2 .badge")) == ["Read"]
+}
+
+test "deleting an ingredient says where it's used, and can be undone" {
+  tab = open_tab(cheese_powder)
+  tab.click("Delete Cheese powder")
+  expect tab.has_text(css("dialog"), "It will be taken out of Nacho dust")
+  tab.click("Delete")
+  expect tab.title() == "Smoke flavor · Allergen Trail"
+  expect row(tab, "Nacho triangles") == "Gluten May, Celery May"
+  tab.click("Undo")
+  expect row(tab, "Nacho triangles").starts_with("Milk Contains")
+}
