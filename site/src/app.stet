@@ -1,5 +1,6 @@
 import calls { CallError }
 import ./views/frame { Frame }
+import ./views/recipes_screen
 import ./views/review_screen
 import ./views/statements_screen
 

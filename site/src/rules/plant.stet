@@ -24,8 +24,10 @@ pub table Kind | label: Str {
 
 pub data Item is Json { name: Text, body: Body }
 
-pub fn Item.kind(self) -> Kind {
-  match @body {
+pub fn Item.kind(self) -> Kind { @body.kind() }
+
+pub fn Body.kind(self) -> Kind {
+  match self {
     :ingredient(_) => :ingredient
     :seasoning(_) => :seasoning
     :product(_) => :product

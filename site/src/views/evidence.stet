@@ -76,7 +76,7 @@ view Byline(id: Id, children: view()) {
       if workspace.current.kind(id) == :ingredient {
         <a href="/statements/{id}">{workspace.current.name(id)}</a>
       } else {
-        {workspace.current.name(id)}
+        <a href="/recipes">{workspace.current.name(id)}</a>
       }
     </h3>
     <span class="muted">{workspace.current.ingredient(id)?.supplier else ""}</span>

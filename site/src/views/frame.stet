@@ -58,14 +58,17 @@ pub view Frame(children: view()) {
 }
 
 view Sections() {
-  live section = router.segments().first() else ""
-
   <nav>
-    <a href="/" aria-current={if @section == "" { "page" }}>
+    <a href="/" aria-current={if is_in("") { "page" }}>
       <Icon name={icons.table_2}/>"Review"
     </a>
-    <a href="/statements" aria-current={if @section == "statements" { "page" }}>
+    <a href="/statements" aria-current={if is_in("statements") { "page" }}>
       <Icon name={icons.file_text}/>"Statements"
+    </a>
+    <a href="/recipes" aria-current={if is_in("recipes") { "page" }}>
+      <Icon name={icons.cooking_pot}/>"Recipes & oil"
     </a>
   </nav>
 }
+
+fn is_in(section: Str) -> Bool { (router.segments().first() else "") == section }

@@ -1,0 +1,171 @@
+// Says what goes into each product and seasoning, and which products share oil.
+import icons { Icon }
+import text_search
+import unicode
+import widgets/combobox { Option }
+import widgets/dialog
+import ../rules/plant { Body, Id, Kind }
+import ../workspace
+import ./frame { Frame }
+import ./items { NameField, ask_to_delete, is_usable_name }
+import ./signs { KindIcon }
+
+view RecipesScreen() at "/recipes" in Frame {
+  <title>"Recipes & oil · Allergen Trail"</title>
+  <header>
+    <hgroup>
+      <h1>"Recipes & oil"</h1>
+      <p>"Say what goes into each product, and which products share oil."</p>
+    </hgroup>
+  </header>
+  if workspace.ingredients.is_empty() {
+    <p class="alert">
+      <span>
+        "Recipes are made from ingredients, so "
+        <a href="/statements">"paste a statement"</a>
+        " first."
+      </span>
+    </p>
+  }
+  <div class="groups">
+    <Group title="Seasonings" blank={:seasoning([])}>
+      "Blends that you mix yourself. One that you buy ready-made is an ingredient."
+    </Group>
+    <Group title="Products" blank={:product([])}>
+      "List the frying oil too. A product can go into another, such as a mix."
+    </Group>
+    <Group title="Shared oil" blank={:fryer([])}>
+      "Whatever is in one of a fryer's products can reach all the others."
+    </Group>
+  </div>
+}
+
+// `blank` is what a new item in this group starts as.
+view Group(title: Str, blank: Body, children: view()) {
+  var is_adding = false
+  live ids = workspace.current.ids(blank.kind())
+
+  fn add(name: Str) {
+    var added: Id = 0
+    if not workspace.change(plant => added = plant.add(name, blank)) { return }
+    @is_adding = false
+    Window.focus("members-{added}")
+  }
+
+  noun = blank.kind().name
+
+  <section class="group group-{noun}" tabindex="-1">
+    <div class="row">
+      <h2><KindIcon kind={blank.kind()}/>{title}</h2>
+      <button class="small end" on.click={@is_adding = true}>
+        <Icon name={icons.plus}/>"Add a {noun}"
+      </button>
+    </div>
+    <p class="muted">children()</p>
+    for id in @ids { <ItemCard id={id}/> }
+    if @ids.is_empty() { <p class="empty">"There are no {noun}s yet."</p> }
+  </section>
+  if @is_adding {
+    <NameDialog title="Add a {noun}" on.save={add(value)} on.close={@is_adding = false}/>
+  }
+}
+
+view ItemCard(id: Id) {
+  var is_renaming = false
+
+  fn rename(name: Str) {
+    if workspace.change(plant => plant.rename(id, name)) { @is_renaming = false }
+  }
+
+  item = workspace.current.items.get(id) else return
+
+  <div class="item">
+    <div class="row">
+      <h3>{item.name}</h3>
+      <button
+        class="ghost icon small end"
+        aria-label="Rename {item.name}"
+        data-tip="Rename"
+        on.click={@is_renaming = true}
+      >
+        <Icon name={icons.pencil}/>
+      </button>
+      <button
+        class="ghost icon small"
+        aria-label="Delete {item.name}"
+        data-tip="Delete"
+        on.click={_ = await ask_to_delete(id)}
+      >
+        <Icon name={icons.trash_2}/>
+      </button>
+    </div>
+    <Members holder={id} members={item.members()}/>
+  </div>
+  if @is_renaming {
+    <NameDialog
+      title="Rename {item.name}"
+      owner={id}
+      on.save={rename(value)}
+      on.close={@is_renaming = false}
+    />
+  }
+}
+
+view Members(holder: Id, members: [Id]) {
+  // This is none until the field is used, since a large plant has many fields and many options.
+  var search: Text? = none
+  live offered = @search.map(typed => {
+    workspace.current.possible_members(holder)
+      .map(option_for)
+      .filter(it => text_search.contains(it.label, typed.trim()))
+      .sorted_by(it => text_search.fold(it.label))
+  })
+
+  fn choose(chosen: [Option]) {
+    ids = chosen.map(it => Id(it.value.to_int() else panic("an option's value is an id")))
+    workspace.change(plant => plant.set_members(holder, ids))
+  }
+
+  <combobox.MultiSelect
+    id="members-{holder}"
+    aria-label="Add to {workspace.current.name(holder)}"
+    placeholder="Add…"
+    no_options="There's nothing like that to add."
+    chosen={members.map(option_for)}
+    options={@offered}
+    on.focus={if @search is none { @search = "" }}
+    on.search={@search = value}
+    on.change={choose(value)}
+  >
+    view row(option) { <Member option={option}/> }
+    view chip(option) { <Member option={option}/> }
+  </combobox.MultiSelect>
+}
+
+fn option_for(id: Id) -> Option { Option { value: "{id}", label: workspace.current.name(id) } }
+
+view Member(option: Option) {
+  id = option.value.to_int() else return
+
+  <span class="member">
+    <KindIcon kind={workspace.current.kind(id)}/>
+    {option.label}
+    if workspace.reading(id) is some(reading) and reading != :done { <em>{reading.label}</em> }
+  </span>
+}
+
+view NameDialog(title: Str, owner: Id? = none, on.save: Text, on.close) {
+  var name: Text = if owner is some(id) { workspace.current.name(id) } else { "" }
+  live is_usable = is_usable_name(@name, owner)
+
+  <dialog.Dialog aria-labelledby="name-title" on.close={on.close()}>
+    <h2 id="name-title">{title}</h2>
+    <form on.submit={if @is_usable { on.save(unicode.trim(@name)) }}>
+      <NameField label="Name" owner={owner} name={edit @name}/>
+      <footer>
+        <button type="button" on.click={on.close()}>"Cancel"</button>
+        <button class="primary" disabled={not @is_usable}>"Save"</button>
+      </footer>
+    </form>
+  </dialog.Dialog>
+}

@@ -1,0 +1,74 @@
+import test_tabs { BrowserTab, css, open_tab, role }
+import ./reading_back { clear_count, row }
+
+with test_tabs
+
+fn add_to(tab: BrowserTab, holder: Str, member: Str) {
+  tab.type("Add to {holder}", member)
+  tab.click(role(:option))
+}
+
+test "a new product isn't clear until it has a recipe" {
+  tab = open_tab("/recipes")
+  tab.click("Add a product")
+  tab.type("Name", "Cheese puffs")
+  tab.press("enter")
+  expect tab.is_focused("Add to Cheese puffs")
+  expect clear_count(tab, "Cheese puffs") == 0
+  tab.click("Recipes & oil")
+  add_to(tab, "Cheese puffs", "Nacho dust")
+  expect row(tab, "Cheese puffs") == "Milk Contains, Soy May, Celery May"
+}
+
+test "joining a fryer brings contact but no ingredient, and leaving takes it away" {
+  tab = open_tab("/recipes")
+  add_to(tab, "Main fryer", "Salted popcorn")
+  expect row(tab, "Salted popcorn") == "Milk Oil, Gluten Oil?, Soy Oil?, Celery Oil?"
+  tab.click("Recipes & oil")
+  tab.click("Remove: Salted popcorn")
+  expect clear_count(tab, "Salted popcorn") == 14
+}
+
+test "a fryer is offered the products that it doesn't have, before anything is typed" {
+  tab = open_tab("/recipes")
+  tab.click("Add to Main fryer")
+  expect tab.texts(role(:option))
+    == ["Barbecue popcorn", "Party mix", "Salted popcorn", "Teriyaki peanuts", "Tortilla strips"]
+}
+
+test "a product isn't offered the mix that it goes into" {
+  tab = open_tab("/recipes")
+  (holder, offered) = each(("Sea salt chips", 0), ("Salted popcorn", 1))
+  tab.type("Add to {holder}", "party")
+  expect tab.count(role(:option)) == offered
+}
+
+test "a renamed fryer keeps its products, and a deleted one passes nothing on" {
+  tab = open_tab("/recipes")
+  tab.click("Rename Main fryer")
+  tab.type("Name", "Line 1")
+  tab.click("Save")
+  tab.click("Delete Line 1")
+  tab.click("Cancel")
+  expect clear_count(tab, "Sea salt chips") == 10
+  tab.click("Recipes & oil")
+  tab.click("Delete Line 1")
+  tab.click("Delete")
+  expect clear_count(tab, "Sea salt chips") == 14
+}
+
+test "an entry with many routes shows them all, a few at a time" {
+  tab = open_tab("/recipes")
+  for number in 1..=5 {
+    tab.click("Add a fryer")
+    tab.type("Name", "Vat {number}")
+    tab.click("Save")
+    for product in ["Nacho triangles", "Sea salt chips"] { add_to(tab, "Vat {number}", product) }
+  }
+
+  tab.click("Review")
+  tab.click("Milk in Sea salt chips")
+  expect tab.count(css(".route")) == 5
+  tab.click("Show more routes")
+  expect tab.count(css(".route")) == 6 and not tab.is_visible("Show more routes")
+}
