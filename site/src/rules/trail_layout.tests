@@ -1,0 +1,29 @@
+import ./plants { tangled_plant }
+import ./trail { trail_of }
+
+test "every link runs rightward between its items, and no two items overlap" (
+  links: List<(u8, u8)>,
+) {
+  layout = lay_out(trail_of(tangled_plant(links), :milk))
+  for path in layout.paths {
+    (from, to) = (layout.places[path.link.from], layout.places[path.link.to])
+    expect from.column < to.column and path.middles.size == to.column - from.column + 1
+    expect path.middles.first() == from.middle and path.middles.last() == to.middle
+  }
+
+  for id, place in layout.places {
+    expect place.height / 2 <= place.middle <= layout.height - place.height / 2
+    for other_id, other in layout.places {
+      if id == other_id or place.column != other.column { continue }
+      expect (place.middle - other.middle).abs() > (place.height + other.height) / 2
+    }
+  }
+}
+
+test "the map has one link for each place that an item on it goes" (links: List<(u8, u8)>) {
+  plant = tangled_plant(links)
+  layout = lay_out(trail_of(plant, :milk))
+  expected =
+    layout.places.keys().flat_map(id => plant.holders(id).map(holder => [id, holder].sorted()))
+  expect layout.paths.map(it => [it.link.from, it.link.to].sorted()).sorted() == expected.sorted()
+}
