@@ -21,6 +21,7 @@ main.flow { max-width: 90rem; }
 }
 
 h1 { font-size: 1.9rem; }
+.alert, .empty { max-width: none; }
 
 /* An element with an allergen's --hue gets that allergen's highlighter. */
 [style*="--hue"] {

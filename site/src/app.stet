@@ -3,6 +3,7 @@ import ./views/frame { Frame }
 import ./views/recipes_screen
 import ./views/review_screen
 import ./views/statements_screen
+import ./views/trails_screen
 
 view NoSuchScreen(error: CallError) at else in Frame {
   <title>"Not found · Allergen Trail"</title>

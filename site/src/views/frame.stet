@@ -62,6 +62,9 @@ view Sections() {
     <a href="/" aria-current={if is_in("") { "page" }}>
       <Icon name={icons.table_2}/>"Review"
     </a>
+    <a href="/trails" aria-current={if is_in("trails") { "page" }}>
+      <Icon name={icons.route}/>"Trails"
+    </a>
     <a href="/statements" aria-current={if is_in("statements") { "page" }}>
       <Icon name={icons.file_text}/>"Statements"
     </a>

@@ -6,6 +6,7 @@ import ../rules/plant { Id }
 import ../workspace
 import ./evidence { Evidence }
 import ./frame { Frame }
+import ./notices { UnreadNotice }
 import ./signs { Legend, SignBadge }
 
 pub data ProductRow { id: Id, name: Text }
@@ -29,6 +30,7 @@ view ReviewScreen() at "/" in Frame {
       <div><data_table.Search table={@table} label="Find a product"/></div>
     </div>
   </header>
+  <UnreadNotice/>
   <data_table.Table
     table={@table}
     label="Allergen review"
