@@ -1,8 +1,11 @@
 // The review table, with a row for each product and a column for each allergen.
+import browser
 import fields
+import icons { Icon }
 import extra/data_table
 import ../rules/allergens { Allergen }
 import ../rules/plant { Id }
+import ../rules/report { findings_csv }
 import ../workspace
 import ./evidence { Evidence }
 import ./frame { Frame }
@@ -28,6 +31,9 @@ view ReviewScreen() at "/" in Frame {
     </hgroup>
     <div class="row tools">
       <div><data_table.Search table={@table} label="Find a product"/></div>
+      <button disabled={@rows.is_empty()} on.click={download_findings()}>
+        <Icon name={icons.download}/>"Download findings"
+      </button>
     </div>
   </header>
   <UnreadNotice/>
@@ -61,4 +67,10 @@ view ReviewScreen() at "/" in Frame {
   if @opened is some((product, allergen)) {
     <Evidence product={product} allergen={allergen} on.close={@opened = none}/>
   }
+}
+
+fn download_findings() {
+  Files.download(
+    File([findings_csv(workspace.current, workspace.reviews)], "allergen-findings.csv")
+  )
 }

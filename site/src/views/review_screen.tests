@@ -1,3 +1,4 @@
+import csv
 import test_tabs { css, in_row, open_tab }
 import ./reading_back { clear_count, row }
 
@@ -29,4 +30,40 @@ test "a search leaves each product with its own entries" {
   tab.type("Find a product", "salt")
   expect tab.texts(css(".matrix strong")) == ["Sea salt chips", "Salted popcorn"]
   expect clear_count(tab, "Salted popcorn") == 14
+}
+
+data Exported {
+  product: Text,
+  status: Text,
+  allergen: Text,
+  finding: Text,
+  phrase: Text,
+  source: Text,
+}
+
+Exported is csv.Csv {
+  product as "Product"
+  status as "Status"
+  allergen as "Allergen"
+  finding as "Finding"
+  phrase as "Marked phrase"
+  source as "Source"
+}
+
+test "the download cites a phrase for each finding, and lists what's unread or clear" {
+  tab = open_tab("/")
+  tab.click("Download findings")
+  rows = csv.decode<Exported>(tab.downloads()[0].text(), ',')
+    .filter(it => it.product is "Sea salt chips" | "Barbecue popcorn" | "Salted popcorn")
+  expect rows.map(it => "{it.status}|{it.allergen}|{it.finding}|{it.phrase}|{it.source}") == [
+    "Allergens found|Milk|Contact through shared oil|Cheddar cheese|Cheese powder",
+    "Allergens found|Milk|Contact through shared oil|milk|Cheese powder",
+    "Allergens found|Milk|Contact through shared oil|whey|Cheese powder",
+    "Allergens found|Gluten|Possible contact through shared oil|wheat|Corn masa",
+    "Allergens found|Soy|Possible contact through shared oil|soy|Cheese powder",
+    "Allergens found|Celery|Possible contact through shared oil|celery|Onion powder",
+    "Review incomplete|Celery|May contain|celery|Onion powder",
+    "Review incomplete||Still to be read||Smoke flavor",
+    "Clear of all 14||||",
+  ]
 }
