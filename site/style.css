@@ -57,3 +57,10 @@ h1 { font-size: 1.9rem; }
 
   &:hover:enabled { border-color: var(--pen); }
 }
+
+@page { size: landscape; }
+
+@media print {
+  .tools, .pens, .link { display: none; }
+  .matrix { zoom: 0.78; }
+}

@@ -21,6 +21,8 @@ live saved = storage.slot(
 )
 
 pub live current = @saved.value
+pub live is_sample = @current == sample_plant()
+pub live is_damaged = @saved.is_unreadable
 pub live suggested = open_suggestions(@current)
 pub live doubted = Set.of(@suggested.keys())
 pub live reviews = Map.of(@current.ids(:product), id => (id, review(@current, id, @doubted)))

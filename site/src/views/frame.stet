@@ -6,6 +6,7 @@ import widgets/shortcuts { Command }
 import widgets/toasts
 import widgets/tooltips
 import ../workspace
+import ./plant_menu { PlantMenu }
 
 type Shortcut = undo | redo
 
@@ -48,6 +49,7 @@ pub view Frame(children: view()) {
         >
           <Icon name={icons.redo_2}/>
         </button>
+        <PlantMenu/>
       </div>
     </header>
     <main class="flow">children()</main>

@@ -13,3 +13,7 @@ small { font-size: 0.75rem; font-weight: 400; }
 .standing-incomplete { color: var(--unread); font-weight: 600; }
 .standing-has_allergens { color: var(--muted-foreground); }
 .standing-clear { color: var(--clear); font-weight: 600; }
+
+.notices { display: flex; flex-wrap: wrap; gap: 0.6rem; }
+.notices:empty { display: none; }
+.notices > :global(*) { flex: 1 1 26rem; margin: 0; }

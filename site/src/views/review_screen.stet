@@ -11,6 +11,7 @@ import ./evidence { Evidence }
 import ./frame { Frame }
 import ./notices { UnreadNotice }
 import ./signs { Legend, SignBadge }
+import ./welcome { FirstSteps, SampleNotice }
 
 pub data ProductRow { id: Id, name: Text }
 pub ProductRow is fields.Fields
@@ -36,14 +37,12 @@ view ReviewScreen() at "/" in Frame {
       </button>
     </div>
   </header>
-  <UnreadNotice/>
-  <data_table.Table
-    table={@table}
-    label="Allergen review"
-    empty="There are no products yet."
-    cards={false}
-    class="matrix pin-first"
-  >
+  <div class="notices"><SampleNotice/><UnreadNotice/></div>
+  if @rows.is_empty() {
+    <FirstSteps/>
+    return
+  }
+  <data_table.Table table={@table} label="Allergen review" cards={false} class="matrix pin-first">
     view cell(row, field) {
       review = workspace.reviews.get(row.id) else return
       if Allergen.from_name(field) is some(allergen) {

@@ -1,0 +1,52 @@
+import test_tabs { BrowserTab, css, open_tab }
+import ./reading_back { clear_count, row }
+
+with test_tabs
+
+fn choose(tab: BrowserTab, item: Str) {
+  tab.click("Backups and starting over")
+  tab.click(item)
+}
+
+fn open_backup(tab: BrowserTab, contents: [u8]) {
+  choose(tab, "Open a backup")
+  tab.add_file("backup.json", "application/json", contents)
+  tab.drop_files(css(".drop-zone"), ["backup.json"])
+}
+
+test "a backup opens in another browser" {
+  tab = open_tab("/statements")
+  tab.click("Accept whey: Contains milk")
+  choose(tab, "Download a backup")
+  other = open_tab("/", browser: "laptop")
+  open_backup(other, tab.downloads()[0].body)
+  expect row(other, "Barbecue popcorn").starts_with("Milk Contains, Egg ?")
+}
+
+test "any other file is refused, and changes nothing" {
+  tab = open_tab("/")
+  open_backup(tab, each("", "[1, 2]", `{"items":[]}`))
+  expect tab.is_visible("That isn't a backup from this page, or it's damaged.")
+  tab.click("Cancel")
+  expect tab.is_disabled("Undo")
+}
+
+test "starting over asks first, and can be undone" {
+  tab = open_tab("/statements")
+  tab.click("Accept whey: Contains milk")
+  choose(tab, "Start from nothing")
+  tab.click("Cancel")
+  expect tab.texts(css("mark")) == ["whey"]
+  choose(tab, "Start from nothing")
+  tab.click("Replace")
+  expect tab.count(css(".entry")) == 0
+  tab.click("Undo")
+  expect row(tab, "Barbecue popcorn").starts_with("Milk Contains")
+}
+
+test "the page says so when what was saved can't be read" {
+  tab = open_tab("/")
+  tab.store(:unsent, "plant", "damaged")
+  tab.reload()
+  expect tab.is_visible("What this browser had saved can't be read. Open a backup if you have one.")
+}
