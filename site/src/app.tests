@@ -1,4 +1,7 @@
+import json
 import test_tabs { css, open_tab, role }
+import ./rules/plant { Plant }
+import ./rules/sample { sample_plant }
 import ./views/reading_back { row }
 
 with test_tabs
@@ -50,4 +53,42 @@ test "a plant is built from nothing, and its milk is followed into shared oil" {
 test "random use of any screen never breaks the page" {
   set_time_limit(120s)
   open_tab(each("/", "/trails", "/statements", "/recipes")).run_random_steps(40)
+}
+
+// It has 200 ingredients, 30 seasonings, 60 products and 5 fryers.
+fn large_plant() -> Plant {
+  sample = sample_plant()
+  var plant = Plant()
+  for at in 0..200 {
+    _ = plant.add("Ingredient {at}", sample.items[at % 6 + 1].body)
+  }
+
+  for at in 0..30 {
+    _ = plant.add("Seasoning {at}", :seasoning(List.filled_by(6, part => 6 * at + part + 1)))
+  }
+
+  for at in 0..60 {
+    _ = plant.add("Snack {at}", :product([201 + at % 30, 181 + at % 20]))
+  }
+
+  for at in 0..5 {
+    _ = plant.add("Fryer {at}", :fryer(List.filled_by(12, part => 231 + 11 * at + part)))
+  }
+
+  plant
+}
+
+test "a large plant is marked, paged and traced" {
+  set_time_limit(120s)
+  tab = open_tab("/")
+  tab.store(:unsent, "plant", json.encode(large_plant()))
+  tab.visit("/statements/6")
+  tab.click("Accept anchovies: Contains fish")
+  expect row(tab, "Snack 0").contains("Fish Contains")
+  expect row(tab, "Snack 1").contains("Fish Oil")
+  tab.type("Find a product", "Snack 59")
+  expect row(tab, "Snack 59").contains("Fish ?")
+  tab.click("Trails")
+  tab.click("Fish")
+  expect tab.count(css(".box-product")) == 56
 }

@@ -91,6 +91,18 @@ pub fn Plant.fried_in(self, fryer: Id) -> [Id] {
   if item.body is :fryer(products) { products } else { [] }
 }
 
+// Tracing asks this of every item that it meets, so it avoids looking each one up.
+pub fn Plant.fryers_of(self, product: Id) -> List<Id> {
+  claim every id: Id { result.has(id) == @fried_in(id).has(product) }
+
+  var fryers = List<Id>()
+  for id, item in @items {
+    if item.body is :fryer(products) and products.has(product) { fryers.push(id) }
+  }
+
+  fryers
+}
+
 // The recipes and the fryers that name this item.
 pub fn Plant.holders(self, member: Id) -> List<Id> {
   @items.keys().filter(id => @items[id].members().has(member))

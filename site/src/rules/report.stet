@@ -12,8 +12,10 @@ pub fn findings_csv(plant: Plant, reviews: Map<Id, Review>) -> Text {
   var writer = csv.Writer.for_people(',')
   writer.write_row(headings)
   for product, review in reviews {
-    start: List<Text> = [plant.name(product), review.standing().label]
-    for row in rows(plant, review) { writer.write_row(start + row) }
+    for row in rows(plant, review) {
+      start: List<Text> = [plant.name(product), review.standing().label]
+      writer.write_row(start + row)
+    }
   }
 
   // Excel needs this mark to read UTF-8.

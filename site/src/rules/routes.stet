@@ -1,7 +1,7 @@
 // Lists the routes from an ingredient to a product.
 import ./plant { Id, Plant }
 import ./review { Way }
-import ./trace { feeders, upstream }
+import ./trace { upstream }
 
 pub data Route { stops: List<Id>, way: Way }
 
@@ -37,14 +37,10 @@ data Beginning { stops: List<Id>, shortest: Int }
 // Each of these can still get to the product, so no time is spent on dead ends.
 fn continuations(plant: Plant, stops: [Id], product: Id, with_oil: Bool) -> List<Beginning> {
   last = stops[stops.size - 1]
-  var longer = List<Beginning>()
-  for next, onward in upstream(plant, product, with_oil, avoided: stops) {
-    if feeders(plant, next, with_oil).has(last) {
-      longer.push(Beginning { stops: stops + [next], shortest: stops.size + onward.size })
-    }
-  }
-
-  longer
+  onward = upstream(plant, product, with_oil, avoided: stops)
+  (plant.holders(last) + plant.fried_in(last)).filter_map(next => {
+    Beginning { stops: stops + [next], shortest: stops.size + (try onward.get(next)).size }
+  })
 }
 
 fn way_of(plant: Plant, stops: [Id]) -> Way {

@@ -19,12 +19,11 @@ pub spec fn reaches(plant: Plant, from: Id, to: Id, with_oil: Bool) -> Bool {
   any route: List<Id> { is_route(plant, route, from, to, with_oil) }
 }
 
-pub fn feeders(plant: Plant, to: Id, with_oil: Bool) -> List<Id> {
+fn feeders(plant: Plant, to: Id, with_oil: Bool) -> List<Id> {
   claim every from: Id { result.has(from) == feeds(plant, from, to, with_oil) }
 
   if not with_oil { return plant.recipe(to) }
-  fryers = plant.items.keys().filter(id => plant.fried_in(id).has(to))
-  plant.recipe(to) + plant.fried_in(to) + fryers
+  plant.recipe(to) + plant.fried_in(to) + plant.fryers_of(to)
 }
 
 spec fn has_feeders(
