@@ -40,17 +40,22 @@ h1 { font-size: 1.9rem; }
   --row-background: var(--paper);
 
   th, td { padding-inline: 0.2rem; text-align: center; }
-  th { font-size: 0.78rem; }
-  td { padding-block: 0.2rem; }
+  th { padding-inline: 0.1rem; font-size: 0.76rem; }
+  td { padding-block: 0.3rem; }
   :is(th, td):first-child { padding-inline: 0.9rem 0.5rem; text-align: start; }
   strong { display: block; min-width: 8.5rem; font-size: 0.9rem; white-space: normal; }
+}
+
+/* A long table scrolls inside its own box, which keeps the allergens' names in view. */
+@media screen {
+  .matrix { max-height: max(24rem, 100dvh - 9rem); }
 }
 
 .pens { display: flex; flex-wrap: wrap; gap: 0.35rem; }
 
 .pen {
-  flex: 1 0 calc(100% / 7 - 0.35rem);
-  padding-inline: 0.6rem;
+  flex: 1 0 auto;
+  padding-inline: 0.4rem;
   border-color: transparent;
   background: var(--highlight);
   color: var(--foreground);

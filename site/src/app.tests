@@ -92,3 +92,9 @@ test "a large plant is marked, paged and traced" {
   tab.click("Fish")
   expect tab.count(css(".box-product")) == 56
 }
+
+test "every screen fits a phone" {
+  tab = open_tab(each("/", "/trails", "/statements", "/recipes"))
+  tab.resize(360, 740)
+  expect not tab.overflows_horizontally(css("html"))
+}

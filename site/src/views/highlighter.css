@@ -22,6 +22,7 @@
 }
 
 .tray .row { --gap: 0.3rem; min-width: 0; min-height: 2.4rem; }
+.pens { display: grid; grid-template-columns: repeat(auto-fill, minmax(max(6.2rem, 100% / 8), 1fr)); }
 #selected { flex: 1 1 12rem; min-width: 0; color: var(--muted-foreground); }
 
 q {

@@ -153,7 +153,7 @@ view Suggestions(id: Id, statement: Statement, suggestions: List<Suggestion>) {
 }
 
 fn reason(suggestion: Suggestion) -> Text {
-  teacher = suggestion.taught_by else return "a common word for it"
+  teacher = suggestion.taught_by else return "a common word"
   "marked in {workspace.current.name(teacher)}"
 }
 

@@ -110,3 +110,16 @@ test "marks stay on the screen while the browser has no room to save them" {
   tab.click("Accept whey: Contains milk")
   expect tab.texts(css("mark")) == ["barley", "whey"]
 }
+
+test "a double click removes only one mark" {
+  tab = open_tab("/statements/1")
+  tab.double_click("Remove Cheddar cheese: Contains milk")
+  expect tab.texts(css("mark")) == ["milk", "whey", "soy"]
+}
+
+test "the outline has a line for each item" {
+  tab = open_tab("/statements/10")
+  tab.click("Outline")
+  expect tab.texts(css(".line"))
+    == ["High oleic sunflower oil,", "antioxidant (", "rosemary extract)."]
+}

@@ -17,3 +17,9 @@ small { font-size: 0.75rem; font-weight: 400; }
 .notices { display: flex; flex-wrap: wrap; gap: 0.6rem; }
 .notices:empty { display: none; }
 .notices > :global(*) { flex: 1 1 26rem; margin: 0; }
+
+.tools { flex-wrap: nowrap; max-width: 100%; }
+.tools > div { min-width: 0; }
+.tools :global(input) { width: 100%; min-width: 0; }
+.tools button { flex: none; }
+th a { color: var(--foreground); font-weight: 600; text-decoration: none; }

@@ -10,7 +10,7 @@ import ../workspace
 import ./evidence { Evidence }
 import ./frame { Frame }
 import ./notices { UnreadNotice }
-import ./signs { Legend, SignBadge }
+import ./signs { AllergenName, Legend, SignBadge }
 import ./welcome { FirstSteps, SampleNotice }
 
 pub data ProductRow { id: Id, name: Text }
@@ -30,9 +30,9 @@ view ReviewScreen() at "/" in Frame {
       <h1>"Allergen review"</h1>
       <p>"What reaches each product, and how. Open any entry for the supplier's exact words."</p>
     </hgroup>
-    <div class="row tools">
+    <div class="row tools" hidden={@rows.is_empty()}>
       <div><data_table.Search table={@table} label="Find a product"/></div>
-      <button disabled={@rows.is_empty()} on.click={download_findings()}>
+      <button on.click={download_findings()}>
         <Icon name={icons.download}/>"Download findings"
       </button>
     </div>
@@ -43,6 +43,17 @@ view ReviewScreen() at "/" in Frame {
     return
   }
   <data_table.Table table={@table} label="Allergen review" cards={false} class="matrix pin-first">
+    view header(index, column) {
+      if Allergen.from_name(column.field) is some(allergen) {
+        <th scope="col">
+          <a href="/trails?allergen={allergen.name}" data-tip="See its trail">
+            <AllergenName allergen={allergen}/>
+          </a>
+        </th>
+      } else {
+        <data_table.Header table={@table} index={index} column={column}/>
+      }
+    }
     view cell(row, field) {
       review = workspace.reviews.get(row.id) else return
       if Allergen.from_name(field) is some(allergen) {

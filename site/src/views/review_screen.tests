@@ -67,3 +67,10 @@ test "the download cites a phrase for each finding, and lists what's unread or c
     "Clear of all 14||||",
   ]
 }
+
+test "each column is headed by its allergen, which leads to its trail" {
+  tab = open_tab("/")
+  expect tab.texts(css("th a")) == Allergen.all.map(it => "{it.label}")
+  tab.click(css("th a", text: "Peanut"))
+  expect tab.texts(css("h1")) == ["The Peanut trail"]
+}

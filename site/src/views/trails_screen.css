@@ -1,4 +1,3 @@
-.pens .pen { flex-basis: auto; }
 .pen[aria-pressed="false"] { background: var(--wash); box-shadow: inset 0 -4px var(--highlight); }
 .pen[aria-pressed="true"] { border-color: var(--pen); }
 
