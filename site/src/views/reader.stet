@@ -126,18 +126,14 @@ view Suggestions(id: Id, statement: Statement, suggestions: List<Suggestion>) {
           <button
             class="small"
             aria-label="Accept {name}"
-            on.click={
-              if is_first_click(event) { workspace.change_statement(id, it => it.add_mark(mark)) }
-            }
+            on.click={workspace.change_statement(id, it => it.add_mark(mark))}
           >
             "Accept"
           </button>
           <button
             class="small ghost"
             aria-label="Dismiss {name}"
-            on.click={
-              if is_first_click(event) { workspace.change_statement(id, it => it.dismiss(mark)) }
-            }
+            on.click={workspace.change_statement(id, it => it.dismiss(mark))}
           >
             "Dismiss"
           </button>
@@ -168,11 +164,7 @@ view Marks(id: Id, statement: Statement) {
           <button
             class="small ghost icon"
             aria-label="Remove {statement.phrase(mark.span)}: {mark.label()}"
-            on.click={
-              if is_first_click(event) {
-                workspace.change_statement(id, it => it.remove_mark(mark))
-              }
-            }
+            on.click={workspace.change_statement(id, it => it.remove_mark(mark))}
           >
             <Icon name={icons.x}/>
           </button>
@@ -190,6 +182,3 @@ view Phrase(statement: Statement, mark: Mark, children: view()) {
 }
 
 fn row_key(mark: Mark) -> Text { "{mark.span.start} {mark.span.end} {mark.label()}" }
-
-// A row goes at the first click, so the second half of a double click would hit the next row.
-fn is_first_click(click: PointerEvent) -> Bool { click.click_count < 2 }
