@@ -6,6 +6,8 @@ import ./trail { Link, Trail }
 // Heights are in pixels, and `middle` is measured from the top of the map.
 pub data Place { column: Int, middle: Int, height: Int }
 
+pub fn Place.top(self) -> Int { @middle - @height / 2 }
+
 // `middles` has the link's height in each column, from its first item's to its last one's.
 pub data LinkPath { link: Link, first_column: Int, middles: List<Int> }
 
@@ -16,6 +18,9 @@ pub data Layout { places: Map<Id, Place>, paths: List<LinkPath>, columns: Int, h
 data Slot { column: Int, id: Id, lane: List<Sign> = [] }
 
 const gap = 16
+
+// No column rises above this, or a busy fryer would push the start of the trail off the screen.
+const ceiling = -150
 
 pub fn lay_out(trail: Trail) -> Layout {
   column_of = assign_columns(trail)
@@ -30,7 +35,7 @@ pub fn lay_out(trail: Trail) -> Layout {
 
   var places = Map<Slot, Place>()
   for column in 0..columns { place_column(edit places, column, feeders, trail) }
-  top = places.values().map(it => it.middle - it.height / 2).min() else 0
+  top = places.values().map(it => it.top()).min() else 0
   for slot in places.keys() { places[slot].middle -= top }
 
   Layout {
@@ -88,7 +93,8 @@ fn place_column(
   }
 
   pushed = mean(slots.map(slot => places[slot].middle - wanted[slot]))
-  for slot in slots { places[slot].middle -= pushed }
+  headroom = (slots.map(slot => places[slot].top()).min() else 0) - ceiling
+  for slot in slots { places[slot].middle -= min(pushed, headroom) }
 }
 
 // An item has room for two signs on a line.

@@ -1,4 +1,5 @@
-import ./plants { tangled_plant }
+import ./plant { Plant }
+import ./plants { add_read, tangled_plant }
 import ./trail { trail_of }
 
 test "every link runs rightward between its items, and no two items overlap" (
@@ -26,4 +27,13 @@ test "the map has one link for each place that an item on it goes" (links: List<
   expected =
     layout.places.keys().flat_map(id => plant.holders(id).map(holder => [id, holder].sorted()))
   expect layout.paths.map(it => [it.link.from, it.link.to].sorted()).sorted() == expected.sorted()
+}
+
+test "the trail starts near the top, however many products share a fryer" {
+  var plant = Plant()
+  whey = add_read(edit plant, "Whey", marks: [(:milk, :definite)])
+  _ = plant.add("Puffs", :product([whey]))
+  for number in 0..20 { _ = plant.add("Snack {number}", :product([])) }
+  _ = plant.add("Fryer", :fryer(plant.ids(:product)))
+  expect lay_out(trail_of(plant, :milk)).places[whey].top() < 150
 }

@@ -78,7 +78,7 @@ view TrailMap(trail: Trail, allergen: Allergen, on.open: Id) {
         class="stop"
         style.left="{F64(100 * place.column * column_step) / F64(@width)}%"
         style.width="{F64(100 * box_width) / F64(@width)}%"
-        style.top="{place.middle - place.height / 2}px"
+        style.top="{place.top()}px"
         style.height="{place.height}px"
       >
         <Stop
