@@ -15,12 +15,7 @@ pub type Body =
 
 pub Body is Json
 
-pub table Kind | label: Str {
-  ingredient   | "Ingredient"
-  seasoning    | "Seasoning"
-  product      | "Product"
-  fryer        | "Fryer"
-}
+pub type Kind = ingredient | seasoning | product | fryer
 
 pub data Item is Json { name: Text, body: Body }
 
