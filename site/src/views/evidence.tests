@@ -42,3 +42,10 @@ test "a clear entry opens every statement that it rests on, including those in s
   expect tab.texts(css(".checked h3"))
     == ["Potatoes", "Sunflower oil", "Sea salt", "Corn masa", "Cheese powder", "Onion powder"]
 }
+
+test "a highlight's tag names its allergen, with a question mark if it's only possible" {
+  tab = open_tab("/")
+  (entry, tag) = each(("Peanut in Party mix", "Peanut"), ("Sesame in Party mix", "Sesame?"))
+  tab.click(entry)
+  expect tab.attribute(css(".tag"), "data-words") == tag
+}

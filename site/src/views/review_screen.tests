@@ -74,3 +74,21 @@ test "each column is headed by its allergen, which leads to its trail" {
   tab.click(css("th a", text: "Peanut"))
   expect tab.texts(css("h1")) == ["The Peanut trail"]
 }
+
+data Cited { route: Text, supplier: Text, words: Text }
+
+Cited is csv.Csv {
+  route as "Most direct route"
+  supplier as "Supplier"
+  words as "Supplier's words"
+}
+
+test "the download has each finding's route, supplier and whole statement" {
+  tab = open_tab("/")
+  tab.click("Download findings")
+  expect csv.decode<Cited>(tab.downloads()[0].text(), ',').has(Cited {
+    route: "Peanuts > Teriyaki peanuts > Batch kettle > Tortilla strips",
+    supplier: "Red Clay Farms",
+    words: "Blanched peanuts. May contain traces of tree nuts.",
+  })
+}
