@@ -1,3 +1,5 @@
+import ./sample { sample_plant }
+
 fn mark_phrase(edit plant: Plant, id: Id, phrase: Str, allergen: Allergen, certainty: Certainty) {
   plant.change_ingredient(id, it => {
     start = it.statement.text.bytes.find_bytes(phrase) else panic("the phrase is in the text")
@@ -67,4 +69,44 @@ test "dismissing a word doesn't dismiss a longer phrase that's marked later" {
   plant.change_ingredient(2, it => it.statement.dismiss(butter))
   mark_phrase(edit plant, 1, "butter oil", :milk, :definite)
   expect suggested(plant, 2) == ["butter oil: Contains milk"]
+}
+
+// The phrases that are suggested as definite, and as possible, for a text pasted into the sample.
+fn pasted(text: Str) -> (Text, Text) {
+  var plant = sample_plant()
+  id = plant.add_ingredient("Name", "Supplier", text)
+  var definite = List<Text>(), possible = List<Text>()
+  for it in open_suggestions(plant)[id] {
+    edit phrases = if it.mark.certainty == :definite { definite } else { possible }
+    phrases.push(text[it.mark.span.start..it.mark.span.end])
+  }
+
+  (definite.join(", "), possible.join(", "))
+}
+
+test "a precaution goes on where its line wraps" {
+  expect pasted("Salt, whey. May contain traces of milk,\nsoy and\nsesame.")
+    == ("whey", "milk, soy, sesame")
+  expect pasted(
+    "Salt. May\ncontain egg. Manufactured in a facility that also processes\npeanuts and tree\nnuts."
+  ) == ("", "egg, peanuts, tree\nnuts")
+}
+
+test "a phrase that's marked in a wrapped precaution is definite in a list of ingredients" {
+  var plant = plant_of(["Salt. May contain traces of\nfilberts.", "Sugar, roasted filberts, salt."])
+  mark_phrase(edit plant, 1, "filberts", :tree_nuts, :possible)
+  expect suggested(plant, 2) == ["filberts: Contains tree nuts"]
+}
+
+test "a precaution takes in the bullets under its colon" {
+  expect pasted("Salt.\nMay contain:\n- Milk\n- Soy\nWheat flour") == ("Wheat", "Milk, Soy")
+}
+
+test "any other line break ends a precaution, and a wrap doesn't revive one" {
+  expect pasted("May contain peanuts\nWheat flour, whey") == ("Wheat, whey", "peanuts")
+  expect pasted("May contain peanuts,\n\nwheat flour, whey") == ("wheat, whey", "peanuts")
+  expect pasted("- Chocolate, may contain peanuts\n- wheat flour, whey")
+    == ("wheat, whey", "peanuts")
+  expect pasted("Spice (may contain mustard),\nwhey. May contain egg.\nwheat flour")
+    == ("whey, wheat", "mustard, egg")
 }

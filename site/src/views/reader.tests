@@ -67,6 +67,19 @@ test "a pasted statement opens unread, with a warning if it looks cut off" {
   expect tab.is_visible("That statement isn't here any more.")
 }
 
+test "a wrapped precaution is suggested and selected as possible, in the supplier's own lines" {
+  tab = open_tab("/statements")
+  text = "Salt, whey. May contain traces of milk,\nsoy and\nsesame."
+  paste(tab, "Spice", text)
+  expect tab.texts(css(".suggestions q")) == ["whey", "milk", "soy", "sesame"]
+  expect tab.texts(css(".suggestions b"))
+    == ["Contains milk", "May contain milk", "May contain soy", "May contain sesame"]
+  tab.click(css(".word", text: "sesame"))
+  expect tab.texts(css(".tray [aria-pressed=true]")) == ["May contain"]
+  tab.click("Edit Spice")
+  expect tab.value("The supplier's exact words") == text
+}
+
 test "a statement needs some words and a name of its own" {
   tab = open_tab("/statements")
   tab.click("Paste a statement")
