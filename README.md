@@ -33,6 +33,14 @@ The proofs are about calls that return. The rest is only tested: that the tracin
 
 "Clear" means that every statement was read and no mark reaches the product. It's only as good as that reading, and it knows nothing of contact other than shared oil.
 
+## Where a precaution begins and ends
+
+Precautionary wording decides which certainty is suggested, what a mark teaches for other statements, and which certainty is first offered for a selected phrase. **The page can't always guess right, so check the certainty** against the supplier's words. It never changes a mark that you've made.
+
+- A precaution begins at wording such as "may contain", "shared line" or "facility".
+- It ends with its sentence or the bracket that it began in, or at a semicolon, "contains" or "ingredients".
+- One line break counts as a space after a comma or a colon, or before a small letter. If a precaution's line ends with a colon, the bullets (-, * or •) straight after it belong to it. Any other line break ends it, as does any blank line.
+
 ## Where the brief was silent
 
 - The allergens are the 14 of EU and UK labeling. Wheat goes under Gluten.

@@ -28,35 +28,61 @@ pub table depth_change(byte: u8) -> Int {
   else              => 0
 }
 
+// A precaution that's under way.
+data Precaution {
+  // How many brackets have been opened within it.
+  depth: Int = 0,
+  // Whether it has reached a list of bullets under a colon.
+  has_bullets: Bool = false,
+}
+
 // Where it's unclear how far a precaution goes, it ends early, so that the doubt leads to
 // "contains" and not to "may contain".
 pub fn words(text: Str) -> List<Word> {
   var found = split_words(text)
-
-  // How many brackets have been opened within the precaution that's under way.
-  var hedge_depth: Int? = none
+  var precaution: Precaution? = none
   for at in 0..found.size {
-    if at > 0 and hedge_depth is some(depth) {
-      hedge_depth = depth_after(text[found[at - 1].span.end..found[at].span.start], depth)
+    if at > 0 and precaution is some(open) {
+      precaution = open.carried(text, found[at - 1], found[at])
     }
 
-    if found[at].folded is "contains" | "ingredients" { hedge_depth = none }
-    if hedge_depth is none and begins_precaution(found[at..]) { hedge_depth = 0 }
-    found[at].is_hedged = hedge_depth is not none
+    if found[at].folded is "contains" | "ingredients" { precaution = none }
+    if precaution is none and begins_precaution(found[at..]) { precaution = Precaution {} }
+    found[at].is_hedged = precaution is not none
   }
 
   found
 }
 
-// Returns none if the punctuation ends the sentence, or the brackets that the precaution began in.
-fn depth_after(punctuation: Str, before: Int) -> Int? {
-  var depth = before
-  for byte in punctuation.bytes {
-    depth += depth_change(byte)
-    if depth < 0 or byte is '.' | ';' | '!' | '\n' { return none }
+// Carries a precaution from one word to the next. Returns none if what's between them ends it.
+fn Precaution.carried(self, text: Str, from: Word, to: Word) -> Precaution? {
+  var depth = @depth, has_bullets = @has_bullets
+  for at in from.span.end..to.span.start {
+    depth += depth_change(text[at])
+    if depth < 0 or text[at] is '.' | ';' | '!' { return none }
+    if text[at] != '\n' { continue }
+    match line_break_at(text, at) {
+      :wrap => {}
+      :first_bullet => has_bullets = true
+      :bullet if has_bullets => {}
+      :bullet | :end => return none
+    }
   }
 
-  depth
+  Precaution { depth, has_bullets }
+}
+
+// A wrap only made a sentence fit the supplier's page, so it counts as a space.
+type LineBreak = wrap | first_bullet | bullet | end
+
+fn line_break_at(text: Str, at: Int) -> LineBreak {
+  var above = unicode.trim(text[..at].cut_last('\n').1 else text[..at])
+  var below = unicode.trim(text[at + 1..].cut('\n').0)
+  (some(last), some(first)) = (above.next_back(), below.next_char()) else return :end
+  is_bullet = first is '-' | '*' | '•'
+  if last == ':' and is_bullet { return :first_bullet }
+  if last is ',' | ':' or unicode.is_lower(first) { return :wrap }
+  if is_bullet { :bullet } else { :end }
 }
 
 fn begins_precaution(rest: [Word]) -> Bool {

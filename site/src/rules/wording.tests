@@ -18,6 +18,10 @@ expect hedged("May contain soy and contains milk") == "may contain soy and"
 expect hedged("May contain soy\nWhey") == "may contain soy"
 expect hedged("Contains traces of milk. Packed in May") == ""
 
+expect hedged("May contain soy or\népeautre") == "may contain soy or epeautre"
+expect hedged("May contain soy,\n- egg\n- whey") == "may contain soy egg"
+expect hedged("May contain:\nSoy\n- Whey") == "may contain soy"
+
 expect brackets_pair_up("a (b [c], d)")
 expect not brackets_pair_up("a (b [c], d") and not brackets_pair_up("a) (b")
 
