@@ -110,3 +110,14 @@ test "any other line break ends a precaution, and a wrap doesn't revive one" {
   expect pasted("Spice (may contain mustard),\nwhey. May contain egg.\nwheat flour")
     == ("whey, wheat", "mustard, egg")
 }
+
+test "the dots of an abbreviation don't end a precaution" {
+  expect pasted("May contain tree nuts (e.g. almonds, cashews) and sesame. Whey.")
+    == ("Whey", "tree nuts, almonds, cashews, sesame")
+}
+
+test "a plant that processes an allergen, or a facility that contains one, is a precaution" {
+  text = "Fried in plant oil, whey. Made in a plant that processes peanuts. "
+    + "Packed in a facility that contains sesame. May contain soy and contains egg."
+  expect pasted(text) == ("whey, egg", "peanuts, sesame, soy")
+}
