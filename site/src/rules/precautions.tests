@@ -9,12 +9,18 @@ import ./wording
 
 const line_breaks: List<Text> = ["\n", "\r\n", " \n", "\n  ", "\t \r\n\t", "\u{a0}\n\u{a0}"]
 
-const openings: List<Text> = [
-  "May contain", "may also contain traces of", "MAY CONTAIN", "Not suitable for those who avoid",
-  "Packed in a facility that also handles", "Made on a shared line with",
-]
-
 fn pick(edit rng: random.Rng, choices: [Text]) -> Text { choices[rng.below(choices.size)] }
+
+// The words of a precaution, up to its first allergen.
+fn opening(edit rng: random.Rng) -> Text {
+  place = pick(edit rng, ["Made in a plant", "Packed in a facility", "Made on a shared line"])
+  link = pick(edit rng, ["that", "which"])
+  verb = pick(edit rng, ["also handles", "processes", "contains"])
+  cue = pick(edit rng, ["May contain", "may also contain traces of", "Not suitable if you avoid"])
+  var text: Text = if rng.below(2) == 0 { cue } else { "{place} {link} {verb}" }
+  text += pick(edit rng, ["", "", " pulses, e.g.", " pulses, i.e.,", " seeds (e.g. flax) and"])
+  if rng.below(4) == 0 { text.upper_ascii() } else { text }
+}
 
 // Turns about half of the spaces that follow a comma, or come before a small letter, into breaks.
 fn wrapped(edit rng: random.Rng, text: Str) -> Text {
@@ -57,7 +63,7 @@ fn all_suggested(text: Str, certainty: Certainty) -> List<Text> {
 
 test "wrapping any wording changes nothing that's suggested, taught or first offered" (seed: u32) {
   var rng = random.new(seed)
-  phrases = openings + [
+  phrases = List.filled_by(5, _ => opening(edit rng)) + [
     "milk", "Soy", "tree nuts", "filberts", "épeautre", "2% whey", "and", "contains", "Ingredients",
   ]
 
@@ -78,7 +84,7 @@ test "wrapping any wording changes nothing that's suggested, taught or first off
 
 // A precaution that names soy three times, in a sentence or as bullets.
 fn soy_precaution(edit rng: random.Rng) -> Text {
-  var text = pick(edit rng, openings)
+  var text = opening(edit rng)
   has_bullets = rng.below(3) == 0
   if has_bullets { text += ":" }
   for at in 0..3 {
@@ -108,6 +114,13 @@ fn precaution_then_whey(edit rng: random.Rng) -> Text {
     "{precaution}! whey",
     "{precaution}.{newline}- whey",
     "{precaution} and contains whey",
+    "{precaution} and, besides that, contains whey",
+    "{precaution} and vitamin E. G. Dale's whey",
+    "{precaution} and rice.g. whey",
+    "{precaution}, e.g.. whey",
+    "{precaution}, e.g.{newline}Whey",
+    "{precaution}. Made in plant oil, whey",
+    "{precaution}. Stevia plant (which contains sugar), whey",
     "{precaution}, ingredients:{newline}- whey",
     "Spice ({precaution}), whey",
     "Spice [{precaution}]:{newline}- whey",
