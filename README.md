@@ -37,8 +37,8 @@ The proofs are about calls that return. The rest is only tested: that the tracin
 
 Precautionary wording decides which certainty is suggested, what a mark teaches for other statements, and which certainty is first offered for a selected phrase. **The page can't always guess right, so check the certainty** against the supplier's words. It never changes a mark that you've made.
 
-- A precaution begins at wording such as "may contain", "shared line" or "facility".
-- It ends with its sentence or the bracket that it began in, or at a semicolon, "contains" or "ingredients".
+- A precaution begins at wording such as "may contain", "shared line", "facility", "plant that" or "plant which".
+- It ends with its sentence or the bracket that it began in, or at a semicolon, "contains" or "ingredients". The dots of "e.g." and "i.e." don't end it, nor does "contains" straight after "that" or "which".
 - One line break counts as a space after a comma or a colon, or before a small letter. If a precaution's line ends with a colon, the bullets (-, * or •) straight after it belong to it. Any other line break ends it, as does any blank line.
 
 ## Where the brief was silent

@@ -46,20 +46,25 @@ pub fn words(text: Str) -> List<Word> {
       precaution = open.carried(text, found[at - 1], found[at])
     }
 
-    if found[at].folded is "contains" | "ingredients" { precaution = none }
-    if precaution is none and begins_precaution(found[at..]) { precaution = Precaution {} }
+    if precaution is none and begins_precaution(text, found[at..]) { precaution = Precaution {} }
     found[at].is_hedged = precaution is not none
   }
 
   found
 }
 
-// Carries a precaution from one word to the next. Returns none if what's between them ends it.
+// Carries a precaution from one word to the next. Returns none if it ends between them.
 fn Precaution.carried(self, text: Str, from: Word, to: Word) -> Precaution? {
+  if to.folded == "ingredients" { return none }
+  if to.folded == "contains" and not (from.is_that_or_which() and are_joined(text, from, to)) {
+    return none
+  }
+
   var depth = @depth, has_bullets = @has_bullets
   for at in from.span.end..to.span.start {
     depth += depth_change(text[at])
-    if depth < 0 or text[at] is '.' | ';' | '!' { return none }
+    if depth < 0 or text[at] is ';' | '!' { return none }
+    if text[at] == '.' and not is_abbreviation_dot(text, at) { return none }
     if text[at] != '\n' { continue }
     match line_break_at(text, at) {
       :wrap => {}
@@ -70,6 +75,15 @@ fn Precaution.carried(self, text: Str, from: Word, to: Word) -> Precaution? {
   }
 
   Precaution { depth, has_bullets }
+}
+
+// Whether this dot is either of those in "e.g." or "i.e.".
+fn is_abbreviation_dot(text: Str, at: Int) -> Bool {
+  [at - 1, at - 3].any(start => {
+    letters = text.slice(start, start + 4) else return false
+    (_, word_before) = unicode.split_suffix_where(text[..start], is_in_word)
+    letters.lower_ascii() is "e.g." | "i.e." and word_before.is_empty()
+  })
 }
 
 // A wrap only made a sentence fit the supplier's page, so it counts as a space.
@@ -85,9 +99,9 @@ fn line_break_at(text: Str, at: Int) -> LineBreak {
   if is_bullet { :bullet } else { :end }
 }
 
-fn begins_precaution(rest: [Word]) -> Bool {
+fn begins_precaution(text: Str, rest: [Word]) -> Bool {
   for at, word in rest {
-    if begins_with_cue(rest[at..]) { return true }
+    if begins_with_cue(rest[at..]) or begins_with_plant_that(text, rest[at..]) { return true }
     if not lead_ins.has(word.folded) { break }
   }
 
@@ -100,6 +114,22 @@ fn begins_with_cue(rest: [Word]) -> Bool {
     length = cue.count(" ") + 1
     length <= rest.size and rest[..length].map(word => word.folded).join(" ") == cue
   })
+}
+
+// Unlike a cue, this allows no punctuation, since "stevia plant (which…)" isn't a factory.
+fn begins_with_plant_that(text: Str, rest: [Word]) -> Bool {
+  [first, second, ..] = rest else return false
+  first.folded == "plant" and second.is_that_or_which() and are_joined(text, first, second)
+}
+
+fn Word.is_that_or_which(self) -> Bool { @folded is "that" | "which" }
+
+// Whether there's only a space between two words, or a line break that counts as one.
+fn are_joined(text: Str, from: Word, to: Word) -> Bool {
+  between = text[from.span.end..to.span.start]
+  if not unicode.trim(between).is_empty() { return false }
+  offset = between.bytes.find('\n') else return true
+  line_break_at(text, from.span.end + offset) == :wrap
 }
 
 fn split_words(text: Str) -> List<Word> {

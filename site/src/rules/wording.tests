@@ -21,6 +21,9 @@ expect hedged("Contains traces of milk. Packed in May") == ""
 expect hedged("May contain soy or\népeautre") == "may contain soy or epeautre"
 expect hedged("May contain soy,\n- egg\n- whey") == "may contain soy egg"
 expect hedged("May contain:\nSoy\n- Whey") == "may contain soy"
+expect hedged("Made in a plant\nwhich\ncontains egg") == "made in a plant which contains egg"
+expect hedged("Mustard plant\n\nthat was dried") == ""
+expect hedged("May contain café.g. Whey") == "may contain cafe"
 
 expect brackets_pair_up("a (b [c], d)")
 expect not brackets_pair_up("a (b [c], d") and not brackets_pair_up("a) (b")
