@@ -121,3 +121,11 @@ test "a plant that processes an allergen, or a facility that contains one, is a 
     + "Packed in a facility that contains sesame. May contain soy and contains egg."
   expect pasted(text) == ("whey, egg", "peanuts, sesame, soy")
 }
+
+test "a precaution stays in its bracket, though the word before it could lead up to one" {
+  expect pasted("Vitamin A (may contain soy), whey") == ("whey", "soy")
+}
+
+test "a question mark ends a precaution's sentence" {
+  expect pasted("May contain soy?{each(" ", "\n")}whey") == ("whey", "soy")
+}
