@@ -150,3 +150,22 @@ test "what a precaution names is possible, and an ingredient after it is definit
     expect all_suggested(text, :possible).map(it => it.lower_ascii()) == once + once
   }
 }
+
+test "a precaution touches no word outside its sentence, its paragraph or its bracket" (seed: u32) {
+  var rng = random.new(seed)
+  neighbors: List<Text> = ["whey", "vitamin A", "oats, milled", "Packed in", "soy plant", "that"]
+  walls: List<(Text, Text)> = [
+    (". ", ". "), ("! ", "! "), ("? ", "? "), ("\n\n", ",\n\n"), (":\r\n \r\n", ":\r\n \r\n- "),
+    (" (", "), "), (" [", "] "), (",\n\{", "}\n"), (" ([", "], "),
+  ]
+
+  for (left, right) in walls {
+    before = wrapped(edit rng, pick(edit rng, neighbors) + left)
+    inside = wrapped(edit rng, soy_precaution(edit rng))
+    after = wrapped(edit rng, right + pick(edit rng, neighbors))
+    precaution = Span { start: before.size, end: before.size + inside.size }
+    for word in wording.words(before + inside + after) {
+      expect word.is_hedged == precaution.includes(word.span)
+    }
+  }
+}
