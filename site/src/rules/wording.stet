@@ -63,8 +63,7 @@ fn Precaution.carried(self, text: Str, from: Word, to: Word) -> Precaution? {
   var depth = @depth, has_bullets = @has_bullets
   for at in from.span.end..to.span.start {
     depth += depth_change(text[at])
-    if depth < 0 or text[at] is ';' | '!' { return none }
-    if text[at] == '.' and not is_abbreviation_dot(text, at) { return none }
+    if depth < 0 or ends_sentence(text, at) { return none }
     if text[at] != '\n' { continue }
     match line_break_at(text, at) {
       :wrap => {}
@@ -75,6 +74,10 @@ fn Precaution.carried(self, text: Str, from: Word, to: Word) -> Precaution? {
   }
 
   Precaution { depth, has_bullets }
+}
+
+fn ends_sentence(text: Str, at: Int) -> Bool {
+  if text[at] == '.' { not is_abbreviation_dot(text, at) } else { text[at] is ';' | '!' | '?' }
 }
 
 // Whether this dot is either of those in "e.g." or "i.e.".
@@ -101,11 +104,22 @@ fn line_break_at(text: Str, at: Int) -> LineBreak {
 
 fn begins_precaution(text: Str, rest: [Word]) -> Bool {
   for at, word in rest {
+    if at > 0 and are_walled_apart(text, rest[at - 1], word) { break }
     if begins_with_cue(rest[at..]) or begins_with_plant_that(text, rest[at..]) { return true }
     if not lead_ins.has(word.folded) { break }
   }
 
   false
+}
+
+// Whether a bracket, a sentence's end or a blank line is between two words. A lead-in can't cross
+// one, so the precaution in "vitamin A (may contain soy)" begins inside its bracket.
+fn are_walled_apart(text: Str, from: Word, to: Word) -> Bool {
+  for at in from.span.end..to.span.start {
+    if depth_change(text[at]) != 0 or ends_sentence(text, at) { return true }
+  }
+
+  text[from.span.end..to.span.start].count("\n") > 1
 }
 
 fn begins_with_cue(rest: [Word]) -> Bool {
