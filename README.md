@@ -29,7 +29,7 @@ These are proved of the code that works out the table, for every plant and for r
 
 It's also proved that every mark lies within its statement's text, that adding a mark never removes a definite one, and that revising a statement's wording makes it unread.
 
-The proofs are about calls that return. The rest is only tested: that the tracing finishes, finding suggestions (and so which statements need a second look), noticing precautionary wording, moving marks to new wording, listing the routes behind an entry, the map, the CSV, saving, undo, and all that the page draws. The table's signs and the lists of routes are compared with slow models on generated plants, and page tests read the sample's results back.
+The proofs are about calls that return. The rest is only tested: that the tracing finishes, finding suggestions (and so which statements need a second look), noticing precautionary wording, moving marks to new wording, listing the routes behind an entry, the map, the CSV, saving, undo, and all that the page draws. The table's signs and the lists of routes are compared with slow models on generated plants, and page tests read the sample's results back. Generated statements test that wrapping a line after a comma or before a small letter changes no suggestion, and that a precaution stays within its sentence, paragraph and bracket.
 
 "Clear" means that every statement was read and no mark reaches the product. It's only as good as that reading, and it knows nothing of contact other than shared oil.
 
@@ -40,6 +40,8 @@ Precautionary wording decides which certainty is suggested, what a mark teaches 
 - A precaution begins at wording such as "may contain", "shared line", "facility", "plant that" or "plant which".
 - It ends with its sentence or the bracket that it began in, or at a semicolon, "contains" or "ingredients". The dots of "e.g." and "i.e." don't end it, nor does "contains" straight after "that" or "which".
 - One line break counts as a space after a comma or a colon, or before a small letter. If a precaution's line ends with a colon, the bullets (-, * or •) straight after it belong to it. Any other line break ends it, as does any blank line.
+
+So expect "Contains" after a bullet that ends with a period, or where a line in capitals wraps in mid-phrase. A phrase that you mark "Contains" inside a precaution is suggested as definite in other precautions too.
 
 ## Where the brief was silent
 

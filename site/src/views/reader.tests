@@ -80,6 +80,22 @@ test "a wrapped precaution is suggested and selected as possible, in the supplie
   expect tab.value("The supplier's exact words") == text
 }
 
+test "a mark that the wording disagrees with is kept, and only a weaker one is questioned" {
+  tab = open_tab("/statements")
+  paste(tab, "Spice", "Whey. May contain milk,\nlupin.")
+  tab.click("Accept milk: May contain milk")
+  tab.click(css(".word", text: "Whey"))
+  tab.click("May contain")
+  tab.click("Milk")
+  tab.click(css(".word", text: "lupin"))
+  tab.click("Contains")
+  tab.click("Lupin")
+  tab.reload()
+  expect tab.texts(css(".marks q")) == ["Whey", "milk", "lupin"]
+  expect tab.texts(css(".marks b")) == ["May contain milk", "May contain milk", "Contains lupin"]
+  expect tab.texts(css(".suggestions b")) == ["Contains milk"]
+}
+
 test "a statement needs some words and a name of its own" {
   tab = open_tab("/statements")
   tab.click("Paste a statement")
