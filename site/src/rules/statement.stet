@@ -32,6 +32,7 @@ pub Statement is Json
 
 pub fn Statement.new(text: Str) -> Statement {
   claim result.text == text and not result.is_read
+  claim result.marks.is_empty() and result.dismissed.is_empty()
 
   Statement { text, marks: [], dismissed: [], is_read: false }
 }
@@ -47,17 +48,45 @@ pub fn Statement.add_mark(edit self, mark: Mark) {
     if kept.certainty == :definite { @marks.has(kept) }
   }
 
-  claim @text == old @text and @is_read == old @is_read
+  claim every kept in old @marks {
+    @marks.has(kept) or mark == Mark { ..kept, certainty: :definite }
+  }
+
+  claim every it in @marks { it == mark or (old @marks).has(it) }
+  claim @text == old @text and @dismissed == old @dismissed and @is_read == old @is_read
 
   if @marks.has(Mark { ..mark, certainty: :definite }) { return }
   @remove_mark(Mark { ..mark, certainty: :possible })
   @marks.push(mark)
 }
 
-pub fn Statement.remove_mark(edit self, mark: Mark) { @marks.retain(other => other != mark) }
+pub fn Statement.remove_mark(edit self, mark: Mark) {
+  claim every it: Mark { @marks.has(it) == (it != mark and (old @marks).has(it)) }
+  claim @text == old @text and @dismissed == old @dismissed and @is_read == old @is_read
 
-pub fn Statement.dismiss(edit self, suggested: Mark) { @dismissed.push(suggested) }
+  @marks.retain(other => other != mark)
+}
 
-pub fn Statement.restore_dismissed(edit self) { @dismissed.clear() }
+pub fn Statement.dismiss(edit self, suggested: Mark) {
+  claim every it: Mark {
+    @dismissed.has(it) == (it == suggested or (old @dismissed).has(it))
+  }
 
-pub fn Statement.set_read(edit self, is_read: Bool) { @is_read = is_read }
+  claim @text == old @text and @marks == old @marks and @is_read == old @is_read
+
+  @dismissed.push(suggested)
+}
+
+pub fn Statement.restore_dismissed(edit self) {
+  claim @dismissed.is_empty()
+  claim @text == old @text and @marks == old @marks and @is_read == old @is_read
+
+  @dismissed.clear()
+}
+
+pub fn Statement.set_read(edit self, is_read: Bool) {
+  claim @is_read == is_read
+  claim @text == old @text and @marks == old @marks and @dismissed == old @dismissed
+
+  @is_read = is_read
+}
