@@ -108,7 +108,14 @@ pub fn Plant.find_named(self, name: Str) -> Id? {
   @items.keys().first_where(id => unicode.name_key(@name(id)) == wanted)
 }
 
+pub spec fn Plant.differs_only_at(self, before: Plant, changed: Id) -> Bool {
+  every id: Id { id == changed or @items.get(id) == before.items.get(id) }
+}
+
 pub fn Plant.add(edit self, name: Str, take body: Body) -> Id {
+  claim not (old @items).has(result) and @differs_only_at(old self, result)
+  claim @items.get(result) is some(item) and item.name == name and item.body == old body
+
   id = @next_id
   @next_id += 1
   @items[id] = Item { name, body }
@@ -116,29 +123,57 @@ pub fn Plant.add(edit self, name: Str, take body: Body) -> Id {
 }
 
 pub fn Plant.add_ingredient(edit self, name: Str, supplier: Str, text: Str) -> Id {
+  claim not (old @items).has(result) and @differs_only_at(old self, result)
+  claim @statement(result) is some(it) and it.text == text and not it.is_read
+
   @add(name, :ingredient(Ingredient { supplier, statement: Statement(text) }))
 }
 
 pub fn Plant.rename(edit self, id: Id, name: Str) {
+  claim @differs_only_at(old self, id)
+  claim @items.get(id)?.body == (old @items).get(id)?.body
+
   if edit @items.get(id) is some(item) { item.name = name }
 }
 
 pub fn Plant.change_ingredient(edit self, id: Id, change: fn(edit Ingredient)) {
+  claim @differs_only_at(old self, id) and @kind(id) == (old self).kind(id)
+
   if edit @items.get(id) is some(item) {
     if edit item.body is :ingredient(ingredient) { change(edit ingredient) }
   }
 }
 
 pub fn Plant.set_members(edit self, holder: Id, take members: List<Id>) {
+  claim @differs_only_at(old self, holder) and @kind(holder) == (old self).kind(holder)
+  claim if @items.get(holder) is some(item) and item.kind() != :ingredient {
+    item.members() == old members
+  }
+
   if edit @items.get(holder) is some(item) { item.set_members(members) }
+}
+
+// Whether this is the item that it was, with all its other members in their order.
+pub spec fn Item.is_without(self, removed: Id, was: Item) -> Bool {
+  @name == was.name
+    and @kind() == was.kind()
+    and @members() == was.members().filter(id => id != removed)
+    and (was.kind() != :ingredient or @body == was.body)
+}
+
+fn Item.take_out(edit self, removed: Id) {
+  claim @is_without(removed, old self)
+
+  @set_members(@members().filter(id => id != removed))
 }
 
 // It's also taken out of every recipe and fryer.
 pub fn Plant.remove(edit self, removed: Id) {
+  claim every id: Id { @items.has(id) == (id != removed and (old @items).has(id)) }
+  claim every id, item in @items { item.is_without(removed, (old @items)[id]) }
+
   @items.retain((id, _) => id != removed)
-  for holder in @holders(removed) {
-    @set_members(holder, @items[holder].members().filter(id => id != removed))
-  }
+  for _, edit item in @items { item.take_out(removed) }
 }
 
 // The items that a recipe or a fryer may have. Nothing can be part of itself, however indirectly.

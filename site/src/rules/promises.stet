@@ -68,3 +68,34 @@ pub proof fn ingredients_are_not_contact(entry: Entry, source: Id) {
     if it.source == source { it.sign() is :contains | :may_contain }
   }
 }
+
+fn without(plant: Plant, removed: Id) -> Plant {
+  var rest = plant
+  rest.remove(removed)
+  rest
+}
+
+// Deleting an item loses no allergen that had a way to the product without it.
+pub proof fn deleting_keeps_other_routes(
+  plant: Plant,
+  removed: Id,
+  source: Id,
+  mark: Mark,
+  route: [Id],
+  product: Id,
+  with_oil: Bool,
+) {
+  require without(plant, removed) returns _
+  require is_marked(plant, source, mark)
+  require is_route(plant, route, source, product, with_oil) and not route.has(removed)
+  claim is_marked(without(plant, removed), source, mark)
+  claim is_route(without(plant, removed), route, source, product, with_oil)
+
+  rest = without(plant, removed)
+  prove every holder: Id, member: Id {
+    if holder != removed and member != removed {
+      (if plant.recipe(holder).has(member) { rest.recipe(holder).has(member) })
+        and (if plant.fried_in(holder).has(member) { rest.fried_in(holder).has(member) })
+    }
+  }
+}
