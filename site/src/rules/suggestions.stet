@@ -20,6 +20,27 @@ data Lesson {
 // Lessons by their first stem.
 type Lessons = Map<Text, List<Lesson>>
 
+// A mark speaks for another of its allergen that it touches, unless it's the less certain one.
+pub spec fn speaks_for(mark: Mark, other: Mark) -> Bool {
+  mark.allergen == other.allergen
+    and mark.span.start < other.span.end
+    and other.span.start < mark.span.end
+    and not (mark.certainty == :possible and other.certainty == :definite)
+}
+
+// A suggestion is answered by a mark on any of its words, or by a dismissal of them all.
+pub spec fn is_answered(statement: Statement, suggested: Mark) -> Bool {
+  (any mark in statement.marks { speaks_for(mark, suggested) }) or any mark in statement.dismissed {
+    speaks_for(mark, suggested)
+      and mark.span.start <= suggested.span.start
+      and suggested.span.end <= mark.span.end
+  }
+}
+
+pub spec fn is_asked(open: [Suggestion], mark: Mark) -> Bool {
+  any it in open { it.mark == mark or speaks_for(it.mark, mark) }
+}
+
 // Has only the ingredients for which there's something to suggest.
 pub fn open_suggestions(plant: Plant) -> Map<Id, List<Suggestion>> {
   var lessons = common_lessons()
@@ -102,17 +123,20 @@ fn matches(lessons: Lessons, words: [Word]) -> List<Suggestion> {
 
 // Where matches overlap, a definite one wins, then a longer one, and then one of the reader's own.
 fn unanswered(statement: Statement, take found: List<Suggestion>) -> List<Suggestion> {
+  claim every it in old found { is_answered(statement, it.mark) or is_asked(result, it.mark) }
+  claim every it in result { not is_answered(statement, it.mark) }
+
   found.sort_by(
     it => (Int(it.mark.certainty), it.mark.span.start - it.mark.span.end, it.taught_by is none)
   )
   var kept = List<Suggestion>()
   for suggestion in found {
-    is_answered = statement.marks.any(mark => covers(mark, suggestion.mark))
+    is_covered = statement.marks.any(mark => covers(mark, suggestion.mark))
       or statement.dismissed.any(
         mark => covers(mark, suggestion.mark) and mark.span.includes(suggestion.mark.span)
       )
       or kept.any(other => covers(other.mark, suggestion.mark))
-    if not is_answered { kept.push(suggestion) }
+    if not is_covered { kept.push(suggestion) }
   }
 
   kept.sorted_by(it => it.mark.span.start)
