@@ -1,24 +1,12 @@
 // Suggests marks, going by those that the reader has made and by a short vocabulary.
-import ./allergens { Allergen, Certainty }
+import ./allergens { Certainty }
+import ./lessons { Lesson, Lessons, is_taught, knows, lessons_in, split_statements, stem }
 import ./plant { Id, Plant }
 import ./statement { Mark, Span, Statement }
-import ./vocabulary { common_words }
 import ./wording { Word }
 
 // `taught_by` is the ingredient in which the same phrase was marked, or none for a common word.
 pub data Suggestion { mark: Mark, taught_by: Id? }
-
-// A phrase to look for, and what it meant where it was marked.
-data Lesson {
-  stems: List<Text>,
-  allergen: Allergen,
-  certainty: Certainty = :definite,
-  was_hedged: Bool = false,
-  taught_by: Id? = none,
-}
-
-// Lessons by their first stem.
-type Lessons = Map<Text, List<Lesson>>
 
 // A mark speaks for another of its allergen that it touches, unless it's the less certain one.
 pub spec fn speaks_for(mark: Mark, other: Mark) -> Bool {
@@ -41,57 +29,61 @@ pub spec fn is_asked(open: [Suggestion], mark: Mark) -> Bool {
   any it in open { it.mark == mark or speaks_for(it.mark, mark) }
 }
 
+// Whether a common word, or a phrase that's marked anywhere in the plant, calls for this mark.
+pub spec fn is_called_for(plant: Plant, statement: Statement, mark: Mark) -> Bool {
+  any lesson: Lesson, at: Size {
+    is_taught(plant, lesson) and calls_for(lesson, wording.words(statement.text), at, mark)
+  }
+}
+
+// Whether the lesson's phrase begins at this word, and the mark is what it means there.
+spec fn calls_for(lesson: Lesson, words: [Word], at: Int, mark: Mark) -> Bool {
+  end = at + lesson.stems.size
+  0 <= at < end <= words.size
+    and words.map(word => stem(word.folded))[at..end] == lesson.stems
+    and mark.span.start == words[at].span.start
+    and mark.span.end == words[end - 1].span.end
+    and mark.allergen == lesson.allergen
+    and if words[at].is_hedged == lesson.was_hedged {
+      mark.certainty == lesson.certainty
+    } else {
+      (mark.certainty == :possible) == words[at].is_hedged
+    }
+}
+
+// Each mark that's called for in this item's statement is answered, or else is put to the reader.
+pub spec fn leaves_nothing_out(plant: Plant, suggested: Map<Id, List<Suggestion>>, id: Id) -> Bool {
+  statement = plant.statement(id) else return true
+  every mark: Mark {
+    if is_called_for(plant, statement, mark) and not is_answered(statement, mark) {
+      suggested.get(id) is some(open) and is_asked(open, mark)
+    }
+  }
+}
+
 // Has only the ingredients for which there's something to suggest.
 pub fn open_suggestions(plant: Plant) -> Map<Id, List<Suggestion>> {
-  var lessons = common_lessons()
-  var words_by_id = Map<Id, List<Word>>()
-  for id, _ in plant.items {
-    statement = plant.statement(id) else continue
-    words = wording.words(statement.text)
-    for mark in statement.marks { learn(edit lessons, mark, words, id) }
-    words_by_id[id] = words
+  claim every id: Id { leaves_nothing_out(plant, result, id) }
+  claim every id, open in result {
+    plant.statement(id) is some(statement)
+      and not open.is_empty()
+      and every it in open { not is_answered(statement, it.mark) }
   }
 
+  words_by_id = split_statements(plant)
+  lessons = lessons_in(plant, words_by_id)
   var open = Map<Id, List<Suggestion>>()
   for id, words in words_by_id {
+    invariant every done, _ in words_by_id {
+      _rest.has(done) or leaves_nothing_out(plant, open, done)
+    }
+
     statement = plant.statement(id) else continue
     suggestions = unanswered(statement, matches(lessons, words))
     if not suggestions.is_empty() { open[id] = suggestions }
   }
 
   open
-}
-
-// This lets "egg" and "eggs" match.
-fn stem(folded: Str) -> Text { folded.trim_suffix("s") }
-
-fn common_lessons() -> Lessons {
-  var lessons: Lessons = Map()
-  for allergen in Allergen.all {
-    for word in common_words(allergen).words() {
-      lessons.get_or_insert(stem(word), []).push(Lesson { stems: [stem(word)], allergen })
-    }
-  }
-
-  lessons
-}
-
-fn learn(edit lessons: Lessons, mark: Mark, words: [Word], source: Id) {
-  phrase = words.filter(word => word.span.overlaps(mark.span))
-  first = phrase.first() else return
-  lesson = Lesson {
-    stems: phrase.map(word => stem(word.folded)),
-    allergen: mark.allergen,
-    certainty: mark.certainty,
-    was_hedged: first.is_hedged,
-    taught_by: source,
-  }
-
-  edit known = lessons.get_or_insert(stem(first.folded), [])
-  is_known = known.any(
-    other => other.taught_by is not none and Lesson { ..other, taught_by: source } == lesson
-  )
-  if not is_known { known.push(lesson) }
 }
 
 // "Peanuts" is only possible after "may contain", but it's definite in a list of ingredients.
@@ -102,10 +94,37 @@ table certainty_here(taught: Certainty, was_hedged: Bool, is_hedged: Bool) -> Ce
 }
 
 fn matches(lessons: Lessons, words: [Word]) -> List<Suggestion> {
+  claim every lesson: Lesson, at: Size, mark: Mark {
+    if knows(lessons, lesson) and calls_for(lesson, words, at, mark) {
+      any it in result { it.mark == mark }
+    }
+  }
+
   stems = words.map(word => stem(word.folded))
   var found = List<Suggestion>()
   for at, word in words {
-    for lesson in (lessons.get(stems[at]) else continue) {
+    invariant every lesson: Lesson, start: Size, mark: Mark {
+      if start < at and knows(lessons, lesson) and calls_for(lesson, words, start, mark) {
+        any it in found { it.mark == mark }
+      }
+    }
+
+    known = lessons.get(stems[at]) else continue
+    for tried, lesson in known {
+      invariant every other: Lesson, start: Size, mark: Mark {
+        if start < at and knows(lessons, other) and calls_for(other, words, start, mark) {
+          any it in found { it.mark == mark }
+        }
+      }
+
+      invariant every mark: Mark {
+        every other in known[..tried] {
+          if calls_for(other, words, at, mark) {
+            any it in found { it.mark == mark }
+          }
+        }
+      }
+
       end = at + lesson.stems.size
       if end > words.size or stems[at..end] != lesson.stems { continue }
       mark = Mark {

@@ -1,3 +1,4 @@
+import ./allergens { Allergen }
 import ./sample { sample_plant }
 
 fn mark_phrase(edit plant: Plant, id: Id, phrase: Str, allergen: Allergen, certainty: Certainty) {
