@@ -3,8 +3,8 @@ import storage
 import text_search
 import extra/undo
 import widgets/toasts
+import ./rules/overview { Reading, reading_of, review_products }
 import ./rules/plant { Id, Plant }
-import ./rules/review { review }
 import ./rules/sample { sample_plant }
 import ./rules/statement { Statement }
 import ./rules/suggestions { open_suggestions }
@@ -24,8 +24,7 @@ pub live current = @saved.value
 pub live is_sample = @current == sample_plant()
 pub live is_damaged = @saved.is_unreadable
 pub live suggested = open_suggestions(@current)
-pub live doubted = Set.of(@suggested.keys())
-pub live reviews = Map.of(@current.ids(:product), id => (id, review(@current, id, @doubted)))
+pub live reviews = review_products(@current, @suggested)
 
 pub live ingredients =
   @current.ids(:ingredient).sorted_by(id => text_search.fold(@current.name(id)))
@@ -34,17 +33,7 @@ pub live to_read = @ingredients.filter(id => reading(id) != :done)
 pub live can_undo = @history.can_undo()
 pub live can_redo = @history.can_redo()
 
-pub table Reading | label: Str {
-  unread          | "Unread"
-  doubted         | "Check again"
-  done            | "Read"
-}
-
-// Returns none for anything but an ingredient.
-pub fn reading(id: Id) -> Reading? {
-  if not (try @current.statement(id)).is_read { return :unread }
-  if @doubted.has(id) { :doubted } else { :done }
-}
+pub fn reading(id: Id) -> Reading? { reading_of(@current, id, @suggested) }
 
 // Makes a change as one step that can be undone. Returns false if it wasn't made.
 pub fn change(make_change: fn(edit Plant)) -> ignorable Bool {

@@ -3,7 +3,7 @@ import icons { Icon }
 import router
 import text_search
 import ../rules/plant { Id }
-import ../workspace { Reading }
+import ../workspace
 import ./frame { Frame }
 import ./reader { Reader }
 import ./signs { ReadingBadge }

@@ -1,0 +1,79 @@
+// What an unanswered suggestion does, proved from the plant itself to the table and the badges.
+import ./allergens { Allergen }
+import ./lessons { Lesson, is_taught, stem }
+import ./overview { reading_of, review_products }
+import ./plant { Id, Plant }
+import ./statement { Mark, Statement }
+import ./suggestions { calls_for, is_answered, is_called_for, leaves_nothing_out, open_suggestions }
+import ./trace { reaches }
+import ./vocabulary { common_words }
+import ./wording
+
+// The statement isn't shown as read, and no product that it reaches is called clear of anything.
+spec fn is_held_back(plant: Plant, source: Id) -> Bool {
+  suggested = open_suggestions(plant)
+  reading_of(plant, source, suggested) != :done
+    and every product, review in review_products(plant, suggested) {
+      if reaches(plant, source, product, true) {
+        review.standing() == :incomplete
+          and every allergen: Allergen { not review.signs(allergen).has(:clear) }
+      }
+    }
+}
+
+pub proof fn unanswered_is_never_clear(plant: Plant, source: Id, mark: Mark) {
+  require open_suggestions(plant) returns _
+  require review_products(plant, open_suggestions(plant)) returns _
+  require plant.statement(source) is some(statement)
+    and is_called_for(plant, statement, mark)
+    and not is_answered(statement, mark)
+  claim is_held_back(plant, source)
+
+  prove leaves_nothing_out(plant, open_suggestions(plant), source)
+  prove open_suggestions(plant).has(source)
+}
+
+// A word such as "whey", outside a precaution, takes a definite answer of its own. No possible mark
+// or dismissal will do, nor one for another allergen, nor one on other words.
+pub proof fn a_listed_allergen_needs_a_definite_answer(
+  plant: Plant,
+  source: Id,
+  statement: Statement,
+  at: Size,
+  allergen: Allergen,
+) {
+  require open_suggestions(plant) returns _
+  require review_products(plant, open_suggestions(plant)) returns _
+  require plant.statement(source) == statement
+  require wording.words(statement.text) returns _
+  require wording.words(statement.text).get(at) is some(word)
+    and not word.is_hedged
+    and common_words(allergen).words().remaining().has(word.folded)
+    and every it in statement.marks + statement.dismissed {
+      it.certainty == :possible or it.allergen != allergen or not it.span.overlaps(word.span)
+    }
+
+  claim is_held_back(plant, source)
+
+  listed = wording.words(statement.text)[at]
+  lesson = Lesson { stems: [stem(listed.folded)], allergen }
+  mark = Mark { span: listed.span, allergen, certainty: :definite }
+  prove is_taught(plant, lesson)
+  prove calls_for(lesson, wording.words(statement.text), at, mark)
+  unanswered_is_never_clear(plant, source, mark)
+}
+
+fn after_dismissing(statement: Statement, suggested: Mark) -> Statement {
+  var answered = statement
+  answered.dismiss(suggested)
+  answered
+}
+
+// Dismissing answers nothing outside its phrase, for another allergen, or more certain than it was.
+pub proof fn dismissing_answers_no_more(statement: Statement, dismissed: Mark, other: Mark) {
+  require after_dismissing(statement, dismissed) returns _
+  require not dismissed.span.includes(other.span)
+    or other.allergen != dismissed.allergen
+    or (other.certainty == :definite and dismissed.certainty == :possible)
+  claim is_answered(after_dismissing(statement, dismissed), other) == is_answered(statement, other)
+}
