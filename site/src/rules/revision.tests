@@ -1,3 +1,5 @@
+import random
+
 fn marked_after(text: Str) -> List<Text> {
   var statement = Statement("Salt, milk powder, sugar")
   statement.add_mark(Mark {
@@ -15,8 +17,85 @@ expect marked_after("Salt, milk chocolate powder, sugar") == []
 expect marked_after("Salt, milk") == []
 expect marked_after("Salt") == []
 
-test "a mark only ever moves to the same phrase" (choices: List<u8>) {
+test "a mark moves to the same phrase whenever it's there, and never to another" (
+  choices: List<u8>,
+) {
   words = ["salt", "milk", "powder", "sugar"]
   text = choices.map(choice => words[choice % 4]).join(" ")
   expect marked_after(text).all(phrase => phrase == "milk powder")
+  expect marked_after(text).size == if text.contains("milk powder") { 1 } else { 0 }
+}
+
+// Revises a statement whose marks are written <so> if they're definite, and «so» if possible.
+fn revise(written: Str, text: Str) -> Text {
+  var plain = "", start = 0, marks = List<Mark>()
+  for char in written.chars {
+    match char {
+      '<' | '«' => start = plain.size
+      '>' | '»' => marks.push(Mark {
+        span: Span { start, end: plain.size },
+        allergen: :milk,
+        certainty: if char == '>' { :definite } else { :possible },
+      })
+      else => plain.push_char(char)
+    }
+  }
+
+  var statement = Statement(plain)
+  for mark in marks { statement.add_mark(mark) }
+  fresh = revised(statement, text)
+  var shown = "", done = 0
+  for mark in fresh.marks.sorted_by(it => it.span.start) {
+    phrase = fresh.phrase(mark.span)
+    shown += text[done..mark.span.start]
+    shown += if mark.certainty == :definite { "<{phrase}>" } else { "«{phrase}»" }
+    done = mark.span.end
+  }
+
+  shown + text[done..]
+}
+
+test "a mark follows its phrase when the list is reordered, or a similar one is added" {
+  expect revise("Salt, sugar, <quark>", "Quark, salt, sugar") == "<Quark>, salt, sugar"
+  expect revise("Salt, <milk powder>, sugar", "Salt, milk fat, milk powder, starch")
+    == "Salt, milk fat, <milk powder>, starch"
+}
+
+test "a mark doesn't jump to another copy of its phrase that was there before" {
+  expect revise("<Butter>, salt, cocoa butter", "Salt, cocoa butter") == "Salt, cocoa butter"
+  expect revise("<Butter>, salt, cocoa butter, oil", "Salt, cocoa butter, oil, butter")
+    == "Salt, cocoa butter, oil, <butter>"
+  expect revise("<Milk>, salt. May contain «milk»", "Salt. May contain milk")
+    == "Salt. May contain «milk»"
+}
+
+test "a dropped precaution doesn't leave its weaker mark on an ingredient that has moved" {
+  expect revise("<Quark>, salt. May contain «quark»", "Salt, quark") == "Salt, <quark>"
+}
+
+test "copies of a phrase that have all moved keep their own marks" {
+  expect revise(
+    "Salt, oil, corn, rice, <whey>, aroma («whey»)",
+    "Whey, aroma (whey), salt, oil, corn, rice",
+  ) == "<Whey>, aroma («whey»), salt, oil, corn, rice"
+}
+
+test "however a list is shuffled, cut or added to, each item that stays keeps its mark" (
+  seed: Int,
+) {
+  var rng = random.new(seed)
+  var items: List<Text> = [
+    "<milk powder>", "milk thistle", "«milk aroma»", "<crème fraîche>", "onion powder", "<quark>",
+    "salt",
+  ]
+  rng.shuffle(edit items)
+  was: List<Text> = items[rng.below(3)..]
+  rng.shuffle(edit items)
+  now = items[rng.below(3)..]
+  expect revise(was.join(", "), unmarked(now.join("; ")))
+    == now.map(item => if was.has(item) { item } else { unmarked(item) }).join("; ")
+}
+
+fn unmarked(written: Str) -> Text {
+  written.replace("<", "").replace(">", "").replace("«", "").replace("»", "")
 }

@@ -18,6 +18,18 @@ test "new wording keeps the marks that still apply, and has to be read again" {
   expect clear_count(tab, "Nacho triangles") == 0
 }
 
+test "a reordered statement loses no mark, and no allergen from the review" {
+  tab = open_tab("/statements/2")
+  tab.click("Edit Corn masa")
+  tab.type(
+    "The supplier's exact words",
+    "Wheat is milled on the same equipment. Whole white corn, lime.",
+  )
+  tab.click("Save")
+  expect tab.texts(css("mark")) == ["Wheat"]
+  expect row(tab, "Nacho triangles").contains("Gluten May,")
+}
+
 test "a new name or supplier leaves the statement read" {
   tab = open_tab(cheese_powder)
   tab.click("Edit Cheese powder")
