@@ -3,19 +3,96 @@ import diff
 import ./statement { Mark, Span, Statement }
 import ./wording { Word }
 
+// The words that a span touches.
+spec fn phrase_under(span: Span, words: [Word]) -> [Word] {
+  first = words.find_where(word => word.span.overlaps(span)) else return []
+  last = words.find_last_where(word => word.span.overlaps(span)) else return []
+  words[first..=last]
+}
+
+spec fn is_written_at(phrase: [Word], words: [Word], at: Int) -> Bool {
+  0 <= at
+    and at + phrase.size <= words.size
+    and every i in 0..phrase.size { words[at + i].folded == phrase[i].folded }
+}
+
+spec fn times_written(phrase: [Word], words: [Word]) -> Int {
+  range_list(0, words.size).count(at => is_written_at(phrase, words, at))
+}
+
+// Whether the phrase is written at least as often as it was, anywhere in the new wording.
+spec fn is_still_there(span: Span, before: [Word], after: [Word]) -> Bool {
+  phrase = phrase_under(span, before)
+  phrase.size > 0 and times_written(phrase, after) >= times_written(phrase, before)
+}
+
+spec fn is_same_phrase(was: Span, before: [Word], now: Span, after: [Word]) -> Bool {
+  phrase = phrase_under(was, before)
+  phrase.size > 0 and any at in 0..after.size {
+    is_written_at(phrase, after, at)
+      and now.start == after[at].span.start
+      and now.end == after[at + phrase.size - 1].span.end
+  }
+}
+
+spec fn is_carried(was: Mark, before: Str, now: Mark, after: Str) -> Bool {
+  now.allergen == was.allergen
+    and is_same_phrase(was.span, wording.words(before), now.span, wording.words(after))
+}
+
 // Keeps each mark whose phrase is still there, word for word. Dismissals aren't kept, since new
 // wording around a phrase can change what it means.
 pub fn revised(statement: Statement, text: Str) -> Statement {
   claim result.text == text
   claim if text == statement.text { result == statement } else { not result.is_read }
+  claim text == statement.text or result.dismissed.is_empty()
+
+  // No mark on an unchanged phrase is lost or weakened.
+  claim text == statement.text or every was in statement.marks {
+    if is_still_there(was.span, wording.words(statement.text), wording.words(text)) {
+      any now in result.marks {
+        is_carried(was, statement.text, now, text)
+          and (now.certainty == was.certainty or now.certainty == :definite)
+      }
+    }
+  }
+
+  // None is made up, or put on other words.
+  claim text == statement.text or every now in result.marks {
+    any was in statement.marks {
+      is_carried(was, statement.text, now, text) and now.certainty == was.certainty
+    }
+  }
 
   if text == statement.text { return statement }
   var fresh = Statement(text)
-  for mark in moved_marks(statement, text) { fresh.add_mark(mark) }
+  moved = moved_marks(statement, text)
+  for done, mark in moved {
+    invariant every it in moved[..done] {
+      fresh.marks.has(it) or fresh.marks.has(Mark { ..it, certainty: :definite })
+    }
+
+    fresh.add_mark(mark)
+  }
+
   fresh
 }
 
 fn moved_marks(statement: Statement, text: Str) -> List<Mark> {
+  claim every was in statement.marks {
+    if is_still_there(was.span, wording.words(statement.text), wording.words(text)) {
+      any now in result {
+        is_carried(was, statement.text, now, text) and now.certainty == was.certainty
+      }
+    }
+  }
+
+  claim every now in result {
+    any was in statement.marks {
+      is_carried(was, statement.text, now, text) and now.certainty == was.certainty
+    }
+  }
+
   (before, after) = (wording.words(statement.text), wording.words(text))
   places = aligned(before, after)
   statement.marks.filter_map(mark => Mark {
@@ -35,6 +112,12 @@ fn aligned(before: [Word], after: [Word]) -> List<Size?> {
 }
 
 fn moved_span(span: Span, before: [Word], after: [Word], places: [Size?]) -> Span? {
+  claim if result is some(moved) {
+    is_same_phrase(span, before, moved, after)
+  } else {
+    not is_still_there(span, before, after)
+  }
+
   first = try before.find_where(word => word.span.overlaps(span))
   last = try before.find_last_where(word => word.span.overlaps(span))
   phrase = before[first..=last]
@@ -55,6 +138,11 @@ fn moved_span(span: Span, before: [Word], after: [Word], places: [Size?]) -> Spa
 
 // The words at which the phrase begins.
 fn copies(phrase: [Word], words: [Word]) -> List<Size> {
+  claim result.size == times_written(phrase, words)
+  claim every at: Size {
+    result.has(at) == (at < words.size and is_written_at(phrase, words, at))
+  }
+
   var starts = List<Size>()
   for at in 0..words.size {
     if begins_with(words[at..], phrase) { starts.push(at) }
@@ -75,9 +163,18 @@ fn begins_with(words: [Word], phrase: [Word]) -> Bool {
 // Says which of a phrase's new copies the marked one has become. Those that stayed in order keep
 // their places, and the rest pair up in turn.
 fn paired(marked: Size, was: [Size], now: [Size], places: [Size?]) -> Size? {
+  claim if result is some(start) {
+    now.has(start)
+  } else {
+    now.size < was.size or not was.has(marked)
+  }
+
   var spare: List<Size> = copy now
   var moved = List<Size>()
-  for start in was {
+  for done, start in was {
+    invariant spare.size - moved.size == now.size - done
+    invariant if was[..done].has(marked) { moved.has(marked) }
+
     if places[start] is some(place) and spare.find(place) is some(at) {
       if start == marked { return place }
       spare.remove(at)

@@ -5,7 +5,14 @@ import ./allergens { Allergen, Certainty }
 // A stretch of a statement's text, in bytes.
 pub data Span is Json { start: Size, end: Size }
 
-pub fn Span.overlaps(self, other: Span) -> Bool { @start < other.end and other.start < @end }
+pub fn Span.overlaps(self, other: Span) -> Bool {
+  // The claims about phrases all rest on this one.
+  claim if @start < @end and other.start < other.end {
+    result == (max(@start, other.start) < min(@end, other.end))
+  }
+
+  @start < other.end and other.start < @end
+}
 
 pub fn Span.includes(self, other: Span) -> Bool { @start <= other.start and other.end <= @end }
 
