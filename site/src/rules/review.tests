@@ -1,3 +1,4 @@
+import ./model { steps_from }
 import ./plants { add_read, tangled_plant }
 
 fn milk_signs(plant: Plant, product: Id) -> List<Sign> {
@@ -36,24 +37,6 @@ test "a product isn't clear with no recipe, an empty seasoning or a doubted ingr
   expect review(plant, plain, Set.of([corn])).signs(:milk) == [:unknown]
 }
 
-// A slow model, which spreads an ingredient forward until nothing changes.
-fn spread(plant: Plant, source: Id, with_oil: Bool) -> Set<Id> {
-  var touched = Set.of([source])
-  for _ in 0..plant.items.size {
-    for id, item in plant.items {
-      is_fryer = item.kind() == :fryer
-      if is_fryer and not with_oil { continue }
-      if not item.members().any(member => touched.has(member)) { continue }
-      touched.add(id)
-      if is_fryer {
-        for member in item.members() { touched.add(member) }
-      }
-    }
-  }
-
-  touched
-}
-
 test "the signs agree with a model that spreads each ingredient forward" (links: List<(u8, u8)>) {
   plant = tangled_plant(links)
   (whey, flavoring, unread) = (1, 2, 4)
@@ -63,15 +46,15 @@ test "the signs agree with a model that spreads each ingredient forward" (links:
       (whey, Sign.contains, Sign.oil),
       (flavoring, Sign.may_contain, Sign.may_oil),
     ] {
-      if spread(plant, source, false).has(product) {
+      if steps_from(plant, source, false).has(product) {
         expected.push(deliberate)
-      } else if spread(plant, source, true).has(product) {
+      } else if steps_from(plant, source, true).has(product) {
         expected.push(contact)
       }
     }
 
     if expected.is_empty() {
-      expected.push(if spread(plant, unread, true).has(product) { :unknown } else { :clear })
+      expected.push(if steps_from(plant, unread, true).has(product) { :unknown } else { :clear })
     }
 
     expect milk_signs(plant, product) == expected

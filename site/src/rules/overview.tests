@@ -1,0 +1,42 @@
+import ./allergens { Allergen }
+import ./model
+import ./plants { generated_plant }
+import ./suggestions { open_suggestions }
+
+test "the suggestions, the badges and the signs agree with the model" (seed: Int) {
+  plant = generated_plant(seed)
+  suggested = open_suggestions(plant)
+  for id in plant.ids(:ingredient) {
+    open: List<Suggestion> = suggested.get(id) else []
+    expect Set.of(open.map(it => it.mark)) == model.suggested(plant, id)
+    expect open.size == model.suggested(plant, id).size
+    expect reading_of(plant, id, suggested)?.label == model.badge(plant, id)
+  }
+
+  reviews = review_products(plant, suggested)
+  for id, verdict in model.verdicts(plant) {
+    expect reviews[id].standing().label == verdict.status()
+    for allergen in Allergen.all {
+      expect reviews[id].signs(allergen).map(it => it.short).join(" ") == verdict.entry(allergen)
+    }
+  }
+}
+
+test "a few generated plants are enough to meet every badge, status and sign" {
+  var seen = Set<Text>()
+  for seed in 0..20 {
+    plant = generated_plant(seed)
+    for id in plant.ids(:ingredient) { seen.add(model.badge(plant, id)) }
+    for _, verdict in model.verdicts(plant) {
+      seen.add(verdict.status())
+      for allergen in Allergen.all { seen.add(verdict.entry(allergen)) }
+    }
+  }
+
+  for wanted in [
+    "Unread", "Check again", "Read", "Review incomplete", "Allergens found", "Clear of all 14",
+    "Contains", "Oil", "May", "Oil?", "Contains May", "?", "Clear",
+  ] {
+    expect seen.has(wanted)
+  }
+}
