@@ -1,4 +1,8 @@
 import test_tabs { css, open_tab }
+import ../rules/allergens { Certainty }
+import ../rules/model
+import ../rules/plants { generated_plant }
+import ./reading_back { open_plant }
 
 with test_tabs
 
@@ -48,4 +52,26 @@ test "a highlight's tag names its allergen, with a question mark if it's only po
   (entry, tag) = each(("Peanut in Party mix", "Peanut"), ("Sesame in Party mix", "Sesame?"))
   tab.click(entry)
   expect tab.attribute(css(".tag"), "data-words") == tag
+}
+
+test "a generated plant's entry opens each phrase that it rests on, and each gap" (seed: Int) {
+  set_time_limit(120s)
+  plant = generated_plant(seed)
+  verdicts = model.verdicts(plant)
+  product = verdicts.keys().max_by(id => verdicts[id].cited.size) else panic("it has products")
+  verdict = verdicts[product]
+  allergen = verdict.cited.first()?.mark.allergen else :milk
+  cited = verdict.cited.filter(it => it.mark.allergen == allergen)
+
+  tab = open_plant(plant)
+  tab.click("{allergen.label} in {plant.name(product)}")
+  sources = plant.ids(:ingredient).filter(id => cited.any(it => it.source == id))
+  expect tab.texts(css(".cited h3")).sorted() == plant.names(sources).sorted()
+  expect tab.texts(css(".gap h3")).sorted() == plant.names(verdict.gaps).sorted()
+  for certainty in Certainty.all {
+    phrases = cited
+      .filter(it => it.mark.certainty == certainty)
+      .filter_map(it => "{(try plant.statement(it.source)).phrase(it.mark.span)}")
+    expect tab.texts(css(".cited .mark-{certainty.name}")).sorted() == phrases.sorted()
+  }
 }

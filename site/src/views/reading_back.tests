@@ -1,6 +1,15 @@
 // Reads the review table back, for the tests of every screen.
-import test_tabs { BrowserTab, css, in_row }
+import json
+import test_tabs { BrowserTab, css, in_row, open_tab }
 import ../rules/allergens { Allergen }
+import ../rules/plant { Plant }
+
+pub fn open_plant(plant: Plant) -> BrowserTab {
+  tab = open_tab("/")
+  tab.store(:unsent, "plant", json.encode(plant))
+  tab.reload()
+  tab
+}
 
 // The entries in a product's row that aren't clear, as in "Milk Contains, Soy May".
 pub fn row(tab: BrowserTab, product: Str) -> Text {

@@ -1,6 +1,10 @@
 import csv
-import test_tabs { css, in_row, open_tab }
-import ./reading_back { clear_count, row }
+import test_tabs { BrowserTab, css, in_row, open_tab }
+import ../rules/model
+import ../rules/plant { Plant }
+import ../rules/plants { generated_plant }
+import ../rules/report { expect_models_rows }
+import ./reading_back { clear_count, open_plant, row }
 
 with test_tabs
 
@@ -91,4 +95,45 @@ test "the download has each finding's route, supplier and whole statement" {
     supplier: "Red Clay Farms",
     words: "Blanched peanuts. May contain traces of tree nuts.",
   })
+}
+
+// Each row that's drawn, as its product, its status and its fourteen entries.
+fn drawn_rows(tab: BrowserTab) -> List<List<Text>> {
+  (names, statuses) = (tab.texts(css(".matrix strong")), tab.texts(css(".matrix small")))
+  entries = tab.texts(css(".entry"))
+  expect statuses.size == names.size and entries.size == 14 * names.size
+  List.filled_by(names.size, at => [names[at], statuses[at]] + entries[14 * at..14 * at + 14])
+}
+
+fn models_table(plant: Plant) -> List<List<Text>> {
+  model.verdicts(plant).map((id, verdict) => {
+    [plant.items[id].name, verdict.status()] + Allergen.all.map(allergen => verdict.entry(allergen))
+  })
+}
+
+test "a generated plant's table, download and badges are as the model says" (seed: Int) {
+  set_time_limit(120s)
+  plant = generated_plant(seed)
+  tab = open_plant(plant)
+  expect drawn_rows(tab) == models_table(plant)
+  tab.click("Download findings")
+  expect_models_rows(plant, tab.downloads()[0].text())
+
+  tab.click("Statements")
+  listed = tab.texts(css(".shelf nav strong")).filter_map(name => plant.find_named(name))
+  expect listed.sorted() == plant.ids(:ingredient)
+  expect tab.texts(css(".shelf nav .badge")) == listed.map(id => model.badge(plant, id))
+}
+
+test "each product keeps its entries when a table is sorted and paged, and all are downloaded" {
+  set_time_limit(120s)
+  plant = generated_plant(each(1, 2), products: data_table.Query {}.page_size + 3)
+  tab = open_plant(plant)
+  tab.click(css("th button"))
+  first_page = drawn_rows(tab)
+  tab.click("Next page")
+  drawn = first_page + drawn_rows(tab)
+  expect drawn != models_table(plant) and drawn.sorted() == models_table(plant).sorted()
+  tab.click("Download findings")
+  expect_models_rows(plant, tab.downloads()[0].text())
 }
