@@ -77,11 +77,19 @@ pub fn Plant.statement(self, id: Id) -> read Statement? { (try @ingredient(id)).
 
 // What's put into a seasoning or a product on purpose. Anything else has no recipe.
 pub fn Plant.recipe(self, id: Id) -> [Id] {
+  claim if @kind(id) is some(:seasoning | :product) {
+    result == @items[id].members()
+  } else {
+    result.is_empty()
+  }
+
   item = @items.get(id) else return []
   if item.body is :seasoning(parts) | :product(parts) { parts } else { [] }
 }
 
 pub fn Plant.fried_in(self, fryer: Id) -> [Id] {
+  claim if @kind(fryer) == :fryer { result == @items[fryer].members() } else { result.is_empty() }
+
   item = @items.get(fryer) else return []
   if item.body is :fryer(products) { products } else { [] }
 }

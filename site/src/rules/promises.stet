@@ -26,6 +26,37 @@ pub proof fn unread_is_never_clear(entry: Entry, source: Id) {
   claim not entry.is_called_clear()
 }
 
+// Nor is it clear while it, or a seasoning or a product that reaches it, has no recipe.
+pub proof fn no_recipe_is_never_clear(entry: Entry, source: Id) {
+  require review(entry.plant, entry.product, entry.doubted) returns _
+  require reaches(entry.plant, source, entry.product, true)
+  require entry.plant.items.get(source) is some(item)
+    and item.body is :seasoning(parts) | :product(parts)
+    and parts.is_empty()
+  claim not entry.is_called_clear()
+}
+
+// A table that never said "Clear" would keep the other promises.
+pub proof fn what_is_clear_says_so(entry: Entry) {
+  require review(entry.plant, entry.product, entry.doubted) returns _
+  require every id: Id {
+    if reaches(entry.plant, id, entry.product, true) { entry.is_harmless(id) }
+  }
+
+  claim entry.shows(:clear)
+}
+
+spec fn Entry.is_harmless(self, id: Id) -> Bool {
+  item = @plant.items.get(id) else return false
+  match item.body {
+    :ingredient(it) => it.statement.is_read
+      and not @doubted.has(id)
+      and every mark in it.statement.marks { mark.allergen != @allergen }
+    :seasoning(parts) | :product(parts) => not parts.is_empty()
+    :fryer(_) => true
+  }
+}
+
 // Nobody with an allergy is told that a product is clear when a marked phrase can reach it.
 pub proof fn marked_is_never_clear(entry: Entry, source: Id, mark: Mark) {
   require review(entry.plant, entry.product, entry.doubted) returns _
