@@ -1,9 +1,14 @@
 import calls { CallError }
+import widgets/dialog
+import ./rules/plant { Plant }
 import ./views/frame { Frame }
 import ./views/recipes_screen
 import ./views/review_screen
 import ./views/statements_screen
 import ./views/trails_screen
+
+// An item takes its allergens with it, so no handler deletes one without a yes.
+claim before Plant.remove(_, _) { dialog.confirm returned true }
 
 view NoSuchScreen(error: CallError) at else in Frame {
   <title>"Not found · Allergen Trail"</title>

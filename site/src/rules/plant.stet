@@ -140,6 +140,7 @@ pub fn Plant.add_ingredient(edit self, name: Str, supplier: Str, text: Str) -> I
 pub fn Plant.rename(edit self, id: Id, name: Str) {
   claim @differs_only_at(old self, id)
   claim @items.get(id)?.body == (old @items).get(id)?.body
+  claim if @items.get(id) is some(item) { item.name == name }
 
   if edit @items.get(id) is some(item) { item.name = name }
 }
