@@ -1,5 +1,6 @@
 import ./allergens { Allergen }
 import ./sample { sample_plant }
+import ./vocabulary { common_words }
 
 fn mark_phrase(edit plant: Plant, id: Id, phrase: Str, allergen: Allergen, certainty: Certainty) {
   plant.change_ingredient(id, it => {
@@ -129,4 +130,17 @@ test "a precaution stays in its bracket, though the word before it could lead up
 
 test "a question mark ends a precaution's sentence" {
   expect pasted("May contain soy?{each(" ", "\n")}whey") == ("whey", "soy")
+}
+
+// The proofs take the words as they're split, folded and stemmed, so this starts from the text.
+test "each common word is found in any case, as a plural, and next to any punctuation" {
+  between = each(" ", ",", "/", "-", "&", "*", "_", "(", "]", ":", "\t", "\r\n", "\u{a0}", "–", "“")
+  for allergen in Allergen.all {
+    for word in common_words(allergen).words() {
+      for written in ["{word}", word.upper_ascii(), "{word.trim_suffix("s")}s"] {
+        expect suggested(plant_of(["Salé{between}{written}{between}oil"]), 1)
+          .has("{written}: Contains {allergen.label.lower_ascii()}")
+      }
+    }
+  }
 }

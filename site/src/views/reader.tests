@@ -152,3 +152,27 @@ test "the outline has a line for each item" {
   expect tab.texts(css(".line"))
     == ["High oleic sunflower oil,", "antioxidant (", "rosemary extract)."]
 }
+
+test "Dismiss and Remove leave a phrase's other allergen, and its other copies" {
+  tab = open_tab("/statements")
+  paste(tab, "Stock", "Shellfish. May contain shellfish.")
+  tab.click("Dismiss shellfish: May contain molluscs")
+  expect tab.texts(css(".suggestions b"))
+    == ["Contains crustaceans", "Contains molluscs", "May contain crustaceans"]
+  tab.click("Accept shellfish: May contain crustaceans")
+  tab.click("Accept Shellfish: Contains molluscs")
+  tab.click("Accept Shellfish: Contains crustaceans")
+  tab.click("Remove Shellfish: Contains crustaceans")
+  expect tab.texts(css(".marks b")) == ["Contains molluscs", "May contain crustaceans"]
+}
+
+test "a dismissed May contain is asked again once the phrase is marked Contains elsewhere" {
+  tab = open_tab("/statements")
+  tab.click("Dismiss yeast extract: May contain gluten")
+  tab.visit("/statements/5")
+  tab.click(css(".word", text: "yeast"))
+  tab.click("Add the word after")
+  tab.click("Gluten")
+  tab.visit("/statements/6")
+  expect tab.is_visible("Accept yeast extract: Contains gluten")
+}
