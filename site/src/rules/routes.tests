@@ -30,3 +30,17 @@ test "thirty products that all share six fryers give their first routes at once"
   for number in 0..6 { _ = plant.add("Fryer {number}", :fryer(snacks)) }
   expect routes(plant, salt, snacks[0], true, 3).map(it => it.way) == [:recipe, :oil, :oil]
 }
+
+test "no route by recipes is left out for one through oil" (links: List<(u8, u8)>) {
+  plant = tangled_plant(links)
+  (salt, snack, limit) = (3, 9, each(2, 4))
+  all = every_route(plant, [salt], snack)
+  deliberate = all.filter(stops => not stops.any(id => plant.kind(id) == :fryer))
+  listed = recipes_first(plant, salt, snack, limit)
+  expect Set.of(listed.map(it => it.stops)).size == min(limit, all.size)
+  for at, route in listed {
+    expect all.has(route.stops)
+    expect (route.way == :recipe) == deliberate.has(route.stops)
+    expect (route.way == :recipe) == (at < deliberate.size)
+  }
+}

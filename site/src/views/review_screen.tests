@@ -29,6 +29,15 @@ test "a product with an unread ingredient shows what's known, and nothing as cle
   expect tab.texts(in_row("Barbecue popcorn", css("small"))) == ["Review incomplete"]
 }
 
+test "a screen reader is told each of an entry's signs" {
+  (entry, told) = each(
+    ("Gluten in Party mix", "Contains, May contain, Possible contact through shared oil"),
+    ("Egg in Barbecue popcorn", "Not known yet"),
+    ("Egg in Salted popcorn", "Clear"),
+  )
+  expect open_tab("/").attribute(entry, "aria-description") == told
+}
+
 test "a search leaves each product with its own entries" {
   tab = open_tab("/")
   tab.type("Find a product", "salt")
