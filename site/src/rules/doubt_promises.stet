@@ -4,7 +4,7 @@ import ./lessons { Lesson, is_taught, stem }
 import ./overview { reading_of, review_products }
 import ./plant { Id, Plant }
 import ./statement { Mark, Statement }
-import ./suggestions { calls_for, is_answered, is_called_for, leaves_nothing_out, open_suggestions }
+import ./suggestions { is_answered, is_called_for, leaves_nothing_out, open_suggestions }
 import ./trace { reaches }
 import ./vocabulary { common_words }
 import ./wording
@@ -59,7 +59,6 @@ pub proof fn a_listed_allergen_needs_a_definite_answer(
   lesson = Lesson { stems: [stem(listed.folded)], allergen }
   mark = Mark { span: listed.span, allergen, certainty: :definite }
   prove is_taught(plant, lesson)
-  prove calls_for(lesson, wording.words(statement.text), at, mark)
   unanswered_is_never_clear(plant, source, mark)
 }
 

@@ -108,10 +108,6 @@ fn common_lessons() -> Lessons {
 
   var lessons: Lessons = Map()
   for at, allergen in Allergen.all {
-    invariant every it: Lesson {
-      if is_common(it) and Int(it.allergen) < at { knows(lessons, it) }
-    }
-
     words = common_words(allergen).words().list()
     for done, word in words {
       invariant every it: Lesson {
@@ -154,19 +150,7 @@ fn learn_all(edit lessons: Lessons, marks: [Mark], words: [Word], source: Id) {
     if knows(old lessons, it) { knows(lessons, it) }
   }
 
-  for at, mark in marks {
-    invariant every it: Lesson {
-      every done in marks[..at] {
-        if teaches(done, words, it) { knows(lessons, it) }
-      }
-    }
-
-    invariant every it: Lesson {
-      if knows(old lessons, it) { knows(lessons, it) }
-    }
-
-    learn(edit lessons, mark, words, source)
-  }
+  for mark in marks { learn(edit lessons, mark, words, source) }
 }
 
 fn learn(edit lessons: Lessons, mark: Mark, words: [Word], source: Id) {

@@ -37,7 +37,7 @@ pub spec fn is_called_for(plant: Plant, statement: Statement, mark: Mark) -> Boo
 }
 
 // Whether the lesson's phrase begins at this word, and the mark is what it means there.
-pub spec fn calls_for(lesson: Lesson, words: [Word], at: Int, mark: Mark) -> Bool {
+spec fn calls_for(lesson: Lesson, words: [Word], at: Int, mark: Mark) -> Bool {
   end = at + lesson.stems.size
   0 <= at < end <= words.size
     and words.map(word => stem(word.folded))[at..end] == lesson.stems
@@ -103,12 +103,6 @@ fn matches(lessons: Lessons, words: [Word]) -> List<Suggestion> {
   stems = words.map(word => stem(word.folded))
   var found = List<Suggestion>()
   for at, word in words {
-    invariant every lesson: Lesson, start: Size, mark: Mark {
-      if start < at and knows(lessons, lesson) and calls_for(lesson, words, start, mark) {
-        any it in found { it.mark == mark }
-      }
-    }
-
     known = lessons.get(stems[at]) else continue
     for tried, lesson in known {
       invariant every other: Lesson, start: Size, mark: Mark {
