@@ -20,16 +20,39 @@ Serve that folder at the top of a site, with index.html for any path that isn't 
 
 ## The rules, and what's proved
 
-These are proved of the code that works out the table, for every plant and for routes of any length ([promises.stet](site/src/rules/promises.stet)).
+Each proof covers every plant, and routes of any length, for calls that return. That they do return is only tested.
 
-- **Unread is never clear.** No product is called clear while an unread ingredient can reach it, even if only through oil. Nor is it clear of an allergen whose mark can reach it.
+### The table ([promises.stet](site/src/rules/promises.stet))
+
+- **Unread is never clear.** No product is called clear while an unread ingredient or a missing recipe can reach it, even if only through oil. Nor is it clear of an allergen whose mark can reach it. If all that reaches it is read, has its recipe and has no mark for an allergen, that entry does say "Clear".
 - **Oil is kept distinct from ingredients.** "Contains" and "May contain" need a route made of recipes alone, and an ingredient that has such a route is never reported as mere contact.
 - **Possible never weakens definite.** A definite mark that reaches a product shows as definite, whatever else is marked.
 - **Every finding cites a phrase** that's marked with that allergen and that certainty, in an ingredient that has a real route to the product.
 
-It's also proved that every mark lies within its statement's text, that adding a mark never removes a definite one, and that revising a statement's wording makes it unread.
+These stop at the signs that are worked out. Drawing them and writing the CSV are only tested.
 
-The proofs are about calls that return. The rest is only tested: that the tracing finishes, finding suggestions (and so which statements need a second look), noticing precautionary wording, moving marks to new wording, listing the routes behind an entry, the map, the CSV, saving, undo, and all that the page draws. The table's signs and the lists of routes are compared with slow models on generated plants, and page tests read the sample's results back. Generated statements test that wrapping a line after a comma or before a small letter changes no suggestion, and that a precaution stays within its sentence, paragraph and bracket.
+### Suggestions ([suggestions.stet](site/src/rules/suggestions.stet), [doubt_promises.stet](site/src/rules/doubt_promises.stet))
+
+- **None is left out.** Wherever a statement has a word from the vocabulary, or a phrase that's marked anywhere, it has been answered, or a suggestion of that allergen is open there and is at least as certain. Nothing that has been answered is suggested.
+- **An unanswered suggestion counts as unread.** Its statement doesn't say "Read", and no product that it reaches is called clear of anything.
+- **A possible mark never answers a definite suggestion,** and nor does a dismissed "May contain".
+
+These take the words as they're split, made lower case and singular, and judged to be in a precaution or not. Those jobs are only tested. So is that nothing else is suggested, and that the page passes the suggestions on to the table.
+
+### Changes ([statement.stet](site/src/rules/statement.stet), [plant.stet](site/src/rules/plant.stet), [revision.stet](site/src/rules/revision.stet))
+
+- **Marks.** Every mark lies within its statement's text. Removing one removes no other. Adding one removes no other either, except that "Contains" replaces "May contain" for the same words and allergen.
+- **Dismissing** changes no mark, and answers nothing outside its phrase or for another allergen.
+- **Deleting an item** leaves every other statement as it was, and every recipe and fryer with all its other members, so no route is lost that didn't pass through it. Adding or changing an item changes no other. Delete always asks first, given that pages behave as Stet's model of them says.
+- **Revising a statement** makes it unread, and drops its dismissals. If a marked phrase is written at least as often as before, in any order, a copy of it keeps that allergen and is at least as certain. Every mark that's kept was on the same words before, apart from case, accents and punctuation.
+
+Where a phrase is written twice, which copy keeps a mark is a guess that's only tested, so check it as you read the new wording. It's also only tested that each button makes the right change to the right item.
+
+### What's only tested
+
+On generated plants, the suggestions, the badges, the drawn table, the phrases that an entry opens and the CSV are compared with a slow model ([model.tests](site/src/rules/model.tests)). The map's signs and the lists of routes are compared with models too, but are read from the page only for fixed plants. Generated statements test that wrapping a line after a comma or before a small letter changes no suggestion, and that a precaution stays within its sentence, paragraph and bracket. Saving, backups, undo, two tabs at once and the rest of what's drawn have example tests.
+
+A saved plant or a backup is checked each time that it's opened, and refused if a mark is outside its text, or a recipe is circular or has a wrong member.
 
 "Clear" means that every statement was read and no mark reaches the product. It's only as good as that reading, and it knows nothing of contact other than shared oil.
 
@@ -51,6 +74,7 @@ So expect "Contains" after a bullet that ends with a period, or where a line in 
 - A product or a seasoning with no recipe stops a product from being clear, as an unread statement does.
 - Suggestions come from your own marks and a short English vocabulary, and aren't findings until you accept them. They don't understand "cocoa butter" or "gluten-free", so dismiss those. Their certainty follows the wording: a phrase marked after "may contain" is suggested as definite in a list of ingredients.
 - If a new mark raises a suggestion in a statement that was read, that one says "Check again", and counts as unread until you answer.
+- When wording is revised, a mark follows its phrase wherever that moves. A marked ingredient is looked for among the ingredients first, and a marked precaution among the precautions.
 
 ## The code
 
