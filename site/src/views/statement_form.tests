@@ -1,9 +1,16 @@
-import test_tabs { css, open_tab }
+import test_tabs { BrowserTab, css, open_tab }
 import ./reading_back { clear_count, row }
 
 with test_tabs
 
 const cheese_powder = "/statements/1"
+const sea_salt = "/statements/9"
+
+fn reword(tab: BrowserTab, text: Str) {
+  tab.click("Edit Sea salt")
+  tab.type("The supplier's exact words", text)
+  tab.click("Save")
+}
 
 test "new wording keeps the marks that still apply, and has to be read again" {
   tab = open_tab(cheese_powder)
@@ -50,4 +57,18 @@ test "deleting an ingredient says where it's used, and can be undone" {
   expect row(tab, "Nacho triangles") == "Gluten May, Celery May"
   tab.click("Undo")
   expect row(tab, "Nacho triangles").starts_with("Milk Contains")
+}
+
+test "a marked phrase that's an ingredient in the new wording is asked about, if no mark says so" {
+  tab = open_tab(sea_salt)
+  reword(tab, each("Salt. May contain filberts.", "Filberts, salt, aroma (filbert type)."))
+  tab.click(css(".word", showing: "ilberts"))
+  tab.click("Tree nuts")
+  reword(tab, "Salt, aroma, filberts.")
+  tab.reload()
+  expect tab.texts(css(".suggestions b")) == ["Contains tree nuts"]
+  expect tab.is_disabled("Mark as read")
+  tab.click("Accept filberts: Contains tree nuts")
+  tab.click("Mark as read")
+  expect row(tab, "Salted popcorn") == "Tree nuts Contains"
 }
