@@ -1,10 +1,11 @@
 // What an unanswered suggestion does, proved from the plant itself to the table and the badges.
 import ./allergens { Allergen }
-import ./lessons { Lesson, is_taught, stem }
+import ./lessons { Lesson, is_taught, stem, teaches }
 import ./overview { reading_of, review_products }
 import ./plant { Id, Plant }
+import ./revision { revised }
 import ./statement { Mark, Statement }
-import ./suggestions { is_answered, is_called_for, leaves_nothing_out, open_suggestions }
+import ./suggestions { calls_for, is_answered, is_called_for, leaves_nothing_out, open_suggestions }
 import ./trace { reaches }
 import ./vocabulary { common_words }
 import ./wording
@@ -59,6 +60,29 @@ pub proof fn a_listed_allergen_needs_a_definite_answer(
   lesson = Lesson { stems: [stem(listed.folded)], allergen }
   mark = Mark { span: listed.span, allergen, certainty: :definite }
   prove is_taught(plant, lesson)
+  unanswered_is_never_clear(plant, source, mark)
+}
+
+// What an old mark calls for in the new wording has to be answered, whatever became of that mark.
+// So a precaution that has turned into an ingredient can't stay "May contain" unasked.
+pub proof fn revising_forgets_no_lesson(
+  before: Statement,
+  text: Str,
+  plant: Plant,
+  source: Id,
+  lesson: Lesson,
+  at: Size,
+  mark: Mark,
+) {
+  require open_suggestions(plant) returns _
+  require review_products(plant, open_suggestions(plant)) returns _
+  require revised(before, text) returns _
+  require text != before.text and plant.statement(source) == revised(before, text)
+  require any was in before.marks { teaches(was, wording.words(before.text), lesson) }
+  require calls_for(lesson, wording.words(text), at, mark)
+  require not is_answered(revised(before, text), mark)
+  claim is_held_back(plant, source)
+
   unanswered_is_never_clear(plant, source, mark)
 }
 

@@ -41,7 +41,7 @@ spec fn names(word: Str, allergen: Allergen, lesson: Lesson) -> Bool {
     and not lesson.was_hedged
 }
 
-spec fn teaches(mark: Mark, words: [Word], lesson: Lesson) -> Bool {
+pub spec fn teaches(mark: Mark, words: [Word], lesson: Lesson) -> Bool {
   phrase = words.filter(word => word.span.overlaps(mark.span))
   phrase.size > 0
     and lesson.stems == phrase.map(word => stem(word.folded))

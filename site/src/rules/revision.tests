@@ -1,4 +1,7 @@
 import random
+import ./allergens { Allergen, Certainty }
+import ./plant { Ingredient, Plant }
+import ./suggestions { open_suggestions }
 
 fn marked_after(text: Str) -> List<Text> {
   var statement = Statement("Salt, milk powder, sugar")
@@ -98,4 +101,50 @@ test "however a list is shuffled, cut or added to, each item that stays keeps it
 
 fn unmarked(written: Str) -> Text {
   written.replace("<", "").replace(">", "").replace("«", "").replace("»", "")
+}
+
+// What's suggested for the last of these statements, in a plant that has no others.
+fn suggested_for_last(statements: [Statement]) -> Set<Mark> {
+  var plant = Plant()
+  ids = statements.map(statement => plant.add("Name", :ingredient(Ingredient {
+    supplier: "",
+    statement,
+  })))
+
+  suggested = open_suggestions(plant)
+  Set.of((suggested.get(ids[ids.size - 1]) else return Set()).map(it => it.mark))
+}
+
+fn drawn_wording(edit rng: random.Rng) -> Text {
+  var text = ""
+  for _ in 0..=rng.below(6) {
+    text += ["", "", "may contain "][rng.below(3)]
+    text += ["quark", "Filberts", "filbert", "whey"][rng.below(4)]
+    text += [", ", ". "][rng.below(2)]
+  }
+
+  text
+}
+
+test "a revision asks all that a fresh paste would, unless a kept mark answers it" (seed: Int) {
+  var rng = random.new(seed)
+  var before = Statement(drawn_wording(edit rng))
+  for word in wording.words(before.text) {
+    if rng.below(2) == 0 { continue }
+    (allergen, certainty) = (Allergen.all[rng.below(2)], Certainty.all[rng.below(2)])
+    before.add_mark(Mark { span: word.span, allergen, certainty })
+  }
+
+  text = "Salt, {drawn_wording(edit rng)}"
+  once = revised(before, text)
+
+  // She may put a slip right before she answers anything.
+  for after in [once, revised(once, "{text}sugar")] {
+    asked = suggested_for_last([after])
+    for mark in suggested_for_last([before, Statement(text)]) {
+      expect [mark, Mark { ..mark, certainty: :definite }].any(
+        it => asked.has(it) or after.marks.has(it)
+      )
+    }
+  }
 }

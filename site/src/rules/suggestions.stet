@@ -37,7 +37,7 @@ pub spec fn is_called_for(plant: Plant, statement: Statement, mark: Mark) -> Boo
 }
 
 // Whether the lesson's phrase begins at this word, and the mark is what it means there.
-spec fn calls_for(lesson: Lesson, words: [Word], at: Int, mark: Mark) -> Bool {
+pub spec fn calls_for(lesson: Lesson, words: [Word], at: Int, mark: Mark) -> Bool {
   end = at + lesson.stems.size
   0 <= at < end <= words.size
     and words.map(word => stem(word.folded))[at..end] == lesson.stems
