@@ -139,7 +139,7 @@ fn learn_word(edit lessons: Lessons, word: Str, allergen: Allergen) {
   lessons.get_or_insert(stem(word), []).push(Lesson { stems: [stem(word)], allergen })
 }
 
-fn learn_all(edit lessons: Lessons, marks: [Mark], words: [Word], source: Id) {
+pub fn learn_all(edit lessons: Lessons, marks: [Mark], words: [Word], source: Id?) {
   claim every it: Lesson {
     every mark in marks {
       if teaches(mark, words, it) { knows(lessons, it) }
@@ -153,7 +153,7 @@ fn learn_all(edit lessons: Lessons, marks: [Mark], words: [Word], source: Id) {
   for mark in marks { learn(edit lessons, mark, words, source) }
 }
 
-fn learn(edit lessons: Lessons, mark: Mark, words: [Word], source: Id) {
+fn learn(edit lessons: Lessons, mark: Mark, words: [Word], source: Id?) {
   claim every it: Lesson {
     if teaches(mark, words, it) { knows(lessons, it) }
   }
@@ -174,7 +174,8 @@ fn learn(edit lessons: Lessons, mark: Mark, words: [Word], source: Id) {
 
   edit known = lessons.get_or_insert(stem(first.folded), [])
   is_known = known.any(
-    other => other.taught_by is not none and Lesson { ..other, taught_by: source } == lesson
+    other => (other.taught_by is none) == (source is none)
+      and Lesson { ..other, taught_by: source } == lesson
   )
   if not is_known { known.push(lesson) }
 }

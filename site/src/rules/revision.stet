@@ -1,6 +1,7 @@
 // Brings a statement up to date when its supplier changes the wording.
 import diff
 import ./statement { Mark, Span, Statement }
+import ./suggestions { recall, recalls_all }
 import ./wording { Word }
 
 // The words that a span touches.
@@ -41,11 +42,13 @@ spec fn is_carried(was: Mark, before: Str, now: Mark, after: Str) -> Bool {
 }
 
 // Keeps each mark whose phrase is still there, word for word. Dismissals aren't kept, since new
-// wording around a phrase can change what it means.
+// wording around a phrase can change what it means. For the same reason, all that the old marks
+// suggest is put to the reader, unless a kept one answers it.
 pub fn revised(statement: Statement, text: Str) -> Statement {
   claim result.text == text
   claim if text == statement.text { result == statement } else { not result.is_read }
   claim text == statement.text or result.dismissed.is_empty()
+  claim text == statement.text or recalls_all(statement, text, result.recalled)
 
   // No mark on an unchanged phrase is lost or weakened.
   claim text == statement.text or every was in statement.marks {
@@ -65,7 +68,7 @@ pub fn revised(statement: Statement, text: Str) -> Statement {
   }
 
   if text == statement.text { return statement }
-  var fresh = Statement(text)
+  var fresh = Statement(text, recalled: recall(statement, text))
   moved = moved_marks(statement, text)
   for done, mark in moved {
     invariant every it in moved[..done] {

@@ -31,17 +31,21 @@ pub type Statement {
   // The suggestions that the reader has turned down.
   pub readonly dismissed: List<Mark>,
   pub readonly is_read: Bool,
+  // What the marks on the last wording suggest for this one.
+  pub readonly recalled: List<Mark> = [],
 }
   // Every mark is on words that the supplier wrote.
   claim every mark in @marks { mark.span.is_phrase_of(@text) }
+  claim every mark in @recalled { mark.span.is_phrase_of(@text) }
 
 pub Statement is Json
 
-pub fn Statement.new(text: Str) -> Statement {
+pub fn Statement.new(text: Str, recalled: [Mark] = []) -> Statement {
+  require every mark in recalled { mark.span.is_phrase_of(text) }
   claim result.text == text and not result.is_read
-  claim result.marks.is_empty() and result.dismissed.is_empty()
+  claim result.marks.is_empty() and result.dismissed.is_empty() and result.recalled == recalled
 
-  Statement { text, marks: [], dismissed: [], is_read: false }
+  Statement { text, marks: [], dismissed: [], is_read: false, recalled }
 }
 
 pub fn Statement.phrase(self, span: Span) -> Str { @text[span.start..span.end] }
@@ -61,6 +65,7 @@ pub fn Statement.add_mark(edit self, mark: Mark) {
 
   claim every it in @marks { it == mark or (old @marks).has(it) }
   claim @text == old @text and @dismissed == old @dismissed and @is_read == old @is_read
+  claim @recalled == old @recalled
 
   if @marks.has(Mark { ..mark, certainty: :definite }) { return }
   @remove_mark(Mark { ..mark, certainty: :possible })
@@ -70,6 +75,7 @@ pub fn Statement.add_mark(edit self, mark: Mark) {
 pub fn Statement.remove_mark(edit self, mark: Mark) {
   claim every it: Mark { @marks.has(it) == (it != mark and (old @marks).has(it)) }
   claim @text == old @text and @dismissed == old @dismissed and @is_read == old @is_read
+  claim @recalled == old @recalled
 
   @marks.retain(other => other != mark)
 }
@@ -80,6 +86,7 @@ pub fn Statement.dismiss(edit self, suggested: Mark) {
   }
 
   claim @text == old @text and @marks == old @marks and @is_read == old @is_read
+  claim @recalled == old @recalled
 
   @dismissed.push(suggested)
 }
@@ -87,6 +94,7 @@ pub fn Statement.dismiss(edit self, suggested: Mark) {
 pub fn Statement.restore_dismissed(edit self) {
   claim @dismissed.is_empty()
   claim @text == old @text and @marks == old @marks and @is_read == old @is_read
+  claim @recalled == old @recalled
 
   @dismissed.clear()
 }
@@ -94,6 +102,7 @@ pub fn Statement.restore_dismissed(edit self) {
 pub fn Statement.set_read(edit self, is_read: Bool) {
   claim @is_read == is_read
   claim @text == old @text and @marks == old @marks and @dismissed == old @dismissed
+  claim @recalled == old @recalled
 
   @is_read = is_read
 }

@@ -28,3 +28,6 @@ test "a saved statement is refused if a mark isn't on its words" {
   expect json.try_decode<Statement>(saved) == statement
   expect json.try_decode<Statement>(saved.replace("Salt, whey", each("Salt", "Salt,éwhey"))) is none
 }
+
+expect json.try_decode<Statement>(`{"text":"Salt","marks":[],"dismissed":[],"is_read":false}`)
+  == Statement("Salt")

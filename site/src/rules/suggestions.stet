@@ -1,6 +1,8 @@
 // Suggests marks, going by those that the reader has made and by a short vocabulary.
 import ./allergens { Certainty }
-import ./lessons { Lesson, Lessons, is_taught, knows, lessons_in, split_statements, stem }
+import ./lessons {
+  Lesson, Lessons, is_taught, knows, learn_all, lessons_in, split_statements, stem, teaches,
+}
 import ./plant { Id, Plant }
 import ./statement { Mark, Span, Statement }
 import ./wording { Word }
@@ -29,9 +31,10 @@ pub spec fn is_asked(open: [Suggestion], mark: Mark) -> Bool {
   any it in open { it.mark == mark or speaks_for(it.mark, mark) }
 }
 
-// Whether a common word, or a phrase that's marked anywhere in the plant, calls for this mark.
+// Whether a common word calls for this mark, or a phrase that's marked anywhere in the plant, or
+// one that was marked before the statement was revised.
 pub spec fn is_called_for(plant: Plant, statement: Statement, mark: Mark) -> Bool {
-  any lesson: Lesson, at: Size {
+  statement.recalled.has(mark) or any lesson: Lesson, at: Size {
     is_taught(plant, lesson) and calls_for(lesson, wording.words(statement.text), at, mark)
   }
 }
@@ -79,11 +82,35 @@ pub fn open_suggestions(plant: Plant) -> Map<Id, List<Suggestion>> {
     }
 
     statement = plant.statement(id) else continue
-    suggestions = unanswered(statement, matches(lessons, words))
+    recalled = statement.recalled.map(mark => Suggestion { mark, taught_by: id })
+    suggestions = unanswered(statement, matches(lessons, words) + recalled)
     if not suggestions.is_empty() { open[id] = suggestions }
   }
 
   open
+}
+
+// What a statement's marks suggest for its next wording. Those that were recalled for this one, and
+// still await an answer, are passed on too.
+pub fn recall(statement: Statement, text: Str) -> List<Mark> {
+  claim recalls_all(statement, text, result)
+
+  var lessons: Lessons = Map()
+  words = wording.words(statement.text)
+  waiting = statement.recalled.filter(mark => not has_answer(statement, mark))
+  learn_all(edit lessons, statement.marks + waiting, words, none)
+  matches(lessons, wording.words(text)).map(it => it.mark)
+}
+
+pub spec fn recalls_all(statement: Statement, text: Str, recalled: [Mark]) -> Bool {
+  every lesson: Lesson, at: Size, mark: Mark {
+    every was in statement.marks {
+      if teaches(was, wording.words(statement.text), lesson)
+          and calls_for(lesson, wording.words(text), at, mark) {
+        recalled.has(mark)
+      }
+    }
+  }
 }
 
 // "Peanuts" is only possible after "may contain", but it's definite in a list of ingredients.
@@ -144,15 +171,19 @@ fn unanswered(statement: Statement, take found: List<Suggestion>) -> List<Sugges
   )
   var kept = List<Suggestion>()
   for suggestion in found {
-    is_covered = statement.marks.any(mark => covers(mark, suggestion.mark))
-      or statement.dismissed.any(
-        mark => covers(mark, suggestion.mark) and mark.span.includes(suggestion.mark.span)
-      )
+    is_covered = has_answer(statement, suggestion.mark)
       or kept.any(other => covers(other.mark, suggestion.mark))
     if not is_covered { kept.push(suggestion) }
   }
 
   kept.sorted_by(it => it.mark.span.start)
+}
+
+fn has_answer(statement: Statement, suggested: Mark) -> Bool {
+  statement.marks.any(mark => covers(mark, suggested))
+    or statement.dismissed.any(
+      mark => covers(mark, suggested) and mark.span.includes(suggested.span)
+    )
 }
 
 // A possible mark never stands in for a definite one.

@@ -122,7 +122,7 @@ view Suggestions(id: Id, statement: Statement, suggestions: List<Suggestion>) {
         mark = suggestion.mark
         name = "{statement.phrase(mark.span)}: {mark.label()}"
         <li>
-          <Phrase statement={statement} mark={mark}>" · {reason(suggestion)}"</Phrase>
+          <Phrase statement={statement} mark={mark}>" · {reason(suggestion, statement)}"</Phrase>
           <button
             class="small"
             aria-label="Accept {name}"
@@ -148,7 +148,8 @@ view Suggestions(id: Id, statement: Statement, suggestions: List<Suggestion>) {
   </section>
 }
 
-fn reason(suggestion: Suggestion) -> Text {
+fn reason(suggestion: Suggestion, statement: Statement) -> Text {
+  if statement.recalled.has(suggestion.mark) { return "marked in the old wording" }
   teacher = suggestion.taught_by else return "a common word"
   "marked in {workspace.current.name(teacher)}"
 }

@@ -61,12 +61,13 @@ test "deleting an ingredient says where it's used, and can be undone" {
 
 test "a marked phrase that's an ingredient in the new wording is asked about, if no mark says so" {
   tab = open_tab(sea_salt)
-  reword(tab, each("Salt. May contain filberts.", "Filberts, salt, aroma (filbert type)."))
+  reword(tab, each("Salt. May contain filberts.", "Filberts, salt, aroma (FILBERTS type)."))
   tab.click(css(".word", showing: "ilberts"))
   tab.click("Tree nuts")
   reword(tab, "Salt, aroma, filberts.")
   tab.reload()
   expect tab.texts(css(".suggestions b")) == ["Contains tree nuts"]
+  expect tab.is_visible("Contains tree nuts · marked in the old wording")
   expect tab.is_disabled("Mark as read")
   tab.click("Accept filberts: Contains tree nuts")
   tab.click("Mark as read")
