@@ -144,3 +144,13 @@ test "each common word is found in any case, as a plural, and next to any punctu
     }
   }
 }
+
+test "a word is found though a hyphen breaks it, or a number is stuck to it" {
+  (text, wanted) = each(
+    ("Roasted pea-\nnuts", "pea-\nnuts: Contains peanut"),
+    ("May contain pea\u{ad}nuts", "pea\u{ad}nuts: May contain peanut"),
+    ("Sugar, milk1, salt", "milk: Contains milk"),
+    ("Preservative (E 220)", "E 220: Contains sulphites"),
+  )
+  expect suggested(plant_of([text]), 1).has(wanted)
+}
