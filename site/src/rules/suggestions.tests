@@ -154,3 +154,63 @@ test "a word is found though a hyphen breaks it, or a number is stuck to it" {
   )
   expect suggested(plant_of([text]), 1).has(wanted)
 }
+
+const word_breaks: List<Text> = [
+  "-\n",
+  "- ",
+  "-\r\n  ",
+  "\u{2010}\n",
+  "\u{ad}",
+  "\u{ad}\n",
+  "\u{200b}",
+  "\u{2060}",
+  "\u{feff}",
+]
+
+test "each common word is found wherever it's broken, with the certainty of its sentence" {
+  inside = each(word_breaks)
+  for allergen in Allergen.all {
+    for word in common_words(allergen).words() {
+      broken = List.filled_by(word.size - 1, at => "{word[..=at]}{inside}{word[at + 1..]}")
+      found = suggested(plant_of(["{broken.join(", ")}. May contain {broken[0]}"]), 1)
+      name = allergen.label.lower_ascii()
+      for written in broken { expect found.has("{written}: Contains {name}") }
+      expect found.has("{broken[0]}: May contain {name}")
+    }
+  }
+}
+
+test "each common word is found beside a number, and as half of a broken compound" {
+  between = each(word_breaks + ["1", "25", "3.5"])
+  for allergen in Allergen.all {
+    for word in common_words(allergen).words() {
+      // More digits would make it another E number.
+      after = if word.starts_with("e2") and between[0].is_digit() { "" } else { between }
+      expect suggested(plant_of(["Raw{between}{word}{after}based"]), 1)
+        .has("{word}: Contains {allergen.label.lower_ascii()}")
+    }
+  }
+}
+
+test "an E number is the same however it's spaced" {
+  spellings: List<Text> = ["E322", "E 322", "e-322", "E\u{a0}322", "E\n322"]
+  (marked, other) = (each(spellings), each(spellings))
+  var plant = plant_of([marked, other])
+  mark_phrase(edit plant, 1, marked, :soy, :definite)
+  expect suggested(plant, 2) == ["{other}: Contains soy"]
+}
+
+test "a marked phrase is suggested elsewhere, whichever copy of it is broken" {
+  at = each(1..8)
+  broken = "roast {"filberts"[..at]}{each(word_breaks)}{"filberts"[at..]}"
+  for (marked, other) in [(broken[..], "roast filberts"), ("roast filberts", broken[..])] {
+    var plant = plant_of([marked, other])
+    mark_phrase(edit plant, 1, marked, :tree_nuts, :definite)
+    expect suggested(plant, 2) == ["{other}: Contains tree nuts"]
+  }
+}
+
+test "two words aren't taken for one" {
+  between = each(" ", ", ", "\n", " - ", "\n- ", "-, ", "\u{ad}, ", " \u{200b}")
+  expect suggested(plant_of(["Pea{between}nuts"]), 1) == ["nuts: Contains tree nuts"]
+}
