@@ -37,7 +37,7 @@ These stop at the signs that are worked out. Drawing them and writing the CSV ar
 - **An unanswered suggestion counts as unread.** Its statement doesn't say "Read", and no product that it reaches is called clear of anything.
 - **A possible mark never answers a definite suggestion,** and nor does a dismissed "May contain".
 
-These take the words as they're split, made lower case and singular, and judged to be in a precaution or not. Those jobs are only tested. So is that nothing else is suggested, and that the page passes the suggestions on to the table.
+These take the words as they're split, made lower case and singular, and judged to be in a precaution or not. Those jobs are only tested. So is finding a broken word, that nothing else is suggested, and that the page passes the suggestions on to the table.
 
 ### Changes ([statement.stet](site/src/rules/statement.stet), [plant.stet](site/src/rules/plant.stet), [revision.stet](site/src/rules/revision.stet))
 
@@ -73,6 +73,7 @@ So expect "Contains" after a bullet that ends with a period, or where a line in 
 - An entry shows every sign that applies, so definite contact and a possible ingredient appear together. An ingredient that arrives both by recipe and by oil counts as an ingredient, and the entry lists both routes.
 - A product or a seasoning with no recipe stops a product from being clear, as an unread statement does.
 - Suggestions come from your own marks and a short English vocabulary, and aren't findings until you accept them. They don't understand "cocoa butter" or "gluten-free", so dismiss those. Their certainty follows the wording: a phrase marked after "may contain" is suggested as definite in a list of ingredients.
+- A word is also found where a hyphen at a line's end or an invisible character breaks it, or a number is stuck to it, and "E 220" is E220. Its halves count too, so "pea- nuts" suggests both peanut and tree nuts.
 - If a new mark raises a suggestion in a statement that was read, that one says "Check again", and counts as unread until you answer.
 - When wording is revised, a mark follows its phrase wherever that moves. A marked ingredient is looked for among the ingredients first, and a marked precaution among the precautions.
 

@@ -1,5 +1,6 @@
 // Gathers the phrases to look for, from a short vocabulary and from the reader's own marks.
 import ./allergens { Allergen, Certainty }
+import ./mending { mended }
 import ./plant { Id, Plant }
 import ./statement { Mark }
 import ./vocabulary { common_words }
@@ -95,6 +96,7 @@ pub fn lessons_in(plant: Plant, words_by_id: Map<Id, List<Word>>) -> Lessons {
 
     if plant.statement(id) is some(statement) {
       learn_all(edit lessons, statement.marks, words, id)
+      learn_all(edit lessons, statement.marks, mended(statement.text, words), id)
     }
   }
 

@@ -3,6 +3,7 @@ import ./allergens { Certainty }
 import ./lessons {
   Lesson, Lessons, is_taught, knows, learn_all, lessons_in, split_statements, stem, teaches,
 }
+import ./mending { mended }
 import ./plant { Id, Plant }
 import ./statement { Mark, Span, Statement }
 import ./wording { Word }
@@ -83,7 +84,7 @@ pub fn open_suggestions(plant: Plant) -> Map<Id, List<Suggestion>> {
 
     statement = plant.statement(id) else continue
     recalled = statement.recalled.map(mark => Suggestion { mark, taught_by: id })
-    suggestions = unanswered(statement, matches(lessons, words) + recalled)
+    suggestions = unanswered(statement, all_matches(lessons, statement.text, words) + recalled)
     if not suggestions.is_empty() { open[id] = suggestions }
   }
 
@@ -97,9 +98,10 @@ pub fn recall(statement: Statement, text: Str) -> List<Mark> {
 
   var lessons: Lessons = Map()
   words = wording.words(statement.text)
-  waiting = statement.recalled.filter(mark => not has_answer(statement, mark))
-  learn_all(edit lessons, statement.marks + waiting, words, none)
-  matches(lessons, wording.words(text)).map(it => it.mark)
+  marks = statement.marks + statement.recalled.filter(mark => not has_answer(statement, mark))
+  learn_all(edit lessons, marks, words, none)
+  learn_all(edit lessons, marks, mended(statement.text, words), none)
+  all_matches(lessons, text, wording.words(text)).map(it => it.mark)
 }
 
 pub spec fn recalls_all(statement: Statement, text: Str, recalled: [Mark]) -> Bool {
@@ -118,6 +120,10 @@ table certainty_here(taught: Certainty, was_hedged: Bool, is_hedged: Bool) -> Ce
   _ | true  | false => :definite
   _ | false | true  => :possible
   _ | _     | _     => taught
+}
+
+fn all_matches(lessons: Lessons, text: Str, words: [Word]) -> List<Suggestion> {
+  matches(lessons, words) + matches(lessons, mended(text, words))
 }
 
 fn matches(lessons: Lessons, words: [Word]) -> List<Suggestion> {
