@@ -214,3 +214,9 @@ test "two words aren't taken for one" {
   between = each(" ", ", ", "\n", " - ", "\n- ", "-, ", "\u{ad}, ", " \u{200b}")
   expect suggested(plant_of(["Pea{between}nuts"]), 1) == ["nuts: Contains tree nuts"]
 }
+
+test "a precaution ends at a wide bracket or period, or a word processor's line break" {
+  text =
+    each("Spice（may contain soy）, Whey", "May contain soy。Whey", "May contain soy\u{2028}Whey")
+  expect pasted(text) == ("Whey", "soy")
+}
