@@ -5,6 +5,7 @@ import ./allergens { Certainty }
 import ./plant { Plant }
 import ./statement { Mark, Span }
 import ./suggestions { open_suggestions }
+import ./typesetting { typeset }
 import ./wording
 
 const line_breaks: List<Text> = ["\n", "\r\n", " \n", "\n  ", "\t \r\n\t", "\u{a0}\n\u{a0}"]
@@ -61,8 +62,7 @@ fn all_suggested(text: Str, certainty: Certainty) -> List<Text> {
   found
 }
 
-test "wrapping any wording changes nothing that's suggested, taught or first offered" (seed: u32) {
-  var rng = random.new(seed)
+fn any_wording(edit rng: random.Rng) -> Text {
   phrases = List.filled_by(5, _ => opening(edit rng)) + [
     "milk", "Soy", "tree nuts", "filberts", "épeautre", "2% whey", "and", "contains", "Ingredients",
   ]
@@ -73,6 +73,12 @@ test "wrapping any wording changes nothing that's suggested, taught or first off
     text += pick(edit rng, [" ", " ", ", ", ", ", ": ", ". ", "; ", " (", "), ", ":\n- ", "\n• "])
   }
 
+  text
+}
+
+test "wrapping any wording changes nothing that's suggested, taught or first offered" (seed: u32) {
+  var rng = random.new(seed)
+  text = any_wording(edit rng)
   broken = wrapped(edit rng, text)
   for certainty in Certainty.all {
     expect all_suggested(broken, certainty) == all_suggested(text, certainty)
@@ -167,5 +173,33 @@ test "a precaution touches no word outside its sentence, its paragraph or its br
     for word in wording.words(before + inside + after) {
       expect word.is_hedged == precaution.includes(word.span)
     }
+  }
+}
+
+table other_forms(char: Char) -> Str {
+  '(' or '[' => "（［\u{ff5b}【〔"
+  ')' or ']' => "）］\u{ff5d}】〕"
+  ';'        => "；。．"
+  '!'        => "！？"
+  ','        => "，、"
+  ':'        => "："
+  '\n'       => "\u{b}\u{c}\u{85}\u{2028}\u{2029}"
+  else       => ""
+}
+
+test "precautions and brackets are read alike, whichever keyboard typed them" (seed: u32) {
+  var rng = random.new(seed)
+  for text in [any_wording(edit rng), precaution_then_whey(edit rng), "May contain soy!whey"] {
+    var retyped = ""
+    for char in text.chars {
+      forms = other_forms(char).char_list() + [char]
+      retyped.push_char(forms[rng.below(forms.size)])
+    }
+
+    expect wording.words(retyped).map(it => (it.folded, it.is_hedged))
+      == wording.words(text).map(it => (it.folded, it.is_hedged))
+    expect wording.brackets_pair_up(retyped) == wording.brackets_pair_up(text)
+    expect typeset(retyped, [], [], true).map(line => line.depth)
+      == typeset(text, [], [], true).map(line => line.depth)
   }
 }
