@@ -61,7 +61,7 @@ A saved plant or a backup is checked each time that it's opened, and refused if 
 Precautionary wording decides which certainty is suggested, what a mark teaches for other statements, and which certainty is first offered for a selected phrase. **The page can't always guess right, so check the certainty** against the supplier's words. It never changes a mark that you've made.
 
 - A precaution begins at wording such as "may contain", "shared line", "facility", "plant that" or "plant which".
-- It ends with its sentence or the bracket that it began in, or at a semicolon, "contains" or "ingredients". The dots of "e.g." and "i.e." don't end it, nor does "contains" straight after "that" or "which".
+- It ends with its sentence or the bracket that it began in, or at a semicolon, "contains" or "ingredients". The dots of "e.g." and "i.e." don't end it, nor does "contains" straight after "that" or "which". Wide punctuation, such as （ ） and 。, counts as the ordinary kind.
 - One line break counts as a space after a comma or a colon, or before a small letter. If a precaution's line ends with a colon, the bullets (-, * or •) straight after it belong to it. Any other line break ends it, as does any blank line.
 
 So expect "Contains" after a bullet that ends with a period, or where a line in capitals wraps in mid-phrase. A phrase that you mark "Contains" inside a precaution is suggested as definite in other precautions too.

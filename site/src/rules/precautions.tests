@@ -189,7 +189,9 @@ table other_forms(char: Char) -> Str {
 
 test "precautions and brackets are read alike, whichever keyboard typed them" (seed: u32) {
   var rng = random.new(seed)
-  for text in [any_wording(edit rng), precaution_then_whey(edit rng), "May contain soy!whey"] {
+  for drawn in [any_wording(edit rng), precaution_then_whey(edit rng), "May contain soy!whey"] {
+    // A wide comma has its space built in, so it only stands for one that's followed by a space.
+    text = drawn.replace(",:", ", :")
     var retyped = ""
     for char in text.chars {
       forms = other_forms(char).char_list() + [char]

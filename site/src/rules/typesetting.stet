@@ -1,7 +1,7 @@
 // Cuts a statement into lines and highlighted runs, without changing a character of it.
 import unicode
 import ./statement { Mark, Span }
-import ./wording { depth_change }
+import ./wording { depth_change, plainly_punctuated }
 
 // A word, with its place among the statement's words, or else one character between two words.
 pub data Piece { span: Span, text: Text, word: Int? }
@@ -28,8 +28,9 @@ pub fn typeset(text: Str, marks: [Mark], suggested: [Mark], is_outline: Bool) ->
       if is_outline and index > 0 and separates_items(punctuation) { lines.push(Line { depth }) }
       punctuation = ""
     } else {
-      depth = max(0, depth + depth_change(piece.text[0]))
-      punctuation += piece.text
+      plain = plainly_punctuated(piece.text)
+      depth = max(0, depth + depth_change(plain[0]))
+      punctuation += plain
     }
 
     lines[lines.size - 1].add(

@@ -21,6 +21,31 @@ const lead_ins: List<Text> = [
   "at", "in", "on", "a", "the", "same", "shared",
 ]
 
+table ascii_form(char: Char) -> Char {
+  '（' or '［' or '\u{ff5b}' or '【' or '〔' => '('
+  '）' or '］' or '\u{ff5d}' or '】' or '〕' => ')'
+  '。' or '．'                               => '.'
+  '，' or '、'                               => ','
+  '：'                                       => ':'
+  '；'                                       => ';'
+  '！'                                       => '!'
+  '？'                                       => '?'
+  '\u{b}' or '\u{c}' or '\u{85}' or '\u{2028}' or '\u{2029}' => '\n'
+  else                                       => char
+}
+
+// Puts wide punctuation and odd line breaks in ASCII. They're padded with spaces, so that every
+// word stays where it was.
+pub fn plainly_punctuated(text: Str) -> Text {
+  var plain = ""
+  for (at, char) in unicode.char_indices(text) {
+    while plain.size < at { plain.push(' ') }
+    plain.push_char(ascii_form(char))
+  }
+
+  plain + " ".repeat(text.size - plain.size)
+}
+
 // How a byte changes the depth of brackets.
 pub table depth_change(byte: u8) -> Int {
   '(' or '[' or '{' => 1
@@ -38,7 +63,8 @@ data Precaution {
 
 // Where it's unclear how far a precaution goes, it ends early, so that the doubt leads to
 // "contains" and not to "may contain".
-pub fn words(text: Str) -> List<Word> {
+pub fn words(written: Str) -> List<Word> {
+  text = plainly_punctuated(written)
   var found = split_words(text)
   var precaution: Precaution? = none
   for at in 0..found.size {
@@ -165,7 +191,7 @@ fn is_in_word(char: Char) -> Bool { char != '_' and unicode.is_word_char(char) }
 // Brackets that don't pair up often mean that a paste was cut short.
 pub fn brackets_pair_up(text: Str) -> Bool {
   var depth = 0
-  for byte in text.bytes {
+  for byte in plainly_punctuated(text).bytes {
     depth += depth_change(byte)
     if depth < 0 { return false }
   }
