@@ -73,3 +73,14 @@ test "a marked phrase that's an ingredient in the new wording is asked about, if
   tab.click("Mark as read")
   expect row(tab, "Salted popcorn") == "Tree nuts Contains"
 }
+
+test "a form that was left open doesn't put old wording back over another tab's" {
+  (first, second) = (open_tab(sea_salt), open_tab(sea_salt))
+  first.click("Edit Sea salt")
+  first.type("Supplier (optional)", "Saltworks")
+  reword(second, "Sea salt, peanuts.")
+  second.click("Accept peanuts: Contains peanut")
+  first.click("Save")
+  expect second.texts(css("mark")) == ["peanuts"]
+  expect first.value("Supplier (optional)") == "Saltworks"
+}
