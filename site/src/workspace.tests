@@ -1,0 +1,64 @@
+import json
+import test_tabs { BrowserTab, open_tab }
+
+with test_tabs
+
+// Each dialog that changes what's already there, with an item that it writes.
+table Asking         | address: Str    | item: Id | finish: Str {
+  edit_statement     | "/statements/7" | 7        | "Save"
+  delete_statement   | "/statements/7" | 7        | "Delete"
+  delete_from_recipe | "/statements/7" | 20       | "Delete"
+  rename_fryer       | "/recipes"      | 21       | "Save"
+  delete_fryer       | "/recipes"      | 21       | "Delete"
+  start_over         | "/statements/7" | 1        | "Replace"
+}
+
+fn begin(asking: Asking) -> BrowserTab {
+  tab = open_tab(asking.address)
+  match asking {
+    :edit_statement => {
+      tab.click("Edit Popping corn")
+      tab.type("Supplier (optional)", "Hill Farm")
+    }
+    :delete_statement | :delete_from_recipe => tab.click("Delete Popping corn")
+    :rename_fryer => {
+      tab.click("Rename Main fryer")
+      tab.type("Name", "Line 1")
+    }
+    :delete_fryer => tab.click("Delete Main fryer")
+    :start_over => {
+      tab.click("Mark as unread")
+      tab.click("Backups and starting over")
+      tab.click("Start from nothing")
+    }
+  }
+
+  tab
+}
+
+fn rename_in_another_tab(tab: BrowserTab, id: Id) -> Text {
+  var plant = sample_plant()
+  plant.rename(id, "Changed meanwhile")
+  tab.store(:unsent, "plant", json.encode(plant))
+  json.encode(plant)
+}
+
+test "no dialog writes over an item that another tab has changed since it opened" {
+  asking = each(Asking.all)
+  tab = begin(asking)
+  theirs = rename_in_another_tab(tab, asking.item)
+  tab.click(asking.finish)
+  expect tab.stored(:unsent, "plant") == theirs
+  expect tab.is_visible(
+    "Another tab has changed this since you began. Look at it, and start again."
+  )
+}
+
+test "a dialog goes ahead if another tab has only changed something else, and keeps that" {
+  asking = each(Asking.all.filter(it => it != :start_over))
+  tab = begin(asking)
+  theirs = rename_in_another_tab(tab, 1)
+  tab.click(asking.finish)
+  stored = tab.stored(:unsent, "plant") else panic("the plant was saved")
+  expect stored != theirs and stored.contains("Changed meanwhile")
+}
