@@ -47,6 +47,18 @@ pub fn change(make_change: fn(edit Plant)) -> ignorable Bool {
   true
 }
 
+// The same for a dialog, which shows the plant as it was `seen` when the dialog opened.
+pub fn change_since(seen: Plant, make_change: fn(edit Plant)) -> Bool {
+  var next = copy @current
+  make_change(edit next)
+  if not @current.would_overwrite(seen, next) { return change(plant => plant = copy next) }
+  toasts.show(
+    "Another tab has changed this since you began. Look at it, and start again.",
+    kind: :warning,
+  )
+  false
+}
+
 pub fn change_statement(id: Id, make_change: fn(edit Statement)) {
   change(plant => plant.change_ingredient(id, it => make_change(edit it.statement)))
 }

@@ -120,6 +120,13 @@ pub spec fn Plant.differs_only_at(self, before: Plant, changed: Id) -> Bool {
   every id: Id { id == changed or @items.get(id) == before.items.get(id) }
 }
 
+// Whether going on to `next` would change an item that's no longer as it was in `seen`.
+pub fn Plant.would_overwrite(self, seen: Plant, next: Plant) -> Bool {
+  (@items.keys() + next.items.keys()).any(
+    id => next.items.get(id) != @items.get(id) and seen.items.get(id) != @items.get(id)
+  )
+}
+
 pub fn Plant.add(edit self, name: Str, take body: Body) -> Id {
   claim not (old @items).has(result) and @differs_only_at(old self, result)
   claim @items.get(result) is some(item) and item.name == name and item.body == old body

@@ -22,7 +22,8 @@ pub view NameField(label: Str, owner: Id?, edit name: Text) {
 
 // Returns whether it was deleted.
 pub fn ask_to_delete(id: Id) -> Bool {
-  holders = workspace.current.names(workspace.current.holders(id))
+  seen = copy workspace.current
+  holders = seen.names(seen.holders(id))
   detail = if holders.is_empty() {
     "You can undo this."
   } else {
@@ -30,10 +31,10 @@ pub fn ask_to_delete(id: Id) -> Bool {
   }
 
   is_agreed = await dialog.confirm(
-    "Delete {workspace.current.name(id)}?",
+    "Delete {seen.name(id)}?",
     detail: detail,
     accept: "Delete",
     is_destructive: true,
   )
-  is_agreed and workspace.change(plant => plant.remove(id))
+  is_agreed and workspace.change_since(seen, plant => plant.remove(id))
 }

@@ -62,7 +62,8 @@ view OpenBackup(on.close) {
 pub action replace_plant(replacement: Plant) {
   skip if running
 
-  if not workspace.is_sample and workspace.current.items.size > 0 {
+  seen = copy workspace.current
+  if not workspace.is_sample and seen.items.size > 0 {
     is_agreed = await dialog.confirm(
       "Replace all your statements and recipes?",
       detail: "Undo brings them back until you leave this page. To keep them, download a backup first.",
@@ -72,5 +73,5 @@ pub action replace_plant(replacement: Plant) {
     if not is_agreed { return }
   }
 
-  if workspace.change(plant => plant = replacement) { router.push("/") }
+  if workspace.change_since(seen, plant => plant = replacement) { router.push("/") }
 }

@@ -4,7 +4,7 @@ import text_search
 import unicode
 import widgets/combobox { Option }
 import widgets/dialog
-import ../rules/plant { Body, Id, Kind }
+import ../rules/plant { Body, Id, Kind, Plant }
 import ../workspace
 import ./frame { Frame }
 import ./items { NameField, ask_to_delete, is_usable_name }
@@ -71,10 +71,12 @@ view Group(title: Str, blank: Body, children: view()) {
 }
 
 view ItemCard(id: Id) {
-  var is_renaming = false
+  // The plant as it was when she began to rename this.
+  var renaming_from: Plant? = none
 
   fn rename(name: Str) {
-    if workspace.change(plant => plant.rename(id, name)) { @is_renaming = false }
+    seen = @renaming_from else return
+    if workspace.change_since(seen, plant => plant.rename(id, name)) { @renaming_from = none }
   }
 
   item = workspace.current.items.get(id) else return
@@ -86,7 +88,7 @@ view ItemCard(id: Id) {
         class="ghost icon small end"
         aria-label="Rename {item.name}"
         data-tip="Rename"
-        on.click={@is_renaming = true}
+        on.click={@renaming_from = workspace.current}
       >
         <Icon name={icons.pencil}/>
       </button>
@@ -101,12 +103,12 @@ view ItemCard(id: Id) {
     </div>
     <Members holder={id} members={item.members()}/>
   </div>
-  if @is_renaming {
+  if @renaming_from is not none {
     <NameDialog
       title="Rename {item.name}"
       owner={id}
       on.save={rename(value)}
-      on.close={@is_renaming = false}
+      on.close={@renaming_from = none}
     />
   }
 }

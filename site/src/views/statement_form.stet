@@ -10,6 +10,7 @@ import ../workspace
 import ./items { NameField, is_usable_name }
 
 pub view StatementForm(id: Id? = none, on.close) {
+  var seen = workspace.current
   live saved = workspace.current.ingredient(try id)
   var name: Text = if id is some(known) { workspace.current.name(known) } else { "" }
   var supplier: Text = @saved?.supplier else ""
@@ -30,7 +31,7 @@ pub view StatementForm(id: Id? = none, on.close) {
 
   fn update(known: Id) {
     marks_before = @saved?.statement.marks.size else 0
-    is_made = workspace.change(plant => {
+    is_made = workspace.change_since(@seen, plant => {
       plant.rename(known, unicode.trim(@name))
       plant.change_ingredient(known, it => {
         it.supplier = unicode.trim(@supplier)
