@@ -62,3 +62,11 @@ test "a dialog goes ahead if another tab has only changed something else, and ke
   stored = tab.stored(:unsent, "plant") else panic("the plant was saved")
   expect stored != theirs and stored.contains("Changed meanwhile")
 }
+
+test "the browser asks before a reload loses marks that it had no room for" {
+  tab = open_tab("/statements")
+  tab.set_storage_full(true)
+  tab.click("Accept barley: Contains gluten")
+  tab.reload()
+  expect tab.browser_messages() == ["Leave site?"]
+}

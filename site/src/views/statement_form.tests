@@ -84,3 +84,15 @@ test "a form that was left open doesn't put old wording back over another tab's"
   expect second.texts(css("mark")) == ["peanuts"]
   expect first.value("Supplier (optional)") == "Saltworks"
 }
+
+test "Escape asks before it throws away what was typed" {
+  tab = open_tab(sea_salt)
+  tab.click("Paste a statement")
+  tab.type("The supplier's exact words", "Wheat flour, salt.")
+  tab.press("escape")
+  tab.click("Keep editing")
+  expect tab.value("The supplier's exact words") == "Wheat flour, salt."
+  tab.press("escape")
+  tab.click("Discard")
+  expect tab.count(css("dialog")) == 0
+}
