@@ -1,5 +1,5 @@
 import json
-import test_tabs { BrowserTab, open_tab }
+import test_tabs { BrowserTab, css, open_tab }
 
 with test_tabs
 
@@ -69,4 +69,23 @@ test "the browser asks before a reload loses marks that it had no room for" {
   tab.click("Accept barley: Contains gluten")
   tab.reload()
   expect tab.browser_messages() == ["Leave site?"]
+}
+
+test "leaving the page asks just when what's on the screen would be lost, and a link never does" {
+  tab = open_tab("/statements")
+  for step in [
+    "Accept barley: Contains gluten",
+    "Accept whey: Contains milk",
+    each("Undo", "Accept anchovies: Contains fish"),
+  ] {
+    tab.set_storage_full(each(true, false))
+    tab.click(step)
+  }
+
+  tab.click("Review")
+  tab.back()
+  shown = tab.texts(css("mark"))
+  expect tab.browser_messages() == []
+  tab.reload()
+  expect (tab.browser_messages() == ["Leave site?"]) == (tab.texts(css("mark")) != shown)
 }

@@ -96,3 +96,31 @@ test "Escape asks before it throws away what was typed" {
   tab.click("Discard")
   expect tab.count(css("dialog")) == 0
 }
+
+type Exit = escape | back | reload
+
+test "each other way out of a form asks first, just if some field has been changed" {
+  tab = open_tab("/")
+  tab.click("Statements")
+  tab.click(each("Paste a statement", "Edit Smoke flavor"))
+  field = each("", "Ingredient", "Supplier (optional)", "The supplier's exact words")
+  if field != "" { tab.type(field, "Typed") }
+  match each(Exit.all) {
+    :escape => tab.press("escape")
+    :back => tab.back()
+    :reload => tab.reload()
+  }
+
+  questions = tab.browser_messages().size + tab.count(css("dialog", showing: "Keep editing"))
+  expect questions == if field == "" { 0 } else { 1 }
+}
+
+test "nothing is asked after Save or Cancel" {
+  tab = open_tab(sea_salt)
+  tab.click(each("Paste a statement", "Edit Sea salt"))
+  tab.type("Ingredient", "Rock salt")
+  tab.type("The supplier's exact words", "Rock salt.")
+  tab.click(each("Save", "Cancel"))
+  tab.reload()
+  expect tab.browser_messages() == []
+}
