@@ -7,7 +7,7 @@ A page for a snack maker's quality lead. She highlights the allergens in her sup
 3. **Review.** Open any entry for the supplier's exact words and every route that they take. The findings download as CSV.
 4. **Trails.** See a map of all that one allergen touches.
 
-The last 100 changes can be undone, until the page is reloaded or another tab makes one. A dialog won't save over an item that another tab has changed since it opened. The ⋯ menu has backups, and starts an empty plant.
+The last 100 changes can be undone, until the page is reloaded or another tab makes one. A dialog won't save over an item that another tab has changed since it opened. The ⋯ menu has backups, and starts an empty plant. If the browser can't save, or the statement form has unsaved typing, you're asked before you leave.
 
 It's written in Stet, whose pages are experimental, and it has been tried only in Chromium.
 

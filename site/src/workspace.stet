@@ -23,6 +23,7 @@ live saved = storage.slot(
 pub live current = @saved.value
 pub live is_sample = @current == sample_plant()
 pub live is_damaged = @saved.is_unreadable
+pub live is_unsaved = @saved.has_failed
 pub live suggested = open_suggestions(@current)
 pub live reviews = review_products(@current, @suggested)
 

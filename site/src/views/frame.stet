@@ -17,6 +17,14 @@ const commands: List<Command<Shortcut>> = [
 
 pub view Frame(children: view()) {
   var listener = shortcuts.Listener()
+  live leaving = router.hold_before_leaving(workspace.is_unsaved, "Leave without saving?")
+
+  // What couldn't be saved is lost only by leaving the page, so a move within it is let through.
+  task allow_other_screens {
+    run while @leaving.is_held
+
+    @leaving.go_on()
+  }
 
   fn press(key: KeyEvent) {
     match @listener.press(key, commands) {

@@ -9,6 +9,8 @@ import ../rules/wording
 import ../workspace
 import ./items { NameField, is_usable_name }
 
+const discard_question = "Discard what you've typed?"
+
 pub view StatementForm(id: Id? = none, on.close) {
   var seen = workspace.current
   live saved = workspace.current.ingredient(try id)
@@ -16,6 +18,30 @@ pub view StatementForm(id: Id? = none, on.close) {
   var supplier: Text = @saved?.supplier else ""
   var text: Text = @saved?.statement.text else ""
   live is_complete = is_usable_name(@name, id) and not wording.words(@text).is_empty()
+  var fields_at_first = (@name, @supplier, @text)
+  live is_changed = (@name, @supplier, @text) != @fields_at_first
+
+  task guard_typing {
+    run while @is_changed
+
+    await router.ask_before_leaving(discard_question)
+  }
+
+  action escape() {
+    skip if running
+
+    if @is_changed {
+      is_agreed = await dialog.confirm(
+        discard_question,
+        accept: "Discard",
+        decline: "Keep editing",
+        is_destructive: true,
+      )
+      if not is_agreed { return }
+    }
+
+    await on.close()
+  }
 
   fn add() {
     var added: Id = 0
@@ -58,7 +84,7 @@ pub view StatementForm(id: Id? = none, on.close) {
   }
 
   // A stray click outside an AlertDialog doesn't throw away what was pasted.
-  <dialog.AlertDialog aria-labelledby="form-title" on.close={on.close()}>
+  <dialog.AlertDialog aria-labelledby="form-title" on.close={escape()}>
     <h2 id="form-title">
       if id is none { "Paste a statement" } else { "Edit the statement" }
     </h2>

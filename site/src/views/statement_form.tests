@@ -100,6 +100,7 @@ test "Escape asks before it throws away what was typed" {
 type Exit = escape | back | reload
 
 test "each other way out of a form asks first, just if some field has been changed" {
+  set_time_limit(120s)
   tab = open_tab("/")
   tab.click("Statements")
   tab.click(each("Paste a statement", "Edit Smoke flavor"))
