@@ -50,3 +50,10 @@ test "the page says so when what was saved can't be read" {
   tab.reload()
   expect tab.is_visible("What this browser had saved can't be read. Open a backup if you have one.")
 }
+
+test "the statements' screen doesn't pass the sample off as work that can't be read" {
+  tab = open_tab("/statements")
+  tab.store(:unsent, "plant", "damaged")
+  tab.reload()
+  expect tab.has_text(css("main"), "can't be read")
+}
