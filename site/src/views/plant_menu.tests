@@ -57,3 +57,14 @@ test "the statements' screen doesn't pass the sample off as work that can't be r
   tab.reload()
   expect tab.has_text(css("main"), "can't be read")
 }
+
+test "every screen hands over what can't be read, exactly as it was saved" {
+  tab = open_tab(each("/", "/trails", "/statements", "/recipes", "/nowhere"))
+  expect not tab.is_visible("Download it")
+  saved = json.encode(sample_plant())
+  damaged = each(saved.first_bytes(500), saved.replace("Blanched peanuts", "Nuts"))
+  tab.store(:unsent, "plant", damaged)
+  tab.reload()
+  tab.click("Download it")
+  expect tab.downloads()[0].text() == damaged
+}
