@@ -34,6 +34,8 @@ pub live to_read = @ingredients.filter(id => reading(id) != :done)
 pub live can_undo = @history.can_undo()
 pub live can_redo = @history.can_redo()
 
+pub fn saved_text() -> Text? { Storage.get(:unsent, "plant") }
+
 pub fn reading(id: Id) -> Reading? { reading_of(@current, id, @suggested) }
 
 // Makes a change as one step that can be undone. Returns false if it wasn't made.

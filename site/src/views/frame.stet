@@ -6,6 +6,7 @@ import widgets/shortcuts { Command }
 import widgets/toasts
 import widgets/tooltips
 import ../workspace
+import ./notices { DamageNotice }
 import ./plant_menu { PlantMenu }
 
 type Shortcut = undo | redo
@@ -60,7 +61,7 @@ pub view Frame(children: view()) {
         <PlantMenu/>
       </div>
     </header>
-    <main class="flow">children()</main>
+    <main class="flow"><DamageNotice/>children()</main>
     <dialog.ConfirmDialog/>
     <toasts.ToastList/>
     <tooltips.Tooltips/>

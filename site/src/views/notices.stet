@@ -1,4 +1,21 @@
+import browser
 import ../workspace
+
+pub view DamageNotice() {
+  if not workspace.is_damaged { return }
+
+  <p class="alert danger" role="alert">
+    <span>
+      <span>"What this browser had saved can't be read. Open a backup if you have one."</span>
+      " This is the sample, and any change will be saved in place of what's damaged. "
+      <button class="link" on.click={download_damaged()}>"Download it"</button>
+    </span>
+  </p>
+}
+
+fn download_damaged() {
+  Files.download(File([workspace.saved_text() else return], "allergen-trail-damaged.json"))
+}
 
 pub view UnreadNotice() {
   first = workspace.to_read.first() else return

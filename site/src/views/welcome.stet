@@ -4,11 +4,6 @@ import ../workspace
 import ./plant_menu
 
 pub view SampleNotice() {
-  if workspace.is_damaged {
-    <p class="alert danger" role="alert">
-      "What this browser had saved can't be read. Open a backup if you have one."
-    </p>
-  }
   if workspace.is_sample {
     <p class="alert">
       <span>
