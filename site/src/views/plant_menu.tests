@@ -68,3 +68,9 @@ test "every screen hands over what can't be read, exactly as it was saved" {
   tab.click("Download it")
   expect tab.downloads()[0].text() == damaged
 }
+
+test "a backup is refused if two items have one name" {
+  tab = open_tab("/")
+  open_backup(tab, json.encode(sample_plant()).replace("Salted popcorn", "Teriyaki peanuts"))
+  expect tab.count(css(".matrix strong", text: "Teriyaki peanuts")) == 1
+}
