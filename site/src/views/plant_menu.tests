@@ -74,3 +74,32 @@ test "a backup is refused if two items have one name" {
   open_backup(tab, json.encode(sample_plant()).replace("Salted popcorn", "Teriyaki peanuts"))
   expect tab.count(css(".matrix strong", text: "Teriyaki peanuts")) == 1
 }
+
+test "a backup takes just the names and wording that the form does, and saved work always opens" {
+  set_time_limit(120s)
+  (name, text) = each(
+    ("Rock salt", "Salt"),
+    ("Sea sált", "E220"),
+    ("Rock salt", ""),
+    ("Rock salt", " (). "),
+    ("", "Salt"),
+    ("\u{a0}", "Salt"),
+    ("sea SALT ", "Salt"),
+    ("Main fryer", "Salt"),
+  )
+  tab = open_tab("/statements")
+  tab.click("Paste a statement")
+  tab.type("Ingredient", name)
+  tab.type("The supplier's exact words", text)
+  is_refused = tab.is_disabled("Save")
+  tab.click("Cancel")
+
+  var plant = sample_plant()
+  _ = plant.add_ingredient(name, "", text)
+  open_backup(tab, json.encode(plant))
+  expect (tab.stored(:unsent, "plant") is none) == is_refused
+
+  tab.store(:unsent, "plant", json.encode(plant))
+  tab.visit("/statements")
+  expect tab.count(css(".shelf nav li")) == 11
+}
