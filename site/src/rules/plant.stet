@@ -2,6 +2,7 @@
 import json { Json }
 import unicode
 import ./statement { Statement }
+import ./wording
 
 pub type Id = Size
 
@@ -213,7 +214,7 @@ fn Plant.with_all_holders(self, id: Id) -> Set<Id> {
   found
 }
 
-// Returns none unless it's a plant that the page could have made.
+// Returns none unless its marks and recipes are ones that the page could have made.
 pub fn Plant.from_json(text: Str) -> Plant? {
   plant = try json.try_decode<Plant>(text)
   for id, item in plant.items {
@@ -221,6 +222,19 @@ pub fn Plant.from_json(text: Str) -> Plant? {
     allowed = plant.possible_members(id)
     if not item.members().all(member => allowed.has(member)) { return none }
     if Set.of(item.members()).size != item.members().size { return none }
+  }
+
+  plant
+}
+
+// A backup also has to keep to the forms' rules. Saved work doesn't, since the forms can mend it.
+pub fn Plant.from_backup(text: Str) -> Plant? {
+  plant = try Plant.from_json(text)
+  var names = Set<Text>()
+  for id, item in plant.items {
+    name = unicode.name_key(item.name)
+    if name.is_empty() or not names.add(name) { return none }
+    if plant.statement(id) is some(it) and wording.words(it.text).is_empty() { return none }
   }
 
   plant

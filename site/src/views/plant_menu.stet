@@ -34,7 +34,7 @@ view OpenBackup(on.close) {
     restart if running
 
     text = await Files.read_text(file)
-    opened = Plant.from_json(text else "")
+    opened = Plant.from_backup(text else "")
     @is_refused = opened is none
     replace_plant(opened else return)
     await on.close()
