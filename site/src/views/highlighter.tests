@@ -1,5 +1,6 @@
 import test_tabs { BrowserTab, css, open_blank_tab, open_tab }
-import ./reading_back { clear_count, row }
+import ../rules/plant { Plant }
+import ./reading_back { clear_count, open_plant, row }
 
 with test_tabs
 
@@ -83,4 +84,22 @@ test "a new mark reopens another statement that has the same phrase" {
   expect tab.is_visible("Contains lupin · marked in Popping corn")
   tab.click("Dismiss corn: Contains lupin")
   expect clear_count(tab, "Tortilla strips") == 9
+}
+
+test "the word that the keys have reached is never off the screen, or under the header or the tray" {
+  set_time_limit(120s)
+  var plant = Plant()
+  id = plant.add_ingredient("Long", "", "salt,\n".repeat(60))
+  tab = open_plant(plant)
+  tab.resize(each(1280, 900, 390), 700)
+  tab.visit("/statements/{id}")
+  tab.focus(css("#wording"))
+  for (key, times) in [("end", 1), ("left", 20), ("home", 1), ("right", 20)] {
+    for _ in 0..times { tab.press(key) }
+    box = tab.bounding_box(css(".word.selected"))
+    expect 0.0 <= box.y <= 700.0 - box.height
+    for cover in [".shell > header", ".tray"] {
+      expect not box.overlaps(tab.bounding_box(css(cover)))
+    }
+  }
 }

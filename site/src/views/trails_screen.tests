@@ -1,4 +1,4 @@
-import test_tabs { css, open_tab }
+import test_tabs { css, open_tab, role, wait }
 
 with test_tabs
 
@@ -45,4 +45,14 @@ test "an empty trail still warns of what's unread" {
   expect tab.is_visible("No phrase is marked for fish, so there's no trail to follow.")
   expect tab.texts(css(".unread-notice"))
     == ["1 statement is still to be read, so there may be more to find. Read Smoke flavor"]
+}
+
+test "the keyboard shows a box's whole name, which may have been cut short" {
+  tab = open_tab("/trails")
+  tab.focus("Sulphites")
+  for name in ["Cheese powder", "Nacho dust", "Nacho triangles"] {
+    tab.press("tab")
+    wait(1s)
+    expect tab.texts(role(:tooltip)) == [name]
+  }
 }
