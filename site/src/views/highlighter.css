@@ -4,7 +4,9 @@
 }
 
 .highlighter .wording { padding: 1.2rem 1.4rem; border-radius: var(--radius) var(--radius) 0 0; }
-.word { cursor: pointer; }
+
+/* The margins keep a word that the keys reach clear of the header and the tray. */
+.word { cursor: pointer; scroll-margin-block: 8rem 14rem; }
 .word:hover { background: color-mix(in srgb, currentColor 12%, transparent); }
 .selected, .word.selected { background: var(--foreground); color: var(--background); }
 

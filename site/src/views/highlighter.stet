@@ -58,6 +58,7 @@ pub view Highlighter(statement: Statement, suggested: List<Mark>, is_outline: Bo
     word = list_keys.item_after(move, @selection?.head, @words.size, :stop, _ => true) else return
     key.prevent_default()
     select(word, key.shift)
+    Window.scroll_into_view("word-{word}")
   }
 
   fn widen(before: Int, after: Int) {
@@ -94,6 +95,7 @@ pub view Highlighter(statement: Statement, suggested: List<Mark>, is_outline: Bo
         is_selected = @span is some(span) and span.includes(it.span)
         if it.word is some(word) {
           <span
+            id="word-{word}"
             class="word"
             class.selected={is_selected}
             on.pointerdown={begin_drag(word, event)}

@@ -113,11 +113,11 @@ view Stop(id: Id, allergen: Allergen, signs: [Sign], on.open) {
     <div class="name">
       <KindIcon kind={item.kind()}/>
       match item.kind() {
-        :ingredient => <a href="/statements/{id}" title={item.name}>{item.name}</a>
-        :product => <button class="plain" title={item.name} on.click={on.open()}>
+        :ingredient => <a href="/statements/{id}" data-tip={item.name}>{item.name}</a>
+        :product => <button class="plain" data-tip={item.name} on.click={on.open()}>
           {item.name}
         </button>
-        :seasoning | :fryer => <a href="/recipes" title={item.name}>{item.name}</a>
+        :seasoning | :fryer => <a href="/recipes" data-tip={item.name}>{item.name}</a>
       }
     </div>
     if workspace.current.statement(id) is some(statement) {
