@@ -24,7 +24,7 @@ Each proof covers every plant, and routes of any length, for calls that return. 
 
 ### The table ([promises.stet](site/src/rules/promises.stet))
 
-- **Unread is never clear.** No product is called clear while an unread ingredient or a missing recipe can reach it, even if only through oil. Nor is it clear of an allergen whose mark can reach it. If all that reaches it is read, has its recipe and has no mark for an allergen, that entry does say "Clear".
+- **Unread is never clear.** No product is called clear while an unread ingredient or a missing recipe can reach it, even if only through oil, and its review is called incomplete. No product is clear of an allergen whose mark can reach it. If all that reaches it is read, has its recipe and has no mark for an allergen, that entry does say "Clear".
 - **Oil is kept distinct from ingredients.** "Contains" and "May contain" need a route made of recipes alone, and an ingredient that has such a route is never reported as mere contact.
 - **Possible never weakens definite.** A definite mark that reaches a product shows as definite, whatever else is marked.
 - **Every finding cites a phrase** that's marked with that allergen and that certainty, in an ingredient that has a real route to the product.

@@ -17,13 +17,17 @@ spec fn Entry.is_called_clear(self) -> Bool {
   @shows(:clear) or review(@plant, @product, @doubted).standing() == :clear
 }
 
+spec fn Entry.is_called_incomplete(self) -> Bool {
+  review(@plant, @product, @doubted).standing() == :incomplete
+}
+
 // A product is never clear while anything unread can reach it, by any route of any length.
 pub proof fn unread_is_never_clear(entry: Entry, source: Id) {
   require review(entry.plant, entry.product, entry.doubted) returns _
   require reaches(entry.plant, source, entry.product, true)
   require entry.plant.statement(source) is some(statement)
     and (not statement.is_read or entry.doubted.has(source))
-  claim not entry.is_called_clear()
+  claim not entry.is_called_clear() and entry.is_called_incomplete()
 }
 
 // Nor is it clear while it, or a seasoning or a product that reaches it, has no recipe.
@@ -33,7 +37,7 @@ pub proof fn no_recipe_is_never_clear(entry: Entry, source: Id) {
   require entry.plant.items.get(source) is some(item)
     and item.body is :seasoning(parts) | :product(parts)
     and parts.is_empty()
-  claim not entry.is_called_clear()
+  claim not entry.is_called_clear() and entry.is_called_incomplete()
 }
 
 // A table that never said "Clear" would keep the other promises.
