@@ -7,7 +7,7 @@ A page for a snack maker's quality lead. She highlights the allergens in her sup
 3. **Review.** Open any entry for the supplier's exact words and every route that they take. The findings download as CSV.
 4. **Trails.** See a map of all that one allergen touches.
 
-The last 100 changes can be undone, until the page is reloaded or another tab makes one. A dialog won't save over an item that another tab has changed since it opened. The ⋯ menu has backups, and starts an empty plant. If the browser can't save, or the statement form has unsaved typing, you're asked before you leave.
+The last 100 changes can be undone, until the page is reloaded or another tab makes one. A dialog won't save over an item that another tab has changed since it opened. The ⋯ menu has backups, and starts an empty plant. If the browser can't save, or the statement form has unsaved typing, you're asked before you leave. Typing is still lost if another tab deletes the ingredient that you're editing.
 
 It's written in Stet, whose pages are experimental, and it has been tried only in Chromium.
 
@@ -17,6 +17,15 @@ It's written in Stet, whose pages are experimental, and it has been tried only i
     stet release        # writes the site to site/dist
 
 Serve that folder at the top of a site, with index.html for any path that isn't a file.
+
+## Questions for the owner
+
+Each of these can lead to a wrong review with every proof still true, so settle them before the page is relied on.
+
+1. **Should a dismissed "Contains" be asked again as "May contain"?** Today it answers both. Dismiss "lecithin: Contains soy" as too strong, and mark lecithin "May contain soy" elsewhere, and the first statement stays clear of soy. Asking again would mean dismissing some phrases twice.
+2. **Should a "May contain" that's marked outside a known precaution be suggested as "Contains" in other lists?** Today it stays possible, which suits "yeast extract". But the page doesn't know "traces of filberts cannot be excluded" for a precaution, so marking that offers only "May contain" for "Sugar, filberts". Words in the vocabulary aren't affected.
+3. **Should "facility", "factory", "equipment" and "not suitable" always begin a precaution?** Today they do, so "made in a peanut-free facility from wheat flour" and "not suitable for vegans: made with milk" offer only "May contain" for the wheat and the milk. Requiring "handles" or the like would offer "Contains" for more true precautions.
+4. **Should taking something out of a recipe ask first?** Today one Backspace too many in a recipe's field takes out its last member, with its allergens. The Undo button brings it back, but Ctrl+Z in that field doesn't.
 
 ## The rules, and what's proved
 
@@ -46,11 +55,11 @@ These take the words as they're split, made lower case and singular, and judged 
 - **Deleting an item** leaves every other statement as it was, and every recipe and fryer with all its other members, so no route is lost that didn't pass through it. Adding or changing an item changes no other. Delete always asks first, given that pages behave as Stet's model of them says.
 - **Revising a statement** makes it unread, and drops its dismissals. If a marked phrase is written at least as often as before, in any order, a copy of it keeps that allergen and is at least as certain. Every mark that's kept was on the same words before, apart from case, accents and punctuation. Whatever the old marks would suggest in the new wording has to be answered, so if a marked "May contain filberts" becomes "Salt, filberts", it asks whether that's now "Contains".
 
-Where a phrase is written twice, which copy keeps a mark is a guess that's only tested, so check it as you read the new wording. It's also only tested that each button makes the right change to the right item.
+Where a phrase is written twice, which copy keeps a mark is a guess that's only tested, so check it as you read the new wording. That an unanswered question outlasts a second revision is only tested. It's also only tested that each button makes the right change to the right item.
 
 ### What's only tested
 
-On generated plants, the suggestions, the badges, the drawn table, the phrases that an entry opens and the CSV are compared with a slow model ([model.tests](site/src/rules/model.tests)). The map's signs and the lists of routes are compared with models too, but are read from the page only for fixed plants. Generated statements test that wrapping a line after a comma or before a small letter changes no suggestion, and that a precaution stays within its sentence, paragraph and bracket. Saving, backups, undo, two tabs at once and the rest of what's drawn have example tests.
+On generated plants, the suggestions, the badges, the drawn table, the phrases that an entry opens and the CSV are compared with a slow model ([model.tests](site/src/rules/model.tests)). The map's signs and the lists of routes are compared with models too, but are read from the page only for fixed plants. Generated statements test that wrapping a line after a comma or before a small letter changes no suggestion, that a precaution stays within its sentence, paragraph and bracket, and that wide punctuation is read like the ordinary kind. Saving, backups, undo, two tabs at once and the rest of what's drawn have example tests.
 
 A saved plant or a backup is checked each time that it's opened, and refused if a mark is outside its text, or a recipe is circular or has a wrong member. A backup is also refused if a name is blank or used twice, or a statement has no words. If saved work is refused, every screen says so and offers it as a download, until a change is saved in its place.
 

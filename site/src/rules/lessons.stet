@@ -174,6 +174,7 @@ fn learn(edit lessons: Lessons, mark: Mark, words: [Word], source: Id?) {
     taught_by: source,
   }
 
+  // A mark on a common word is kept beside it, so that a suggestion can name its teacher.
   edit known = lessons.get_or_insert(stem(first.folded), [])
   is_known = known.any(
     other => (other.taught_by is none) == (source is none)
