@@ -1,5 +1,5 @@
 import test_tabs { BrowserTab, css, open_tab }
-import ./reading_back { clear_count, row }
+import ./reading_back { add_to, clear_count, row }
 
 with test_tabs
 
@@ -175,4 +175,55 @@ test "a dismissed May contain is asked again once the phrase is marked Contains 
   tab.click("Gluten")
   tab.visit("/statements/6")
   expect tab.is_visible("Accept yeast extract: Contains gluten")
+}
+
+fn mark_by_hand(tab: BrowserTab, word: Str, certainty: Str, allergen: Str) {
+  tab.click(css(".word", text: word))
+  tab.click(css(".tray .segmented button", text: certainty))
+  tab.click(allergen)
+}
+
+test "May contain is asked as soon as Contains is dismissed" {
+  tab = open_tab("/statements")
+  paste(tab, "Toffee", "Not suitable for vegans: made with milk.")
+  mark_by_hand(tab, "milk", "Contains", "Milk")
+  paste(tab, "Icing", "Sugar. May contain milk.")
+  tab.click("Dismiss milk: Contains milk")
+  expect tab.texts(css(".suggestions b")) == ["May contain milk"]
+  expect tab.is_disabled("Mark as read")
+  tab.click("Accept milk: May contain milk")
+  tab.click("Mark as read")
+  add_to(tab, "Salted popcorn", "Icing")
+  expect row(tab, "Salted popcorn") == "Milk May"
+}
+
+test "a dismissed Contains is asked as May contain once the phrase is marked that way elsewhere" {
+  tab = open_tab("/statements")
+  paste(tab, "Icing", "Sugar, lecithin.")
+  mark_by_hand(tab, "lecithin", "Contains", "Soy")
+  paste(tab, "Brine", "Salt, lecithin.")
+  brine = tab.address()
+  tab.click("Dismiss lecithin: Contains soy")
+  tab.click("Mark as read")
+  add_to(tab, "Salted popcorn", "Brine")
+  expect clear_count(tab, "Salted popcorn") == 14
+
+  tab.click("Statements")
+  paste(tab, "Crumb", "Rice, lecithin.")
+  mark_by_hand(tab, "lecithin", "May contain", "Soy")
+  expect clear_count(tab, "Salted popcorn") == 0
+
+  // This loads the page afresh, so the dismissal is one that was saved.
+  tab.visit(brine)
+  expect tab.texts(css("h2 .badge")) == ["Check again"]
+  expect tab.texts(css(".suggestions b")) == ["May contain soy"]
+  tab.click("Dismiss lecithin: May contain soy")
+  expect clear_count(tab, "Salted popcorn") == 14
+}
+
+test "nothing more is asked after Contains is dismissed, if nothing calls for May contain" {
+  tab = open_tab("/statements")
+  paste(tab, "Fat", "Cocoa butter.")
+  tab.click("Dismiss butter: Contains milk")
+  expect tab.is_visible("There are none to answer.") and tab.is_enabled("Mark as read")
 }

@@ -1,6 +1,6 @@
-// Reads the review table back, for the tests of every screen.
+// Sets a plant up and reads the review table back, for the tests of every screen.
 import json
-import test_tabs { BrowserTab, css, in_row, open_tab }
+import test_tabs { BrowserTab, css, in_row, open_tab, role }
 import ../rules/allergens { Allergen }
 import ../rules/plant { Plant }
 
@@ -9,6 +9,12 @@ pub fn open_plant(plant: Plant) -> BrowserTab {
   tab.store(:unsent, "plant", json.encode(plant))
   tab.reload()
   tab
+}
+
+pub fn add_to(tab: BrowserTab, holder: Str, member: Str) {
+  if tab.address() != "/recipes" { tab.click("Recipes & oil") }
+  tab.type("Add to {holder}", member)
+  tab.click(role(:option))
 }
 
 // The entries in a product's row that aren't clear, as in "Milk Contains, Soy May".

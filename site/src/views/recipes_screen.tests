@@ -1,12 +1,7 @@
-import test_tabs { BrowserTab, css, open_tab, role }
-import ./reading_back { clear_count, row }
+import test_tabs { css, open_tab, role }
+import ./reading_back { add_to, clear_count, row }
 
 with test_tabs
-
-fn add_to(tab: BrowserTab, holder: Str, member: Str) {
-  tab.type("Add to {holder}", member)
-  tab.click(role(:option))
-}
 
 test "a new product isn't clear until it has a recipe" {
   tab = open_tab("/recipes")
