@@ -63,6 +63,36 @@ pub proof fn a_listed_allergen_needs_a_definite_answer(
   unanswered_is_never_clear(plant, source, mark)
 }
 
+// A supplier's "may contain milk" holds its products back until those words are marked, or that
+// very warning is turned down. It makes no difference what has been dismissed as "Contains".
+pub proof fn a_precaution_needs_an_answer_of_its_own(
+  plant: Plant,
+  source: Id,
+  statement: Statement,
+  at: Size,
+  allergen: Allergen,
+) {
+  require open_suggestions(plant) returns _
+  require review_products(plant, open_suggestions(plant)) returns _
+  require plant.statement(source) == statement
+  require wording.words(statement.text) returns _
+  require wording.words(statement.text).get(at) is some(word)
+    and word.is_hedged
+    and common_words(allergen).words().remaining().has(word.folded)
+    and (every it in statement.marks { it.allergen != allergen or not it.span.overlaps(word.span) })
+    and every it in statement.dismissed {
+      it.certainty == :definite or it.allergen != allergen or not it.span.overlaps(word.span)
+    }
+
+  claim is_held_back(plant, source)
+
+  warned = wording.words(statement.text)[at]
+  lesson = Lesson { stems: [stem(warned.folded)], allergen }
+  mark = Mark { span: warned.span, allergen, certainty: :possible }
+  prove is_taught(plant, lesson)
+  unanswered_is_never_clear(plant, source, mark)
+}
+
 // What an old mark calls for in the new wording has to be answered, whatever became of that mark.
 // So a precaution that has turned into an ingredient can't stay "May contain" unasked.
 pub proof fn revising_forgets_no_lesson(
@@ -92,11 +122,11 @@ fn after_dismissing(statement: Statement, suggested: Mark) -> Statement {
   answered
 }
 
-// Dismissing answers nothing outside its phrase, for another allergen, or more certain than it was.
+// Dismissing answers nothing outside its phrase, for another allergen, or of the other certainty.
 pub proof fn dismissing_answers_no_more(statement: Statement, dismissed: Mark, other: Mark) {
   require after_dismissing(statement, dismissed) returns _
   require not dismissed.span.includes(other.span)
     or other.allergen != dismissed.allergen
-    or (other.certainty == :definite and dismissed.certainty == :possible)
+    or other.certainty != dismissed.certainty
   claim is_answered(after_dismissing(statement, dismissed), other) == is_answered(statement, other)
 }

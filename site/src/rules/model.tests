@@ -52,18 +52,17 @@ fn meanings(plant: Plant, mention: Mention) -> List<(Allergen, Bool)> {
 pub fn suggested(plant: Plant, id: Id) -> Set<Mark> {
   statement = plant.statement(id) else return Set()
   var open = Set<Mark>()
-  answers = statement.marks + statement.dismissed
   for mention in mentions(statement.text) {
     meant = meanings(plant, mention)
     for (allergen, _) in meant {
       definite = Mark { span: mention.span, allergen, certainty: :definite }
-      mark = if meant.has((allergen, true)) {
-        definite
-      } else {
-        Mark { ..definite, certainty: :possible }
+      possible = Mark { ..definite, certainty: :possible }
+      if statement.marks.has(definite) { continue }
+      if meant.has((allergen, true)) and not statement.dismissed.has(definite) {
+        open.add(definite)
+      } else if meant.has((allergen, false)) {
+        if not (statement.marks + statement.dismissed).has(possible) { open.add(possible) }
       }
-
-      if not answers.has(definite) and not answers.has(mark) { open.add(mark) }
     }
   }
 

@@ -129,6 +129,9 @@ fn generated_statement(edit rng: random.Rng) -> Statement {
         1..=4 => statement.dismiss(mark)
         else => statement.add_mark(mark)
       }
+
+      // She may also have turned it down when it was offered as "Contains".
+      if is_possible and rng.below(3) == 0 { statement.dismiss(Mark { ..mark, certainty: :definite }) }
     }
   }
 

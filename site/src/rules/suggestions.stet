@@ -19,10 +19,12 @@ pub spec fn speaks_for(mark: Mark, other: Mark) -> Bool {
     and not (mark.certainty == :possible and other.certainty == :definite)
 }
 
-// A suggestion is answered by a mark on any of its words, or by a dismissal of them all.
+// A suggestion is answered by a mark on any of its words, or by a dismissal of them all that has
+// its own certainty. Turning down "Contains" doesn't say that the allergen can't be there.
 pub spec fn is_answered(statement: Statement, suggested: Mark) -> Bool {
   (any mark in statement.marks { speaks_for(mark, suggested) }) or any mark in statement.dismissed {
     speaks_for(mark, suggested)
+      and mark.certainty == suggested.certainty
       and mark.span.start <= suggested.span.start
       and suggested.span.end <= mark.span.end
   }
