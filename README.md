@@ -22,10 +22,9 @@ Serve that folder at the top of a site, with index.html for any path that isn't 
 
 Each of these can lead to a wrong review with every proof still true, so settle them before the page is relied on.
 
-1. **Should a dismissed "Contains" be asked again as "May contain"?** Today it answers both. Dismiss "lecithin: Contains soy" as too strong, and mark lecithin "May contain soy" elsewhere, and the first statement stays clear of soy. Asking again would mean dismissing some phrases twice.
-2. **Should a "May contain" that's marked outside a known precaution be suggested as "Contains" in other lists?** Today it stays possible, which suits "yeast extract". But the page doesn't know "traces of filberts cannot be excluded" for a precaution, so marking that offers only "May contain" for "Sugar, filberts". Words in the vocabulary aren't affected.
-3. **Should "facility", "factory", "equipment" and "not suitable" always begin a precaution?** Today they do, so "made in a peanut-free facility from wheat flour" and "not suitable for vegans: made with milk" offer only "May contain" for the wheat and the milk. Requiring "handles" or the like would offer "Contains" for more true precautions.
-4. **Should taking something out of a recipe ask first?** Today one Backspace too many in a recipe's field takes out its last member, with its allergens. The Undo button brings it back, but Ctrl+Z in that field doesn't.
+1. **Should a "May contain" that's marked outside a known precaution be suggested as "Contains" in other lists?** Today it stays possible, which suits "yeast extract". But the page doesn't know "traces of filberts cannot be excluded" for a precaution, so marking that offers only "May contain" for "Sugar, filberts". Words in the vocabulary aren't affected.
+2. **Should "facility", "factory", "equipment" and "not suitable" always begin a precaution?** Today they do, so "made in a peanut-free facility from wheat flour" and "not suitable for vegans: made with milk" offer only "May contain" for the wheat and the milk. Requiring "handles" or the like would offer "Contains" for more true precautions.
+3. **Should taking something out of a recipe ask first?** Today one Backspace too many in a recipe's field takes out its last member, with its allergens. The Undo button brings it back, but Ctrl+Z in that field doesn't.
 
 ## The rules, and what's proved
 
@@ -44,7 +43,8 @@ These stop at the signs that are worked out. Drawing them and writing the CSV ar
 
 - **None is left out.** Wherever a statement has a word from the vocabulary, or a phrase that's marked anywhere, it has been answered, or a suggestion of that allergen is open there and is at least as certain. Nothing that has been answered is suggested.
 - **An unanswered suggestion counts as unread.** Its statement doesn't say "Read", and no product that it reaches is called clear of anything.
-- **A possible mark never answers a definite suggestion,** and nor does a dismissed "May contain".
+- **A possible mark never answers a definite suggestion.** A "Contains" mark answers both.
+- **Dismissing one certainty never answers the other.** Where "Contains" is dismissed, a "May contain" that the vocabulary or a mark calls for is asked, at once or whenever it arises, however old the dismissal is. So some phrases have to be dismissed twice.
 
 These take the words as they're split, made lower case and singular, and judged to be in a precaution or not. Those jobs are only tested. So is finding a broken word, that nothing else is suggested, and that the page passes the suggestions on to the table.
 

@@ -148,3 +148,18 @@ test "a revision asks all that a fresh paste would, unless a kept mark answers i
     }
   }
 }
+
+test "a May contain that waits behind a dismissed Contains outlasts a second revision" {
+  var before = Statement("Quark, quark")
+  listed = Mark { span: Span { start: 0, end: 5 }, allergen: :milk, certainty: :definite }
+  before.add_mark(listed)
+  before.add_mark(Mark { ..listed, span: Span { start: 7, end: 12 }, certainty: :possible })
+
+  // The plural is another phrase, so neither mark is kept.
+  var once = revised(before, "Quarks")
+  plural = Mark { ..listed, span: Span { start: 0, end: 6 } }
+  once.dismiss(plural)
+  for after in [once, revised(once, "Quarks, salt")] {
+    expect suggested_for_last([after]) == Set.of([Mark { ..plural, certainty: :possible }])
+  }
+}

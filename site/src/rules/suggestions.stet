@@ -190,7 +190,9 @@ fn unanswered(statement: Statement, take found: List<Suggestion>) -> List<Sugges
 fn has_answer(statement: Statement, suggested: Mark) -> Bool {
   statement.marks.any(mark => covers(mark, suggested))
     or statement.dismissed.any(
-      mark => covers(mark, suggested) and mark.span.includes(suggested.span)
+      mark => mark.certainty == suggested.certainty
+        and covers(mark, suggested)
+        and mark.span.includes(suggested.span)
     )
 }
 

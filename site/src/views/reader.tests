@@ -227,3 +227,12 @@ test "nothing more is asked after Contains is dismissed, if nothing calls for Ma
   tab.click("Dismiss butter: Contains milk")
   expect tab.is_visible("There are none to answer.") and tab.is_enabled("Mark as read")
 }
+
+test "a double click on Dismiss doesn't dismiss the May contain that takes its place" {
+  tab = open_tab("/statements")
+  paste(tab, "Toffee", "Not suitable for vegans: made with milk.")
+  mark_by_hand(tab, "milk", "Contains", "Milk")
+  paste(tab, "Icing", "Sugar. May contain milk.")
+  tab.double_click("Dismiss milk: Contains milk")
+  expect tab.texts(css(".suggestions b")) == ["May contain milk"]
+}
