@@ -2,7 +2,7 @@
 
 A page for a snack maker's quality lead. She highlights the allergens in her suppliers' ingredient statements, and the page follows each one through seasonings and shared frying oil to the finished snacks. There's no server, and the work is saved in the browser. It opens on an invented sample, with one statement left for you to read.
 
-1. **Statements.** Paste a supplier's words. Select a phrase, choose "Contains" or "May contain", and pick its allergen. Answer the suggestions, and mark the statement as read. "Outline" unfolds nested brackets.
+1. **Statements.** Paste a supplier's words. Select a phrase, choose "Contains" or "May contain", and pick its allergen. Accept each suggestion with either certainty, or dismiss it, and mark the statement as read. "Outline" unfolds nested brackets.
 2. **Recipes & oil.** Say what goes into each seasoning and product, and which products share a fryer.
 3. **Review.** Open any entry for the supplier's exact words and every route that they take. The findings download as CSV.
 4. **Trails.** See a map of all that one allergen touches.
@@ -22,9 +22,7 @@ Serve that folder at the top of a site, with index.html for any path that isn't 
 
 Each of these can lead to a wrong review with every proof still true, so settle them before the page is relied on.
 
-1. **Should a "May contain" that's marked outside a known precaution be suggested as "Contains" in other lists?** Today it stays possible, which suits "yeast extract". But the page doesn't know "traces of filberts cannot be excluded" for a precaution, so marking that offers only "May contain" for "Sugar, filberts". Words in the vocabulary aren't affected.
-2. **Should "facility", "factory", "equipment" and "not suitable" always begin a precaution?** Today they do, so "made in a peanut-free facility from wheat flour" and "not suitable for vegans: made with milk" offer only "May contain" for the wheat and the milk. Requiring "handles" or the like would offer "Contains" for more true precautions.
-3. **Should taking something out of a recipe ask first?** Today one Backspace too many in a recipe's field takes out its last member, with its allergens. The Undo button brings it back, but Ctrl+Z in that field doesn't.
+1. **Should taking something out of a recipe ask first?** Today one Backspace too many in a recipe's field takes out its last member, with its allergens. The Undo button brings it back, but Ctrl+Z in that field doesn't.
 
 ## The rules, and what's proved
 
@@ -52,6 +50,8 @@ These take the words as they're split, made lower case and singular, and judged 
 
 - **Marks.** Every mark lies within its statement's text. Removing one removes no other. Adding one removes no other either, except that "Contains" replaces "May contain" for the same words and allergen.
 - **Dismissing** changes no mark, and answers nothing outside its phrase or for another allergen.
+- **Accepting** a suggestion answers it, with whichever certainty you choose. It marks those words as you would by hand, and a "Contains" that you accept as "May contain" is dismissed too. Nothing else is marked or dismissed.
+- **No answer to a suggestion removes or weakens a "Contains" mark.**
 - **Deleting an item** leaves every other statement as it was, and every recipe and fryer with all its other members, so no route is lost that didn't pass through it. Adding or changing an item changes no other. Delete always asks first, given that pages behave as Stet's model of them says.
 - **Revising a statement** makes it unread, and drops its dismissals. If a marked phrase is written at least as often as before, in any order, a copy of it keeps that allergen and is at least as certain. Every mark that's kept was on the same words before, apart from case, accents and punctuation. Whatever the old marks would suggest in the new wording has to be answered, so if a marked "May contain filberts" becomes "Salt, filberts", it asks whether that's now "Contains".
 
@@ -61,7 +61,7 @@ Where a phrase is written twice, which copy keeps a mark is a guess that's only 
 
 On generated plants, the suggestions, the badges, the drawn table, the phrases that an entry opens and the CSV are compared with a slow model ([model.tests](site/src/rules/model.tests)). The map's signs and the lists of routes are compared with models too, but are read from the page only for fixed plants. Generated statements test that wrapping a line after a comma or before a small letter changes no suggestion, that a precaution stays within its sentence, paragraph and bracket, and that wide punctuation is read like the ordinary kind. Saving, backups, undo, two tabs at once and the rest of what's drawn have example tests.
 
-A saved plant or a backup is checked each time that it's opened, and refused if a mark is outside its text, or a recipe is circular or has a wrong member. A backup is also refused if a name is blank or used twice, or a statement has no words. If saved work is refused, every screen says so and offers it as a download, until a change is saved in its place.
+A saved plant or a backup is checked each time that it's opened, and refused if a mark is outside its text, or a recipe is circular or has a wrong member. A backup is also refused if a name is blank or used twice, or a statement has no words. One whose id counter was set by hand may take no new items. If saved work is refused, every screen says so and offers it as a download, until a change is saved in its place.
 
 "Clear" means that every statement was read and no mark reaches the product. It's only as good as that reading, and it knows nothing of contact other than shared oil.
 
@@ -69,11 +69,15 @@ A saved plant or a backup is checked each time that it's opened, and refused if 
 
 Precautionary wording decides which certainty is suggested, what a mark teaches for other statements, and which certainty is first offered for a selected phrase. **The page can't always guess right, so check the certainty** against the supplier's words. It never changes a mark that you've made.
 
-- A precaution begins at wording such as "may contain", "shared line", "facility", "plant that" or "plant which".
-- It ends with its sentence or the bracket that it began in, or at a semicolon, "contains" or "ingredients". The dots of "e.g." and "i.e." don't end it, nor does "contains" straight after "that" or "which". Wide punctuation, such as （ ） and 。, counts as the ordinary kind.
+Where it has guessed wrong, accept the suggestion with the other certainty. Taking "Contains" as "May contain" is one change for Undo, and bringing back the dismissed asks about "Contains" again. Just removing that mark leaves "Contains" dismissed. A "May contain" that you mark by hand leaves a "Contains" suggestion open.
+
+- A precaution begins at wording such as "may contain", "shared line", "plant that" or "plant which". "Facility", "factory", "equipment" and "not suitable" always begin one, so "not suitable for vegans: made with milk" suggests "May contain".
+- It ends with its sentence or the bracket that it began in, or at a semicolon, "contains" or "ingredients". The dots of "e.g." and "i.e." don't end it, but those of any other abbreviation do. Nor does "contains" end it straight after "that" or "which". There may be no punctuation within "that contains" or "plant that". Wide punctuation, such as （ ） and 。, counts as the ordinary kind.
 - One line break counts as a space after a comma or a colon, or before a small letter. If a precaution's line ends with a colon, the bullets (-, * or •) straight after it belong to it. Any other line break ends it, as does any blank line.
 
-So expect "Contains" after a bullet that ends with a period, or where a line in capitals wraps in mid-phrase. A phrase that you mark "Contains" inside a precaution is suggested as definite in other precautions too.
+So a precaution ends early, and "Contains" is suggested, where a line in capitals wraps in mid-phrase, and after "that also contains", "the following ingredients:", "0.5%" or a bullet that ends with a period or a semicolon.
+
+A phrase that you mark "Contains" inside a precaution is suggested as definite in other precautions too. One that you mark "May contain" outside a known precaution is suggested as "May contain" everywhere. That suits "yeast extract", but the page doesn't know "traces of filberts cannot be excluded" for a precaution, so marking that suggests only "May contain" for "Sugar, filberts".
 
 ## Where the brief was silent
 

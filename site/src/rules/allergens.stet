@@ -28,3 +28,8 @@ pub table Certainty | label: Str {
 }
 
 pub Certainty is Json
+
+pub table Certainty.other(self) -> Certainty {
+  :definite => :possible
+  :possible => :definite
+}

@@ -1,5 +1,5 @@
 // What an unanswered suggestion does, proved from the plant itself to the table and the badges.
-import ./allergens { Allergen }
+import ./allergens { Allergen, Certainty }
 import ./lessons { Lesson, is_taught, stem, teaches }
 import ./overview { reading_of, review_products }
 import ./plant { Id, Plant }
@@ -129,4 +129,34 @@ pub proof fn dismissing_answers_no_more(statement: Statement, dismissed: Mark, o
     or other.allergen != dismissed.allergen
     or other.certainty != dismissed.certainty
   claim is_answered(after_dismissing(statement, dismissed), other) == is_answered(statement, other)
+}
+
+fn after_accepting(statement: Statement, suggested: Mark, certainty: Certainty) -> Statement {
+  require suggested.span.is_phrase_of(statement.text)
+
+  var answered = statement
+  answered.accept(suggested, certainty)
+  answered
+}
+
+// One click settles a suggestion, whichever certainty it's accepted with.
+pub proof fn accepting_answers(statement: Statement, suggested: Mark, certainty: Certainty) {
+  require suggested.span.is_phrase_of(statement.text)
+  require after_accepting(statement, suggested, certainty) returns _
+  claim is_answered(after_accepting(statement, suggested, certainty), suggested)
+}
+
+// No answer to a suggestion removes a "Contains" mark, or turns it into "May contain".
+pub proof fn answering_keeps_what_is_definite(
+  statement: Statement,
+  suggested: Mark,
+  certainty: Certainty,
+  kept: Mark,
+) {
+  require suggested.span.is_phrase_of(statement.text)
+  require after_accepting(statement, suggested, certainty) returns _
+  require after_dismissing(statement, suggested) returns _
+  require statement.marks.has(kept) and kept.certainty == :definite
+  claim after_accepting(statement, suggested, certainty).marks.has(kept)
+  claim after_dismissing(statement, suggested).marks.has(kept)
 }

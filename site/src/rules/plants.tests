@@ -131,7 +131,9 @@ fn generated_statement(edit rng: random.Rng) -> Statement {
       }
 
       // She may also have turned it down when it was offered as "Contains".
-      if is_possible and rng.below(3) == 0 { statement.dismiss(Mark { ..mark, certainty: :definite }) }
+      if is_possible and rng.below(3) == 0 {
+        statement.dismiss(Mark { ..mark, certainty: :definite })
+      }
     }
   }
 

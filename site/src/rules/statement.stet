@@ -91,6 +91,28 @@ pub fn Statement.dismiss(edit self, suggested: Mark) {
   @dismissed.push(suggested)
 }
 
+// A possible mark doesn't answer "Contains", so accepting that as "May contain" dismisses it too.
+pub fn Statement.accept(edit self, suggested: Mark, certainty: Certainty) {
+  require suggested.span.is_phrase_of(@text)
+  spec chosen = Mark { ..suggested, certainty }
+  spec is_weakened = suggested.certainty == :definite and certainty == :possible
+  claim @marks.has(chosen) or (old @marks).has(Mark { ..chosen, certainty: :definite })
+  claim every it in @marks { it == chosen or (old @marks).has(it) }
+  claim every kept in old @marks {
+    @marks.has(kept)
+      or (kept.certainty == :possible and chosen == Mark { ..kept, certainty: :definite })
+  }
+
+  claim every it: Mark {
+    @dismissed.has(it) == ((is_weakened and it == suggested) or (old @dismissed).has(it))
+  }
+
+  claim @text == old @text and @is_read == old @is_read and @recalled == old @recalled
+
+  @add_mark(Mark { ..suggested, certainty })
+  if suggested.certainty == :definite and certainty == :possible { @dismiss(suggested) }
+}
+
 pub fn Statement.restore_dismissed(edit self) {
   claim @dismissed.is_empty()
   claim @text == old @text and @marks == old @marks and @is_read == old @is_read

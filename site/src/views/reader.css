@@ -18,6 +18,12 @@ ul { margin: 0 0 0.5rem; padding: 0; }
 li { display: flex; align-items: center; gap: 0.3rem; margin: 0; padding-block: 0.35rem; }
 li button { flex: none; }
 
+/* A suggestion's buttons go under its phrase, which would have no room beside them on a phone. */
+.suggestions li { display: grid; padding-block: 0.5rem; }
+.answers { display: flex; flex-wrap: wrap; align-items: center; gap: 0.3rem; }
+.answers span { font-size: 0.8rem; }
+.instead { border: 1px solid var(--border); }
+
 .phrase { flex: 1; padding-inline-start: 0.7rem; border-inline-start: 5px solid var(--highlight); }
 q { font: 1.05rem var(--font-heading); overflow-wrap: anywhere; }
 small { display: block; color: var(--muted-foreground); }

@@ -119,24 +119,11 @@ view Suggestions(id: Id, statement: Statement, suggestions: List<Suggestion>) {
     if suggestions.is_empty() { <p class="muted">"There are none to answer."</p> }
     <ul>
       for suggestion in suggestions key row_key(suggestion.mark) {
-        mark = suggestion.mark
-        name = "{statement.phrase(mark.span)}: {mark.label()}"
         <li>
-          <Phrase statement={statement} mark={mark}>" · {reason(suggestion, statement)}"</Phrase>
-          <button
-            class="small"
-            aria-label="Accept {name}"
-            on.click={workspace.change_statement(id, it => it.add_mark(mark))}
-          >
-            "Accept"
-          </button>
-          <button
-            class="small ghost"
-            aria-label="Dismiss {name}"
-            on.click={workspace.change_statement(id, it => it.dismiss(mark))}
-          >
-            "Dismiss"
-          </button>
+          <Phrase statement={statement} mark={suggestion.mark}>
+            " · {reason(suggestion, statement)}"
+          </Phrase>
+          <Answers id={id} phrase={statement.phrase(suggestion.mark.span)} mark={suggestion.mark}/>
         </li>
       }
     </ul>
@@ -146,6 +133,36 @@ view Suggestions(id: Id, statement: Statement, suggestions: List<Suggestion>) {
       </button>
     }
   </section>
+}
+
+// The suggested certainty always comes first, so going down the list in one place weakens nothing.
+view Answers(id: Id, phrase: Str, mark: Mark) {
+  other = Mark { ..mark, certainty: mark.certainty.other() }
+
+  <div class="answers">
+    <span class="muted" aria-hidden="true">"Accept as"</span>
+    <button
+      class="small"
+      aria-label="Accept {phrase}: {mark.label()}"
+      on.click={workspace.change_statement(id, it => it.accept(mark, mark.certainty))}
+    >
+      {mark.certainty.label}
+    </button>
+    <button
+      class="small ghost instead"
+      aria-label="Accept {phrase} as {other.label()} instead"
+      on.click={workspace.change_statement(id, it => it.accept(mark, other.certainty))}
+    >
+      {other.certainty.label}
+    </button>
+    <button
+      class="small ghost"
+      aria-label="Dismiss {phrase}: {mark.label()}"
+      on.click={workspace.change_statement(id, it => it.dismiss(mark))}
+    >
+      "Dismiss"
+    </button>
+  </div>
 }
 
 fn reason(suggestion: Suggestion, statement: Statement) -> Text {

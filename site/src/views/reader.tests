@@ -1,4 +1,4 @@
-import test_tabs { BrowserTab, css, open_tab }
+import test_tabs { BrowserTab, css, in_row, open_tab }
 import ./reading_back { add_to, clear_count, row }
 
 with test_tabs
@@ -186,7 +186,12 @@ fn mark_by_hand(tab: BrowserTab, word: Str, certainty: Str, allergen: Str) {
 test "May contain is asked as soon as Contains is dismissed" {
   tab = open_tab("/statements")
   paste(tab, "Toffee", "Not suitable for vegans: made with milk.")
-  mark_by_hand(tab, "milk", "Contains", "Milk")
+  if each(true, false) {
+    mark_by_hand(tab, "milk", "Contains", "Milk")
+  } else {
+    tab.click("Accept milk as Contains milk instead")
+  }
+
   paste(tab, "Icing", "Sugar. May contain milk.")
   tab.click("Dismiss milk: Contains milk")
   expect tab.texts(css(".suggestions b")) == ["May contain milk"]
@@ -235,4 +240,50 @@ test "a double click on Dismiss doesn't dismiss the May contain that takes its p
   paste(tab, "Icing", "Sugar. May contain milk.")
   tab.double_click("Dismiss milk: Contains milk")
   expect tab.texts(css(".suggestions b")) == ["May contain milk"]
+}
+
+// The statement's marks, and its suggestions.
+fn lists(tab: BrowserTab) -> (Text, Text) {
+  (tab.texts(css(".marks b")).join(", "), tab.texts(css(".suggestions b")).join(", "))
+}
+
+test "a Contains that's accepted as May contain is marked and dismissed, in one change" {
+  tab = open_tab("/statements")
+  paste(tab, "Brine", "Salt. Traces of peanut may be present.")
+  tab.click("Accept peanut as May contain peanut instead")
+  expect lists(tab) == ("May contain peanut", "")
+  tab.click("Undo")
+  expect lists(tab) == ("", "Contains peanut")
+  expect not tab.has_text(css(".suggestions"), "Bring back")
+  tab.click("Redo")
+  tab.click("Bring back 1 dismissed")
+  expect lists(tab) == ("May contain peanut", "Contains peanut")
+}
+
+test "a May contain that's accepted as Contains is saved just as if it were marked by hand" {
+  (tab, by_hand) = (open_tab("/statements"), open_tab("/statements", browser: "another"))
+  for it in [tab, by_hand] {
+    paste(it, "Brine", "Salt. Traces of filberts cannot be excluded.")
+    mark_by_hand(it, "filberts", "May contain", "Tree nuts")
+    paste(it, "Praline", "Sugar, filberts.")
+    expect lists(it) == ("", "May contain tree nuts")
+  }
+
+  tab.click("Accept filberts as Contains tree nuts instead")
+  expect lists(tab) == ("Contains tree nuts", "")
+  mark_by_hand(by_hand, "filberts", "Contains", "Tree nuts")
+  expect tab.stored(:unsent, "plant") == by_hand.stored(:unsent, "plant")
+}
+
+test "each button that accepts shows the certainty that it gives, on a phone too" {
+  tab = open_tab("/statements")
+  tab.resize(360, 740)
+  (phrase, allergen) = each(("whey", "milk"), ("mustard", "mustard"))
+  certainty = each("Contains", "May contain")
+  button = in_row(phrase, css("button", text: certainty))
+  box = tab.bounding_box(button)
+  expect box.x >= 0.0 and box.x + box.width <= 360.0
+  tab.click(button)
+  expect tab.texts(css(".marks li")) == ["{phrase} {certainty} {allergen}"]
+  expect not tab.texts(css(".suggestions q")).has(phrase)
 }
