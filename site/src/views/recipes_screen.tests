@@ -1,4 +1,4 @@
-import test_tabs { css, open_tab, role }
+import test_tabs { BrowserTab, css, open_tab, role }
 import ./reading_back { add_to, clear_count, row }
 
 with test_tabs
@@ -66,4 +66,24 @@ test "an entry with many routes shows them all, a few at a time" {
   expect tab.count(css(".route")) == 5
   tab.click("Show more routes")
   expect tab.count(css(".route")) == 6 and not tab.is_visible("Show more routes")
+}
+
+fn members(tab: BrowserTab, holder: Str) -> List<Text> {
+  tab.texts(css(".item:has([aria-label='Add to {holder}']) .chip .member"))
+}
+
+test "Backspace and Delete only edit what's typed" {
+  tab = open_tab("/recipes")
+  for holder in ["Nacho triangles", "Main fryer"] {
+    tab.type("Add to {holder}", "sa")
+    tab.press("backspace")
+    expect tab.value("Add to {holder}") == "s"
+    for _ in 0..4 { tab.press("backspace") }
+    tab.press("delete")
+  }
+
+  expect members(tab, "Nacho triangles") == ["Corn masa", "Sunflower oil", "Nacho dust"]
+  expect members(tab, "Main fryer") == ["Nacho triangles", "Sea salt chips"]
+  expect row(tab, "Nacho triangles").starts_with("Milk Contains,")
+  expect row(tab, "Sea salt chips").starts_with("Milk Oil,")
 }
