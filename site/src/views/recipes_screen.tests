@@ -1,3 +1,4 @@
+import random
 import test_tabs { BrowserTab, css, open_tab, role }
 import ./reading_back { add_to, clear_count, row }
 
@@ -86,4 +87,29 @@ test "Backspace and Delete only edit what's typed" {
   expect members(tab, "Main fryer") == ["Nacho triangles", "Sea salt chips"]
   expect row(tab, "Nacho triangles").starts_with("Milk Contains,")
   expect row(tab, "Sea salt chips").starts_with("Milk Oil,")
+}
+
+// Tab is left out, since it's the way to leave a field.
+const field_keys: List<Text> = [
+  "backspace", "delete", "left", "right", "up", "down", "home", "end", "space", "enter", "escape",
+  "s", "a", ",", "shift+backspace", "ctrl+backspace", "ctrl+delete", "ctrl+a", "ctrl+x", "ctrl+z",
+]
+
+// These keys need Chromium, where a tab is slow to open. So one tab takes many short runs, and each
+// key has its turn to be the first in an empty field.
+test "no run of keys in a field takes a member out, or strays onto a button" {
+  set_time_limit(120s)
+  (holder, seed) = each(("Nacho dust", 1), ("Nacho triangles", 2), ("Main fryer", 3))
+  var rng = random.new(seed)
+  (tab, field) = (open_tab("/recipes"), "Add to {holder}")
+  for first in field_keys {
+    tab.type(field, "")
+    for key in [first] + List.filled_by(5, _ => field_keys[rng.below(field_keys.size)]) {
+      before = members(tab, holder)
+      tab.press(key)
+      after = members(tab, holder)
+      expect before.all(member => after.has(member))
+      expect tab.is_focused(field)
+    }
+  }
 }
