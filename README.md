@@ -3,7 +3,7 @@
 A page for a snack maker's quality lead. She highlights the allergens in her suppliers' ingredient statements, and the page follows each one through seasonings and shared frying oil to the finished snacks. There's no server, and the work is saved in the browser. It opens on an invented sample, with one statement left for you to read.
 
 1. **Statements.** Paste a supplier's words. Select a phrase, choose "Contains" or "May contain", and pick its allergen. Accept each suggestion with either certainty, or dismiss it, and mark the statement as read. "Outline" unfolds nested brackets.
-2. **Recipes & oil.** Say what goes into each seasoning and product, and which products share a fryer.
+2. **Recipes & oil.** Say what goes into each seasoning and product, and which products share a fryer. Typing in their fields never takes a member out. Its own × does, by pointer or by keyboard, without asking, and that can be undone.
 3. **Review.** Open any entry for the supplier's exact words and every route that they take. The findings download as CSV.
 4. **Trails.** See a map of all that one allergen touches.
 
@@ -17,12 +17,6 @@ It's written in Stet, whose pages are experimental, and it has been tried only i
     stet release        # writes the site to site/dist
 
 Serve that folder at the top of a site, with index.html for any path that isn't a file.
-
-## Questions for the owner
-
-Each of these can lead to a wrong review with every proof still true, so settle them before the page is relied on.
-
-1. **Should taking something out of a recipe ask first?** Today one Backspace too many in a recipe's field takes out its last member, with its allergens. The Undo button brings it back, but Ctrl+Z in that field doesn't.
 
 ## The rules, and what's proved
 
@@ -52,6 +46,7 @@ These take the words as they're split, made lower case and singular, and judged 
 - **Dismissing** changes no mark, and answers nothing outside its phrase or for another allergen.
 - **Accepting** a suggestion answers it, with whichever certainty you choose. It marks those words as you would by hand, and a "Contains" that you accept as "May contain" is dismissed too. Nothing else is marked or dismissed.
 - **No answer to a suggestion removes or weakens a "Contains" mark.**
+- **Adding a member** to a recipe or a fryer takes none out, and taking one out leaves all the others. That a field's keys can only add is only tested.
 - **Deleting an item** leaves every other statement as it was, and every recipe and fryer with all its other members, so no route is lost that didn't pass through it. Adding or changing an item changes no other. Delete always asks first, given that pages behave as Stet's model of them says.
 - **Revising a statement** makes it unread, and drops its dismissals. If a marked phrase is written at least as often as before, in any order, a copy of it keeps that allergen and is at least as certain. Every mark that's kept was on the same words before, apart from case, accents and punctuation. Whatever the old marks would suggest in the new wording has to be answered, so if a marked "May contain filberts" becomes "Salt, filberts", it asks whether that's now "Contains".
 
@@ -94,8 +89,9 @@ A phrase that you mark "Contains" inside a precaution is suggested as definite i
 
 `site/src/rules` has plain functions with no vars or views, `site/src/workspace.stet` has the state, and `site/src/views` has the screens.
 
-The page uses Stet's look, data_table, undo, uploads, icons, dialog, toasts, menus, tooltips, shortcuts and MultiSelect. It leaves these parts that might have fitted:
+The page uses Stet's look, data_table, undo, uploads, icons, dialog, toasts, menus, tooltips, shortcuts and Combobox. It leaves these parts that might have fitted:
 
+- **MultiSelect** takes a member out at a Backspace in its empty field, and its remove buttons are reached by Left and not by Tab. A recipe has its look, with a Combobox and ordinary buttons.
 - **zoomable** starts with the whole picture in its frame, where a large map's names would be too small. The map scrolls instead.
 - **tree_view** and **code_view** work by rows or lines, but a statement, even as an outline, needs a selection that runs across its words.
 - **diff_view** would need the old wording to be kept. A revised statement is read again in full.

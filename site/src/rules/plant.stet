@@ -170,6 +170,31 @@ pub fn Plant.set_members(edit self, holder: Id, take members: List<Id>) {
   if edit @items.get(holder) is some(item) { item.set_members(members) }
 }
 
+// Nothing is listed twice, since such a plant wouldn't open again.
+pub fn Plant.add_member(edit self, holder: Id, member: Id) {
+  claim @differs_only_at(old self, holder)
+  claim if (old @items).get(holder) is some(was) and was.kind() != :ingredient {
+    @items.get(holder) is some(item)
+      and if was.members().has(member) {
+        item.members() == was.members()
+      } else {
+        item.members() == was.members() + [member]
+      }
+  }
+
+  item = @items.get(holder) else return
+  if not item.members().has(member) { @set_members(holder, item.members() + [member]) }
+}
+
+pub fn Plant.remove_member(edit self, holder: Id, member: Id) {
+  claim @differs_only_at(old self, holder)
+  claim if (old @items).get(holder) is some(was) {
+    @items.get(holder) is some(item) and item.is_without(member, was)
+  }
+
+  if edit @items.get(holder) is some(item) { item.take_out(member) }
+}
+
 // Whether this is the item that it was, with all its other members in their order.
 pub spec fn Item.is_without(self, removed: Id, was: Item) -> Bool {
   @name == was.name

@@ -2,7 +2,7 @@
 import icons { Icon }
 import text_search
 import unicode
-import widgets/combobox { Option }
+import widgets/combobox
 import widgets/dialog
 import ../rules/plant { Body, Id, Kind, Plant }
 import ../workspace
@@ -113,45 +113,79 @@ view ItemCard(id: Id) {
   }
 }
 
+// This looks like a MultiSelect, but that has keys in its field that take members out.
 view Members(holder: Id, members: [Id]) {
-  // This is none until the field is used, since a large plant has many fields and many options.
-  var search: Text? = none
-  live offered = @search.map(typed => {
-    workspace.current.possible_members(holder)
-      .map(option_for)
-      .filter(it => text_search.contains(it.label, typed.trim()))
-      .sorted_by(it => text_search.fold(it.label))
-  })
+  var announcement = ""
 
-  fn choose(chosen: [Option]) {
-    ids = chosen.map(it => Id(it.value.to_int() else panic("an option's value is an id")))
-    workspace.change(plant => plant.set_members(holder, ids))
+  fn add(id: Id) {
+    if not workspace.change(plant => plant.add_member(holder, id)) { return }
+    @announcement = "Added: {workspace.current.name(id)}"
   }
 
-  <combobox.MultiSelect
+  fn remove(id: Id) {
+    if not workspace.change(plant => plant.remove_member(holder, id)) { return }
+    @announcement = "Removed: {workspace.current.name(id)}"
+  }
+
+  <div
+    class="multi-select"
+    role="presentation"
+    tabindex="-1"
+    on.click={if event.target_is_self { Window.focus("members-{holder}") }}
+  >
+    for id in members {
+      <span class="chip">
+        <Member id={id}/>
+        <button
+          type="button"
+          class="chip-remove"
+          aria-label="Remove: {workspace.current.name(id)}"
+          on.click={remove(id)}
+        >
+          "×"
+        </button>
+      </span>
+    }
+    <MemberField holder={holder} members={members} on.pick={add(value)}/>
+    <span class="sr-only" role="status">{@announcement}</span>
+  </div>
+}
+
+view MemberField(holder: Id, members: [Id], on.pick: Id) {
+  // This is none until the field is used, since a large plant has many fields and many options.
+  var search: Text? = none
+  live offered: List<Id> = if @search is some(typed) {
+    workspace.current.possible_members(holder)
+      .filter(id => not members.has(id))
+      .filter(id => text_search.contains(workspace.current.name(id), typed.trim()))
+      .sorted_by(id => text_search.fold(workspace.current.name(id)))
+  } else {
+    []
+  }
+
+  <combobox.Combobox
     id="members-{holder}"
     aria-label="Add to {workspace.current.name(holder)}"
     placeholder="Add…"
     no_options="There's nothing like that to add."
-    chosen={members.map(option_for)}
+    mode={:auto_highlight}
+    text={@search else ""}
     options={@offered}
     on.focus={if @search is none { @search = "" }}
-    on.search={@search = value}
-    on.change={choose(value)}
+    on.input={@search = value}
+    on.pick={
+      @search = ""
+      on.pick(value)
+    }
   >
-    view row(option) { <Member option={option}/> }
-    view chip(option) { <Member option={option}/> }
-  </combobox.MultiSelect>
+    view row(id) { <Member id={id}/> }
+  </combobox.Combobox>
 }
 
-fn option_for(id: Id) -> Option { Option { value: "{id}", label: workspace.current.name(id) } }
-
-view Member(option: Option) {
-  id = option.value.to_int() else return
-
+view Member(id: Id) {
   <span class="member">
     <KindIcon kind={workspace.current.kind(id)}/>
-    {option.label}
+    {workspace.current.name(id)}
     if workspace.reading(id) is some(reading) and reading != :done { <em>{reading.label}</em> }
   </span>
 }

@@ -113,3 +113,32 @@ test "no run of keys in a field takes a member out, or strays onto a button" {
     }
   }
 }
+
+test "a member is taken out by keyboard alone, with its own button, until Undo" {
+  tab = open_tab("/recipes")
+  tab.focus("Add to Nacho triangles")
+  tab.press("shift+tab")
+  expect tab.is_focused("Remove: Nacho dust")
+  tab.press(each("enter", "space"))
+  expect members(tab, "Nacho triangles") == ["Corn masa", "Sunflower oil"]
+  expect tab.has_text(role(:status), "Removed: Nacho dust")
+  expect row(tab, "Nacho triangles") == "Gluten May"
+  expect row(tab, "Sea salt chips") == "Gluten Oil?"
+  tab.click("Undo")
+  expect row(tab, "Nacho triangles").starts_with("Milk Contains,")
+  expect row(tab, "Sea salt chips").starts_with("Milk Oil,")
+}
+
+test "pressing a remove button twice takes out one member, which Ctrl+Z puts back" {
+  tab = open_tab("/recipes")
+  if each(true, false) {
+    tab.double_click("Remove: Nacho triangles")
+  } else {
+    tab.focus("Remove: Nacho triangles")
+    for _ in 0..2 { tab.press("enter") }
+  }
+
+  expect members(tab, "Main fryer") == ["Sea salt chips"]
+  tab.press("ctrl+z")
+  expect members(tab, "Main fryer") == ["Nacho triangles", "Sea salt chips"]
+}
