@@ -4,6 +4,7 @@ import ../rules/model
 import ../rules/plant { Plant }
 import ../rules/plants { generated_plant }
 import ../rules/report { expect_models_rows }
+import ../rules/sample { sample_plant }
 import ./reading_back { clear_count, open_plant, row }
 
 with test_tabs
@@ -145,4 +146,27 @@ test "each product keeps its entries when a table is sorted and paged, and all a
   expect drawn != models_table(plant) and drawn.sorted() == models_table(plant).sorted()
   tab.click("Download findings")
   expect_models_rows(plant, tab.downloads()[0].text())
+}
+
+test "all 60 products are printed from the second page, which stays on the screen" {
+  set_time_limit(120s)
+  var plant = sample_plant()
+  for number in 1..=53 { _ = plant.add("Snack {number}", :product([])) }
+  names = plant.names(plant.ids(:product))
+  tab = open_plant(plant)
+  tab.click("Next page")
+  tab.set_printing(true)
+  expect tab.texts(css(".matrix strong")) == names
+  tab.set_printing(false)
+  expect tab.texts(css(".matrix strong")) == names[25..50]
+}
+
+test "a printout says so when a search has left products out" {
+  tab = open_tab("/")
+  tab.type("Find a product", "popcorn")
+  note = "This shows 2 of 7 products, from a search for “popcorn”."
+  expect not tab.is_visible(note)
+  tab.set_printing(true)
+  expect tab.texts(css(".matrix strong")) == ["Barbecue popcorn", "Salted popcorn"]
+  expect tab.is_visible(note)
 }
