@@ -170,3 +170,30 @@ test "a printout says so when a search has left products out" {
   expect tab.texts(css(".matrix strong")) == ["Barbecue popcorn", "Salted popcorn"]
   expect tab.is_visible(note)
 }
+
+test "a printout has all that the table's pages have, in their order, and counts what it lacks" {
+  set_time_limit(120s)
+  (products, search, sort_clicks) =
+    each((25, "", 0), (26, "", 1), (101, "", 2), (60, "a", 2), (40, "plain", 1), (30, "zzz", 0))
+  plant = generated_plant(products, products: products)
+  tab = open_plant(plant)
+  for _ in 0..sort_clicks { tab.click(css("th button")) }
+  tab.type("Find a product", search)
+  var paged = drawn_rows(tab)
+  while tab.is_visible("Next page") and tab.is_enabled("Next page") {
+    tab.click("Next page")
+    paged += drawn_rows(tab)
+  }
+
+  matching = models_table(plant).filter(it => it[0].lower_ascii().contains(search))
+  expect paged.sorted() == matching.sorted()
+
+  on_screen = tab.screen()
+  tab.set_printing(true)
+  expect drawn_rows(tab) == paged
+  note = "This shows {matching.size} of {products} products, from a search for “{search}”."
+  expect tab.is_visible(note) == (matching.size < products)
+  expect not tab.is_visible("Next page")
+  tab.set_printing(false)
+  expect tab.screen() == on_screen
+}
