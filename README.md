@@ -4,7 +4,7 @@ A page for a snack maker's quality lead. She highlights the allergens in her sup
 
 1. **Statements.** Paste a supplier's words. Select a phrase, choose "Contains" or "May contain", and pick its allergen. Accept each suggestion with either certainty, or dismiss it, and mark the statement as read. "Outline" unfolds nested brackets.
 2. **Recipes & oil.** Say what goes into each seasoning and product, and which products share a fryer. Typing in their fields never takes a member out. Its own × does, by pointer or by keyboard, without asking, and that can be undone.
-3. **Review.** Open any entry for the supplier's exact words and every route that they take. The findings download as CSV.
+3. **Review.** Open any entry for the supplier's exact words and every route that they take. The findings download as CSV. A printout has every product that matches the search, in the table's order, whichever page is on the screen. If the search leaves some out, the printout gives it, and says how many of all the products it shows.
 4. **Trails.** See a map of all that one allergen touches.
 
 The last 100 changes can be undone, until the page is reloaded or another tab makes one. A dialog won't save over an item that another tab has changed since it opened. The ⋯ menu has backups, and starts an empty plant. If the browser can't save, or the statement form has unsaved typing, you're asked before you leave. Typing is still lost if another tab deletes the ingredient that you're editing.
@@ -54,7 +54,7 @@ Where a phrase is written twice, which copy keeps a mark is a guess that's only 
 
 ### What's only tested
 
-On generated plants, the suggestions, the badges, the drawn table, the phrases that an entry opens and the CSV are compared with a slow model ([model.tests](site/src/rules/model.tests)). The map's signs and the lists of routes are compared with models too, but are read from the page only for fixed plants. Generated statements test that wrapping a line after a comma or before a small letter changes no suggestion, that a precaution stays within its sentence, paragraph and bracket, and that wide punctuation is read like the ordinary kind. Saving, backups, undo, two tabs at once and the rest of what's drawn have example tests.
+On generated plants, the suggestions, the badges, the drawn table, the phrases that an entry opens and the CSV are compared with a slow model ([model.tests](site/src/rules/model.tests)). The map's signs and the lists of routes are compared with models too, but are read from the page only for fixed plants. Printouts of generated plants are compared with all the pages of their tables. Generated statements test that wrapping a line after a comma or before a small letter changes no suggestion, that a precaution stays within its sentence, paragraph and bracket, and that wide punctuation is read like the ordinary kind. Saving, backups, undo, two tabs at once and the rest of what's drawn have example tests.
 
 A saved plant or a backup is checked each time that it's opened, and refused if a mark is outside its text, or a recipe is circular or has a wrong member. A backup is also refused if a name is blank or used twice, or a statement has no words. One whose id counter was set by hand may take no new items. If saved work is refused, every screen says so and offers it as a download, until a change is saved in its place.
 

@@ -66,6 +66,6 @@ h1 { font-size: 1.9rem; }
 @page { size: landscape; }
 
 @media print {
-  .tools, .pens, .link { display: none; }
+  .tools, .paging, .pens, .link { display: none; }
   .matrix { zoom: 0.78; }
 }

@@ -23,3 +23,10 @@ small { font-size: 0.75rem; font-weight: 400; }
 .tools :global(input) { width: 100%; min-width: 0; }
 .tools button { flex: none; }
 th a { color: var(--foreground); font-weight: 600; text-decoration: none; }
+
+/* A printout has no search box to show why products are missing. */
+.search-note { font-weight: 600; overflow-wrap: anywhere; }
+
+@media screen {
+  .search-note { display: none; }
+}

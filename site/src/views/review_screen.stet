@@ -2,7 +2,7 @@
 import browser
 import fields
 import icons { Icon }
-import extra/data_table
+import extra/data_table { Query }
 import ../rules/allergens { Allergen }
 import ../rules/plant { Id }
 import ../rules/report { findings_csv }
@@ -18,11 +18,31 @@ pub ProductRow is fields.Fields
 
 view ReviewScreen() at "/" in Frame {
   var opened: (Id, Allergen)? = none
+  var query = Query {}
+  var is_printing = false
   live rows =
     workspace.current.ids(:product).map(id => ProductRow { id, name: workspace.current.name(id) })
   live columns = [data_table.column("name", "Product")]
     + Allergen.all.map(it => data_table.column(it.name, it.label, has_data: false))
-  live table = data_table.table(@rows, row => "{row.id}", @columns)
+
+  // For paper, the table has one page with every row. The query keeps the screen's place meanwhile.
+  live shown = if @is_printing {
+    Query { ..@query, page: 1, page_size: @rows.size }
+  } else {
+    @query
+  }
+
+  live table =
+    data_table.table(@rows, row => "{row.id}", @columns, @shown, on.query: @query = value)
+
+  task follow_printing {
+    loop {
+      await Window.wait_for(["beforeprint"])
+      @is_printing = true
+      await Window.wait_for(["afterprint"])
+      @is_printing = false
+    }
+  }
 
   <title>"Allergen Trail Highlighter"</title>
   <header>
@@ -41,6 +61,11 @@ view ReviewScreen() at "/" in Frame {
   if @rows.is_empty() {
     <FirstSteps/>
     return
+  }
+  if @table.total is some(matching) and matching < @rows.size {
+    <p class="search-note">
+      "This shows {matching} of {@rows.size.with_noun("product", "products")}, from a search for “{@query.search}”."
+    </p>
   }
   <data_table.Table table={@table} label="Allergen review" cards={false} class="matrix pin-first">
     view header(index, column) {
@@ -72,7 +97,7 @@ view ReviewScreen() at "/" in Frame {
       }
     }
   </data_table.Table>
-  if @rows.size > data_table.Query {}.page_size { <data_table.Footer table={@table}/> }
+  if @rows.size > Query {}.page_size { <data_table.Footer table={@table} class="paging"/> }
   <Legend/>
   if @opened is some((product, allergen)) {
     <Evidence product={product} allergen={allergen} on.close={@opened = none}/>

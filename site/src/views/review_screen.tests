@@ -1,5 +1,5 @@
 import csv
-import test_tabs { BrowserTab, css, in_row, open_tab }
+import test_tabs { BrowserTab, css, in_row, open_tab, role }
 import ../rules/model
 import ../rules/plant { Plant }
 import ../rules/plants { generated_plant }
@@ -109,7 +109,8 @@ test "the download has each finding's route, supplier and whole statement" {
 
 // Each row that's drawn, as its product, its status and its fourteen entries.
 fn drawn_rows(tab: BrowserTab) -> List<List<Text>> {
-  (names, statuses) = (tab.texts(css(".matrix strong")), tab.texts(css(".matrix small")))
+  names = tab.texts(css(".matrix tr:has(.entry) strong"))
+  statuses = tab.texts(css(".matrix small"))
   entries = tab.texts(css(".entry"))
   expect statuses.size == names.size and entries.size == 14 * names.size
   List.filled_by(names.size, at => [names[at], statuses[at]] + entries[14 * at..14 * at + 14])
@@ -196,4 +197,10 @@ test "a printout has all that the table's pages have, in their order, and counts
   expect not tab.is_visible("Next page")
   tab.set_printing(false)
   expect tab.screen() == on_screen
+}
+
+test "a plant with no products prints its first steps" {
+  tab = open_plant(Plant())
+  tab.set_printing(true)
+  expect tab.is_visible("Review every snack") and not tab.is_visible(role(:alert))
 }
