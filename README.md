@@ -4,7 +4,7 @@ A page for a snack maker's quality lead. She highlights the allergens in her sup
 
 1. **Statements.** Paste a supplier's words. Select a phrase, choose "Contains" or "May contain", and pick its allergen. Accept each suggestion with either certainty, or dismiss it, and mark the statement as read. "Outline" unfolds nested brackets.
 2. **Recipes & oil.** Say what goes into each seasoning and product, and which products share a fryer. Typing in their fields never takes a member out. Its own × does, by pointer or by keyboard, without asking, and that can be undone.
-3. **Review.** Open any entry for the supplier's exact words and every route that they take. The findings download as CSV. A printout has every product that matches the search, in the table's order, whichever page is on the screen. If the search leaves some out, the printout gives it, and says how many of all the products it shows.
+3. **Review.** Open any entry for the supplier's exact words and every route that they take. The findings download as CSV. A printout has every product that matches the search, in the table's order, whichever page is on the screen. If the search leaves some out, the printout gives the search, and says how many of all the products it shows.
 4. **Trails.** See a map of all that one allergen touches.
 
 The last 100 changes can be undone, until the page is reloaded or another tab makes one. A dialog won't save over an item that another tab has changed since it opened. The ⋯ menu has backups, and starts an empty plant. If the browser can't save, or the statement form has unsaved typing, you're asked before you leave. Typing is still lost if another tab deletes the ingredient that you're editing.
@@ -56,15 +56,13 @@ Where a phrase is written twice, which copy keeps a mark is a guess that's only 
 
 On generated plants, the suggestions, the badges, the drawn table, the phrases that an entry opens and the CSV are compared with a slow model ([model.tests](site/src/rules/model.tests)). The map's signs and the lists of routes are compared with models too, but are read from the page only for fixed plants. Printouts of generated plants are compared with all the pages of their tables. Generated statements test that wrapping a line after a comma or before a small letter changes no suggestion, that a precaution stays within its sentence, paragraph and bracket, and that wide punctuation is read like the ordinary kind. Saving, backups, undo, two tabs at once and the rest of what's drawn have example tests.
 
-A saved plant or a backup is checked each time that it's opened, and refused if a mark is outside its text, or a recipe is circular or has a wrong member. A backup is also refused if a name is blank or used twice, or a statement has no words. One whose id counter was set by hand may take no new items. If saved work is refused, every screen says so and offers it as a download, until a change is saved in its place.
+A saved plant or a backup is checked each time that it's opened, and refused if a mark is outside its text, or a recipe is circular or has a wrong member. A backup is also refused if a name is blank or used twice, or a statement has no words. A backup whose id counter was set by hand may open, and take no new items. If saved work is refused, every screen says so and offers it as a download, until a change is saved in its place.
 
 "Clear" means that every statement was read and no mark reaches the product. It's only as good as that reading, and it knows nothing of contact other than shared oil.
 
 ## Where a precaution begins and ends
 
 Precautionary wording decides which certainty is suggested, what a mark teaches for other statements, and which certainty is first offered for a selected phrase. **The page can't always guess right, so check the certainty** against the supplier's words. It never changes a mark that you've made.
-
-Where it has guessed wrong, accept the suggestion with the other certainty. Taking "Contains" as "May contain" is one change for Undo, and bringing back the dismissed asks about "Contains" again. Just removing that mark leaves "Contains" dismissed. A "May contain" that you mark by hand leaves a "Contains" suggestion open.
 
 - A precaution begins at wording such as "may contain", "shared line", "plant that" or "plant which". "Facility", "factory", "equipment" and "not suitable" always begin one, so "not suitable for vegans: made with milk" suggests "May contain".
 - It ends with its sentence or the bracket that it began in, or at a semicolon, "contains" or "ingredients". The dots of "e.g." and "i.e." don't end it, but those of any other abbreviation do. Nor does "contains" end it straight after "that" or "which". There may be no punctuation within "that contains" or "plant that". Wide punctuation, such as （ ） and 。, counts as the ordinary kind.
@@ -73,6 +71,8 @@ Where it has guessed wrong, accept the suggestion with the other certainty. Taki
 So a precaution ends early, and "Contains" is suggested, where a line in capitals wraps in mid-phrase, and after "that also contains", "the following ingredients:", "0.5%" or a bullet that ends with a period or a semicolon.
 
 A phrase that you mark "Contains" inside a precaution is suggested as definite in other precautions too. One that you mark "May contain" outside a known precaution is suggested as "May contain" everywhere. That suits "yeast extract", but the page doesn't know "traces of filberts cannot be excluded" for a precaution, so marking that suggests only "May contain" for "Sugar, filberts".
+
+Where the page has guessed wrong, accept the suggestion with the other certainty. Taking "Contains" as "May contain" is one change for Undo, and bringing back the dismissed asks about "Contains" again. Just removing that mark leaves "Contains" dismissed. A "May contain" that you mark by hand leaves a "Contains" suggestion open.
 
 ## Where the brief was silent
 

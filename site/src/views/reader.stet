@@ -135,7 +135,7 @@ view Suggestions(id: Id, statement: Statement, suggestions: List<Suggestion>) {
   </section>
 }
 
-// The suggested certainty always comes first, so going down the list in one place weakens nothing.
+// The suggested certainty always comes first, so the same spot in each row accepts what's offered.
 view Answers(id: Id, phrase: Str, mark: Mark) {
   other = Mark { ..mark, certainty: mark.certainty.other() }
 
