@@ -6,6 +6,7 @@ A page for a snack maker's quality lead. She highlights the allergens in her sup
 2. **Recipes & oil.** Say what goes into each seasoning and product, and which products share a fryer. Typing in their fields never takes a member out. Its own × does, by pointer or by keyboard, without asking, and that can be undone.
 3. **Review.** Open any entry for the supplier's exact words and every route that they take. The findings download as CSV. A printout has every product that matches the search, in the table's order, whichever page is on the screen. If the search leaves some out, the printout gives the search, and says how many of all the products it shows.
 4. **Trails.** See a map of all that one allergen touches.
+5. **Labels.** Enter what each pack declares, see where that differs from the review, and approve it. **This compares the 14 groups only, and not how a pack words them.**
 
 The last 100 changes can be undone, until the page is reloaded or another tab makes one. A dialog won't save over an item that another tab has changed since it opened. The ⋯ menu has backups, and starts an empty plant. If the browser can't save, or the statement form has unsaved typing, you're asked before you leave. Typing is still lost if another tab deletes the ingredient that you're editing.
 
@@ -59,6 +60,37 @@ On generated plants, the suggestions, the badges, the drawn table, the phrases t
 A saved plant or a backup is checked each time that it's opened, and refused if a mark is outside its text, or a recipe is circular or has a wrong member. A backup is also refused if a name is blank or used twice, or a statement has no words. A backup whose id counter was set by hand may open, and take no new items. If saved work is refused, every screen says so and offers it as a download, until a change is saved in its place.
 
 "Clear" means that every statement was read and no mark reaches the product. It's only as good as that reading, and it knows nothing of contact other than shared oil.
+
+## How a label is checked
+
+A label declares "Contains", "May contain" or nothing for each allergen. One that declares nothing isn't the same as no label. An entry with the sign "Contains" needs "Contains", and any other with "Oil", "May" or "Oil?" needs "May contain".
+
+| Difference | Needed | Declared |
+|-|-|-|
+| Missing | either | nothing |
+| Too weak | "Contains" | "May contain" |
+| Too strong | "May contain" | "Contains" |
+| Not needed | nothing, since the entry is Clear | either |
+
+The last two are never said while the review is incomplete. Products are listed by these verdicts, and then as they were added:
+
+1. **Undeclared allergen:** something is Missing or Too weak, even in an incomplete review.
+2. **Can't confirm yet:** nothing is, but the review is incomplete.
+3. **No label.**
+4. **Over-declared:** the only differences are Too strong or Not needed.
+5. **Matches.**
+
+The last two can be approved, with a name that isn't blank. That records the name, the day on your device, the label and the signs of all 14 entries, in place of any earlier approval. The product says **Approved** exactly when its review is complete and its label and signs are as recorded, even if they were different for a while. Otherwise it says **Changed since approval**, and lists what differs, apart from Clear turning to "?". Names and routes aren't part of it. Approving is refused if another tab has changed that product's label, entries or approval since you began.
+
+Removing a label removes its approval, and deleting a product removes both. Saves and backups from before there were labels open with none.
+
+On every screen, the link to Labels counts the products that have an undeclared allergen or have changed since approval, each once. The Labels screen prints whole, and downloads as CSV with a row for each product and allergen.
+
+These must always hold:
+
+- No label Matches, is Over-declared or is Approved while anything that reaches its product is unread, has no recipe, or carries an allergen that the label omits or understates.
+- "Approved" is only ever shown for the label and the signs that were approved.
+- Labels and approvals never change a finding, a suggestion or the findings' CSV.
 
 ## Where a precaution begins and ends
 
