@@ -1,5 +1,6 @@
 import json
 import test_tabs { BrowserTab, css, open_tab }
+import ./rules/sample { declaring }
 
 with test_tabs
 
@@ -88,4 +89,26 @@ test "leaving the page asks just when what's on the screen would be lost, and a 
   expect tab.browser_messages() == []
   tab.reload()
   expect (tab.browser_messages() == ["Leave site?"]) == (tab.texts(css("mark")) != shown)
+}
+
+test "neither deleting a product nor starting over loses a label that another tab has just changed" {
+  tab = open_tab("/recipes")
+  tab.click("Remove: Smoke flavor")
+  finish = each("Delete", "Replace")
+  if finish == "Delete" {
+    tab.click("Delete Salted popcorn")
+  } else {
+    tab.click("Backups and starting over")
+    tab.click("Start from nothing")
+  }
+
+  var theirs = sample_plant()
+  theirs.remove_member(13, 6)
+  theirs.set_label(20, declaring(contains: [:milk]))
+  tab.store(:unsent, "plant", json.encode(theirs))
+  tab.click(finish)
+  expect tab.stored(:unsent, "plant") == json.encode(theirs)
+  expect tab.is_visible(
+    "Another tab has changed this since you began. Look at it, and start again."
+  )
 }

@@ -1,6 +1,7 @@
 // What a snack maker buys, mixes, makes and fries, and what goes into what.
 import json { Json }
 import unicode
+import ./label { Declared, Label }
 import ./statement { Statement }
 import ./wording
 
@@ -53,7 +54,12 @@ table kind_may_hold(holder: Kind, member: Kind) -> Bool {
   _                      | _                         => false
 }
 
-pub type Plant { pub readonly items: Map<Id, Item>, next_id: Id }
+pub type Plant {
+  pub readonly items: Map<Id, Item>,
+  next_id: Id,
+  // Only products have these.
+  pub readonly labels: Map<Id, Label> = Map(),
+}
   // A new item never takes the place of an old one.
   claim every id, _ in @items { id < @next_id }
 
@@ -118,14 +124,16 @@ pub fn Plant.find_named(self, name: Str) -> Id? {
 }
 
 pub spec fn Plant.differs_only_at(self, before: Plant, changed: Id) -> Bool {
-  every id: Id { id == changed or @items.get(id) == before.items.get(id) }
+  @labels == before.labels
+    and every id: Id { id == changed or @items.get(id) == before.items.get(id) }
 }
 
-// Whether going on to `next` would change an item that's no longer as it was in `seen`.
+// Whether going on to `next` would change an item or a label that's no longer as it was in `seen`.
 pub fn Plant.would_overwrite(self, seen: Plant, next: Plant) -> Bool {
-  (@items.keys() + next.items.keys()).any(
-    id => next.items.get(id) != @items.get(id) and seen.items.get(id) != @items.get(id)
-  )
+  (@items.keys() + next.items.keys()).any(id => {
+    (next.items.get(id) != @items.get(id) and seen.items.get(id) != @items.get(id))
+      or (next.labels.get(id) != @labels.get(id) and seen.labels.get(id) != @labels.get(id))
+  })
 }
 
 pub fn Plant.add(edit self, name: Str, take body: Body) -> Id {
@@ -209,13 +217,33 @@ fn Item.take_out(edit self, removed: Id) {
   @set_members(@members().filter(id => id != removed))
 }
 
-// It's also taken out of every recipe and fryer.
+// It's also taken out of every recipe and fryer, and its label goes with it.
 pub fn Plant.remove(edit self, removed: Id) {
   claim every id: Id { @items.has(id) == (id != removed and (old @items).has(id)) }
   claim every id, item in @items { item.is_without(removed, (old @items)[id]) }
+  claim not @labels.has(removed) and @has_other_labels_of(old self, removed)
 
+  @remove_label(removed)
   @items.retain((id, _) => id != removed)
   for _, edit item in @items { item.take_out(removed) }
+}
+
+pub spec fn Plant.has_other_labels_of(self, before: Plant, changed: Id) -> Bool {
+  every id: Id { id == changed or @labels.get(id) == before.labels.get(id) }
+}
+
+pub fn Plant.set_label(edit self, product: Id, declared: Declared) {
+  claim identical(@items, old @items) and @has_other_labels_of(old self, product)
+  claim if @kind(product) == :product { @labels.get(product)?.declared == declared }
+
+  if @kind(product) == :product { @labels[product] = Label { declared } }
+}
+
+pub fn Plant.remove_label(edit self, product: Id) {
+  claim identical(@items, old @items) and @has_other_labels_of(old self, product)
+  claim not @labels.has(product)
+
+  @labels.retain((id, _) => id != product)
 }
 
 // The items that a recipe or a fryer may have. Nothing can be part of itself, however indirectly.
@@ -239,9 +267,10 @@ fn Plant.with_all_holders(self, id: Id) -> Set<Id> {
   found
 }
 
-// Returns none unless its marks and recipes are ones that the page could have made.
+// Returns none unless its marks, recipes and labels are ones that the page could have made.
 pub fn Plant.from_json(text: Str) -> Plant? {
   plant = try json.try_decode<Plant>(text)
+  if plant.labels.any((id, _) => plant.kind(id) != :product) { return none }
   for id, item in plant.items {
     if item.members().is_empty() { continue }
     allowed = plant.possible_members(id)

@@ -1,3 +1,5 @@
+import ./sample { declaring }
+
 const salt = 1
 const rub = 2
 const chips = 3
@@ -45,3 +47,29 @@ test "a plant reads back, unless a recipe is circular, repeats a part or has a w
 }
 
 expect Plant.from_json("\{}") is none
+
+test "a label that declares nothing is saved, and isn't the same as no label" {
+  var plant = small_plant()
+  plant.set_label(chips, declaring())
+  plant.set_label(mix, declaring(contains: [:milk], may_contain: [:soy]))
+  expect Plant.from_backup(json.encode(plant)) == plant
+  plant.remove_label(mix)
+  expect plant.labels.keys() == [chips]
+}
+
+test "a deleted product takes its label with it, and no other" {
+  var plant = small_plant()
+  for id in [chips, mix] { plant.set_label(id, declaring()) }
+  plant.remove(chips)
+  expect plant.labels.keys() == [mix]
+}
+
+test "only a product can have a label, even in a save that was edited by hand" {
+  var plant = small_plant()
+  id = each(salt, rub, fryer, 6)
+  plant.set_label(id, declaring())
+  expect plant == small_plant()
+  plant.set_label(chips, declaring())
+  saved = json.encode(plant)
+  expect Plant.from_json(saved.replace(`"labels":[[3,`, `"labels":[[` + "{id},")) is none
+}

@@ -1,5 +1,6 @@
 // An invented snack maker, which the page shows until someone starts their own.
 import ./allergens { Allergen, Certainty }
+import ./label { Declared }
 import ./plant { Id, Plant }
 import ./statement { Mark, Span, Statement }
 
@@ -78,12 +79,30 @@ pub fn sample_plant() -> Plant {
   glazed = plant.add("Teriyaki peanuts", :product([peanuts, oil, glaze]))
   strips = plant.add("Tortilla strips", :product([masa, oil, salt]))
   _ = plant.add("Party mix", :product([chips, glazed]))
-  _ = plant.add("Barbecue popcorn", :product([kernels, oil, rub]))
-  _ = plant.add("Salted popcorn", :product([kernels, oil, salt]))
+  barbecue = plant.add("Barbecue popcorn", :product([kernels, oil, rub]))
+  salted = plant.add("Salted popcorn", :product([kernels, oil, salt]))
 
   _ = plant.add("Main fryer", :fryer([nachos, chips]))
   _ = plant.add("Batch kettle", :fryer([glazed, strips]))
+
+  plant.set_label(nachos, declaring(contains: [:milk], may_contain: [:gluten, :soy, :celery]))
+  plant.set_label(chips, declaring(may_contain: [:gluten, :soy, :celery]))
+  plant.set_label(glazed, declaring(contains: [:soy, :peanut], may_contain: [
+    :gluten, :tree_nuts, :sesame,
+  ]))
+  plant.set_label(strips, declaring(contains: [:peanut], may_contain: [
+    :milk, :gluten, :soy, :tree_nuts, :sesame,
+  ]))
+  plant.set_label(barbecue, declaring(contains: [:milk], may_contain: [:celery]))
+  plant.set_label(salted, declaring())
   plant
+}
+
+pub fn declaring(contains: [Allergen] = [], may_contain: [Allergen] = []) -> Declared {
+  var declared: Declared = Map()
+  for allergen in may_contain { declared[allergen] = :possible }
+  for allergen in contains { declared[allergen] = :definite }
+  declared
 }
 
 fn sign_off(
