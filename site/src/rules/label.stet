@@ -1,8 +1,33 @@
-// What a product's pack declares.
+// What a product's pack declares, and what it has to.
 import json { Json }
 import ./allergens { Allergen, Certainty }
+import ./review { Sign }
 
 // An allergen that the pack doesn't mention is left out.
 pub type Declared = Map<Allergen, Certainty>
 
 pub data Label is Json { declared: Declared }
+
+// A product's row of the review table.
+pub type Entries = Map<Allergen, List<Sign>> where Allergen.all.all(allergen => it.has(allergen))
+
+// What a pack has to declare for an entry with these signs.
+pub fn needed_for(signs: [Sign]) -> Certainty? {
+  if signs.has(:contains) { return :definite }
+  if signs.any(sign => sign is :oil | :may_contain | :may_oil) { :possible } else { none }
+}
+
+pub table Difference | label: Str   | is_undeclared: Bool {
+  missing            | "Missing"    | true
+  too_weak           | "Too weak"   | true
+  too_strong         | "Too strong" | false
+  not_needed         | "Not needed" | false
+}
+
+pub table difference_between(needed: Certainty?, declared: Certainty?) -> Difference? {
+  some(_)         | none            => :missing
+  some(:definite) | some(:possible) => :too_weak
+  some(:possible) | some(:definite) => :too_strong
+  none            | some(_)         => :not_needed
+  _               | _               => none
+}
