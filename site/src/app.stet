@@ -2,6 +2,7 @@ import calls { CallError }
 import widgets/dialog
 import ./rules/plant { Plant }
 import ./views/frame { Frame }
+import ./views/labels_screen
 import ./views/recipes_screen
 import ./views/review_screen
 import ./views/statements_screen

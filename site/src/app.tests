@@ -52,7 +52,7 @@ test "a plant is built from nothing, and its milk is followed into shared oil" {
 
 test "random use of any screen never breaks the page" {
   set_time_limit(120s)
-  open_tab(each("/", "/trails", "/statements", "/recipes")).run_random_steps(40)
+  open_tab(each("/", "/trails", "/statements", "/recipes", "/labels")).run_random_steps(40)
 }
 
 // It has 200 ingredients, 30 seasonings, 60 products and 5 fryers.
@@ -94,7 +94,7 @@ test "a large plant is marked, paged and traced" {
 }
 
 test "every screen fits a phone" {
-  tab = open_tab(each("/", "/trails", "/statements", "/recipes"))
+  tab = open_tab(each("/", "/trails", "/statements", "/recipes", "/labels"))
   tab.resize(360, 740)
   expect not tab.overflows_horizontally(css("html"))
 }

@@ -3,6 +3,7 @@ import storage
 import text_search
 import extra/undo
 import widgets/toasts
+import ./rules/label_check { check_labels }
 import ./rules/overview { Reading, reading_of, review_products }
 import ./rules/plant { Id, Plant }
 import ./rules/sample { sample_plant }
@@ -26,6 +27,7 @@ pub live is_damaged = @saved.is_unreadable
 pub live is_unsaved = @saved.has_failed
 pub live suggested = open_suggestions(@current)
 pub live reviews = review_products(@current, @suggested)
+pub live checks = check_labels(@current, @reviews)
 
 pub live ingredients =
   @current.ids(:ingredient).sorted_by(id => text_search.fold(@current.name(id)))

@@ -82,6 +82,9 @@ view Sections() {
     <a href="/recipes" aria-current={if is_in("recipes") { "page" }}>
       <Icon name={icons.cooking_pot}/>"Recipes & oil"
     </a>
+    <a href="/labels" aria-current={if is_in("labels") { "page" }}>
+      <Icon name={icons.tag}/>"Labels"
+    </a>
   </nav>
 }
 

@@ -59,7 +59,7 @@ test "the statements' screen doesn't pass the sample off as work that can't be r
 }
 
 test "every screen hands over what can't be read, exactly as it was saved" {
-  tab = open_tab(each("/", "/trails", "/statements", "/recipes", "/nowhere"))
+  tab = open_tab(each("/", "/trails", "/statements", "/recipes", "/labels", "/nowhere"))
   expect not tab.is_visible("Download it")
   saved = json.encode(sample_plant())
   damaged = each(saved.first_bytes(500), saved.replace("Blanched peanuts", "Nuts"))

@@ -25,6 +25,8 @@
   color: var(--unread);
 }
 
+.signs { display: inline-flex; flex-wrap: wrap; gap: 0.2rem; vertical-align: middle; }
+
 .legend {
   display: grid;
   gap: 0.5rem 2.5rem;

@@ -12,6 +12,10 @@ pub view SignBadge(sign: Sign) {
   </span>
 }
 
+pub view Signs(signs: [Sign]) {
+  <span class="signs">for sign in signs { <SignBadge sign={sign}/> }</span>
+}
+
 pub view Legend() {
   <ul class="legend" aria-label="What the signs mean">
     for sign in Sign.all {

@@ -1,0 +1,41 @@
+.pack {
+  display: grid;
+  gap: 0.6rem 2.5rem;
+  margin-block-end: 0.7rem;
+  padding: 0.8rem 1rem;
+  border: 1px solid var(--border);
+  border-radius: var(--radius);
+  background: var(--paper);
+  overflow-wrap: anywhere;
+}
+
+.pack-undeclared { border-inline-start: 4px solid var(--recipe); padding-inline-start: calc(1rem - 3px); }
+
+@media (width > 52rem) {
+  .pack { grid-template-columns: minmax(0, 2fr) minmax(0, 3fr); }
+}
+
+.about, .details { display: grid; align-content: start; gap: 0.5rem; min-width: 0; }
+.pack > *, .about > *, .details > * { margin: 0; }
+.details:empty { display: none; }
+h2 { margin: 0; font: 600 1.2rem var(--font-heading); }
+h3 { margin: 0; color: var(--unread); font: 600 0.85rem var(--font-sans); }
+p, ul, li { margin: 0; }
+ul { padding: 0; list-style: none; }
+b { font-weight: 600; }
+
+.difference {
+  display: grid;
+  grid-template-columns: 1fr auto;
+  align-items: center;
+  gap: 0.15rem 0.7rem;
+  width: 100%;
+  padding: 0.4rem 0.6rem;
+  border-radius: 0.4rem;
+  background: var(--wash);
+  text-align: start;
+}
+
+.difference:hover { box-shadow: 0 0 0 1px var(--input); }
+.difference > :global(svg) { grid-area: 1 / 2 / 3; color: var(--muted-foreground); }
+.needs { color: var(--muted-foreground); font-size: 0.85rem; }

@@ -1,0 +1,91 @@
+// One product on the Labels screen.
+import icons { Icon }
+import ../rules/allergens { Allergen, Certainty }
+import ../rules/label { Declared, Difference }
+import ../rules/label_check { Check, Verdict }
+import ../rules/plant { Id }
+import ../workspace
+import ./signs { AllergenName, Signs }
+
+pub view LabelCard(check: Check, on.open: Allergen) {
+  name = workspace.current.name(check.product)
+  verdict = check.verdict()
+
+  <article id="pack-{check.product}" class="pack pack-{verdict.name}" aria-label={name}>
+    <div class="about">
+      <div class="row">
+        <h2>{name}</h2>
+        <span class="badge outcome {tone(verdict)}">{verdict.label}</span>
+      </div>
+      if check.label is some(label) { <Declarations declared={label.declared}/> }
+    </div>
+    <div class="details">
+      for allergen in Allergen.all {
+        difference = check.difference(allergen) else continue
+        <DifferenceRow check={check} allergen={allergen} difference={difference} on.open={on.open(allergen)}/>
+      }
+      if check.label is not none and not check.gaps.is_empty() { <Gaps ids={check.gaps}/> }
+    </div>
+  </article>
+}
+
+table tone(verdict: Verdict) -> Literal {
+  :undeclared    => "danger"
+  :unconfirmed   => "warning"
+  :no_label      => ""
+  :over_declared => "hue-1"
+  :matches       => "success"
+}
+
+pub view Declarations(declared: Declared) {
+  <div class="declarations">
+    if declared.is_empty() { <p>"The label declares nothing."</p> }
+    for certainty in Certainty.all {
+      names = Allergen.all.filter(it => declared.get(it) == certainty).map(it => it.label.lower_ascii())
+      if not names.is_empty() { <p><b>"{certainty.label}:"</b>" {names.join(", ")}"</p> }
+    }
+  </div>
+}
+
+view DifferenceRow(check: Check, allergen: Allergen, difference: Difference, on.open) {
+  signs = check.entries[allergen]
+  needs = "Needs {quoted(check.needed(allergen))}, declares {quoted(check.declared(allergen))}"
+
+  <button
+    class="plain difference"
+    aria-label="{allergen.label} in {workspace.current.name(check.product)}"
+    aria-description="{difference.label}. {signs.map(sign => sign.label).join(", ")}. {needs}"
+    on.click={on.open()}
+  >
+    <span class="row">
+      <span class="finding">
+        <AllergenName allergen={allergen}/>" "
+        <b class.danger={difference.is_undeclared}>{difference.label}</b>
+      </span>
+      <Signs signs={signs}/>
+    </span>
+    <span class="needs">{needs}</span>
+    <Icon name={icons.chevron_right}/>
+  </button>
+}
+
+fn quoted(declaration: Certainty?) -> Text {
+  if declaration is some(certainty) { "“{certainty.label}”" } else { "nothing" }
+}
+
+view Gaps(ids: [Id]) {
+  <div class="gaps">
+    <h3>"The review is incomplete"</h3>
+    <ul>
+      for id in ids {
+        <li>
+          if workspace.reading(id) is some(reading) {
+            <a href="/statements/{id}">{workspace.current.name(id)}</a>": {reading.label}"
+          } else {
+            <a href="/recipes">{workspace.current.name(id)}</a>": No recipe"
+          }
+        </li>
+      }
+    </ul>
+  </div>
+}

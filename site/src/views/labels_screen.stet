@@ -1,0 +1,37 @@
+// Each product's label and its verdict, with the most urgent first.
+import ../rules/allergens { Allergen }
+import ../rules/plant { Id }
+import ../workspace
+import ./evidence { Evidence }
+import ./frame { Frame }
+import ./label_card { LabelCard }
+import ./signs { Legend }
+
+view LabelsScreen() at "/labels" in Frame {
+  var opened: (Id, Allergen)? = none
+
+  <title>"Labels · Allergen Trail"</title>
+  <header>
+    <hgroup>
+      <h1>"Labels"</h1>
+      <p>
+        "What each pack declares, against what reaches it. This compares the 14 groups only, and not how a pack words them."
+      </p>
+    </hgroup>
+  </header>
+  if workspace.checks.is_empty() {
+    <p class="empty">
+      <span>"Labels belong to products, so " <a href="/recipes">"add a product"</a> " first."</span>
+    </p>
+    return
+  }
+  <div class="packs">
+    for check in workspace.checks {
+      <LabelCard check={check} on.open={@opened = (check.product, value)}/>
+    }
+  </div>
+  <Legend/>
+  if @opened is some((product, allergen)) {
+    <Evidence product={product} allergen={allergen} on.close={@opened = none}/>
+  }
+}

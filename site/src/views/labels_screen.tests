@@ -1,0 +1,89 @@
+import test_tabs { css, open_tab }
+import ../rules/label_model
+import ../rules/labelled_plants { labelled_plant }
+import ../rules/plant { Plant }
+import ./reading_back { open_plant }
+import ./reading_labels { on_card, outcome, show_labels }
+
+with test_tabs
+
+test "the sample's labels are listed by their verdicts, with their differences" {
+  tab = open_tab("/labels")
+  expect tab.texts(css(".pack h2")).map(name => "{name}: {outcome(tab, name)}") == [
+    "Sea salt chips: Undeclared allergen, Milk Missing",
+    "Teriyaki peanuts: Undeclared allergen, Gluten Too weak",
+    "Barbecue popcorn: Can't confirm yet",
+    "Party mix: No label",
+    "Tortilla strips: Over-declared, Milk Not needed, Peanut Too strong",
+    "Nacho triangles: Matches",
+    "Salted popcorn: Matches",
+  ]
+  expect tab.texts(css(".needs")) == [
+    "Needs “May contain”, declares nothing",
+    "Needs “Contains”, declares “May contain”",
+    "Needs nothing, declares “May contain”",
+    "Needs “May contain”, declares “Contains”",
+  ]
+  expect tab.texts(css(".difference .signs")) == ["Oil", "Contains May Oil?", "Clear", "Oil"]
+  expect on_card(tab, "Barbecue popcorn", ".gaps li") == ["Smoke flavor: Unread"]
+  expect tab.count(css(".gaps")) == 1
+}
+
+test "each card says what its pack declares" {
+  expect open_tab("/labels").texts(css(".declarations p")) == [
+    "May contain: gluten, soy, celery",
+    "Contains: soy, peanut",
+    "May contain: gluten, tree nuts, sesame",
+    "Contains: milk",
+    "May contain: celery",
+    "Contains: peanut",
+    "May contain: milk, gluten, soy, tree nuts, sesame",
+    "Contains: milk",
+    "May contain: gluten, soy, celery",
+    "The label declares nothing.",
+  ]
+}
+
+test "a difference opens just what its entry does" {
+  entry = each("Milk in Sea salt chips", "Gluten in Teriyaki peanuts", "Milk in Tortilla strips")
+  tab = open_tab("/")
+  tab.click(entry)
+  from_review = tab.texts(css(".evidence"))
+  tab.click("Close")
+  show_labels(tab)
+  tab.click(entry)
+  expect tab.texts(css(".evidence")) == from_review
+}
+
+test "the chips' milk opens the words of Cheese powder, as contact through Main fryer" {
+  tab = open_tab("/labels")
+  tab.click("Milk in Sea salt chips")
+  expect tab.texts(css(".cited h3")) == ["Cheese powder"]
+  expect tab.texts(css(".verdict")) == ["Contact through shared oil"]
+  expect tab.texts(css(".by-oil li")).has("Main fryer")
+}
+
+test "a plant with no products is sent to the recipes" {
+  tab = open_plant(Plant())
+  show_labels(tab)
+  tab.click("add a product")
+  expect tab.address() == "/recipes"
+}
+
+test "a generated plant's labels are drawn as the model says" {
+  set_time_limit(120s)
+  plant = labelled_plant(each(0..12), products: 8)
+  sheets = label_model.sheets(plant)
+  tab = open_plant(plant)
+  show_labels(tab)
+  expect tab.texts(css(".pack h2")) == plant.names(sheets.map(it => it.product))
+  for sheet in sheets {
+    card = "#pack-{sheet.product}"
+    differing = sheet.lines.filter(it => it.difference != "")
+    expect tab.texts(css("{card} .outcome")) == [sheet.verdict]
+    expect tab.texts(css("{card} .finding")) == differing.map(it => "{it.allergen} {it.difference}")
+    expect tab.texts(css("{card} .difference .signs")) == differing.map(it => it.signs)
+    named = if sheet.verdict == "No label" { List<Text>() } else { plant.names(sheet.gaps) }
+    expect tab.texts(css("{card} .gaps a")).sorted() == named.sorted()
+  }
+}

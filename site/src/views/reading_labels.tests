@@ -1,0 +1,19 @@
+// Reads the Labels screen back, for the tests of labels.
+import test_tabs { BrowserTab, css }
+
+pub fn show_labels(tab: BrowserTab) {
+  if tab.address() != "/labels" { tab.click("Labels") }
+}
+
+// The texts of some part of a product's card.
+pub fn on_card(tab: BrowserTab, product: Str, part: Str) -> List<Text> {
+  show_labels(tab)
+  card = ".pack[aria-label='{product}']"
+  expect tab.count(css(card)) == 1
+  tab.texts(css("{card} {part}"))
+}
+
+// The verdict and the differences, as in "Undeclared allergen, Milk Missing".
+pub fn outcome(tab: BrowserTab, product: Str) -> Text {
+  (on_card(tab, product, ".outcome") + on_card(tab, product, ".finding")).join(", ")
+}
