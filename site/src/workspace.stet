@@ -57,11 +57,15 @@ pub fn change_since(seen: Plant, make_change: fn(edit Plant)) -> Bool {
   var next = copy @current
   make_change(edit next)
   if not @current.would_overwrite(seen, next) { return change(plant => plant = copy next) }
+  say_changed_elsewhere()
+  false
+}
+
+pub fn say_changed_elsewhere() {
   toasts.show(
     "Another tab has changed this since you began. Look at it, and start again.",
     kind: :warning,
   )
-  false
 }
 
 pub fn change_statement(id: Id, make_change: fn(edit Statement)) {

@@ -12,7 +12,9 @@
 .pack-undeclared { border-inline-start: 4px solid var(--recipe); padding-inline-start: calc(1rem - 3px); }
 
 @media (width > 52rem) {
-  .pack { grid-template-columns: minmax(0, 2fr) minmax(0, 3fr); }
+  .pack { grid-template-columns: minmax(0, 2fr) minmax(0, 3fr); grid-template-rows: auto 1fr; }
+  .details { grid-area: 1 / 2 / 3; }
+  .tools { grid-area: 2 / 1; align-self: start; }
 }
 
 .about, .details { display: grid; align-content: start; gap: 0.5rem; min-width: 0; }

@@ -5,11 +5,13 @@ import ../rules/label { Declared, Difference }
 import ../rules/label_check { Check, Verdict }
 import ../rules/plant { Id }
 import ../workspace
+import ./label_form { ask_to_remove_label }
 import ./signs { AllergenName, Signs }
 
-pub view LabelCard(check: Check, on.open: Allergen) {
+pub view LabelCard(check: Check, on.open: Allergen, on.edit) {
   name = workspace.current.name(check.product)
   verdict = check.verdict()
+  edit_words = if check.label is none { "Enter the label" } else { "Edit the label" }
 
   <article id="pack-{check.product}" class="pack pack-{verdict.name}" aria-label={name}>
     <div class="about">
@@ -25,6 +27,16 @@ pub view LabelCard(check: Check, on.open: Allergen) {
         <DifferenceRow check={check} allergen={allergen} difference={difference} on.open={on.open(allergen)}/>
       }
       if check.label is not none and not check.gaps.is_empty() { <Gaps ids={check.gaps}/> }
+    </div>
+    <div class="row tools">
+      <button class="small" aria-label="{edit_words} of {name}" on.click={on.edit()}>
+        <Icon name={icons.pencil}/>{edit_words}
+      </button>
+      if check.label is not none {
+        <button class="ghost icon small" aria-label="Remove the label of {name}" data-tip="Remove the label" on.click={await ask_to_remove_label(check.product)}>
+          <Icon name={icons.trash_2}/>
+        </button>
+      }
     </div>
   </article>
 }

@@ -5,10 +5,12 @@ import ../workspace
 import ./evidence { Evidence }
 import ./frame { Frame }
 import ./label_card { LabelCard }
+import ./label_form { LabelForm }
 import ./signs { Legend }
 
 view LabelsScreen() at "/labels" in Frame {
   var opened: (Id, Allergen)? = none
+  var editing: Id? = none
 
   <title>"Labels · Allergen Trail"</title>
   <header>
@@ -23,14 +25,16 @@ view LabelsScreen() at "/labels" in Frame {
     <p class="empty">
       <span>"Labels belong to products, so " <a href="/recipes">"add a product"</a> " first."</span>
     </p>
-    return
+  } else {
+    <div class="packs">
+      for check in workspace.checks {
+        <LabelCard check={check} on.open={@opened = (check.product, value)} on.edit={@editing = check.product}/>
+      }
+    </div>
+    <Legend/>
   }
-  <div class="packs">
-    for check in workspace.checks {
-      <LabelCard check={check} on.open={@opened = (check.product, value)}/>
-    }
-  </div>
-  <Legend/>
+  // The dialogs aren't in the cards, which move whenever another tab changes a verdict.
+  if @editing is some(product) { <LabelForm product={product} on.close={@editing = none}/> }
   if @opened is some((product, allergen)) {
     <Evidence product={product} allergen={allergen} on.close={@opened = none}/>
   }

@@ -1,5 +1,5 @@
 // Reads the Labels screen back, for the tests of labels.
-import test_tabs { BrowserTab, css }
+import test_tabs { BrowserTab, css, role }
 
 pub fn show_labels(tab: BrowserTab) {
   if tab.address() != "/labels" { tab.click("Labels") }
@@ -16,4 +16,18 @@ pub fn on_card(tab: BrowserTab, product: Str, part: Str) -> List<Text> {
 // The verdict and the differences, as in "Undeclared allergen, Milk Missing".
 pub fn outcome(tab: BrowserTab, product: Str) -> Text {
   (on_card(tab, product, ".outcome") + on_card(tab, product, ".finding")).join(", ")
+}
+
+// Each choice is an allergen and what's declared for it.
+pub fn declare(tab: BrowserTab, product: Str, choices: [(Str, Str)]) {
+  verb = if outcome(tab, product) == "No label" { "Enter" } else { "Edit" }
+  tab.click("{verb} the label of {product}")
+  for (allergen, declaration) in choices { tab.type(role(:field, allergen), declaration) }
+  tab.click("Save")
+}
+
+pub fn remove_label(tab: BrowserTab, product: Str) {
+  show_labels(tab)
+  tab.click("Remove the label of {product}")
+  tab.click("Remove")
 }

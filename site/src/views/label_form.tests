@@ -1,0 +1,75 @@
+import test_tabs { css, open_tab, role }
+import ./reading_labels { declare, on_card, outcome, remove_label }
+
+with test_tabs
+
+const refusal = "Another tab has changed this since you began. Look at it, and start again."
+
+test "a label is entered as one step, and lasts through a reload" {
+  tab = open_tab("/labels")
+  declare(tab, "Party mix", [
+    ("Gluten", "Contains"), ("Soy", "Contains"), ("Peanut", "Contains"),
+    ("Tree nuts", "May contain"), ("Sesame", "May contain"), ("Celery", "May contain"),
+  ])
+  expect outcome(tab, "Party mix") == "Undeclared allergen, Milk Missing"
+  expect tab.is_focused("Edit the label of Party mix")
+  tab.click("Undo")
+  expect outcome(tab, "Party mix") == "No label"
+  tab.click("Redo")
+  tab.reload()
+  expect on_card(tab, "Party mix", ".declarations p")
+    == ["Contains: gluten, soy, peanut", "May contain: tree nuts, sesame, celery"]
+}
+
+test "the form starts from the label, and a declaration can be weakened or taken off" {
+  tab = open_tab("/labels")
+  declare(tab, "Tortilla strips", [("Milk", "Nothing"), ("Peanut", "May contain")])
+  expect outcome(tab, "Tortilla strips") == "Matches"
+}
+
+test "Cancel changes nothing, in the form or before a removal" {
+  tab = open_tab("/labels")
+  tab.click("Edit the label of Salted popcorn")
+  tab.type(role(:field, "Egg"), "Contains")
+  tab.click("Cancel")
+  tab.click("Remove the label of Salted popcorn")
+  tab.click("Cancel")
+  expect tab.is_disabled("Undo") and outcome(tab, "Salted popcorn") == "Matches"
+}
+
+test "a removed label isn't one that declares nothing" {
+  tab = open_tab("/labels")
+  remove_label(tab, "Salted popcorn")
+  expect outcome(tab, "Salted popcorn") == "No label"
+  declare(tab, "Salted popcorn", [])
+  expect outcome(tab, "Salted popcorn") == "Matches"
+}
+
+test "a label isn't saved or removed over what another tab has done to it since" {
+  (begin, finish) = each(("Edit", "Save"), ("Remove", "Remove"))
+  (tab, other) = (open_tab("/labels"), open_tab("/labels"))
+  tab.click("{begin} the label of Nacho triangles")
+  declare(other, "Nacho triangles", [("Milk", "Nothing")])
+  theirs = other.stored(:unsent, "plant")
+  tab.click(finish)
+  expect tab.is_visible(refusal) and tab.stored(:unsent, "plant") == theirs
+}
+
+test "a label isn't saved for a product that another tab has deleted" {
+  (tab, other) = (open_tab("/labels"), open_tab("/recipes"))
+  tab.click("Enter the label of Party mix")
+  other.click("Delete Party mix")
+  other.click("Delete")
+  tab.click("Save")
+  expect tab.is_visible(refusal)
+}
+
+test "two tabs can each change a different label" {
+  (tab, other) = (open_tab("/labels"), open_tab("/labels"))
+  tab.click("Edit the label of Sea salt chips")
+  tab.type(role(:field, "Milk"), "May contain")
+  declare(other, "Teriyaki peanuts", [("Gluten", "Contains")])
+  tab.click("Save")
+  expect outcome(other, "Sea salt chips") == "Matches"
+  expect outcome(tab, "Teriyaki peanuts") == "Matches"
+}
