@@ -1,12 +1,14 @@
-// What a product's pack declares, and what it has to.
+// What a product's pack declares, what it has to, and who approved it.
 import json { Json }
+import time { Date }
+import unicode
 import ./allergens { Allergen, Certainty }
 import ./review { Sign }
 
 // An allergen that the pack doesn't mention is left out.
 pub type Declared = Map<Allergen, Certainty>
 
-pub data Label is Json { declared: Declared }
+pub data Label is Json { declared: Declared, approval: Approval? = none }
 
 // A product's row of the review table.
 pub type Entries = Map<Allergen, List<Sign>> where Allergen.all.all(allergen => it.has(allergen))
@@ -31,3 +33,17 @@ pub table difference_between(needed: Certainty?, declared: Certainty?) -> Differ
   none            | some(_)         => :not_needed
   _               | _               => none
 }
+
+// Who approved a label and when, with the label and the signs as they were then.
+pub data Approval is Json { name: Text, date: Date, declared: Declared, entries: Entries }
+  // So not even a backup that was edited by hand can pass off an undeclared allergen as approved.
+  where declares_enough(declared, entries) and is_a_name(name)
+
+pub fn declares_enough(declared: Declared, entries: Entries) -> Bool {
+  Allergen.all.all(allergen => {
+    found = difference_between(needed_for(entries[allergen]), declared.get(allergen))
+    found is not some(:missing | :too_weak)
+  })
+}
+
+pub fn is_a_name(text: Str) -> Bool { not unicode.trim(text).is_empty() }

@@ -14,7 +14,14 @@ const verdicts_in_order: List<Text> = [
 
 pub data Line { allergen: Text, signs: Text, needed: Text, declared: Text, difference: Text }
 
-pub data Sheet { product: Id, verdict: Text, gaps: List<Id>, lines: List<Line> }
+pub data Sheet {
+  product: Id,
+  verdict: Text,
+  gaps: List<Id>,
+  lines: List<Line>,
+  approval: Text,
+  changes: List<Text>,
+}
 
 pub fn sheets(plant: Plant) -> List<Sheet> {
   all = model.verdicts(plant).map((id, review) => sheet(plant, id, review))
@@ -35,7 +42,33 @@ fn sheet(plant: Plant, product: Id, review: model.Verdict) -> Sheet {
     "Over-declared"
   }
 
-  Sheet { product, verdict, gaps: review.gaps, lines }
+  var approval: Text = "Not approved"
+  var changes = List<Text>()
+  if plant.labels.get(product)?.approval is some(recorded) {
+    for at, now in lines {
+      declared = recorded.declared.get(Allergen.all[at])?.label else "Nothing"
+      signs = recorded.entries[Allergen.all[at]].map(it => it.short).join(" ")
+      if declared != now.declared {
+        changes.push("{now.allergen} was declared {said(declared)} and is {said(now.declared)}")
+      }
+
+      if signs != now.signs and "{signs} {now.signs}" != "Clear ?" {
+        changes.push("{now.allergen} was {signs} and is {now.signs}")
+      }
+    }
+
+    approval = if changes.is_empty() and review.gaps.is_empty() {
+      "Approved"
+    } else {
+      "Changed since approval"
+    }
+  }
+
+  Sheet { product, verdict, gaps: review.gaps, lines, approval, changes }
+}
+
+fn said(declared: Str) -> Text {
+  if declared == "Nothing" { "nothing" } else { "“{declared}”" }
 }
 
 fn line(plant: Plant, product: Id, review: model.Verdict, allergen: Allergen) -> Line {

@@ -1,6 +1,8 @@
 // Builds plants with labels, for the other tests.
 import random
+import time { Date }
 import ./allergens { Allergen, Certainty }
+import ./approving { approve, check_now }
 import ./label { Declared }
 import ./model
 import ./plant { Plant }
@@ -23,7 +25,33 @@ pub fn labelled_plant(seed: Int, products: Int = 4) -> Plant {
     plant.set_label(product, declared)
   }
 
+  for id in plant.ids(:product) {
+    if rng.below(4) > 0 {
+      _ = approve(edit plant, check_now(plant, id), "=Ann, \"QA\" {id}", some_day())
+    }
+  }
+
+  for _ in 0..rng.below(3) { disturb(edit rng, edit plant) }
   plant
+}
+
+pub fn some_day() -> Date { Date.of(2027, 1, 8) else panic("it's a date") }
+
+// Makes one of the changes that can come after an approval.
+fn disturb(edit rng: random.Rng, edit plant: Plant) {
+  id = plant.items.keys()[rng.below(plant.items.size)]
+  offered = plant.possible_members(id)
+  if plant.labels.has(id) and rng.below(2) == 0 {
+    var declared = copy plant.labels[id].declared
+    misprint(edit rng, edit declared)
+    plant.set_label(id, declared)
+  } else if offered.is_empty() {
+    plant.change_ingredient(id, it => it.statement.set_read(false))
+  } else if rng.below(2) == 0 {
+    plant.add_member(id, offered[rng.below(offered.size)])
+  } else {
+    plant.remove_member(id, plant.items[id].members().first() else return)
+  }
 }
 
 // Without this, few reviews would be complete.

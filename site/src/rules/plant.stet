@@ -1,7 +1,7 @@
 // What a snack maker buys, mixes, makes and fries, and what goes into what.
 import json { Json }
 import unicode
-import ./label { Declared, Label }
+import ./label { Approval, Declared, Label }
 import ./statement { Statement }
 import ./wording
 
@@ -232,11 +232,22 @@ pub spec fn Plant.has_other_labels_of(self, before: Plant, changed: Id) -> Bool 
   every id: Id { id == changed or @labels.get(id) == before.labels.get(id) }
 }
 
+// An approval is kept, since it stands again if the label is changed back.
 pub fn Plant.set_label(edit self, product: Id, declared: Declared) {
   claim identical(@items, old @items) and @has_other_labels_of(old self, product)
   claim if @kind(product) == :product { @labels.get(product)?.declared == declared }
+  claim @labels.get(product)?.approval == (old @labels).get(product)?.approval
 
-  if @kind(product) == :product { @labels[product] = Label { declared } }
+  if @kind(product) != :product { return }
+  @labels[product] = Label { declared, approval: @labels.get(product)?.approval }
+}
+
+pub fn Plant.set_approval(edit self, product: Id, approval: Approval) {
+  require @labels.has(product)
+  claim identical(@items, old @items) and @has_other_labels_of(old self, product)
+  claim @labels.get(product) == Label { declared: (old @labels)[product].declared, approval }
+
+  @labels[product].approval = approval
 }
 
 pub fn Plant.remove_label(edit self, product: Id) {

@@ -1,4 +1,5 @@
 // Works out what the review table says about one product.
+import json { Json }
 import ./allergens { Allergen, Certainty }
 import ./plant { Id, Plant }
 import ./statement { Mark }
@@ -19,6 +20,8 @@ pub table Sign | short: Str | label: Str {
   unknown      | "?"        | "Not known yet"
   clear        | "Clear"    | "Clear"
 }
+
+pub Sign is Json
 
 pub table sign_for(way: Way, certainty: Certainty) -> Sign {
   :recipe | :definite => :contains

@@ -24,7 +24,12 @@ pub view LabelCard(check: Check, on.open: Allergen, on.edit) {
     <div class="details">
       for allergen in Allergen.all {
         difference = check.difference(allergen) else continue
-        <DifferenceRow check={check} allergen={allergen} difference={difference} on.open={on.open(allergen)}/>
+        <DifferenceRow
+          check={check}
+          allergen={allergen}
+          difference={difference}
+          on.open={on.open(allergen)}
+        />
       }
       if check.label is not none and not check.gaps.is_empty() { <Gaps ids={check.gaps}/> }
     </div>
@@ -33,7 +38,12 @@ pub view LabelCard(check: Check, on.open: Allergen, on.edit) {
         <Icon name={icons.pencil}/>{edit_words}
       </button>
       if check.label is not none {
-        <button class="ghost icon small" aria-label="Remove the label of {name}" data-tip="Remove the label" on.click={await ask_to_remove_label(check.product)}>
+        <button
+          class="ghost icon small"
+          aria-label="Remove the label of {name}"
+          data-tip="Remove the label"
+          on.click={await ask_to_remove_label(check.product)}
+        >
           <Icon name={icons.trash_2}/>
         </button>
       }
@@ -53,7 +63,8 @@ pub view Declarations(declared: Declared) {
   <div class="declarations">
     if declared.is_empty() { <p>"The label declares nothing."</p> }
     for certainty in Certainty.all {
-      names = Allergen.all.filter(it => declared.get(it) == certainty).map(it => it.label.lower_ascii())
+      names =
+        Allergen.all.filter(it => declared.get(it) == certainty).map(it => it.label.lower_ascii())
       if not names.is_empty() { <p><b>"{certainty.label}:"</b>" {names.join(", ")}"</p> }
     }
   </div>

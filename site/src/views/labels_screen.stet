@@ -28,13 +28,20 @@ view LabelsScreen() at "/labels" in Frame {
   } else {
     <div class="packs">
       for check in workspace.checks {
-        <LabelCard check={check} on.open={@opened = (check.product, value)} on.edit={@editing = check.product}/>
+        <LabelCard
+          check={check}
+          on.open={@opened = (check.product, value)}
+          on.edit={@editing = check.product}
+        />
       }
     </div>
     <Legend/>
   }
+
   // The dialogs aren't in the cards, which move whenever another tab changes a verdict.
-  if @editing is some(product) { <LabelForm product={product} on.close={@editing = none}/> }
+  if @editing is some(product) {
+    <LabelForm product={product} on.close={@editing = none}/>
+  }
   if @opened is some((product, allergen)) {
     <Evidence product={product} allergen={allergen} on.close={@opened = none}/>
   }

@@ -13,7 +13,9 @@ pub view SignBadge(sign: Sign) {
 }
 
 pub view Signs(signs: [Sign]) {
-  <span class="signs">for sign in signs { <SignBadge sign={sign}/> }</span>
+  <span class="signs">
+    for sign in signs { <SignBadge sign={sign}/> }
+  </span>
 }
 
 pub view Legend() {
