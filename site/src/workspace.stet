@@ -1,9 +1,11 @@
 // The plant that's being worked on, and all that follows from it.
 import storage
 import text_search
+import time { Date }
 import extra/undo
 import widgets/toasts
-import ./rules/label_check { check_labels }
+import ./rules/approving
+import ./rules/label_check { Check, check_labels }
 import ./rules/overview { Reading, reading_of, review_products }
 import ./rules/plant { Id, Plant }
 import ./rules/sample { sample_plant }
@@ -57,6 +59,14 @@ pub fn change_since(seen: Plant, make_change: fn(edit Plant)) -> Bool {
   var next = copy @current
   make_change(edit next)
   if not @current.would_overwrite(seen, next) { return change(plant => plant = copy next) }
+  say_changed_elsewhere()
+  false
+}
+
+// Refuses if the product's label or entries aren't as they were `seen` when the dialog opened.
+pub fn approve(seen: Check, name: Str, date: Date) -> Bool {
+  var next = copy @current
+  if approving.approve(edit next, seen, name, date) { return change(plant => plant = copy next) }
   say_changed_elsewhere()
   false
 }

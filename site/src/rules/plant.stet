@@ -239,7 +239,7 @@ pub fn Plant.set_label(edit self, product: Id, declared: Declared) {
   claim @labels.get(product)?.approval == (old @labels).get(product)?.approval
 
   if @kind(product) != :product { return }
-  @labels[product] = Label { declared, approval: @labels.get(product)?.approval }
+  @labels.get_or_insert(product, Label { declared }).declared = declared
 }
 
 pub fn Plant.set_approval(edit self, product: Id, approval: Approval) {

@@ -32,7 +32,11 @@ pub fn ask_to_delete(id: Id) -> Bool {
 
   is_agreed = await dialog.confirm(
     "Delete {seen.name(id)}?",
-    detail: if seen.labels.has(id) { "Its label goes too. {detail}" } else { detail },
+    detail: if seen.labels.has(id) {
+      "Its label and any approval go too. {detail}"
+    } else {
+      detail
+    },
     accept: "Delete",
     is_destructive: true,
   )

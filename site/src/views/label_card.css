@@ -18,11 +18,11 @@
 }
 
 .about, .details { display: grid; align-content: start; gap: 0.5rem; min-width: 0; }
-.pack > *, .about > *, .details > * { margin: 0; }
+.pack > *, .about > :global(*), .details > :global(*) { margin: 0; }
 .details:empty { display: none; }
 h2 { margin: 0; font: 600 1.2rem var(--font-heading); }
 h3 { margin: 0; color: var(--unread); font: 600 0.85rem var(--font-sans); }
-p, ul, li { margin: 0; }
+ul, li { margin: 0; }
 ul { padding: 0; list-style: none; }
 b { font-weight: 600; }
 

@@ -1,14 +1,17 @@
 // One product on the Labels screen.
 import icons { Icon }
-import ../rules/allergens { Allergen, Certainty }
-import ../rules/label { Declared, Difference }
+import ../rules/allergens { Allergen }
+import ../rules/approving { can_be_approved }
+import ../rules/label { Difference }
 import ../rules/label_check { Check, Verdict }
 import ../rules/plant { Id }
 import ../workspace
+import ./approval { ApprovalLine, Changes }
+import ./declarations { Declarations, quoted }
 import ./label_form { ask_to_remove_label }
 import ./signs { AllergenName, Signs }
 
-pub view LabelCard(check: Check, on.open: Allergen, on.edit) {
+pub view LabelCard(check: Check, on.open: Allergen, on.edit, on.approve) {
   name = workspace.current.name(check.product)
   verdict = check.verdict()
   edit_words = if check.label is none { "Enter the label" } else { "Edit the label" }
@@ -20,6 +23,7 @@ pub view LabelCard(check: Check, on.open: Allergen, on.edit) {
         <span class="badge outcome {tone(verdict)}">{verdict.label}</span>
       </div>
       if check.label is some(label) { <Declarations declared={label.declared}/> }
+      <ApprovalLine check={check}/>
     </div>
     <div class="details">
       for allergen in Allergen.all {
@@ -32,8 +36,14 @@ pub view LabelCard(check: Check, on.open: Allergen, on.edit) {
         />
       }
       if check.label is not none and not check.gaps.is_empty() { <Gaps ids={check.gaps}/> }
+      <Changes check={check}/>
     </div>
     <div class="row tools">
+      if can_be_approved(check) {
+        <button class="small" aria-label="Approve {name}" on.click={on.approve()}>
+          <Icon name={icons.check}/>"Approve"
+        </button>
+      }
       <button class="small" aria-label="{edit_words} of {name}" on.click={on.edit()}>
         <Icon name={icons.pencil}/>{edit_words}
       </button>
@@ -59,17 +69,6 @@ table tone(verdict: Verdict) -> Literal {
   :matches       => "success"
 }
 
-pub view Declarations(declared: Declared) {
-  <div class="declarations">
-    if declared.is_empty() { <p>"The label declares nothing."</p> }
-    for certainty in Certainty.all {
-      names =
-        Allergen.all.filter(it => declared.get(it) == certainty).map(it => it.label.lower_ascii())
-      if not names.is_empty() { <p><b>"{certainty.label}:"</b>" {names.join(", ")}"</p> }
-    }
-  </div>
-}
-
 view DifferenceRow(check: Check, allergen: Allergen, difference: Difference, on.open) {
   signs = check.entries[allergen]
   needs = "Needs {quoted(check.needed(allergen))}, declares {quoted(check.declared(allergen))}"
@@ -90,10 +89,6 @@ view DifferenceRow(check: Check, allergen: Allergen, difference: Difference, on.
     <span class="needs">{needs}</span>
     <Icon name={icons.chevron_right}/>
   </button>
-}
-
-fn quoted(declaration: Certainty?) -> Text {
-  if declaration is some(certainty) { "“{certainty.label}”" } else { "nothing" }
 }
 
 view Gaps(ids: [Id]) {

@@ -53,7 +53,7 @@ pub fn ask_to_remove_label(product: Id) {
   seen = copy workspace.current
   is_agreed = await dialog.confirm(
     "Remove the label of {seen.name(product)}?",
-    detail: "You can undo this.",
+    detail: "Any approval goes with it. You can undo this.",
     accept: "Remove",
     is_destructive: true,
   )

@@ -1,7 +1,9 @@
 // Each product's label and its verdict, with the most urgent first.
 import ../rules/allergens { Allergen }
+import ../rules/label_check { Check }
 import ../rules/plant { Id }
 import ../workspace
+import ./approval { ApprovalForm }
 import ./evidence { Evidence }
 import ./frame { Frame }
 import ./label_card { LabelCard }
@@ -11,6 +13,7 @@ import ./signs { Legend }
 view LabelsScreen() at "/labels" in Frame {
   var opened: (Id, Allergen)? = none
   var editing: Id? = none
+  var approving: Check? = none
 
   <title>"Labels · Allergen Trail"</title>
   <header>
@@ -32,6 +35,7 @@ view LabelsScreen() at "/labels" in Frame {
           check={check}
           on.open={@opened = (check.product, value)}
           on.edit={@editing = check.product}
+          on.approve={@approving = check}
         />
       }
     </div>
@@ -41,6 +45,9 @@ view LabelsScreen() at "/labels" in Frame {
   // The dialogs aren't in the cards, which move whenever another tab changes a verdict.
   if @editing is some(product) {
     <LabelForm product={product} on.close={@editing = none}/>
+  }
+  if @approving is some(seen) {
+    <ApprovalForm key={seen.product} seen={seen} on.close={@approving = none}/>
   }
   if @opened is some((product, allergen)) {
     <Evidence product={product} allergen={allergen} on.close={@opened = none}/>

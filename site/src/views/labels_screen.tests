@@ -85,5 +85,9 @@ test "a generated plant's labels are drawn as the model says" {
     expect tab.texts(css("{card} .difference .signs")) == differing.map(it => it.signs)
     named = if sheet.verdict == "No label" { List<Text>() } else { plant.names(sheet.gaps) }
     expect tab.texts(css("{card} .gaps a")).sorted() == named.sorted()
+    expect tab.texts(css("{card} .changes li")) == sheet.changes
+    expect (tab.texts(css("{card} .approval b")).first() else "Not approved") == sheet.approval
+    expect tab.is_visible("Approve {plant.name(sheet.product)}")
+      == (sheet.verdict is "Matches" | "Over-declared")
   }
 }

@@ -31,3 +31,15 @@ pub fn remove_label(tab: BrowserTab, product: Str) {
   tab.click("Remove the label of {product}")
   tab.click("Remove")
 }
+
+pub fn approve(tab: BrowserTab, product: Str, name: Str = "QA") {
+  show_labels(tab)
+  tab.click("Approve {product}")
+  tab.type("Your name", name)
+  tab.click("Approve")
+}
+
+// The approval's line and the changes under it, or nothing if it has none.
+pub fn approval(tab: BrowserTab, product: Str) -> List<Text> {
+  on_card(tab, product, ".approval") + on_card(tab, product, ".changes li")
+}

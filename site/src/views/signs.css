@@ -26,6 +26,7 @@
 }
 
 .signs { display: inline-flex; flex-wrap: wrap; gap: 0.2rem; vertical-align: middle; }
+.signs .sign-clear { min-width: 0; border-color: var(--border); }
 
 .legend {
   display: grid;

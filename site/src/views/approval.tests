@@ -1,0 +1,116 @@
+import json
+import test_tabs { BrowserTab, css, open_blank_tab, open_tab, wait }
+import ../rules/sample { sample_plant }
+import ./reading_back { add_to }
+import ./reading_labels { approval, approve, declare, outcome, remove_label }
+
+with test_tabs
+
+const refusal = "Another tab has changed this since you began. Look at it, and start again."
+
+fn begin(product: Str) -> BrowserTab {
+  tab = open_tab("/labels")
+  tab.click("Approve {product}")
+  tab.type("Your name", "QA")
+  tab
+}
+
+test "a blank name approves nothing, by the button or by Enter" {
+  tab = begin("Salted popcorn")
+  tab.type("Your name", each("", " \u{a0}"))
+  expect tab.is_disabled("Approve")
+  tab.press("enter")
+  tab.click("Cancel")
+  expect approval(tab, "Salted popcorn") == [] and tab.is_disabled("Undo")
+}
+
+test "an approval has the day where she is, when she finishes" {
+  // The test's clock starts at 9:00 UTC on March 1, which is 23:00 the day before in Honolulu.
+  (delay, day) = each((0s, "Feb 28, 2027"), (2h, "Mar 1, 2027"))
+  tab = open_blank_tab()
+  tab.set_time_zone("Pacific/Honolulu")
+  tab.visit("/labels")
+  tab.click("Approve Salted popcorn")
+  tab.type("Your name", " Ann Lee ")
+  wait(delay)
+  tab.press("enter")
+  expect approval(tab, "Salted popcorn") == ["Approved by Ann Lee on {day}"]
+}
+
+test "a new approval takes the place of the last, and each can be undone" {
+  tab = open_tab("/labels")
+  approve(tab, "Tortilla strips", name: "Ann")
+  wait(24h)
+  approve(tab, "Tortilla strips", name: "Bo")
+  expect approval(tab, "Tortilla strips") == ["Approved by Bo on Mar 2, 2027"]
+  tab.click("Undo")
+  expect approval(tab, "Tortilla strips") == ["Approved by Ann on Mar 1, 2027"]
+  tab.click("Undo")
+  expect approval(tab, "Tortilla strips") == []
+}
+
+test "a label that's removed and entered again has no approval" {
+  tab = open_tab("/labels")
+  approve(tab, "Salted popcorn")
+  remove_label(tab, "Salted popcorn")
+  declare(tab, "Salted popcorn", [])
+  expect outcome(tab, "Salted popcorn") == "Matches" and approval(tab, "Salted popcorn") == []
+}
+
+test "deleting a product says that its label and approval go too, and Undo brings them back" {
+  tab = open_tab("/labels")
+  approve(tab, "Salted popcorn")
+  tab.click("Recipes & oil")
+  tab.click("Delete Salted popcorn")
+  expect tab.has_text(css("dialog"), "Its label and any approval go too.")
+  tab.click("Delete")
+  expect not (tab.stored(:unsent, "plant") else "QA").contains("QA")
+  tab.click("Undo")
+  expect approval(tab, "Salted popcorn") == ["Approved by QA on Mar 1, 2027"]
+}
+
+type Meddling = label | removal | entry | unread | approval | deletion
+
+test "approving is refused, however often it's tried, once another tab has changed what it covers" {
+  (tab, other) = (begin("Tortilla strips"), open_tab("/recipes"))
+  match each(Meddling.all) {
+    :label => declare(other, "Tortilla strips", [("Milk", "Nothing")])
+    :removal => remove_label(other, "Tortilla strips")
+    :entry => other.click("Remove: Peanuts")
+    :unread => {
+      other.visit("/statements/2")
+      other.click("Mark as unread")
+    }
+    :approval => approve(other, "Tortilla strips", name: "Bo")
+    :deletion => {
+      other.click("Delete Tortilla strips")
+      other.click("Delete")
+    }
+  }
+
+  theirs = other.stored(:unsent, "plant")
+  for _ in 0..2 { tab.click("Approve") }
+  expect tab.is_visible(refusal) and tab.stored(:unsent, "plant") == theirs
+}
+
+test "approving is refused even if this tab hasn't yet heard of the change" {
+  tab = begin("Tortilla strips")
+  var theirs = sample_plant()
+  theirs.remove_member(22, 17)
+  tab.store(:unsent, "plant", json.encode(theirs), is_heard: false)
+  for _ in 0..2 { tab.click("Approve") }
+  expect tab.is_visible(refusal) and tab.stored(:unsent, "plant") == json.encode(theirs)
+}
+
+test "approving goes ahead if another tab has changed only a name, a route or another label" {
+  (tab, other) = (begin("Tortilla strips"), open_tab("/recipes"))
+  other.click("Rename Tortilla strips")
+  other.type("Name", "Strips")
+  other.click("Save")
+  add_to(other, "Strips", "Potatoes")
+  approve(other, "Salted popcorn", name: "Bo")
+  tab.click("Approve")
+  expect other.texts(css(".approval"))
+    == ["Approved by QA on Mar 1, 2027", "Approved by Bo on Mar 1, 2027"]
+  expect outcome(other, "Strips").starts_with("Over-declared")
+}

@@ -1,0 +1,2 @@
+p { margin: 0; }
+b { font-weight: 600; }
