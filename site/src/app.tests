@@ -98,3 +98,14 @@ test "every screen fits a phone" {
   tab.resize(360, 740)
   expect not tab.overflows_horizontally(css("html"))
 }
+
+test "the links and the count fit the bar at any width" {
+  tab = open_tab("/")
+  for width in [320, 768, 769, 1024, 1025] {
+    tab.resize(width, 740)
+    count = tab.bounding_box(css(".label-count"))
+    expect count.x + count.width <= F64(width)
+    expect not tab.overflows_horizontally(css(".shell > header > nav"))
+    expect not tab.overflows_horizontally(css("html"))
+  }
+}

@@ -69,3 +69,7 @@ pub fn approve(edit plant: Plant, seen: Check, name: Str, date: Date) -> Bool {
 
   true
 }
+
+pub fn needs_attention(check: Check) -> Bool {
+  check.verdict() == :undeclared or approval_state(check) == :changed
+}

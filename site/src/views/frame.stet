@@ -6,7 +6,7 @@ import widgets/shortcuts { Command }
 import widgets/toasts
 import widgets/tooltips
 import ../workspace
-import ./notices { DamageNotice }
+import ./notices { DamageNotice, label_warning }
 import ./plant_menu { PlantMenu }
 
 type Shortcut = undo | redo
@@ -82,10 +82,18 @@ view Sections() {
     <a href="/recipes" aria-current={if is_in("recipes") { "page" }}>
       <Icon name={icons.cooking_pot}/>"Recipes & oil"
     </a>
-    <a href="/labels" aria-current={if is_in("labels") { "page" }}>
-      <Icon name={icons.tag}/>"Labels"
-    </a>
+    <LabelsLink/>
   </nav>
+}
+
+// The count is here, and not in a notice, so that it moves nothing that she's about to click.
+view LabelsLink() {
+  count = workspace.labels_to_check
+
+  <a href="/labels" class="labels-link" aria-label="Labels" aria-description={label_warning()} data-tip={label_warning()} aria-current={if is_in("labels") { "page" }}>
+    <Icon name={icons.tag}/>"Labels"
+    if count > 0 { <span class="label-count"><b>"{count}"</b><span>" to check"</span></span> }
+  </a>
 }
 
 fn is_in(section: Str) -> Bool { (router.segments().first() else "") == section }

@@ -8,6 +8,7 @@ import ./evidence { Evidence }
 import ./frame { Frame }
 import ./label_card { LabelCard }
 import ./label_form { LabelForm }
+import ./notices { label_warning }
 import ./signs { Legend }
 
 view LabelsScreen() at "/labels" in Frame {
@@ -24,6 +25,7 @@ view LabelsScreen() at "/labels" in Frame {
       </p>
     </hgroup>
   </header>
+  if label_warning() is some(warning) { <p class="alert danger">{warning}</p> }
   if workspace.checks.is_empty() {
     <p class="empty">
       <span>"Labels belong to products, so " <a href="/recipes">"add a product"</a> " first."</span>

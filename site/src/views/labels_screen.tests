@@ -3,7 +3,7 @@ import ../rules/label_model
 import ../rules/labelled_plants { labelled_plant }
 import ../rules/plant { Plant }
 import ./reading_back { open_plant }
-import ./reading_labels { on_card, outcome, show_labels }
+import ./reading_labels { declare, on_card, outcome, show_labels, warning_count }
 
 with test_tabs
 
@@ -77,6 +77,10 @@ test "a generated plant's labels are drawn as the model says" {
   tab = open_plant(plant)
   show_labels(tab)
   expect tab.texts(css(".pack h2")) == plant.names(sheets.map(it => it.product))
+  warned = sheets.count(
+    it => it.verdict == "Undeclared allergen" or it.approval == "Changed since approval"
+  )
+  expect warning_count(tab) == if warned > 0 { "{warned}" } else { none }
   for sheet in sheets {
     card = "#pack-{sheet.product}"
     differing = sheet.lines.filter(it => it.difference != "")
@@ -90,4 +94,21 @@ test "a generated plant's labels are drawn as the model says" {
     expect tab.is_visible("Approve {plant.name(sheet.product)}")
       == (sheet.verdict is "Matches" | "Over-declared")
   }
+}
+
+test "every screen has the count, which leads to Labels" {
+  tab = open_tab(each("/", "/trails", "/statements", "/recipes", "/labels", "/nowhere"))
+  warning = "2 products have an undeclared allergen or have changed since approval."
+  expect warning_count(tab) == "2" and tab.attribute("Labels", "aria-description") == warning
+  tab.click(css(".label-count"))
+  expect tab.address() == "/labels" and tab.texts(css(".alert")) == [warning]
+}
+
+test "the count goes once there's nothing to warn of" {
+  tab = open_tab("/labels")
+  declare(tab, "Sea salt chips", [("Milk", "May contain")])
+  expect tab.texts(css(".alert"))
+    == ["1 product has an undeclared allergen or has changed since approval."]
+  declare(tab, "Teriyaki peanuts", [("Gluten", "Contains")])
+  expect warning_count(tab) is none and tab.count(css(".alert")) == 0
 }

@@ -27,3 +27,11 @@ pub view UnreadNotice() {
     </span>
   </p>
 }
+
+pub fn label_warning() -> Text? {
+  match workspace.labels_to_check {
+    0 => none
+    1 => "1 product has an undeclared allergen or has changed since approval."
+    else => "{workspace.labels_to_check} products have an undeclared allergen or have changed since approval."
+  }
+}

@@ -43,3 +43,6 @@ pub fn approve(tab: BrowserTab, product: Str, name: Str = "QA") {
 pub fn approval(tab: BrowserTab, product: Str) -> List<Text> {
   on_card(tab, product, ".approval") + on_card(tab, product, ".changes li")
 }
+
+// The count on the link to Labels, on whichever screen is showing.
+pub fn warning_count(tab: BrowserTab) -> Text? { tab.texts(css(".label-count b")).first() }
