@@ -32,8 +32,11 @@ pub live reviews = review_products(@current, @suggested)
 pub live checks = check_labels(@current, @reviews)
 
 // Every screen shows this, and a plant with no labels needn't be traced for it.
-pub live labels_to_check =
-  if @current.labels.is_empty() { 0 } else { @checks.count(approving.needs_attention) }
+pub live labels_to_check = if @current.labels.is_empty() {
+  0
+} else {
+  @checks.count(approving.needs_attention)
+}
 
 pub live ingredients =
   @current.ids(:ingredient).sorted_by(id => text_search.fold(@current.name(id)))

@@ -90,9 +90,18 @@ view Sections() {
 view LabelsLink() {
   count = workspace.labels_to_check
 
-  <a href="/labels" class="labels-link" aria-label="Labels" aria-description={label_warning()} data-tip={label_warning()} aria-current={if is_in("labels") { "page" }}>
+  <a
+    href="/labels"
+    class="labels-link"
+    aria-label="Labels"
+    aria-description={label_warning()}
+    data-tip={label_warning()}
+    aria-current={if is_in("labels") { "page" }}
+  >
     <Icon name={icons.tag}/>"Labels"
-    if count > 0 { <span class="label-count"><b>"{count}"</b><span>" to check"</span></span> }
+    if count > 0 {
+      <span class="label-count"><b>"{count}"</b><span>" to check"</span></span>
+    }
   </a>
 }
 

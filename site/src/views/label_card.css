@@ -41,3 +41,9 @@ b { font-weight: 600; }
 .difference:hover { box-shadow: 0 0 0 1px var(--input); }
 .difference > :global(svg) { grid-area: 1 / 2 / 3; color: var(--muted-foreground); }
 .needs { color: var(--muted-foreground); font-size: 0.85rem; }
+.difference .row { flex-wrap: wrap; row-gap: 0.15rem; }
+
+@media print {
+  .pack { break-inside: avoid; }
+  .tools, .difference > :global(svg) { display: none; }
+}

@@ -1,6 +1,9 @@
 // Each product's label and its verdict, with the most urgent first.
+import browser
+import icons { Icon }
 import ../rules/allergens { Allergen }
 import ../rules/label_check { Check }
+import ../rules/label_report { labels_csv }
 import ../rules/plant { Id }
 import ../workspace
 import ./approval { ApprovalForm }
@@ -24,6 +27,9 @@ view LabelsScreen() at "/labels" in Frame {
         "What each pack declares, against what reaches it. This compares the 14 groups only, and not how a pack words them."
       </p>
     </hgroup>
+    <div class="row tools" hidden={workspace.checks.is_empty()}>
+      <button on.click={download_labels()}><Icon name={icons.download}/>"Download labels"</button>
+    </div>
   </header>
   if label_warning() is some(warning) { <p class="alert danger">{warning}</p> }
   if workspace.checks.is_empty() {
@@ -54,4 +60,8 @@ view LabelsScreen() at "/labels" in Frame {
   if @opened is some((product, allergen)) {
     <Evidence product={product} allergen={allergen} on.close={@opened = none}/>
   }
+}
+
+fn download_labels() {
+  Files.download(File([labels_csv(workspace.current, workspace.checks)], "allergen-labels.csv"))
 }

@@ -1,9 +1,10 @@
+import csv
 import test_tabs { css, open_tab }
 import ../rules/label_model
 import ../rules/labelled_plants { labelled_plant }
 import ../rules/plant { Plant }
 import ./reading_back { open_plant }
-import ./reading_labels { declare, on_card, outcome, show_labels, warning_count }
+import ./reading_labels { approve, declare, on_card, outcome, show_labels, warning_count }
 
 with test_tabs
 
@@ -111,4 +112,33 @@ test "the count goes once there's nothing to warn of" {
     == ["1 product has an undeclared allergen or has changed since approval."]
   declare(tab, "Teriyaki peanuts", [("Gluten", "Contains")])
   expect warning_count(tab) is none and tab.count(css(".alert")) == 0
+}
+
+test "the download has a row for each product and allergen, with its approval" {
+  tab = open_tab("/labels")
+  approve(tab, "Tortilla strips")
+  tab.click("Download labels")
+  expect tab.downloads()[0].body.starts_with("\u{feff}")
+  lines = csv.rows(tab.downloads()[0].text(), ',').map(cells => cells.join(","))
+  expect lines.size == 1 + 98
+  expect [0, 1, 17, 29, 43, 61].map(at => lines[at]) == [
+    "Product,Allergen,Signs,Needed,Declared,Difference,Verdict,Approval,Approver,Approval date",
+    "Sea salt chips,Milk,Oil,May contain,Nothing,Missing,Undeclared allergen,Not approved,,",
+    "Teriyaki peanuts,Gluten,Contains May Oil?,Contains,May contain,Too weak,Undeclared allergen,Not approved,,",
+    "Barbecue popcorn,Milk,?,Not known yet,Contains,,Can't confirm yet,Not approved,,",
+    "Party mix,Milk,Oil,May contain,,,No label,Not approved,,",
+    "Tortilla strips,Peanut,Oil,May contain,Contains,Too strong,Over-declared,Approved,QA,2027-03-01",
+  ]
+}
+
+test "a printout has all that's said of 60 products, without the buttons" {
+  set_time_limit(120s)
+  tab = open_plant(labelled_plant(1, products: 60))
+  show_labels(tab)
+  said = css(".pack :is(.about, .difference, .gaps, .changes)")
+  on_screen = tab.texts(said)
+  expect tab.is_visible("Download labels") and tab.texts(css(".pack .tools")).size == 60
+  tab.set_printing(true)
+  expect tab.texts(said) == on_screen and tab.texts(css(".pack h2")).size == 60
+  expect not tab.is_visible("Download labels") and tab.texts(css(".pack .tools")).is_empty()
 }
