@@ -28,6 +28,9 @@ test "the sample's labels are listed by their verdicts, with their differences" 
   expect tab.texts(css(".difference .signs")) == ["Oil", "Contains May Oil?", "Clear", "Oil"]
   expect on_card(tab, "Barbecue popcorn", ".gaps li") == ["Smoke flavor: Unread"]
   expect tab.count(css(".gaps")) == 1
+  expect tab.texts(css(".pack h2")).filter(name => tab.is_visible("Approve {name}"))
+    == ["Tortilla strips", "Nacho triangles", "Salted popcorn"]
+  expect tab.count(css(".approval")) == 0 and warning_count(tab) == "2"
 }
 
 test "each card says what its pack declares" {

@@ -3,12 +3,12 @@ import ./reading_back { clear_count, row }
 
 with test_tabs
 
-fn choose(tab: BrowserTab, item: Str) {
+pub fn choose(tab: BrowserTab, item: Str) {
   tab.click("Backups and starting over")
   tab.click(item)
 }
 
-fn open_backup(tab: BrowserTab, contents: [u8]) {
+pub fn open_backup(tab: BrowserTab, contents: [u8]) {
   choose(tab, "Open a backup")
   tab.add_file("backup.json", "application/json", contents)
   tab.drop_files(css(".drop-zone"), ["backup.json"])

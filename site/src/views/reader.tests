@@ -3,7 +3,7 @@ import ./reading_back { add_to, clear_count, row }
 
 with test_tabs
 
-fn paste(tab: BrowserTab, name: Str, text: Str) {
+pub fn paste(tab: BrowserTab, name: Str, text: Str) {
   tab.click("Paste a statement")
   tab.type("Ingredient", name)
   tab.type("The supplier's exact words", text)
