@@ -101,16 +101,23 @@ pub fn Plant.fried_in(self, fryer: Id) -> [Id] {
   if item.body is :fryer(products) { products } else { [] }
 }
 
-// Tracing asks this of every item that it meets, so it avoids looking each one up.
-pub fn Plant.fryers_of(self, product: Id) -> List<Id> {
-  claim every id: Id { result.has(id) == @fried_in(id).has(product) }
+pub spec fn Plant.has_fryers(self, by_product: Map<Id, List<Id>>) -> Bool {
+  every product: Id, fryer: Id {
+    (by_product.get(product) is some(fryers) and fryers.has(fryer)) == @fried_in(fryer).has(product)
+  }
+}
 
-  var fryers = List<Id>()
+// Tracing needs the fryers of every item that it meets, so they're all found in one pass.
+pub fn Plant.fryers_by_product(self) -> Map<Id, List<Id>> {
+  claim @has_fryers(result)
+
+  var found = Map<Id, List<Id>>()
   for id, item in @items {
-    if item.body is :fryer(products) and products.has(product) { fryers.push(id) }
+    :fryer(products) = item.body else continue
+    for product in products { found.get_or_insert(product, []).push(id) }
   }
 
-  fryers
+  found
 }
 
 // The recipes and the fryers that name this item.

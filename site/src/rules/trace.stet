@@ -19,11 +19,12 @@ pub spec fn reaches(plant: Plant, from: Id, to: Id, with_oil: Bool) -> Bool {
   any route: List<Id> { is_route(plant, route, from, to, with_oil) }
 }
 
-fn feeders(plant: Plant, to: Id, with_oil: Bool) -> List<Id> {
+fn feeders(plant: Plant, to: Id, with_oil: Bool, fryers: Map<Id, List<Id>>) -> List<Id> {
+  proved require if with_oil { plant.has_fryers(fryers) }
   claim every from: Id { result.has(from) == feeds(plant, from, to, with_oil) }
 
   if not with_oil { return plant.recipe(to) }
-  plant.recipe(to) + plant.fried_in(to) + plant.fryers_of(to)
+  plant.recipe(to) + plant.fried_in(to) + (fryers.get(to) else [])
 }
 
 spec fn has_feeders(
@@ -46,6 +47,7 @@ pub fn upstream(plant: Plant, target: Id, with_oil: Bool, avoided: [Id] = []) ->
     every id: Id { result.has(id) == reaches(plant, id, target, with_oil) }
   }
 
+  fryers: Map<Id, List<Id>> = if with_oil { plant.fryers_by_product() } else { Map() }
   var routes = Map<Id, List<Id>>()
   routes[target] = [target]
   var found: List<Id> = [target]
@@ -55,7 +57,7 @@ pub fn upstream(plant: Plant, target: Id, with_oil: Bool, avoided: [Id] = []) ->
     invariant every at in 0..done { has_feeders(plant, found[at], with_oil, routes, avoided) }
 
     to = found[done]
-    direct = feeders(plant, to, with_oil)
+    direct = feeders(plant, to, with_oil, fryers)
     for tried, from in direct {
       invariant done < found.size and found[done] == to
       invariant every id: Id { routes.has(id) == found.has(id) }
