@@ -23,7 +23,7 @@
 h2 { margin: 0; font: 600 1.2rem var(--font-heading); }
 h3 { margin: 0; color: var(--unread); font: 600 0.85rem var(--font-sans); }
 ul, li { margin: 0; }
-ul { padding: 0; list-style: none; }
+ul { display: flex; flex-wrap: wrap; gap: 0.1rem 1.2rem; padding: 0; list-style: none; }
 b { font-weight: 600; }
 
 .difference {
@@ -46,4 +46,9 @@ b { font-weight: 600; }
 @media print {
   .pack { break-inside: avoid; }
   .tools, .difference > :global(svg) { display: none; }
+}
+
+/* With hundreds of products, laying out the cards that are out of view would take seconds. */
+@media screen {
+  .pack { content-visibility: auto; contain-intrinsic-block-size: auto 10rem; }
 }
