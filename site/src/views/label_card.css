@@ -7,6 +7,7 @@
   border-radius: var(--radius);
   background: var(--paper);
   overflow-wrap: anywhere;
+  scroll-margin-block: 4.5rem;
 }
 
 .pack-undeclared { border-inline-start: 4px solid var(--recipe); padding-inline-start: calc(1rem - 3px); }

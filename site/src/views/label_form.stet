@@ -20,7 +20,11 @@ pub view LabelForm(product: Id, on.close) {
 
   fn save() {
     if workspace.current.kind(product) != :product { return workspace.say_changed_elsewhere() }
-    if workspace.change_since(@seen, plant => plant.set_label(product, @declared)) { on.close() }
+    if not workspace.change_since(@seen, plant => plant.set_label(product, @declared)) { return }
+    on.close()
+
+    // A new verdict moves its card.
+    Window.scroll_into_view("pack-{product}")
   }
 
   // A stray click outside an AlertDialog doesn't throw away what was entered.

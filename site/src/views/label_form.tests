@@ -1,4 +1,4 @@
-import test_tabs { css, open_tab, role }
+import test_tabs { css, open_tab, role, wait }
 import ./reading_labels { declare, on_card, outcome, remove_label }
 
 with test_tabs
@@ -72,4 +72,16 @@ test "two tabs can each change a different label" {
   tab.click("Save")
   expect outcome(other, "Sea salt chips") == "Matches"
   expect outcome(tab, "Teriyaki peanuts") == "Matches"
+}
+
+test "on a phone, the form fits, and a saved label is followed to its new place" {
+  tab = open_tab("/labels")
+  tab.resize(360, 740)
+  tab.click("Edit the label of Sea salt chips")
+  expect not tab.overflows_horizontally(css("dialog"))
+  tab.type(role(:field, "Milk"), "May contain")
+  tab.click("Save")
+  wait(1s)
+  button = tab.bounding_box("Approve Sea salt chips")
+  expect 0.0 < button.y and button.y + button.height < tab.bounding_box("Labels").y
 }
