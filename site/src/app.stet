@@ -1,5 +1,6 @@
 import calls { CallError }
 import widgets/dialog
+import ./rules/approving
 import ./rules/plant { Plant }
 import ./views/frame { Frame }
 import ./views/labels_screen
@@ -10,6 +11,9 @@ import ./views/trails_screen
 
 // An item takes its allergens with it, so no handler deletes one without a yes.
 claim before Plant.remove(_, _) { dialog.confirm returned true }
+
+// No screen records an approval except by the rule that checks it.
+claim never uses Plant.set_approval except [approving.approve]
 
 view NoSuchScreen(error: CallError) at else in Frame {
   <title>"Not found · Allergen Trail"</title>

@@ -15,6 +15,15 @@ pub table ApprovalState | label: Str {
 }
 
 pub fn approval_state(check: Check) -> ApprovalState {
+  claim (result == :not_approved) == (check.label?.approval is none)
+  claim if check.label is some(label) and label.approval is some(recorded) {
+    (result == :approved)
+      == (check.gaps.is_empty() and every it: Allergen {
+        label.declared.get(it) == recorded.declared.get(it)
+          and check.entries[it] == recorded.entries[it]
+      })
+  }
+
   approval = check.label?.approval else return :not_approved
   is_as_recorded = Allergen.all.all(it => {
     check.declared(it) == approval.declared.get(it) and check.entries[it] == approval.entries[it]
@@ -56,17 +65,30 @@ pub fn check_now(plant: Plant, product: Id) -> Check {
 // `seen` is what the approver was shown. Returns false if that's out of date or can't be approved,
 // or if the name is blank.
 pub fn approve(edit plant: Plant, seen: Check, name: Str, date: Date) -> Bool {
-  now = check_now(plant, seen.product)
-  label = now.label else return false
-  trimmed = unicode.trim(name)
-  if now != seen or not can_be_approved(now) or not is_a_name(trimmed) { return false }
-  plant.set_approval(seen.product, Approval {
-    name: trimmed,
-    date,
-    declared: label.declared,
-    entries: now.entries,
-  })
+  claim result
+    == (check_now(old plant, seen.product) == seen
+      and seen.verdict() is :matches | :over_declared
+      and is_a_name(unicode.trim(name)))
+  claim result or identical(plant, old plant)
+  claim identical(plant.items, old plant.items)
+    and plant.has_other_labels_of(old plant, seen.product)
+  claim if result {
+    seen.label is some(shown)
+      and plant.labels.get(seen.product) is some(label)
+      and label.declared == shown.declared
+      and label.approval is some(it)
+      and it.name == unicode.trim(name)
+      and it.date == date
+      and it.declared == shown.declared
+      and it.entries == seen.entries
+  }
 
+  label = seen.label else return false
+  trimmed = unicode.trim(name)
+  if not can_be_approved(seen) or not is_a_name(trimmed) { return false }
+  if check_now(plant, seen.product) != seen { return false }
+  approval = Approval { name: trimmed, date, declared: label.declared, entries: seen.entries }
+  plant.set_approval(seen.product, approval)
   true
 }
 

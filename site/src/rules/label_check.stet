@@ -17,16 +17,26 @@ pub table Verdict | label: Str {
 pub data Check { key product: Id, label: Label?, entries: Entries, gaps: List<Id> }
 
 pub fn check_label(plant: Plant, product: Id, review: Review) -> Check {
-  Check {
-    product,
-    label: plant.labels.get(product),
-    entries: Map.of(Allergen.all, allergen => (allergen, review.signs(allergen))),
-    gaps: review.gaps,
-  }
+  claim result.product == product and identical(result.label, plant.labels.get(product))
+  claim result.gaps == review.gaps
+  claim every allergen: Allergen { result.entries[allergen] == review.signs(allergen) }
+
+  var entries = Map<Allergen, List<Sign>>()
+  for allergen in Allergen.all { entries[allergen] = review.signs(allergen) }
+  Check { product, label: plant.labels.get(product), entries, gaps: review.gaps }
 }
 
 // By their verdicts, and then as they were added.
 pub fn check_labels(plant: Plant, reviews: Map<Id, Review>) -> List<Check> {
+  claim every id, _ in reviews {
+    any it in result { it.product == id }
+  }
+
+  claim every it in result {
+    reviews.get(it.product) is some(review)
+      and identical(it, check_label(plant, it.product, review))
+  }
+
   reviews.map((id, review) => check_label(plant, id, review)).sorted_by(it => Int(it.verdict()))
 }
 
@@ -37,6 +47,16 @@ pub fn Check.declared(self, allergen: Allergen) -> Certainty? {
 }
 
 pub fn Check.difference(self, allergen: Allergen) -> Difference? {
+  spec signs = @entries[allergen]
+  spec is_definite = signs.has(:contains)
+  spec is_found = is_definite or signs.has(:oil) or signs.has(:may_contain) or signs.has(:may_oil)
+  spec declared = @label?.declared.get(allergen)
+  claim (result == :missing) == (@label is not none and is_found and declared is none)
+  claim (result == :too_weak) == (is_definite and declared == :possible)
+  claim (result == :too_strong)
+    == (@gaps.is_empty() and is_found and not is_definite and declared == :definite)
+  claim (result == :not_needed) == (@gaps.is_empty() and not is_found and declared is not none)
+
   if @label is none { return none }
   found = try difference_between(@needed(allergen), @declared(allergen))
 
@@ -45,6 +65,16 @@ pub fn Check.difference(self, allergen: Allergen) -> Difference? {
 }
 
 pub fn Check.verdict(self) -> Verdict {
+  spec is_short = any it: Allergen { @difference(it) is some(:missing | :too_weak) }
+  spec is_exact = every it: Allergen { @difference(it) is none }
+  claim match result {
+    :undeclared => is_short
+    :unconfirmed => @label is not none and not is_short and not @gaps.is_empty()
+    :no_label => @label is none
+    :over_declared => @label is not none and @gaps.is_empty() and not is_short and not is_exact
+    :matches => @label is not none and @gaps.is_empty() and is_exact
+  }
+
   if @label is none { return :no_label }
   if Allergen.all.any(it => @difference(it) is some(found) and found.is_undeclared) {
     return :undeclared

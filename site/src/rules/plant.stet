@@ -103,8 +103,12 @@ pub fn Plant.fried_in(self, fryer: Id) -> [Id] {
 
 pub spec fn Plant.has_fryers(self, by_product: Map<Id, List<Id>>) -> Bool {
   every product: Id, fryer: Id {
-    (by_product.get(product) is some(fryers) and fryers.has(fryer)) == @fried_in(fryer).has(product)
+    is_listed(by_product, product, fryer) == @fried_in(fryer).has(product)
   }
+}
+
+spec fn is_listed(by_product: Map<Id, List<Id>>, product: Id, fryer: Id) -> Bool {
+  by_product.get(product) is some(fryers) and fryers.has(fryer)
 }
 
 // Tracing needs the fryers of every item that it meets, so they're all found in one pass.
@@ -113,11 +117,24 @@ pub fn Plant.fryers_by_product(self) -> Map<Id, List<Id>> {
 
   var found = Map<Id, List<Id>>()
   for id, item in @items {
+    invariant every product: Id, fryer: Id {
+      is_listed(found, product, fryer) == (not _rest.has(fryer) and @fried_in(fryer).has(product))
+    }
+
     :fryer(products) = item.body else continue
-    for product in products { found.get_or_insert(product, []).push(id) }
+    list_fryer(edit found, id, products)
   }
 
   found
+}
+
+fn list_fryer(edit by_product: Map<Id, List<Id>>, added: Id, products: [Id]) {
+  claim every product: Id, fryer: Id {
+    is_listed(by_product, product, fryer)
+      == (is_listed(old by_product, product, fryer) or (fryer == added and products.has(product)))
+  }
+
+  for product in products { by_product.get_or_insert(product, []).push(added) }
 }
 
 // The recipes and the fryers that name this item.
