@@ -8,7 +8,7 @@ import ./promises { Entry, no_mark_is_weakened }
 import ./review { Review, is_marked, review }
 import ./statement { Mark }
 import ./suggestions { Suggestion }
-import ./trace { feeds, reaches }
+import ./trace { reaches }
 
 // One product on the Labels screen, with all that it's worked out from.
 pub data Pack { plant: Plant, suggested: Map<Id, List<Suggestion>>, product: Id }
@@ -35,8 +35,6 @@ pub proof fn unread_is_never_passed(pack: Pack, source: Id) {
   claim not is_passed(pack.check())
 
   prove pack.check().gaps.has(source)
-
-  a_gap_is_never_passed(pack.check())
 }
 
 pub proof fn no_recipe_is_never_passed(pack: Pack, source: Id) {
@@ -88,14 +86,6 @@ pub proof fn labels_change_no_finding(one: Plant, other: Plant, product: Id, dou
     any same in second.findings {
       same.source == it.source and same.mark == it.mark and same.way == it.way
     }
-  }
-
-  prove every from: Id, to: Id, with_oil: Bool {
-    feeds(one, from, to, with_oil) == feeds(other, from, to, with_oil)
-  }
-
-  prove every from: Id, with_oil: Bool {
-    reaches(one, from, product, with_oil) == reaches(other, from, product, with_oil)
   }
 }
 
