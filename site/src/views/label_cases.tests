@@ -152,6 +152,7 @@ test "an open suggestion holds an approval back, and it lasts through a reload a
 
   choose(tab, "Download a backup")
   choose(tab, "Start from nothing")
+  expect tab.has_text(css("dialog"), "Labels and approvals go too.")
   tab.click("Replace")
   expect warning_count(tab) is none
   open_backup(tab, tab.downloads()[0].body)

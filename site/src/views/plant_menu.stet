@@ -64,9 +64,10 @@ pub action replace_plant(replacement: Plant) {
 
   seen = copy workspace.current
   if not workspace.is_sample and seen.items.size > 0 {
+    labels = if seen.labels.is_empty() { "" } else { "Labels and approvals go too. " }
     is_agreed = await dialog.confirm(
       "Replace all your statements and recipes?",
-      detail: "Undo brings them back until you leave this page. To keep them, download a backup first.",
+      detail: "{labels}Undo brings them back until you leave this page. To keep them, download a backup first.",
       accept: "Replace",
       is_destructive: true,
     )
