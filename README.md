@@ -8,7 +8,7 @@ A page for a snack maker's quality lead. She highlights the allergens in her sup
 4. **Trails.** See a map of all that one allergen touches.
 5. **Labels.** Enter what each pack declares, see where that differs from the review, and approve it. **This compares the 14 groups only, and not how a pack words them.**
 
-The last 100 changes can be undone, until the page is reloaded or another tab makes one. A dialog won't save over an item that another tab has changed since it opened. The ⋯ menu has backups, and starts an empty plant. If the browser can't save, or the statement form has unsaved typing, you're asked before you leave. Typing is still lost if another tab deletes the ingredient that you're editing.
+The last 100 changes can be undone, until the page is reloaded or another tab makes one. A dialog won't save over an item or a label that another tab has changed since it opened. The ⋯ menu has backups, and starts an empty plant. If the browser can't save, or the statement form has unsaved typing, you're asked before you leave. Typing is still lost if another tab deletes the ingredient that you're editing.
 
 It's written in Stet, whose pages are experimental, and it has been tried only in Chromium.
 
@@ -18,6 +18,10 @@ It's written in Stet, whose pages are experimental, and it has been tried only i
     stet release        # writes the site to site/dist
 
 Serve that folder at the top of a site, with index.html for any path that isn't a file.
+
+## A question for the owner
+
+**If another tab approves a label while you're approving it, should yours replace that?** The ticket refuses only for a changed label or entry. For now this is refused too, so that nobody's approval is replaced unseen. Starting again replaces it.
 
 ## The rules, and what's proved
 
@@ -53,11 +57,23 @@ These take the words as they're split, made lower case and singular, and judged 
 
 Where a phrase is written twice, which copy keeps a mark is a guess that's only tested, so check it as you read the new wording. That an unanswered question outlasts a second revision is only tested. It's also only tested that each button makes the right change to the right item.
 
+### Labels ([label_promises.stet](site/src/rules/label_promises.stet), [label_check.stet](site/src/rules/label_check.stet), [approving.stet](site/src/rules/approving.stet))
+
+- **No label passes on a gap.** None Matches, is Over-declared or is Approved while an unread statement, one that says "Check again" or a missing recipe can reach its product.
+- **An undeclared allergen always raises the alarm.** If a marked allergen can reach a product and its label omits it, or a definite one comes by recipes and isn't declared "Contains", the verdict is "Undeclared allergen", it's one to be counted, and it isn't Approved, whatever approval is saved.
+- **Each difference and each verdict** is given just when [the rules below](#how-a-label-is-checked) say, and every product gets a verdict.
+- **A product is Approved exactly when** its review is complete, and its label and all 14 entries are as recorded.
+- **Approving** succeeds exactly when the label Matches or is Over-declared, the name isn't blank, and the label, its approval, the entries and what's incomplete are as they were when you began. It records that label and those signs, and changes nothing else. No screen records an approval in any other way, though a backup brings its own.
+- **Labels change no finding.** Entering, approving or removing one changes no statement, recipe, fryer or other label. Given the same open suggestions, the same phrases reach each product in the same way, whatever the labels are. That the suggestions, the routes and the findings' CSV stay the same is only tested.
+- **Changing a label keeps its approval on record.** Removing it, or deleting its product, removes both. No other change to an item touches a label.
+
+The order of the list, the count, what's listed as changed, the date, the CSV and the printout are only tested. So is that the dialog passes on what you were shown.
+
 ### What's only tested
 
-On generated plants, the suggestions, the badges, the drawn table, the phrases that an entry opens and the CSV are compared with a slow model ([model.tests](site/src/rules/model.tests)). The map's signs and the lists of routes are compared with models too, but are read from the page only for fixed plants. Printouts of generated plants are compared with all the pages of their tables. Generated statements test that wrapping a line after a comma or before a small letter changes no suggestion, that a precaution stays within its sentence, paragraph and bracket, and that wide punctuation is read like the ordinary kind. Saving, backups, undo, two tabs at once and the rest of what's drawn have example tests.
+On generated plants, the suggestions, the badges, the drawn table, the phrases that an entry opens and the CSV are compared with a slow model ([model.tests](site/src/rules/model.tests)). The map's signs and the lists of routes are compared with models too, but are read from the page only for fixed plants. Generated labels and approvals, as drawn and as CSV, are compared with [a model of their own](site/src/rules/label_model.tests). Printouts of generated plants are compared with all the pages of their tables. Generated statements test that wrapping a line after a comma or before a small letter changes no suggestion, that a precaution stays within its sentence, paragraph and bracket, and that wide punctuation is read like the ordinary kind. Saving, backups, undo, two tabs at once and the rest of what's drawn have example tests.
 
-A saved plant or a backup is checked each time that it's opened, and refused if a mark is outside its text, or a recipe is circular or has a wrong member. A backup is also refused if a name is blank or used twice, or a statement has no words. A backup whose id counter was set by hand may open, and take no new items. If saved work is refused, every screen says so and offers it as a download, until a change is saved in its place.
+A saved plant or a backup is checked each time that it's opened, and refused if a mark is outside its text, a recipe is circular or has a wrong member, or something that isn't a product has a label. So is one with an approval that has no name, lacks an entry, or is for a label that falls short of its recorded signs. An approval isn't a signature: anyone can type a name, or edit one in a backup. A backup is also refused if a name is blank or used twice, or a statement has no words. A backup whose id counter was set by hand may open, and take no new items. If saved work is refused, every screen says so and offers it as a download, until a change is saved in its place.
 
 "Clear" means that every statement was read and no mark reaches the product. It's only as good as that reading, and it knows nothing of contact other than shared oil.
 
@@ -84,7 +100,9 @@ The last two can be approved, with a name that isn't blank. That records the nam
 
 Removing a label removes its approval, and deleting a product removes both. Saves and backups from before there were labels open with none.
 
-On every screen, the link to Labels counts the products that have an undeclared allergen or have changed since approval, each once. The Labels screen prints whole, and downloads as CSV with a row for each product and allergen.
+On every screen, the link to Labels counts the products that have an undeclared allergen or have changed since approval, each once. The Labels screen prints whole, and downloads as CSV with a row for each product and allergen. There, "Declared" is "Nothing" where a label declares nothing and empty where there's no label, and "Needed" is "Not known yet" for a "?".
+
+The count has every screen trace every product, once there's a label. In Chromium, with 200 ingredients, marking a phrase takes about 0.07 s with 60 products and 0.35 s with 480.
 
 These must always hold:
 
@@ -124,6 +142,7 @@ Where the page has guessed wrong, accept the suggestion with the other certainty
 The page uses Stet's look, data_table, undo, uploads, icons, dialog, toasts, menus, tooltips, shortcuts and Combobox. It leaves these parts that might have fitted:
 
 - **MultiSelect** takes a member out at a Backspace in its empty field, and its remove buttons are reached by Left and not by Tab. A recipe has its look, with a Combobox and ordinary buttons.
+- **data_table** isn't used for Labels, where each product is a card with lists of its own, in one fixed order and with no pages.
 - **zoomable** starts with the whole picture in its frame, where a large map's names would be too small. The map scrolls instead.
 - **tree_view** and **code_view** work by rows or lines, but a statement, even as an outline, needs a selection that runs across its words.
 - **diff_view** would need the old wording to be kept. A revised statement is read again in full.
