@@ -3,7 +3,7 @@
 A page for a snack maker's quality lead. She highlights the allergens in her suppliers' ingredient statements, and the page follows each one through seasonings and shared frying oil to the finished snacks. There's no server, and the work is saved in the browser. It opens on an invented sample, with one statement left for you to read.
 
 1. **Statements.** Paste a supplier's words. Select a phrase, choose "Contains" or "May contain", and pick its allergen. Accept each suggestion with either certainty, or dismiss it, and mark the statement as read. "Outline" unfolds nested brackets.
-2. **Recipes & oil.** Say what goes into each seasoning and product, and which products share a fryer. Typing in their fields never takes a member out. Its own × does, by pointer or by keyboard, without asking, and that can be undone.
+2. **Recipes & oil.** Say what goes into each seasoning and product, and which products share a fryer. Typing in their fields never takes a member out. Its own × does, by pointer or by keyboard, without asking, and that can be undone. Pause a product that's out of season, and resume it later.
 3. **Review.** Open any entry for the supplier's exact words and every route that they take. The findings download as CSV. A printout has every product that matches the search, in the table's order, whichever page is on the screen. If the search leaves some out, the printout gives the search, and says how many of all the products it shows.
 4. **Trails.** See a map of all that one allergen touches.
 5. **Labels.** Enter what each pack declares, see where that differs from the review, and approve it. **This compares the 14 groups only, and not how a pack words them.**
@@ -21,7 +21,7 @@ Serve that folder at the top of a site, with index.html for any path that isn't 
 
 ## A question for the owner
 
-**If another tab approves a label while you're approving it, should yours replace that?** The ticket refuses only for a changed label or entry. For now this is refused too, so that nobody's approval is replaced unseen. Starting again replaces it.
+**If a paused product goes into one that isn't paused, is it still being made?** For now it is, so it still uses its fryers. Pause Sea salt chips, and Party mix still has chips in it that were fried with Nacho triangles. Calling that mix Clear of milk could get a wrong label approved. Pausing the mix too, or taking the chips out of its recipe, stops them.
 
 ## The rules, and what's proved
 
@@ -109,6 +109,22 @@ These must always hold:
 - No label Matches, is Over-declared or is Approved while anything that reaches its product is unread, has no recipe, or carries an allergen that the label omits or understates.
 - "Approved" is only ever shown for the label and the signs that were approved.
 - Labels and approvals never change a finding, a suggestion or the findings' CSV.
+
+## What pausing does
+
+A paused product says "Paused" on its card, and wherever a fryer or a recipe lists it. It keeps its recipe, fryers, label and approval, and can still be renamed, changed or deleted. It's left out of Review, Trails and Labels, their downloads and printouts, and the count. Review and Labels say how many they leave out, on the screen and in print. Its statements still have to be read.
+
+A product that isn't being made doesn't use its fryers: it puts nothing into their oil, and doesn't link two of them. **The page takes the oil to have been changed,** so the other products' entries, verdicts and approvals follow at once.
+
+A paused product is still being made while it goes into one that isn't paused, directly or through other products, and its card says so. It then uses its fryers as before. It has no row or label on show, but it's named where a route or a trail passes through it, or its missing recipe holds a review back.
+
+A resumed product is back in its old place, and is judged by the plant as it is now. Pausing and resuming are each one change for Undo, and are saved and backed up. New products and the sample's aren't paused, nor are any in older saves and backups. An approval is refused if another tab has paused that product since you began.
+
+These must always hold:
+
+- Pausing a product and then resuming it leaves every entry, verdict and approval as it was.
+- Pausing never changes a statement, a mark, a suggestion, a recipe or what a label declares.
+- Pausing never hides an allergen that's in a product that's still made, or in the oil that such products share.
 
 ## Where a precaution begins and ends
 
