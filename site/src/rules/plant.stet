@@ -19,7 +19,8 @@ pub Body is Json
 
 pub type Kind = ingredient | seasoning | product | fryer
 
-pub data Item is Json { name: Text, body: Body }
+pub data Item is Json { name: Text, body: Body, is_paused: Bool = false }
+  where not is_paused or body is :product(_)
 
 pub fn Item.kind(self) -> Kind { @body.kind() }
 
@@ -75,6 +76,8 @@ pub fn Plant.kind(self, id: Id) -> Kind? { @items.get(id)?.kind() }
 
 // In the order that they were added.
 pub fn Plant.ids(self, kind: Kind) -> List<Id> { @items.keys().filter(id => @kind(id) == kind) }
+
+pub fn Plant.is_paused(self, id: Id) -> Bool { @items.get(id) is some(item) and item.is_paused }
 
 pub fn Plant.ingredient(self, id: Id) -> read Ingredient? {
   if (try @items.get(id)).body is :ingredient(ingredient) { ingredient } else { none }
@@ -183,6 +186,13 @@ pub fn Plant.rename(edit self, id: Id, name: Str) {
   claim if @items.get(id) is some(item) { item.name == name }
 
   if edit @items.get(id) is some(item) { item.name = name }
+}
+
+// Only a product can be paused.
+pub fn Plant.set_paused(edit self, product: Id, is_paused: Bool) {
+  if edit @items.get(product) is some(item) {
+    if item.kind() == :product { item.is_paused = is_paused }
+  }
 }
 
 pub fn Plant.change_ingredient(edit self, id: Id, change: fn(edit Ingredient)) {

@@ -1,4 +1,5 @@
-import ./sample { declaring }
+import ../views/old_backup { sample_before_pausing }
+import ./sample { declaring, sample_plant }
 
 const salt = 1
 const rub = 2
@@ -72,4 +73,38 @@ test "only a product can have a label, even in a save that was edited by hand" {
   plant.set_label(chips, declaring())
   saved = json.encode(plant)
   expect Plant.from_json(saved.replace(`"labels":[[3,`, `"labels":[[` + "{id},")) is none
+}
+
+test "a pause is saved, and resuming leaves the plant as it was" {
+  var plant = small_plant()
+  expect not plant.is_paused(chips)
+  plant.set_paused(chips, true)
+  expect plant.items.keys().filter(id => plant.is_paused(id)) == [chips]
+  expect Plant.from_backup(json.encode(plant)) == plant
+  plant.set_paused(chips, false)
+  expect json.encode(plant) == json.encode(small_plant())
+}
+
+test "a product stays paused through changes to its name, its recipe and its label" {
+  var plant = small_plant()
+  plant.set_paused(chips, true)
+  plant.rename(chips, "Crisps")
+  plant.remove_member(chips, salt)
+  plant.add_member(chips, salt)
+  plant.remove(rub)
+  plant.set_label(chips, declaring())
+  expect plant.items[chips] == Item { name: "Crisps", body: :product([salt]), is_paused: true }
+}
+
+test "only a product can be paused, even in a save that was edited by hand" {
+  var plant = small_plant()
+  plant.set_paused(each(salt, rub, fryer, 6), true)
+  expect plant == small_plant()
+  plant.set_paused(mix, true)
+  expect Plant.from_json(json.encode(plant).replace(`"product":[3]`, `"fryer":[3]`)) is none
+}
+
+test "a backup from before there were pauses opens as the sample, with none" {
+  expect Plant.from_backup(sample_before_pausing) == sample_plant()
+  expect not sample_plant().items.any((_, item) => item.is_paused)
 }

@@ -23,3 +23,14 @@ pub const sample_before_labels = [
   `[21,{"name":"Main fryer","body":{"fryer":[14,15]}}],`,
   `[22,{"name":"Batch kettle","body":{"fryer":[16,17]}}]],"next_id":23}`,
 ].join("")
+
+// The same, as the page wrote it before products could be paused.
+pub const sample_before_pausing = [
+  sample_before_labels[..sample_before_labels.size - 1],
+  `,"labels":[[14,{"declared":[["gluten","possible"],["soy","possible"],["celery","possible"],["milk","definite"]]}],`,
+  `[15,{"declared":[["gluten","possible"],["soy","possible"],["celery","possible"]]}],`,
+  `[16,{"declared":[["gluten","possible"],["tree_nuts","possible"],["sesame","possible"],["soy","definite"],["peanut","definite"]]}],`,
+  `[17,{"declared":[["milk","possible"],["gluten","possible"],["soy","possible"],["tree_nuts","possible"],["sesame","possible"],["peanut","definite"]]}],`,
+  `[19,{"declared":[["celery","possible"],["milk","definite"]]}],`,
+  `[20,{"declared":[]}]]}`,
+].join("")
