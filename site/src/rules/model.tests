@@ -19,12 +19,22 @@ pub fn steps_from(plant: Plant, source: Id, with_oil: Bool) -> Map<Id, Int> {
   steps
 }
 
+pub fn is_made(plant: Plant, id: Id) -> Bool {
+  not plant.items[id].is_paused
+    or plant.items.any(
+      (whole, item) => item.body is :product(parts) and parts.has(id) and is_made(plant, whole)
+    )
+}
+
 pub fn is_step(plant: Plant, from: Id, to: Id, with_oil: Bool) -> Bool {
-  if plant.items[from].body is :fryer(products) { return with_oil and products.has(to) }
+  if plant.items[from].body is :fryer(products) {
+    return with_oil and products.has(to) and is_made(plant, to)
+  }
+
   match plant.items[to].body {
     :ingredient(_) => false
     :seasoning(parts) | :product(parts) => parts.has(from)
-    :fryer(products) => with_oil and products.has(from)
+    :fryer(products) => with_oil and products.has(from) and is_made(plant, from)
   }
 }
 

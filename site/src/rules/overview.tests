@@ -1,10 +1,10 @@
 import ./allergens { Allergen }
 import ./model
-import ./plants { generated_plant }
+import ./plants { generated_plant, with_pauses }
 import ./suggestions { open_suggestions }
 
-test "the suggestions, the badges and the signs agree with the model" (seed: Int) {
-  plant = generated_plant(seed)
+test "the suggestions, the badges and the signs agree with the model" (seed: Int, pauses: u8) {
+  plant = with_pauses(generated_plant(seed), each(0, pauses))
   suggested = open_suggestions(plant)
   for id in plant.ids(:ingredient) {
     open: List<Suggestion> = suggested.get(id) else []

@@ -41,6 +41,12 @@ pub fn tangled_plant(links: [(u8, u8)]) -> Plant {
   plant
 }
 
+// Each bit of `pauses` pauses every eighth product, so 0 leaves the plant as it is.
+pub fn with_pauses(take plant: Plant, pauses: u8) -> Plant {
+  for at, id in plant.ids(:product) { plant.set_paused(id, (pauses >> (at % 8)) & 1 == 1) }
+  plant
+}
+
 // What a generated statement is written from, with what the vocabulary takes each to mean. No two
 // phrases share a word.
 const phrases: List<(Text, List<Allergen>)> = [

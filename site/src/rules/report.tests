@@ -1,6 +1,6 @@
 import ./model
 import ./overview { review_products }
-import ./plants { generated_plant }
+import ./plants { generated_plant, with_pauses }
 import ./suggestions { open_suggestions }
 
 const route_column = 5
@@ -68,8 +68,11 @@ fn described(plant: Plant, id: Id) -> List<Text> {
   [item.name, it.supplier, it.statement.text]
 }
 
-test "the CSV has each finding and gap once, and no cell that would run as a formula" (seed: Int) {
-  plant = generated_plant(seed)
+test "the CSV has each finding and gap once, and no cell that would run as a formula" (
+  seed: Int,
+  pauses: u8,
+) {
+  plant = with_pauses(generated_plant(seed), each(0, pauses))
   text = findings_csv(plant, review_products(plant, open_suggestions(plant)))
   expect_models_rows(plant, text)
   expect text.starts_with("\u{feff}")

@@ -1,5 +1,6 @@
 // Lists the routes from an ingredient to a product.
 import ./plant { Id, Plant }
+import ./production { idle_products }
 import ./review { Way }
 import ./trace { upstream }
 
@@ -38,9 +39,19 @@ data Beginning { stops: List<Id>, shortest: Int }
 fn continuations(plant: Plant, stops: [Id], product: Id, with_oil: Bool) -> List<Beginning> {
   last = stops[stops.size - 1]
   onward = upstream(plant, product, with_oil, avoided: stops)
-  (plant.holders(last) + plant.fried_in(last)).filter_map(next => {
+  next_stops(plant, last).filter_map(next => {
     Beginning { stops: stops + [next], shortest: stops.size + (try onward.get(next)).size }
   })
+}
+
+// An idle product neither goes into a fryer nor takes anything from one.
+fn next_stops(plant: Plant, last: Id) -> List<Id> {
+  idle = idle_products(plant)
+  if idle.has(last) {
+    return plant.holders(last).filter(id => plant.kind(id) != :fryer)
+  }
+
+  plant.holders(last) + plant.fried_in(last).filter(id => not idle.has(id))
 }
 
 fn way_of(plant: Plant, stops: [Id]) -> Way {

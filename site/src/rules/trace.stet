@@ -1,11 +1,12 @@
 // Finds everything that can get into an item, through recipes and shared oil.
 import ./plant { Id, Plant }
+import ./production { idle_products, is_made, uses_fryer }
 
 // Whether what's in `from` gets straight into `to`. Oil works both ways: a product leaves traces in
-// its fryer, and takes up whatever is there.
+// its fryer, and takes up whatever is there. One that isn't being made does neither.
 pub spec fn feeds(plant: Plant, from: Id, to: Id, with_oil: Bool) -> Bool {
   plant.recipe(to).has(from)
-    or (with_oil and (plant.fried_in(to).has(from) or plant.fried_in(from).has(to)))
+    or (with_oil and (uses_fryer(plant, from, to) or uses_fryer(plant, to, from)))
 }
 
 pub spec fn is_route(plant: Plant, route: [Id], from: Id, to: Id, with_oil: Bool) -> Bool {
@@ -19,12 +20,13 @@ pub spec fn reaches(plant: Plant, from: Id, to: Id, with_oil: Bool) -> Bool {
   any route: List<Id> { is_route(plant, route, from, to, with_oil) }
 }
 
-fn feeders(plant: Plant, to: Id, with_oil: Bool, fryers: Map<Id, List<Id>>) -> List<Id> {
+fn feeders(plant: Plant, to: Id, with_oil: Bool, fryers: Map<Id, List<Id>>, idle: Set<Id>) -> List<Id> {
   proved require if with_oil { plant.has_fryers(fryers) }
+  proved require if with_oil { every id: Id { idle.has(id) == not is_made(plant, id) } }
   claim every from: Id { result.has(from) == feeds(plant, from, to, with_oil) }
 
-  if not with_oil { return plant.recipe(to) }
-  plant.recipe(to) + plant.fried_in(to) + (fryers.get(to) else [])
+  if not with_oil or idle.has(to) { return plant.recipe(to) }
+  plant.recipe(to) + plant.fried_in(to).filter(id => not idle.has(id)) + (fryers.get(to) else [])
 }
 
 spec fn has_feeders(
@@ -48,6 +50,7 @@ pub fn upstream(plant: Plant, target: Id, with_oil: Bool, avoided: [Id] = []) ->
   }
 
   fryers: Map<Id, List<Id>> = if with_oil { plant.fryers_by_product() } else { Map() }
+  idle: Set<Id> = if with_oil { idle_products(plant) } else { Set() }
   var routes = Map<Id, List<Id>>()
   routes[target] = [target]
   var found: List<Id> = [target]
@@ -57,7 +60,7 @@ pub fn upstream(plant: Plant, target: Id, with_oil: Bool, avoided: [Id] = []) ->
     invariant every at in 0..done { has_feeders(plant, found[at], with_oil, routes, avoided) }
 
     to = found[done]
-    direct = feeders(plant, to, with_oil, fryers)
+    direct = feeders(plant, to, with_oil, fryers, idle)
     for tried, from in direct {
       invariant done < found.size and found[done] == to
       invariant every id: Id { routes.has(id) == found.has(id) }

@@ -1,6 +1,7 @@
 // Everything that one allergen touches, as a graph that can be drawn from left to right.
 import ./allergens { Allergen }
 import ./plant { Id, Plant }
+import ./production { idle_products }
 import ./review { Finding, Sign, review }
 
 // A link has a strand for each way in which the allergen travels along it.
@@ -9,10 +10,13 @@ pub data Link { from: Id, to: Id, strands: List<Sign> }
 // The links have no cycle.
 pub data Trail { signs: Map<Id, List<Sign>> = Map(), links: List<Link> = [] }
 
+// A paused product that's still made stays on it, since the trail would break off without it.
 pub fn trail_of(plant: Plant, allergen: Allergen) -> Trail {
+  idle = idle_products(plant)
   var trail = Trail {}
   var distances = Map<Id, (Int, Int)>()
   for id, _ in plant.items {
+    if idle.has(id) { continue }
     reviewed = review(plant, id, Set())
     findings = reviewed.findings.filter(it => it.mark.allergen == allergen)
     distances[id] = findings.map(it => distance(plant, it)).min() else continue
@@ -27,6 +31,7 @@ pub fn trail_of(plant: Plant, allergen: Allergen) -> Trail {
 
   for fryer, fryers_distance in distances {
     for product in plant.fried_in(fryer) {
+      if idle.has(product) { continue }
       if distances[product] < fryers_distance {
         trail.add_oil(product, fryer)
       } else {

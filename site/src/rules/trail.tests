@@ -1,10 +1,11 @@
-import ./model { steps_from }
-import ./plants { tangled_plant }
+import ./model { is_made, steps_from }
+import ./plants { tangled_plant, with_pauses }
 
 const whey = 1
 const flavoring = 2
 
 fn expected_signs(plant: Plant, id: Id) -> List<Sign> {
+  if not is_made(plant, id) { return [] }
   ways = [(whey, Sign.contains, Sign.oil), (flavoring, Sign.may_contain, Sign.may_oil)]
   ways
     .filter(it => steps_from(plant, it.0, true).has(id))
@@ -15,8 +16,11 @@ fn expected_signs(plant: Plant, id: Id) -> List<Sign> {
     })
 }
 
-test "the map has every sign of every item, and no strand is weakened" (links: List<(u8, u8)>) {
-  plant = tangled_plant(links)
+test "the map has every sign of every item, and no strand is weakened" (
+  links: List<(u8, u8)>,
+  pauses: u8,
+) {
+  plant = with_pauses(tangled_plant(links), each(0, pauses))
   trail = trail_of(plant, :milk)
   for id, _ in plant.items {
     signs: List<Sign> = trail.signs.get(id) else []

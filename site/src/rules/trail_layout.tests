@@ -1,11 +1,13 @@
+import ./model { is_made }
 import ./plant { Plant }
-import ./plants { add_read, tangled_plant }
+import ./plants { add_read, tangled_plant, with_pauses }
 import ./trail { trail_of }
 
 test "every link runs rightward between its items, and no two items overlap" (
   links: List<(u8, u8)>,
+  pauses: u8,
 ) {
-  layout = lay_out(trail_of(tangled_plant(links), :milk))
+  layout = lay_out(trail_of(with_pauses(tangled_plant(links), each(0, pauses)), :milk))
   for path in layout.paths {
     (from, to) = (layout.places[path.link.from], layout.places[path.link.to])
     expect from.column < to.column and path.middles.size == to.column - from.column + 1
@@ -21,11 +23,17 @@ test "every link runs rightward between its items, and no two items overlap" (
   }
 }
 
-test "the map has one link for each place that an item on it goes" (links: List<(u8, u8)>) {
-  plant = tangled_plant(links)
+test "the map has one link for each place that an item on it goes" (
+  links: List<(u8, u8)>,
+  pauses: u8,
+) {
+  plant = with_pauses(tangled_plant(links), each(0, pauses))
   layout = lay_out(trail_of(plant, :milk))
-  expected =
-    layout.places.keys().flat_map(id => plant.holders(id).map(holder => [id, holder].sorted()))
+  expected = layout.places.keys().flat_map(
+    id => plant.holders(id)
+      .filter(holder => is_made(plant, holder))
+      .map(holder => [id, holder].sorted())
+  )
   expect layout.paths.map(it => [it.link.from, it.link.to].sorted()).sorted() == expected.sorted()
 }
 
