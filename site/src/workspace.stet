@@ -8,6 +8,7 @@ import ./rules/approving
 import ./rules/label_check { Check, check_labels }
 import ./rules/overview { Reading, reading_of, review_products }
 import ./rules/plant { Id, Plant }
+import ./rules/production { idle_products }
 import ./rules/sample { sample_plant }
 import ./rules/statement { Statement }
 import ./rules/suggestions { open_suggestions }
@@ -27,6 +28,7 @@ pub live current = @saved.value
 pub live is_sample = @current == sample_plant()
 pub live is_damaged = @saved.is_unreadable
 pub live is_unsaved = @saved.has_failed
+pub live idle = idle_products(@current)
 pub live suggested = open_suggestions(@current)
 pub live reviews = review_products(@current, @suggested)
 pub live checks = check_labels(@current, @reviews)

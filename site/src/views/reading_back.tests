@@ -17,6 +17,24 @@ pub fn add_to(tab: BrowserTab, holder: Str, member: Str) {
   tab.click(role(:option))
 }
 
+pub fn pause(tab: BrowserTab, product: Str) {
+  if tab.address() != "/recipes" { tab.click("Recipes & oil") }
+  tab.click("Pause {product}")
+}
+
+pub fn resume(tab: BrowserTab, product: Str) {
+  if tab.address() != "/recipes" { tab.click("Recipes & oil") }
+  tab.click("Resume {product}")
+}
+
+// The products whose cards say "Paused".
+pub fn paused_cards(tab: BrowserTab) -> List<Text> {
+  if tab.address() != "/recipes" { tab.click("Recipes & oil") }
+  names = tab.texts(css(".item:has(.badge) h3"))
+  expect tab.texts(css(".item .badge")) == List<Text>.filled(names.size, "Paused")
+  names
+}
+
 // The entries in a product's row that aren't clear, as in "Milk Contains, Soy May".
 pub fn row(tab: BrowserTab, product: Str) -> Text {
   if tab.address() != "/" { tab.click("Review") }

@@ -11,7 +11,7 @@
 
 h2 { display: flex; align-items: center; gap: 0.5rem; font: 600 1.3rem var(--font-heading); }
 h2 :global(svg) { color: var(--way); }
-h3 { overflow-wrap: anywhere; }
+h3 { flex: 1; overflow-wrap: anywhere; }
 
 .item {
   padding: 0.45rem 0.7rem 0.7rem;
@@ -21,6 +21,9 @@ h3 { overflow-wrap: anywhere; }
 }
 
 .item > .row { --gap: 0; flex-wrap: nowrap; margin-block-end: 0.3rem; }
+.item .badge { flex: none; margin-inline: 0.4rem; }
+.still-made { margin-block: 0.45rem 0; color: var(--unread); font-size: 0.8rem; overflow-wrap: anywhere; }
 .member { display: inline-flex; align-items: center; gap: 0.3rem; }
 .member :global(svg) { color: var(--muted-foreground); }
 em { color: var(--unread); font-size: 0.72rem; font-style: normal; font-weight: 700; }
+em.paused { color: var(--muted-foreground); }

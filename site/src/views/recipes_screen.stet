@@ -84,8 +84,10 @@ view ItemCard(id: Id) {
   <div class="item">
     <div class="row">
       <h3>{item.name}</h3>
+      if item.is_paused { <span class="badge">"Paused"</span> }
+      if item.kind() == :product { <PauseButton product={id}/> }
       <button
-        class="ghost icon small end"
+        class="ghost icon small"
         aria-label="Rename {item.name}"
         data-tip="Rename"
         on.click={@renaming_from = workspace.current}
@@ -102,6 +104,7 @@ view ItemCard(id: Id) {
       </button>
     </div>
     <Members holder={id} members={item.members()}/>
+    if item.is_paused { <StillMade product={id}/> }
   </div>
   if @renaming_from is not none {
     <NameDialog
@@ -111,6 +114,32 @@ view ItemCard(id: Id) {
       on.close={@renaming_from = none}
     />
   }
+}
+
+view PauseButton(product: Id) {
+  is_paused = workspace.current.is_paused(product)
+  verb = if is_paused { "Resume" } else { "Pause" }
+
+  <button
+    class="ghost icon small"
+    aria-label="{verb} {workspace.current.name(product)}"
+    data-tip={verb}
+    on.click={workspace.change(plant => plant.set_paused(product, not is_paused))}
+  >
+    if is_paused { <Icon name={icons.play}/> } else { <Icon name={icons.pause}/> }
+  </button>
+}
+
+view StillMade(product: Id) {
+  if workspace.idle.has(product) { return }
+
+  plant = workspace.current
+  wholes =
+    plant.holders(product).filter(id => plant.kind(id) == :product and not workspace.idle.has(id))
+
+  <p class="still-made">
+    "It's still made for {plant.names(wholes).join(", ")}, so it still uses any fryer that lists it."
+  </p>
 }
 
 // This looks like a MultiSelect, but that has keys in its field that take members out.
@@ -187,6 +216,7 @@ view Member(id: Id) {
     <KindIcon kind={workspace.current.kind(id)}/>
     {workspace.current.name(id)}
     if workspace.reading(id) is some(reading) and reading != :done { <em>{reading.label}</em> }
+    if workspace.current.is_paused(id) { <em class="paused">"Paused"</em> }
   </span>
 }
 
