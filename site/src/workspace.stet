@@ -28,6 +28,7 @@ pub live current = @saved.value
 pub live is_sample = @current == sample_plant()
 pub live is_damaged = @saved.is_unreadable
 pub live is_unsaved = @saved.has_failed
+pub live paused_count = @current.items.count((_, item) => item.is_paused)
 pub live idle = idle_products(@current)
 pub live suggested = open_suggestions(@current)
 pub live reviews = review_products(@current, @suggested)

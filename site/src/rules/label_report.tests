@@ -1,9 +1,13 @@
 import ./label_check { checks_of }
 import ./label_model
 import ./labelled_plants { labelled_plant }
+import ./plants { with_pauses }
 
-test "the labels' CSV has the model's rows, and no cell that would run as a formula" (seed: Int) {
-  plant = labelled_plant(seed)
+test "the labels' CSV has the model's rows, and no cell that would run as a formula" (
+  seed: Int,
+  pauses: u8,
+) {
+  plant = with_pauses(labelled_plant(seed), each(0, pauses))
   var expected = List<List<Text>>()
   for sheet in label_model.sheets(plant) {
     signed: List<Text> = if plant.labels.get(sheet.product)?.approval is some(it) {

@@ -100,7 +100,8 @@ pub fn Cited.sign(self) -> (Text, Text) {
 pub data Verdict { cited: List<Cited> = [], gaps: List<Id> = [] }
 
 pub fn verdicts(plant: Plant) -> Map<Id, Verdict> {
-  var found = Map.of(plant.ids(:product), id => (id, Verdict {}))
+  var found =
+    Map.of(plant.ids(:product).filter(id => not plant.items[id].is_paused), id => (id, Verdict {}))
   for source, item in plant.items {
     (by_recipe, by_any_way) = (steps_from(plant, source, false), steps_from(plant, source, true))
     is_gap = match item.body {

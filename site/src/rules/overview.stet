@@ -17,7 +17,10 @@ pub fn reading_of(plant: Plant, id: Id, suggested: Map<Id, List<Suggestion>>) ->
 }
 
 pub fn review_products(plant: Plant, suggested: Map<Id, List<Suggestion>>) -> Map<Id, Review> {
-  claim every id: Id { result.has(id) == (plant.kind(id) == :product) }
+  claim every id: Id {
+    result.has(id) == (plant.kind(id) == :product and not plant.is_paused(id))
+  }
+
   claim every id, it in result { it == review(plant, id, Set.of(suggested.keys())) }
 
   // The table and the badges agree on what's still to be read.
@@ -31,6 +34,6 @@ pub fn review_products(plant: Plant, suggested: Map<Id, List<Suggestion>>) -> Ma
 
   doubted = Set.of(suggested.keys())
   var reviews = Map<Id, Review>()
-  for id in plant.ids(:product) { reviews[id] = review(plant, id, doubted) }
+  for id in plant.unpaused_products() { reviews[id] = review(plant, id, doubted) }
   reviews
 }

@@ -14,6 +14,7 @@ test "the suggestions, the badges and the signs agree with the model" (seed: Int
   }
 
   reviews = review_products(plant, suggested)
+  expect reviews.keys() == model.verdicts(plant).keys()
   for id, verdict in model.verdicts(plant) {
     expect reviews[id].standing().label == verdict.status()
     for allergen in Allergen.all {

@@ -11,7 +11,7 @@ import ./evidence { Evidence }
 import ./frame { Frame }
 import ./label_card { LabelCard }
 import ./label_form { LabelForm }
-import ./notices { label_warning }
+import ./notices { PausedNotice, label_warning }
 import ./signs { Legend }
 
 view LabelsScreen() at "/labels" in Frame {
@@ -32,11 +32,8 @@ view LabelsScreen() at "/labels" in Frame {
     </div>
   </header>
   if label_warning() is some(warning) { <p class="alert danger">{warning}</p> }
-  if workspace.checks.is_empty() {
-    <p class="empty">
-      <span>"Labels belong to products, so " <a href="/recipes">"add a product"</a> " first."</span>
-    </p>
-  } else {
+  <PausedNotice/>
+  if not workspace.checks.is_empty() {
     <div class="packs">
       for check in workspace.checks {
         <LabelCard
@@ -48,6 +45,10 @@ view LabelsScreen() at "/labels" in Frame {
       }
     </div>
     <Legend/>
+  } else if workspace.paused_count == 0 {
+    <p class="empty">
+      <span>"Labels belong to products, so " <a href="/recipes">"add a product"</a> " first."</span>
+    </p>
   }
 
   // The dialogs aren't in the cards, which move whenever another tab changes a verdict.

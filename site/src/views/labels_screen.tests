@@ -3,6 +3,7 @@ import test_tabs { css, open_tab }
 import ../rules/label_model
 import ../rules/labelled_plants { labelled_plant }
 import ../rules/plant { Plant }
+import ../rules/plants { with_pauses }
 import ./reading_back { open_plant }
 import ./reading_labels { approve, declare, on_card, outcome, show_labels, warning_count }
 
@@ -76,7 +77,9 @@ test "a plant with no products is sent to the recipes" {
 
 test "a generated plant's labels are drawn as the model says" {
   set_time_limit(120s)
-  plant = labelled_plant(each(0..12), products: 8)
+  seed = each(0..18)
+  pauses = if seed < 12 { u8(0) } else { u8.wrap(29 * seed) }
+  plant = with_pauses(labelled_plant(seed, products: 8), pauses)
   sheets = label_model.sheets(plant)
   tab = open_plant(plant)
   show_labels(tab)

@@ -28,6 +28,17 @@ pub view UnreadNotice() {
   </p>
 }
 
+pub view PausedNotice() {
+  if workspace.paused_count == 0 { return }
+
+  <p class="alert paused-notice">
+    <span>
+      <a href="/recipes">{workspace.paused_count.with_noun("paused product", "paused products")}</a>
+      if workspace.paused_count == 1 { " is left out." } else { " are left out." }
+    </span>
+  </p>
+}
+
 pub fn label_warning() -> Text? {
   match workspace.labels_to_check {
     0 => none

@@ -53,3 +53,6 @@ pub fn clear_count(tab: BrowserTab, product: Str) -> Int {
   expect tab.count(in_row(product, css(".entry"))) == 14
   tab.count(in_row(product, css(".sign-clear")))
 }
+
+// What the screen that's showing says of paused products.
+pub fn paused_notice(tab: BrowserTab) -> Text? { tab.texts(css(".paused-notice")).first() }

@@ -9,7 +9,7 @@ import ../rules/report { findings_csv }
 import ../workspace
 import ./evidence { Evidence }
 import ./frame { Frame }
-import ./notices { UnreadNotice }
+import ./notices { PausedNotice, UnreadNotice }
 import ./signs { AllergenName, Legend, SignBadge }
 import ./welcome { FirstSteps, SampleNotice }
 
@@ -20,8 +20,8 @@ view ReviewScreen() at "/" in Frame {
   var opened: (Id, Allergen)? = none
   var query = Query {}
   var is_printing = false
-  live rows =
-    workspace.current.ids(:product).map(id => ProductRow { id, name: workspace.current.name(id) })
+  live rows = workspace.current.unpaused_products()
+    .map(id => ProductRow { id, name: workspace.current.name(id) })
   live columns = [data_table.column("name", "Product")]
     + Allergen.all.map(it => data_table.column(it.name, it.label, has_data: false))
 
@@ -57,9 +57,9 @@ view ReviewScreen() at "/" in Frame {
       </button>
     </div>
   </header>
-  <div class="notices"><SampleNotice/><UnreadNotice/></div>
+  <div class="notices"><SampleNotice/><UnreadNotice/><PausedNotice/></div>
   if @rows.is_empty() {
-    <FirstSteps/>
+    if workspace.paused_count == 0 { <FirstSteps/> }
     return
   }
   if @table.total is some(matching) and matching < @rows.size {

@@ -2,10 +2,10 @@ import csv
 import test_tabs { BrowserTab, css, in_row, open_tab, role }
 import ../rules/model
 import ../rules/plant { Plant }
-import ../rules/plants { generated_plant }
+import ../rules/plants { generated_plant, with_pauses }
 import ../rules/report { expect_models_rows }
 import ../rules/sample { sample_plant }
-import ./reading_back { clear_count, open_plant, row }
+import ./reading_back { clear_count, open_plant, pause, paused_notice, row }
 
 with test_tabs
 
@@ -203,4 +203,49 @@ test "a plant with no products prints its first steps" {
   tab = open_plant(Plant())
   tab.set_printing(true)
   expect tab.is_visible("Review every snack") and not tab.is_visible(role(:alert))
+}
+
+test "a generated plant's table and download leave out what's paused, as the model says" {
+  set_time_limit(120s)
+  seed = each(1..=8)
+  plant = with_pauses(generated_plant(seed, products: 8), u8.wrap(29 * seed))
+  tab = open_plant(plant)
+  expect drawn_rows(tab) == models_table(plant)
+  expect paused_notice(tab) == "{8 - models_table(plant).size} paused products are left out."
+  tab.click("Download findings")
+  expect_models_rows(plant, tab.downloads()[0].text())
+}
+
+test "a printout counts what's paused apart from what a search leaves out" {
+  tab = open_tab("/")
+  expect paused_notice(tab) is none
+  pause(tab, "Salted popcorn")
+  tab.click("Review")
+  tab.type("Find a product", "popcorn")
+  tab.set_printing(true)
+  expect tab.texts(css(".matrix strong")) == ["Barbecue popcorn"]
+  expect tab.is_visible("This shows 1 of 6 products, from a search for “popcorn”.")
+  expect paused_notice(tab) == "1 paused product is left out."
+}
+
+test "the table isn't left on an empty page when another tab pauses its last product" {
+  var plant = sample_plant()
+  for number in 1..=19 { _ = plant.add("Snack {number}", :product([])) }
+  tab = open_plant(plant)
+  tab.click("Next page")
+  expect tab.texts(css(".matrix strong")) == ["Snack 19"]
+  pause(open_tab("/recipes"), "Snack 19")
+  expect tab.count(css(".matrix strong")) == 25
+}
+
+test "a plant whose products are all paused says so, and doesn't ask for a first one" {
+  tab = open_plant(with_pauses(sample_plant(), 0xff))
+  expect paused_notice(tab) == "7 paused products are left out."
+  expect tab.count(css(".entry")) == 0 and not tab.is_visible("Review every snack")
+  tab.click("Labels")
+  expect paused_notice(tab) == "7 paused products are left out."
+  expect tab.count(css(".pack")) == 0 and not tab.is_visible("add a product")
+  expect tab.count(css(".label-count")) == 0
+  tab.click("7 paused products")
+  expect tab.address() == "/recipes"
 }
