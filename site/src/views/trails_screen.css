@@ -67,6 +67,15 @@ figure {
 /* The whole box takes the click. */
 .name :is(a, button)::after { content: ""; position: absolute; inset: 0; }
 
+/* It sits on the box's edge, which leaves the room inside to the signs. */
+.paused {
+  position: absolute;
+  inset-block-start: -0.8rem;
+  inset-inline-end: 0.5rem;
+  border: 1px solid var(--input);
+  background: var(--wash);
+}
+
 .phrases {
   display: -webkit-box;
   overflow: hidden;

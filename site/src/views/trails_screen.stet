@@ -114,12 +114,17 @@ view Stop(id: Id, allergen: Allergen, signs: [Sign], on.open) {
       <KindIcon kind={item.kind()}/>
       match item.kind() {
         :ingredient => <a href="/statements/{id}" data-tip={item.name}>{item.name}</a>
-        :product => <button class="plain" data-tip={item.name} on.click={on.open()}>
+        :product if not item.is_paused => <button
+          class="plain"
+          data-tip={item.name}
+          on.click={on.open()}
+        >
           {item.name}
         </button>
-        :seasoning | :fryer => <a href="/recipes" data-tip={item.name}>{item.name}</a>
+        :seasoning | :product | :fryer => <a href="/recipes" data-tip={item.name}>{item.name}</a>
       }
     </div>
+    if item.is_paused { <span class="badge paused">"Paused"</span> }
     if workspace.current.statement(id) is some(statement) {
       marks = statement.marks.filter(mark => mark.allergen == allergen)
       <p class="phrases">{marks.map(mark => "“{statement.phrase(mark.span)}”").join(" ")}</p>

@@ -1,4 +1,5 @@
 import test_tabs { css, open_tab, role, wait }
+import ./reading_back { pause }
 
 with test_tabs
 
@@ -55,4 +56,20 @@ test "the keyboard shows a box's whole name, which may have been cut short" {
     wait(1s)
     expect tab.texts(role(:tooltip)) == [name]
   }
+}
+
+test "a paused product is on a trail only while it carries that trail into one that isn't" {
+  tab = open_tab("/recipes")
+  pause(tab, "Sea salt chips")
+  tab.click("Trails")
+  expect tab.texts(css(".box-product"))
+    == ["Nacho triangles Contains", "Sea salt chips Paused Oil", "Party mix Oil"]
+  expect tab.count(css(".map .strand")) == 5
+  tab.click("Sea salt chips")
+  expect tab.address() == "/recipes"
+
+  pause(tab, "Party mix")
+  tab.click("Trails")
+  expect tab.texts(css(".box-product")) == ["Nacho triangles Contains"]
+  expect tab.count(css(".map .strand")) == 3
 }
