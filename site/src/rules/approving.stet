@@ -63,10 +63,11 @@ pub fn check_now(plant: Plant, product: Id) -> Check {
 }
 
 // `seen` is what the approver was shown. Returns false if that's out of date or can't be approved,
-// or if the name is blank.
+// if the product has been paused, or if the name is blank.
 pub fn approve(edit plant: Plant, seen: Check, name: Str, date: Date) -> Bool {
   claim result
     == (check_now(old plant, seen.product) == seen
+      and not (old plant).is_paused(seen.product)
       and seen.verdict() is :matches | :over_declared
       and is_a_name(unicode.trim(name)))
   claim result or identical(plant, old plant)
@@ -86,7 +87,7 @@ pub fn approve(edit plant: Plant, seen: Check, name: Str, date: Date) -> Bool {
   label = seen.label else return false
   trimmed = unicode.trim(name)
   if not can_be_approved(seen) or not is_a_name(trimmed) { return false }
-  if check_now(plant, seen.product) != seen { return false }
+  if plant.is_paused(seen.product) or check_now(plant, seen.product) != seen { return false }
   approval = Approval { name: trimmed, date, declared: label.declared, entries: seen.entries }
   plant.set_approval(seen.product, approval)
   true

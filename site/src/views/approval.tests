@@ -1,7 +1,7 @@
 import json
-import test_tabs { BrowserTab, css, open_blank_tab, open_tab, wait }
+import test_tabs { BrowserTab, css, open_blank_tab, open_tab, role, wait }
 import ../rules/sample { sample_plant }
-import ./reading_back { add_to }
+import ./reading_back { add_to, pause, resume }
 import ./reading_labels { approval, approve, declare, outcome, remove_label }
 
 with test_tabs
@@ -113,4 +113,36 @@ test "approving goes ahead if another tab has changed only a name, a route or an
   expect other.texts(css(".approval"))
     == ["Approved by QA on Mar 1, 2027", "Approved by Bo on Mar 1, 2027"]
   expect outcome(other, "Strips").starts_with("Over-declared")
+}
+
+test "approving is refused once another tab has paused the product, though no entry has changed" {
+  (tab, other) = (begin("Salted popcorn"), open_tab("/recipes"))
+  pause(other, "Salted popcorn")
+  theirs = other.stored(:unsent, "plant")
+  tab.click("Approve")
+  expect tab.is_visible(refusal) and tab.stored(:unsent, "plant") == theirs
+}
+
+test "another tab's pause of another product refuses an approval just if it changes an entry" {
+  (paused, is_refused) = each(("Nacho triangles", false), ("Tortilla strips", true))
+  tab = open_tab("/labels")
+  declare(tab, "Teriyaki peanuts", [("Gluten", "Contains")])
+  tab.click("Approve Teriyaki peanuts")
+  tab.type("Your name", "QA")
+  other = open_tab("/recipes")
+  pause(other, paused)
+  tab.click("Approve")
+  expect tab.is_visible(refusal) == is_refused
+  expect approval(other, "Teriyaki peanuts").is_empty() == is_refused
+}
+
+test "a label that's being entered while another tab pauses its product is kept for later" {
+  (tab, other) = (open_tab("/labels"), open_tab("/recipes"))
+  tab.click("Edit the label of Salted popcorn")
+  tab.type(role(:field, "Milk"), "Contains")
+  pause(other, "Salted popcorn")
+  tab.click("Save")
+  expect tab.count(css(".pack")) == 6
+  resume(other, "Salted popcorn")
+  expect outcome(tab, "Salted popcorn") == "Over-declared, Milk Not needed"
 }
