@@ -1,0 +1,150 @@
+// The owner's cases for pausing, each from start to finish.
+import csv
+import test_tabs { BrowserTab, css, open_tab, role, wait }
+import ./old_backup { sample_before_pausing }
+import ./plant_menu { choose, open_backup }
+import ./reading_back { add_to, clear_count, pause, paused_cards, paused_notice, resume, row }
+import ./reading_labels { approval, approve, declare, outcome, warning_count }
+import ./recipes_screen { members }
+
+with test_tabs
+
+const approved = "Approved by QA on Mar 1, 2027"
+const changed = "Changed since approval Last signed by QA on Mar 1, 2027"
+
+fn reviewed(tab: BrowserTab) -> List<Text> {
+  tab.click("Review")
+  tab.texts(css(".matrix strong"))
+}
+
+test "pausing Nacho triangles takes it off every list, and its allergens out of the oil" {
+  set_time_limit(120s)
+  tab = open_tab("/recipes")
+  pause(tab, "Nacho triangles")
+  expect members(tab, "Main fryer") == ["Nacho triangles Paused", "Sea salt chips"]
+  expect warning_count(tab) == "1"
+
+  others: List<Text> = [
+    "Sea salt chips", "Teriyaki peanuts", "Tortilla strips", "Party mix", "Barbecue popcorn",
+    "Salted popcorn",
+  ]
+  expect reviewed(tab) == others and paused_notice(tab) == "1 paused product is left out."
+  expect clear_count(tab, "Sea salt chips") == 14
+  expect row(tab, "Party mix")
+    == "Gluten Contains May Oil?, Soy Contains, Peanut Contains, Tree nuts May, Sesame May"
+  tab.click("Download findings")
+
+  expect outcome(tab, "Sea salt chips")
+    == "Over-declared, Gluten Not needed, Soy Not needed, Celery Not needed"
+  expect tab.texts(css(".pack h2")).sorted() == others.sorted()
+  expect paused_notice(tab) == "1 paused product is left out."
+  tab.click("Download labels")
+  expect tab.downloads().map(it => it.text().contains("Nacho triangles")) == [false, false]
+  expect csv.rows(tab.downloads()[1].text(), ',').size == 1 + 84
+
+  tab.click("Trails")
+  expect tab.texts(css(".stop .name")) == ["Cheese powder", "Nacho dust"]
+}
+
+test "a product that's resumed after a reload is back in its place, and still approved" {
+  set_time_limit(120s)
+  tab = open_tab("/")
+  at_first = tab.texts(css(".matrix tr"))
+  approve(tab, "Nacho triangles")
+  pause(tab, "Nacho triangles")
+  wait(48h)
+  tab.reload()
+  resume(tab, "Nacho triangles")
+  expect reviewed(tab).first() == "Nacho triangles" and paused_notice(tab) is none
+  expect tab.texts(css(".matrix tr")) == at_first
+  expect approval(tab, "Nacho triangles") == [approved] and warning_count(tab) == "2"
+}
+
+test "a pause ends the approval of a product that shared its oil, until that's undone" {
+  set_time_limit(120s)
+  tab = open_tab("/labels")
+  declare(tab, "Sea salt chips", [("Milk", "May contain")])
+  approve(tab, "Sea salt chips")
+  expect warning_count(tab) == "1"
+  pause(tab, "Nacho triangles")
+  expect outcome(tab, "Sea salt chips").starts_with("Over-declared")
+  expect approval(tab, "Sea salt chips") == [
+    changed,
+    "Milk was Oil and is Clear",
+    "Gluten was Oil? and is Clear",
+    "Soy was Oil? and is Clear",
+    "Celery was Oil? and is Clear",
+  ]
+  expect warning_count(tab) == "2"
+  tab.click("Undo")
+  expect approval(tab, "Sea salt chips") == [approved] and warning_count(tab) == "1"
+}
+
+test "a paused product no longer links two fryers" {
+  tab = open_tab("/recipes")
+  add_to(tab, "Main fryer", "Tortilla strips")
+  expect row(tab, "Nacho triangles").contains("Peanut Oil,")
+  expect row(tab, "Teriyaki peanuts").starts_with("Milk Oil,")
+  expect warning_count(tab) == "4"
+  pause(tab, "Tortilla strips")
+  expect row(tab, "Nacho triangles") == "Milk Contains, Gluten May, Soy May, Celery May"
+  expect row(tab, "Teriyaki peanuts")
+    == "Gluten Contains May, Soy Contains, Peanut Contains, Tree nuts May, Sesame May"
+  expect warning_count(tab) == "2"
+}
+
+test "a recipe that's changed during a pause is judged once its product is resumed" {
+  set_time_limit(120s)
+  tab = open_tab("/labels")
+  approve(tab, "Salted popcorn")
+  pause(tab, "Salted popcorn")
+  tab.type("Add to Salted popcorn", "Peanuts")
+  tab.click(role(:option, "Peanuts"))
+  expect warning_count(tab) == "2"
+  resume(tab, "Salted popcorn")
+  expect outcome(tab, "Salted popcorn") == "Undeclared allergen, Peanut Missing, Tree nuts Missing"
+  expect approval(tab, "Salted popcorn").first() == changed and warning_count(tab) == "3"
+}
+
+test "printouts say that two paused products are left out, and a backup keeps them paused" {
+  set_time_limit(120s)
+  tab = open_tab("/statements/6")
+  suggested = tab.texts(css(".suggestions li"))
+  popcorns: List<Text> = ["Barbecue popcorn", "Salted popcorn"]
+  for name in popcorns { pause(tab, name) }
+
+  for (screen, names) in [("Review", ".matrix strong"), ("Labels", ".pack h2")] {
+    tab.click(screen)
+    tab.set_printing(true)
+    expect tab.texts(css(names)).sorted()
+      == ["Nacho triangles", "Party mix", "Sea salt chips", "Teriyaki peanuts", "Tortilla strips"]
+    expect paused_notice(tab) == "2 paused products are left out."
+    tab.set_printing(false)
+  }
+
+  tab.visit("/statements/6")
+  expect tab.texts(css(".reader h2 .badge")) == ["Unread"]
+  expect not suggested.is_empty() and tab.texts(css(".suggestions li")) == suggested
+
+  choose(tab, "Download a backup")
+  choose(tab, "Start from nothing")
+  tab.click("Replace")
+  expect paused_cards(tab) == []
+  open_backup(tab, tab.downloads()[0].body)
+  expect paused_cards(tab) == popcorns
+}
+
+test "a save or a backup from before there were pauses opens with seven products, and none paused" {
+  tab = open_tab("/recipes")
+  pause(tab, "Party mix")
+  if each("backup", "save") == "backup" {
+    open_backup(tab, sample_before_pausing)
+    tab.click("Replace")
+  } else {
+    tab.store(:unsent, "plant", sample_before_pausing)
+    tab.reload()
+  }
+
+  expect reviewed(tab).size == 7 and not tab.is_visible("Download it")
+  expect paused_cards(tab) == []
+}
