@@ -192,6 +192,13 @@ pub fn Plant.rename(edit self, id: Id, name: Str) {
 
 // Only a product can be paused.
 pub fn Plant.set_paused(edit self, product: Id, is_paused: Bool) {
+  claim @differs_only_at(old self, product)
+  claim if (old self).kind(product) == :product {
+    @items.get(product) == Item { ..(old @items)[product], is_paused }
+  } else {
+    identical(self, old self)
+  }
+
   if edit @items.get(product) is some(item) {
     if item.kind() == :product { item.is_paused = is_paused }
   }
@@ -243,6 +250,7 @@ pub fn Plant.remove_member(edit self, holder: Id, member: Id) {
 pub spec fn Item.is_without(self, removed: Id, was: Item) -> Bool {
   @name == was.name
     and @kind() == was.kind()
+    and @is_paused == was.is_paused
     and @members() == was.members().filter(id => id != removed)
     and (was.kind() != :ingredient or @body == was.body)
 }

@@ -1,6 +1,7 @@
 // The brief's rules, proved of the signs in every entry of the table, for every plant.
 import ./allergens { Allergen }
 import ./plant { Id, Plant }
+import ./production { is_made, unpaused_is_made }
 import ./review { Sign, is_marked, review }
 import ./statement { Mark }
 import ./trace { is_route, reaches }
@@ -110,7 +111,8 @@ fn without(plant: Plant, removed: Id) -> Plant {
   rest
 }
 
-// Deleting an item loses no allergen that had a way to the product without it.
+// Deleting an item loses no allergen that had a way to the product without it, unless a paused
+// product on that way was made only for that item, and so stops using its fryers.
 pub proof fn deleting_keeps_other_routes(
   plant: Plant,
   removed: Id,
@@ -123,6 +125,12 @@ pub proof fn deleting_keeps_other_routes(
   require without(plant, removed) returns _
   require is_marked(plant, source, mark)
   require is_route(plant, route, source, product, with_oil) and not route.has(removed)
+  require if with_oil {
+    every id in route {
+      not plant.is_paused(id) or is_made(without(plant, removed), id)
+    }
+  }
+
   claim is_marked(without(plant, removed), source, mark)
   claim is_route(without(plant, removed), route, source, product, with_oil)
 
@@ -133,4 +141,7 @@ pub proof fn deleting_keeps_other_routes(
         and (if plant.fried_in(holder).has(member) { rest.fried_in(holder).has(member) })
     }
   }
+
+  prove every id in route { rest.is_paused(id) == plant.is_paused(id) }
+  prove every id in route { not with_oil or is_made(rest, id) } by { unpaused_is_made(rest, id) }
 }

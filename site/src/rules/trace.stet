@@ -1,6 +1,6 @@
 // Finds everything that can get into an item, through recipes and shared oil.
 import ./plant { Id, Plant }
-import ./production { idle_products, is_made, uses_fryer }
+import ./production { idle_products, is_made, unpaused_is_made, uses_fryer }
 
 // Whether what's in `from` gets straight into `to`. Oil works both ways: a product leaves traces in
 // its fryer, and takes up whatever is there. One that isn't being made does neither.
@@ -20,11 +20,21 @@ pub spec fn reaches(plant: Plant, from: Id, to: Id, with_oil: Bool) -> Bool {
   any route: List<Id> { is_route(plant, route, from, to, with_oil) }
 }
 
-fn feeders(plant: Plant, to: Id, with_oil: Bool, fryers: Map<Id, List<Id>>, idle: Set<Id>) -> List<Id> {
+fn feeders(
+  plant: Plant,
+  to: Id,
+  with_oil: Bool,
+  fryers: Map<Id, List<Id>>,
+  idle: Set<Id>,
+) -> List<Id> {
   proved require if with_oil { plant.has_fryers(fryers) }
-  proved require if with_oil { every id: Id { idle.has(id) == not is_made(plant, id) } }
+  proved require if with_oil {
+    every id: Id { idle.has(id) == not is_made(plant, id) }
+  }
+
   claim every from: Id { result.has(from) == feeds(plant, from, to, with_oil) }
 
+  proof unpaused_is_made(plant, to)
   if not with_oil or idle.has(to) { return plant.recipe(to) }
   plant.recipe(to) + plant.fried_in(to).filter(id => not idle.has(id)) + (fryers.get(to) else [])
 }
