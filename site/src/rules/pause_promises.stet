@@ -71,7 +71,6 @@ pub proof fn pausing_hides_no_oil_in_use(plant: Plant, route: [Id]) {
   claim reaches(plant, route[0], route[route.size - 1], true)
 
   prove every id in route { is_made(plant, id) } by { what_is_packed_is_made(plant, id) }
-  prove is_route(plant, route, route[0], route[route.size - 1], true)
 }
 
 // A product that isn't being made is on no route to one that's reviewed. So it puts nothing into
