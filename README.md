@@ -4,7 +4,7 @@ A page for a snack maker's quality lead. She highlights the allergens in her sup
 
 1. **Statements.** Paste a supplier's words. Select a phrase, choose "Contains" or "May contain", and pick its allergen. Accept each suggestion with either certainty, or dismiss it, and mark the statement as read. "Outline" unfolds nested brackets.
 2. **Recipes & oil.** Say what goes into each seasoning and product, and which products share a fryer. Typing in their fields never takes a member out. Its own × does, by pointer or by keyboard, without asking, and that can be undone. Pause a product that's out of season, and resume it later.
-3. **Review.** Open any entry for the supplier's exact words and every route that they take. The findings download as CSV. A printout has every product that matches the search, in the table's order, whichever page is on the screen. If the search leaves some out, the printout gives the search, and says how many of all the products it shows.
+3. **Review.** Open any entry for the supplier's exact words and every route that they take. The findings download as CSV. A printout has every product that matches the search, in the table's order, whichever page is on the screen. If the search leaves some out, the printout gives the search, and says how many of all the unpaused products it shows.
 4. **Trails.** See a map of all that one allergen touches.
 5. **Labels.** Enter what each pack declares, see where that differs from the review, and approve it. **This compares the 14 groups only, and not how a pack words them.**
 
@@ -25,7 +25,7 @@ Serve that folder at the top of a site, with index.html for any path that isn't 
 
 ## The rules, and what's proved
 
-Each proof covers every plant, and routes of any length, for calls that return. That they do return is only tested.
+Each proof covers every plant, and routes of any length, for calls that return. That they do return is only tested. A route goes through a fryer only by products that are [being made](#what-pausing-does), and a paused product has no entries or verdict on show.
 
 ### The table ([promises.stet](site/src/rules/promises.stet))
 
@@ -52,7 +52,7 @@ These take the words as they're split, made lower case and singular, and judged 
 - **Accepting** a suggestion answers it, with whichever certainty you choose. It marks those words as you would by hand, and a "Contains" that you accept as "May contain" is dismissed too. Nothing else is marked or dismissed.
 - **No answer to a suggestion removes or weakens a "Contains" mark.**
 - **Adding a member** to a recipe or a fryer takes none out, and taking one out leaves all the others. That a field's keys can only add is only tested.
-- **Deleting an item** leaves every other statement as it was, and every recipe and fryer with all its other members, so no route is lost that didn't pass through it. Adding or changing an item changes no other. Delete always asks first, given that pages behave as Stet's model of them says.
+- **Deleting an item** leaves every other statement as it was, and every recipe and fryer with all its other members, so no route is lost that didn't pass through it, or through a paused product that's no longer made without it. Adding or changing an item changes no other. Delete always asks first, given that pages behave as Stet's model of them says.
 - **Revising a statement** makes it unread, and drops its dismissals. If a marked phrase is written at least as often as before, in any order, a copy of it keeps that allergen and is at least as certain. Every mark that's kept was on the same words before, apart from case, accents and punctuation. Whatever the old marks would suggest in the new wording has to be answered, so if a marked "May contain filberts" becomes "Salt, filberts", it asks whether that's now "Contains".
 
 Where a phrase is written twice, which copy keeps a mark is a guess that's only tested, so check it as you read the new wording. That an unanswered question outlasts a second revision is only tested. It's also only tested that each button makes the right change to the right item.
@@ -61,19 +61,29 @@ Where a phrase is written twice, which copy keeps a mark is a guess that's only 
 
 - **No label passes on a gap.** None Matches, is Over-declared or is Approved while an unread statement, one that says "Check again" or a missing recipe can reach its product.
 - **An undeclared allergen always raises the alarm.** If a marked allergen can reach a product and its label omits it, or a definite one comes by recipes and isn't declared "Contains", the verdict is "Undeclared allergen", it's one to be counted, and it isn't Approved, whatever approval is saved.
-- **Each difference and each verdict** is given just when [the rules below](#how-a-label-is-checked) say, and every product gets a verdict.
+- **Each difference and each verdict** is given just when [the rules below](#how-a-label-is-checked) say, and every product that isn't paused gets a verdict.
 - **A product is Approved exactly when** its review is complete, and its label and all 14 entries are as recorded.
-- **Approving** succeeds exactly when the label Matches or is Over-declared, the name isn't blank, and the label, its approval, the entries and what's incomplete are as they were when you began. It records that label and those signs, and changes nothing else. No screen records an approval in any other way, though a backup brings its own.
+- **Approving** succeeds exactly when the label Matches or is Over-declared, the name isn't blank, the product isn't paused, and the label, its approval, the entries and what's incomplete are as they were when you began. It records that label and those signs, and changes nothing else. No screen records an approval in any other way, though a backup brings its own.
 - **Labels change no finding.** Entering, approving or removing one changes no statement, recipe, fryer or other label. Given the same open suggestions, the same phrases reach each product in the same way, whatever the labels are. That the suggestions, the routes and the findings' CSV stay the same is only tested.
 - **Changing a label keeps its approval on record.** Removing it, or deleting its product, removes both. No other change to an item touches a label.
 
 The order of the list, the count, what's listed as changed, the date, the CSV and the printout are only tested. So is that the dialog passes on what you were shown.
 
+### Pausing ([pause_promises.stet](site/src/rules/pause_promises.stet), [production.stet](site/src/rules/production.stet))
+
+- **Pausing and then resuming gives back the very same plant,** from which every entry, verdict and approval is worked out.
+- **Neither changes** a statement, a mark, a recipe, a fryer's list, a label or a recorded approval, or which marks the wording calls for. That the suggestions on show stay the same is only tested.
+- **A product that isn't being made is on no route** to one that isn't paused, so it puts nothing into their oil and links no fryers.
+- **Pausing hides nothing that's still in use.** Every route by recipes stays. So does every route through oil whose products are unpaused, or go into one that is.
+- **Just the products that aren't paused get a review and a verdict.**
+
+That the screens, the downloads, the printouts and the count leave out the rest is only tested, as are the trails and the number that's said to be left out.
+
 ### What's only tested
 
-On generated plants, the suggestions, the badges, the drawn table, the phrases that an entry opens and the CSV are compared with a slow model ([model.tests](site/src/rules/model.tests)). The map's signs and the lists of routes are compared with models too, but are read from the page only for fixed plants. Generated labels and approvals, as drawn and as CSV, are compared with [a model of their own](site/src/rules/label_model.tests). Printouts of generated plants are compared with all the pages of their tables. Generated statements test that wrapping a line after a comma or before a small letter changes no suggestion, that a precaution stays within its sentence, paragraph and bracket, and that wide punctuation is read like the ordinary kind. Saving, backups, undo, two tabs at once and the rest of what's drawn have example tests.
+On generated plants, the suggestions, the badges, the drawn table, the phrases that an entry opens and the CSV are compared with a slow model ([model.tests](site/src/rules/model.tests)). The map's signs and the lists of routes are compared with models too, but are read from the page only for fixed plants. Generated labels and approvals, as drawn and as CSV, are compared with [a model of their own](site/src/rules/label_model.tests). The models are also tried with some products paused. Printouts of generated plants are compared with all the pages of their tables. Generated statements test that wrapping a line after a comma or before a small letter changes no suggestion, that a precaution stays within its sentence, paragraph and bracket, and that wide punctuation is read like the ordinary kind. Saving, backups, undo, two tabs at once and the rest of what's drawn have example tests.
 
-A saved plant or a backup is checked each time that it's opened, and refused if a mark is outside its text, a recipe is circular or has a wrong member, or something that isn't a product has a label. So is one with an approval that has no name, lacks an entry, or is for a label that falls short of its recorded signs. An approval isn't a signature: anyone can type a name, or edit one in a backup. A backup is also refused if a name is blank or used twice, or a statement has no words. A backup whose id counter was set by hand may open, and take no new items. If saved work is refused, every screen says so and offers it as a download, until a change is saved in its place.
+A saved plant or a backup is checked each time that it's opened, and refused if a mark is outside its text, a recipe is circular or has a wrong member, or something that isn't a product has a label or is paused. So is one with an approval that has no name, lacks an entry, or is for a label that falls short of its recorded signs. An approval isn't a signature: anyone can type a name, or edit one in a backup. A backup is also refused if a name is blank or used twice, or a statement has no words. A backup whose id counter was set by hand may open, and take no new items. If saved work is refused, every screen says so and offers it as a download, until a change is saved in its place.
 
 "Clear" means that every statement was read and no mark reaches the product. It's only as good as that reading, and it knows nothing of contact other than shared oil.
 
@@ -96,7 +106,7 @@ The last two are never said while the review is incomplete. Products are listed 
 4. **Over-declared:** the only differences are Too strong or Not needed.
 5. **Matches.**
 
-The last two can be approved, with a name that isn't blank. That records the name, the day on your device, the label and the signs of all 14 entries, in place of any earlier approval. The product says **Approved** exactly when its review is complete and its label and signs are as recorded, even if they were different for a while. Otherwise it says **Changed since approval**, and lists what differs, apart from Clear turning to "?". Names and routes aren't part of it. Approving is refused if another tab has changed that product's label, entries or approval since you began.
+The last two can be approved, with a name that isn't blank. That records the name, the day on your device, the label and the signs of all 14 entries, in place of any earlier approval. The product says **Approved** exactly when its review is complete and its label and signs are as recorded, even if they were different for a while. Otherwise it says **Changed since approval**, and lists what differs, apart from Clear turning to "?". Names and routes aren't part of it. Approving is refused if another tab has changed that product's label, entries or approval since you began, or has paused it.
 
 Removing a label removes its approval, and deleting a product removes both. Saves and backups from before there were labels open with none.
 
@@ -118,7 +128,7 @@ A product that isn't being made doesn't use its fryers: it puts nothing into the
 
 A paused product is still being made while it goes into one that isn't paused, directly or through other products, and its card says so. It then uses its fryers as before. It has no row or label on show, but it's named where a route or a trail passes through it, or its missing recipe holds a review back.
 
-A resumed product is back in its old place, and is judged by the plant as it is now. Pausing and resuming are each one change for Undo, and are saved and backed up. New products and the sample's aren't paused, nor are any in older saves and backups. An approval is refused if another tab has paused that product since you began.
+A resumed product is back in its old place, and is judged by the plant as it is now. Pausing and resuming are each one change for Undo, and are saved and backed up. New products and the sample's aren't paused, nor are any in older saves and backups.
 
 These must always hold:
 
