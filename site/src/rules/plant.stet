@@ -80,7 +80,9 @@ pub fn Plant.ids(self, kind: Kind) -> List<Id> { @items.keys().filter(id => @kin
 pub fn Plant.is_paused(self, id: Id) -> Bool { @items.get(id) is some(item) and item.is_paused }
 
 pub fn Plant.unpaused_products(self) -> List<Id> {
-  claim every id: Id { result.has(id) == (@kind(id) == :product and not @is_paused(id)) }
+  claim every id: Id {
+    result.has(id) == (@kind(id) == :product and not @is_paused(id))
+  }
 
   @ids(:product).filter(id => not @is_paused(id))
 }
