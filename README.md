@@ -25,7 +25,9 @@ Serve that folder at the top of a site, with index.html for any path that isn't 
 
 ## The rules, and what's proved
 
-Each proof covers every plant, and routes of any length, for calls that return. That they do return is only tested. A route goes through a fryer only by products that are [being made](#what-pausing-does), and a paused product has no entries or verdict on show.
+Each proof covers every plant, and routes of any length. The proofs are about what the page works out. That it finishes without an error, draws the result, and makes the right change at each click is only tested. [REVIEWS.md](REVIEWS.md) has the bugs that are known.
+
+A product is [being made](#what-pausing-does) if it isn't paused, or goes into one that isn't. Only those products use their fryers, since the page takes the oil to have been changed. A paused product has no entries or verdict, so the rules about those don't cover it.
 
 ### The table ([promises.stet](site/src/rules/promises.stet))
 
@@ -34,33 +36,34 @@ Each proof covers every plant, and routes of any length, for calls that return. 
 - **Possible never weakens definite.** A definite mark that reaches a product shows as definite, whatever else is marked.
 - **Every finding cites a phrase** that's marked with that allergen and that certainty, in an ingredient that has a real route to the product.
 
-These stop at the signs that are worked out. Drawing them and writing the CSV are only tested.
+Writing the CSV is only tested.
 
 ### Suggestions ([suggestions.stet](site/src/rules/suggestions.stet), [doubt_promises.stet](site/src/rules/doubt_promises.stet))
 
 - **None is left out.** Wherever a statement has a word from the vocabulary, or a phrase that's marked anywhere, it has been answered, or a suggestion of that allergen is open there and is at least as certain. Nothing that has been answered is suggested.
-- **An unanswered suggestion counts as unread.** Its statement doesn't say "Read", and no product that it reaches is called clear of anything.
+- **An unanswered suggestion counts as unread.** Its statement doesn't say "Read", and no product that it reaches is called clear of anything. Nothing proves that it stays until it's answered: one that came from another statement's mark goes when that mark does.
 - **A possible mark never answers a definite suggestion.** A "Contains" mark answers both.
 - **Dismissing one certainty never answers the other.** Where "Contains" is dismissed, a "May contain" that the vocabulary or a mark calls for is asked, at once or whenever it arises, however old the dismissal is. So some phrases have to be dismissed twice.
 
-These take the words as they're split, made lower case and singular, and judged to be in a precaution or not. Those jobs are only tested. So is finding a broken word, that nothing else is suggested, and that the page passes the suggestions on to the table.
+These rules, and the one on revising below, rely on jobs that are only tested: splitting a statement into words, ignoring case and plurals, and telling where a precaution begins and ends. It's also only tested that a broken word is found, that nothing else is suggested, and that the page passes the suggestions on to the table.
 
 ### Changes ([statement.stet](site/src/rules/statement.stet), [plant.stet](site/src/rules/plant.stet), [revision.stet](site/src/rules/revision.stet))
 
-- **Marks.** Every mark lies within its statement's text. Removing one removes no other. Adding one removes no other either, except that "Contains" replaces "May contain" for the same words and allergen.
+- **Marks.** Every mark lies within its statement's text. Removing one removes no other, but **a double click on its × can remove the next one too,** which is a bug. Adding one removes no other either, except that "Contains" replaces "May contain" for the same words and allergen.
 - **Dismissing** changes no mark, and answers nothing outside its phrase or for another allergen.
 - **Accepting** a suggestion answers it, with whichever certainty you choose. It marks those words as you would by hand, and a "Contains" that you accept as "May contain" is dismissed too. Nothing else is marked or dismissed.
 - **No answer to a suggestion removes or weakens a "Contains" mark.**
 - **Adding a member** to a recipe or a fryer takes none out, and taking one out leaves all the others. That a field's keys can only add is only tested.
-- **Deleting an item** leaves every other statement as it was, and every recipe and fryer with all its other members, so no route is lost that didn't pass through it, or through a paused product that's no longer made without it. Adding or changing an item changes no other. Delete always asks first, given that pages behave as Stet's model of them says.
+- **Deleting an item** keeps every other statement's words and marks, and the other members of every recipe and fryer. Only the routes through that item are lost, with one exception: a paused product that was made only for it stops using its fryers. Delete always asks first, given that pages behave as Stet's model of them says.
+- **Adding or changing an item** changes nothing that was entered for another.
 - **Revising a statement** makes it unread, and drops its dismissals. If a marked phrase is written at least as often as before, in any order, a copy of it keeps that allergen and is at least as certain. Every mark that's kept was on the same words before, apart from case, accents and punctuation. Whatever the old marks would suggest in the new wording has to be answered, so if a marked "May contain filberts" becomes "Salt, filberts", it asks whether that's now "Contains".
 
-Where a phrase is written twice, which copy keeps a mark is a guess that's only tested, so check it as you read the new wording. That an unanswered question outlasts a second revision is only tested. It's also only tested that each button makes the right change to the right item.
+Where a phrase is written twice, which copy keeps a mark is a guess that's only tested, so check it as you read the new wording. That an unanswered question outlasts a second revision is only tested.
 
 ### Labels ([label_promises.stet](site/src/rules/label_promises.stet), [label_check.stet](site/src/rules/label_check.stet), [approving.stet](site/src/rules/approving.stet))
 
 - **No label passes on a gap.** None Matches, is Over-declared or is Approved while an unread statement, one that says "Check again" or a missing recipe can reach its product.
-- **An undeclared allergen always raises the alarm.** If a marked allergen can reach a product and its label omits it, or a definite one comes by recipes and isn't declared "Contains", the verdict is "Undeclared allergen", it's one to be counted, and it isn't Approved, whatever approval is saved.
+- **A label that falls short always raises the alarm.** It falls short if it omits a marked allergen that can reach the product, or doesn't say "Contains" for a definite one that comes by recipes. The verdict is then "Undeclared allergen", and it isn't Approved, whatever approval is saved. A product with no label raises no alarm, whatever is in it.
 - **Each difference and each verdict** is given just when [the rules below](#how-a-label-is-checked) say, and every product that isn't paused gets a verdict.
 - **A product is Approved exactly when** its review is complete, and its label and all 14 entries are as recorded.
 - **Approving** succeeds exactly when the label Matches or is Over-declared, the name isn't blank, the product isn't paused, and the label, its approval, the entries and what's incomplete are as they were when you began. It records that label and those signs, and changes nothing else. No screen records an approval in any other way, though a backup brings its own.
@@ -73,11 +76,11 @@ The order of the list, the count, what's listed as changed, the date, the CSV an
 
 - **Pausing and then resuming gives back the very same plant,** from which every entry, verdict and approval is worked out.
 - **Neither changes** a statement, a mark, a recipe, a fryer's list, a label or a recorded approval, or which marks the wording calls for. That the suggestions on show stay the same is only tested.
-- **A product that isn't being made is on no route** to one that isn't paused, so it puts nothing into their oil and links no fryers.
-- **Pausing hides nothing that's still in use.** Every route by recipes stays. So does every route through oil whose products are unpaused, or go into one that is.
-- **Just the products that aren't paused get a review and a verdict.**
+- **A product that isn't being made** passes no allergen to an unpaused product, and links no fryers.
+- **Pausing cuts no route that's still in use.** Every route by recipes stays. So does a route through oil, if all its products are still being made.
+- **Every unpaused product gets a review and a verdict, and no paused one does,** even if it's still being made.
 
-That the screens, the downloads, the printouts and the count leave out the rest is only tested, as are the trails and the number that's said to be left out.
+It's only tested that the screens, the trails, the downloads, the printouts and the count leave paused products out, and that the page says how many.
 
 ### What's only tested
 
