@@ -41,3 +41,41 @@ These look deliberate, or are gaps that README.md names, but could hurt.
 - Backups that were cut short, empty, had a paused ingredient or had a low id counter, all refused.
 - Ligatures, superscripts, wide letters, broken words, markup and odd names.
 - 200 ingredients and 480 products, 30% of them paused. The slowest step took 4.5 s, to open an entry behind 200 unread statements. A statement of 30 KB took 1 s for each answer.
+
+## 2027-01-08, at 8369770
+
+A second look at the same code, where the review above didn't go. Its two bugs haven't been fixed, and are worse than these.
+
+### Bugs
+
+Both were seen in Chromium, on the release build.
+
+**1. A printed trail leaves out products that the allergen reaches.**
+
+- *Input.* In the sample, open Trails, which starts on Milk, and print it on Letter or A4 with the default settings.
+- *Right answer.* All six boxes of the screen, ending in Party mix with "Oil". The paper itself says "From the supplier's words to every snack that they reach", and README.md calls it "a map of all that one allergen touches".
+- *What it did.* It printed one page, on which the last box is Sea salt chips. Party mix isn't named anywhere. The only hints are a picture of a scroll bar and a line that runs off the edge, with a sliver of a box on A4. On Letter, the gluten trail's fifth column is cut through too.
+
+**2. Review can hide 15 of 25 products, and not say so.**
+
+- *Input.* Have 26 products: ten of salt alone, and then sixteen with milk. On Review, set "Rows per page" to 10. In a second tab, pause the last product. One tab is enough if you add the 26th product, set 10 rows, and press Undo.
+- *Right answer.* All 25 products, or "1–10 of 25" with the buttons for the other pages.
+- *What it did.* It showed ten rows, all "Clear of all 14". The count of rows, the page buttons and "Rows per page" were gone, so it looked like the whole range. The only notice was "1 paused product is left out." A search for a word in all 25 names gave ten rows too. Leaving Review and coming back shows all 25.
+
+### For the owner to decide
+
+- **Typing an ingredient's exact name and Enter can add another one.** With "Milk powder" and "Coconut milk powder" in the plant, typing "Milk powder" into a recipe and pressing Enter added the coconut, and the product was "Clear of all 14". The first match in the alphabet is taken. The recipe does show what was added.
+- **Enter in an empty "Add…" field adds something.** Clicking Salted popcorn's field and pressing Enter put Barbecue popcorn into its recipe.
+- **A plural is only found if it just adds "s".** With "Pastry" marked as gluten, a statement with "pastries" stayed "Read". "Fishes" and "octopuses" get no suggestion, and nor does "𝐌𝐢𝐥𝐤" in Unicode's bold letters. README.md speaks of "ignoring case and plurals".
+- **Trails warns of an unread statement, but not of a missing recipe.** A product whose seasoning has no recipe is just absent from the map.
+- **The run-on precaution above also happens** in "cocoa - may contain nuts - whole milk powder" and "Made in a nut-free facility with whole milk", where milk is suggested as "May contain".
+
+### What was tried, and held
+
+- Real PDFs of Review, Labels and an open entry. Review kept all 14 columns with long names and "Contains" in every entry, in dark mode too.
+- 22 double clicks at each of three widths, on Accept, Dismiss, the highlighters, the sign-off, the dialogs' buttons and a recipe's choices. Each saved just what one click does.
+- Ctrl+Z with a dialog open, which undid nothing behind it, the browser's Back during an edit, wrong addresses, and marking by touch.
+- A full browser store. The page said so, kept the changes on the screen and in a backup, asked before a reload, and saved them with the next change once there was room.
+- Revisions that moved, wrapped, respelled or unhedged a marked phrase, and words broken by invisible characters.
+- Names and statements with control characters, emoji and formulas, through a backup and back. Approval dates at UTC+14 and UTC−11.
+- 200 ingredients, with up to 330 products in fryers that were all linked. No screen or entry took 4 s. With 480 products, the findings' download had 144,000 rows and took under 4 s.
