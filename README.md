@@ -19,10 +19,6 @@ It's written in Stet, whose pages are experimental, and it has been tried only i
 
 Serve that folder at the top of a site, with index.html for any path that isn't a file.
 
-## A question for the owner
-
-**If a paused product goes into one that isn't paused, is it still being made?** For now it is, so it still uses its fryers. Pause Sea salt chips, and Party mix still has chips in it that were fried with Nacho triangles. Calling that mix Clear of milk could get a wrong label approved. Pausing the mix too, or taking the chips out of its recipe, stops them.
-
 ## The rules, and what's proved
 
 Each proof covers every plant, and routes of any length. The proofs are about what the page works out. That it finishes without an error, draws the result, and makes the right change at each click is only tested. [REVIEWS.md](REVIEWS.md) has the bugs that are known.
