@@ -1,4 +1,4 @@
-import test_tabs { BrowserTab, css, in_row, open_tab }
+import test_tabs { BrowserTab, css, in_row, open_tab, wait }
 import ./reading_back { add_to, clear_count, row }
 
 with test_tabs
@@ -140,10 +140,21 @@ test "marks stay on the screen while the browser has no room to save them" {
   expect tab.texts(css("mark")) == ["barley", "whey"]
 }
 
-test "a double click removes only one mark" {
+test "a double click removes only one mark, as one change, at any width" {
+  set_time_limit(120s)
   tab = open_tab("/statements/1")
+  tab.resize(each(390, 800, 1366, 1920), 768)
   tab.double_click("Remove Cheddar cheese: Contains milk")
   expect tab.texts(css("mark")) == ["milk", "whey", "soy"]
+  tab.click("Undo")
+  expect tab.texts(css("mark")) == ["Cheddar cheese", "milk", "whey", "soy"]
+
+  for phrase in ["Cheddar cheese", "milk"] {
+    wait(1s)
+    tab.click("Remove {phrase}: Contains milk")
+  }
+
+  expect tab.texts(css("mark")) == ["whey", "soy"]
 }
 
 test "the outline has a line for each item" {
