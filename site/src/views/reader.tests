@@ -1,5 +1,6 @@
 import test_tabs { BrowserTab, css, in_row, open_tab, wait }
-import ./reading_back { add_to, clear_count, row }
+import ../rules/plant { Plant }
+import ./reading_back { add_to, clear_count, open_plant, row }
 
 with test_tabs
 
@@ -155,6 +156,44 @@ test "a double click removes only one mark, as one change, at any width" {
   }
 
   expect tab.texts(css("mark")) == ["whey", "soy"]
+}
+
+test "pressing any mark's × twice, by pointer or by key, removes that mark alone" {
+  set_time_limit(120s)
+
+  // Only some are suggested again once they're removed, which moves the list in a narrow window.
+  text = "Quark, filberts, whey, aroma, shellfish."
+  var plant = Plant()
+  id = plant.add_ingredient("Paste", "", text)
+  plant.change_ingredient(id, it => {
+    for word in wording.words(text) {
+      it.statement.add_mark(Mark { span: word.span, allergen: :milk, certainty: :definite })
+    }
+
+    first = wording.words(text)[0]
+    it.statement.add_mark(Mark { span: first.span, allergen: :soy, certainty: :possible })
+  })
+
+  tab = open_plant(plant)
+  tab.visit("/statements/{id}")
+  tab.resize(each(390, 1366), 768)
+  is_by_key = each(false, true)
+  marks = tab.texts(css(".marks li"))
+  expect marks.size == 6
+  for at, aimed_at in marks {
+    button = css(".marks li:nth-child({at + 1}) button")
+    if is_by_key {
+      tab.focus(button)
+      for _ in 0..2 { tab.press("enter") }
+    } else {
+      tab.double_click(button)
+    }
+
+    expect tab.texts(css(".marks li")) == marks.filter(it => it != aimed_at)
+    tab.press("ctrl+z")
+    expect tab.texts(css(".marks li")) == marks and tab.is_disabled("Undo")
+    wait(1s)
+  }
 }
 
 test "the outline has a line for each item" {
