@@ -45,7 +45,7 @@ These rules, and the one on revising below, rely on jobs that are only tested: s
 
 ### Changes ([statement.stet](site/src/rules/statement.stet), [plant.stet](site/src/rules/plant.stet), [revision.stet](site/src/rules/revision.stet))
 
-- **Marks.** Every mark lies within its statement's text. Removing one removes no other, but **a double click on its × can remove the next one too,** which is a bug. Adding one removes no other either, except that "Contains" replaces "May contain" for the same words and allergen.
+- **Marks.** Every mark lies within its statement's text. Removing one removes no other. Adding one removes no other either, except that "Contains" replaces "May contain" for the same words and allergen. That a click or a double click on a × removes just its own mark is only tested.
 - **Dismissing** changes no mark, and answers nothing outside its phrase or for another allergen.
 - **Accepting** a suggestion answers it, with whichever certainty you choose. It marks those words as you would by hand, and a "Contains" that you accept as "May contain" is dismissed too. Nothing else is marked or dismissed.
 - **No answer to a suggestion removes or weakens a "Contains" mark.**

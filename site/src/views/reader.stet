@@ -176,7 +176,8 @@ view Marks(id: Id, statement: Statement) {
     <h3>"Your marks"</h3>
     if statement.marks.is_empty() { <p class="muted">"Nothing is marked."</p> }
     <ul>
-      for at, mark in statement.marks.sorted_by(it => it.span.start) key at {
+      // Each × goes with its mark, so the rest of a double click can't press it for the next one.
+      for mark in statement.marks.sorted_by(it => it.span.start) key row_key(mark) {
         <li>
           <Phrase statement={statement} mark={mark}/>
           <button
