@@ -227,7 +227,7 @@ test "a dismissed May contain is asked again once the phrase is marked Contains 
   expect tab.is_visible("Accept yeast extract: Contains gluten")
 }
 
-fn mark_by_hand(tab: BrowserTab, word: Str, certainty: Str, allergen: Str) {
+pub fn mark_by_hand(tab: BrowserTab, word: Str, certainty: Str, allergen: Str) {
   tab.click(css(".word", text: word))
   tab.click(css(".tray .segmented button", text: certainty))
   tab.click(allergen)

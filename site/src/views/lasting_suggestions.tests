@@ -1,0 +1,101 @@
+// What becomes of a suggestion when the ingredient that raised it is revised or deleted.
+import test_tabs { BrowserTab, css, in_row, open_tab }
+import ./plant_menu { choose, open_backup }
+import ./reader { mark_by_hand, paste }
+import ./reading_back { add_to }
+import ./reading_labels { outcome, warning_count }
+
+with test_tabs
+
+// Nut paste was read with its filberts overlooked, and Topping's mark has raised a doubt.
+fn doubt_nut_paste() -> BrowserTab {
+  tab = open_tab("/statements")
+  paste(tab, "Nut paste", "Sugar, filberts.")
+  tab.click("Mark as read")
+  add_to(tab, "Salted popcorn", "Nut paste")
+  tab.click("Statements")
+  paste(tab, "Topping", "Filberts, salt.")
+  mark_by_hand(tab, "Filberts", "Contains", "Tree nuts")
+  tab
+}
+
+fn reword(tab: BrowserTab, name: Str, text: Str) {
+  tab.click("Edit {name}")
+  tab.type("The supplier's exact words", text)
+  tab.click("Save")
+}
+
+fn delete(tab: BrowserTab, name: Str) {
+  tab.click("Delete {name}")
+  tab.click("Delete")
+}
+
+fn show(tab: BrowserTab, name: Str) {
+  tab.click("Statements")
+  tab.click(css(".shelf nav a", showing: name))
+}
+
+// Its badge, and then each suggestion's phrase and mark.
+fn asked_in(tab: BrowserTab, name: Str) -> List<Text> {
+  show(tab, name)
+  tab.texts(css("h2 .badge, .suggestions q, .suggestions b"))
+}
+
+const doubted: List<Text> = ["Check again", "filberts", "Contains tree nuts"]
+
+fn popcorns_standing(tab: BrowserTab) -> List<Text> {
+  tab.click("Review")
+  tab.texts(in_row("Salted popcorn", css("small")))
+}
+
+test "Check again outlasts the mark that raised it, a reload and a backup, until it's answered" {
+  set_time_limit(120s)
+  tab = doubt_nut_paste()
+  if each(true, false) {
+    reword(tab, "Topping", "Hazelnuts, salt.")
+  } else {
+    delete(tab, "Topping")
+  }
+
+  expect asked_in(tab, "Nut paste") == doubted
+  expect outcome(tab, "Salted popcorn") == "Can't confirm yet"
+
+  tab.reload()
+  choose(tab, "Download a backup")
+  other = open_tab("/", browser: "laptop")
+  choose(other, "Start from nothing")
+  open_backup(other, tab.downloads()[0].body)
+  for it in [tab, other] {
+    expect outcome(it, "Salted popcorn") == "Can't confirm yet"
+    expect asked_in(it, "Nut paste") == doubted
+  }
+
+  tab.click("Accept filberts: Contains tree nuts")
+  expect asked_in(tab, "Nut paste") == ["Read"]
+  expect outcome(tab, "Salted popcorn") == "Undeclared allergen, Tree nuts Missing"
+  expect warning_count(tab) == "3"
+
+  other.click("Dismiss filberts: Contains tree nuts")
+  expect asked_in(other, "Nut paste") == ["Read"]
+  expect popcorns_standing(other) == ["Clear of all 14"]
+  expect outcome(other, "Salted popcorn") == "Matches"
+}
+
+test "removing a mark by its ×, or undoing it, takes back what it suggested" {
+  tab = doubt_nut_paste()
+  tab.click(each("Remove Filberts: Contains tree nuts", "Undo"))
+  expect asked_in(tab, "Nut paste") == ["Read"]
+  expect popcorns_standing(tab) == ["Clear of all 14"]
+}
+
+test "an unread statement keeps what a deleted one suggested, and a later one doesn't get it" {
+  tab = open_tab("/statements")
+  before = asked_in(tab, "Smoke flavor")
+  show(tab, "Soy sauce powder")
+  delete(tab, "Soy sauce powder")
+  expect asked_in(tab, "Smoke flavor") == before
+  expect tab.count(css(".suggestions q")) == 6
+  expect tab.is_visible("Accept yeast extract: May contain gluten")
+  paste(tab, "Stock", "Salt, yeast extract.")
+  expect asked_in(tab, "Stock") == ["Unread"]
+}
