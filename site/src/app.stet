@@ -1,7 +1,9 @@
 import calls { CallError }
 import widgets/dialog
 import ./rules/approving
+import ./rules/changes
 import ./rules/plant { Plant }
+import ./rules/revision
 import ./views/frame { Frame }
 import ./views/labels_screen
 import ./views/recipes_screen
@@ -11,6 +13,10 @@ import ./views/trails_screen
 
 // An item takes its allergens with it, so no handler deletes one without a yes.
 claim before Plant.remove(_, _) { dialog.confirm returned true }
+
+// No screen revises or deletes except by the rules that keep other statements' suggestions open.
+claim never uses revision.revised except [changes.revise_statement]
+claim never uses Plant.remove except [changes.delete_item]
 
 // No screen records an approval except by the rule that checks it.
 claim never uses Plant.set_approval except [approving.approve]

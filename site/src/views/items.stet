@@ -1,6 +1,7 @@
 // Naming and deleting, which are the same for every kind of item.
 import unicode
 import widgets/dialog
+import ../rules/changes { delete_item }
 import ../rules/plant { Id }
 import ../workspace
 
@@ -40,5 +41,5 @@ pub fn ask_to_delete(id: Id) -> Bool {
     accept: "Delete",
     is_destructive: true,
   )
-  is_agreed and workspace.change_since(seen, plant => plant.remove(id))
+  is_agreed and workspace.change_since(seen, plant => delete_item(edit plant, id))
 }

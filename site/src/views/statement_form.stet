@@ -3,8 +3,8 @@ import router
 import unicode
 import widgets/dialog
 import widgets/toasts
+import ../rules/changes { revise_statement }
 import ../rules/plant { Id }
-import ../rules/revision { revised }
 import ../rules/wording
 import ../workspace
 import ./items { NameField, is_usable_name }
@@ -59,10 +59,8 @@ pub view StatementForm(id: Id? = none, on.close) {
     marks_before = @saved?.statement.marks.size else 0
     is_made = workspace.change_since(@seen, plant => {
       plant.rename(known, unicode.trim(@name))
-      plant.change_ingredient(known, it => {
-        it.supplier = unicode.trim(@supplier)
-        it.statement = revised(it.statement, @text)
-      })
+      plant.change_ingredient(known, it => it.supplier = unicode.trim(@supplier))
+      revise_statement(edit plant, known, @text)
     })
 
     if not is_made { return }
