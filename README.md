@@ -34,14 +34,15 @@ A product is [being made](#what-pausing-does) if it isn't paused, or goes into o
 
 Writing the CSV is only tested.
 
-### Suggestions ([suggestions.stet](site/src/rules/suggestions.stet), [doubt_promises.stet](site/src/rules/doubt_promises.stet))
+### Suggestions ([suggestions.stet](site/src/rules/suggestions.stet), [changes.stet](site/src/rules/changes.stet), [doubt_promises.stet](site/src/rules/doubt_promises.stet))
 
 - **None is left out.** Wherever a statement has a word from the vocabulary, or a phrase that's marked anywhere, it has been answered, or a suggestion of that allergen is open there and is at least as certain. Nothing that has been answered is suggested.
-- **An unanswered suggestion counts as unread.** Its statement doesn't say "Read", and no product that it reaches is called clear of anything. Nothing proves that it stays until it's answered: one that came from another statement's mark goes when that mark does.
+- **An unanswered suggestion counts as unread.** Its statement doesn't say "Read", and no product that it reaches is called clear of anything.
+- **Revising or deleting one item settles nothing in another's statement.** Whatever was called for there and not answered still is, on the same words and with the same certainty, so that statement doesn't say "Read". No screen revises or deletes in any other way. It's only tested that such a suggestion [follows its own statement's revisions](#how-long-a-suggestion-lasts), that a × takes it back, and that it isn't made in later statements.
 - **A possible mark never answers a definite suggestion.** A "Contains" mark answers both.
 - **Dismissing one certainty never answers the other.** Where "Contains" is dismissed, a "May contain" that the vocabulary or a mark calls for is asked, at once or whenever it arises, however old the dismissal is. So some phrases have to be dismissed twice.
 
-These rules, and the one on revising below, rely on jobs that are only tested: splitting a statement into words, ignoring case and plurals, and telling where a precaution begins and ends. It's also only tested that a broken word is found, that nothing else is suggested, and that the page passes the suggestions on to the table.
+These rules, and the one on revising below, rely on jobs that are only tested: splitting a statement into words, ignoring case and plurals, and telling where a precaution begins and ends. It's also only tested that a broken word is found and its suggestion kept, that nothing else is suggested, and that the page passes the suggestions on to the table.
 
 ### Changes ([statement.stet](site/src/rules/statement.stet), [plant.stet](site/src/rules/plant.stet), [revision.stet](site/src/rules/revision.stet))
 
@@ -134,6 +135,14 @@ These must always hold:
 - Pausing a product and then resuming it leaves every entry, verdict and approval as it was.
 - Pausing never changes a statement, a mark, a suggestion, a recipe or what a label declares.
 - Pausing never hides an allergen that's in a product that's still made, or in the oil that such products share.
+
+## How long a suggestion lasts
+
+When an ingredient is revised or deleted, what its marks were suggesting in other statements stays open there, whether or not they've been read, and is at least as certain. It's saved and backed up, and lasts until you answer it or its words leave its statement. If that statement is reworded, its certainty follows the new wording. Like any other, it's asked again if you take your answer back. A mark that's gone suggests nothing in statements that you paste later.
+
+Removing a mark by its ×, or undoing it, takes back what it suggested. The × also takes back what that ingredient's earlier wordings left for the same phrase and allergen, but never what another ingredient left.
+
+This must always hold: revising or deleting one ingredient never makes another's statement say "Read", or closes a suggestion in it.
 
 ## Where a precaution begins and ends
 

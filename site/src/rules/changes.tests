@@ -1,3 +1,4 @@
+import json
 import random
 import ./allergens { Allergen, Certainty }
 import ./model
@@ -99,4 +100,61 @@ test "no run of revisions and deletions closes or weakens a suggestion in anothe
       }
     }
   }
+}
+
+const filberts = Mark {
+  span: Span { start: 0, end: 8 },
+  allergen: :tree_nuts,
+  certainty: :definite,
+}
+
+const paste = 1
+
+// Only the first has its filberts unmarked, and the second has been deleted.
+fn plant_with_leftover() -> Plant {
+  var plant = Plant()
+  _ = plant.add_ingredient("Paste", "", "Filberts, sugar.")
+  for name in ["Topping", "Praline"] {
+    id = plant.add_ingredient(name, "", "Filberts.")
+    plant.change_ingredient(id, it => it.statement.add_mark(filberts))
+  }
+
+  delete_item(edit plant, 2)
+  remove_mark(edit plant, 3, filberts)
+  plant
+}
+
+test "a leftover isn't taken back by another ingredient's ×, and teaches no other statement" {
+  plant = plant_with_leftover()
+  expect asked(plant, paste) == [filberts] and asked(plant, 3) == []
+}
+
+test "a leftover follows its words through each revision, and is gone once they've left" {
+  var plant = plant_with_leftover()
+  for (text, wanted) in [
+    ("Sugar, fil-\nberts.", "fil-\nberts definite"),
+    ("Sugar. May contain filbert.", "filbert possible"),
+    ("FILBERTS, salt, filberts.", "FILBERTS definite, filberts definite"),
+    ("Sugar.", ""),
+    ("Filberts, sugar.", ""),
+  ] {
+    revise_statement(edit plant, paste, text)
+    open = asked(plant, paste).map(it => "{text[it.span.start..it.span.end]} {it.certainty.name}")
+    expect open.join(", ") == wanted
+  }
+}
+
+test "a leftover that was dismissed can be brought back, until its statement is revised" {
+  var plant = plant_with_leftover()
+  plant.change_ingredient(paste, it => it.statement.dismiss(filberts))
+  is_revised = each(false, true)
+  if is_revised { revise_statement(edit plant, paste, "Filberts, salt.") }
+  plant.change_ingredient(paste, it => it.statement.restore_dismissed())
+  expect asked(plant, paste).is_empty() == is_revised
+}
+
+test "a backup is refused if a leftover is outside its text" {
+  saved = json.encode(plant_with_leftover())
+  expect Plant.from_backup(saved) == plant_with_leftover()
+  expect Plant.from_backup(saved.replace("Filberts, sugar.", "Sugar.")) is none
 }

@@ -1,5 +1,6 @@
 // What an unanswered suggestion does, proved from the plant itself to the table and the badges.
 import ./allergens { Allergen, Certainty }
+import ./changes { awaits_answer, delete_item, revise_statement }
 import ./lessons { Lesson, is_taught, stem, teaches }
 import ./overview { reading_of, review_products }
 import ./plant { Id, Plant }
@@ -114,6 +115,39 @@ pub proof fn revising_forgets_no_lesson(
   claim is_held_back(plant, source)
 
   unanswered_is_never_clear(plant, source, mark)
+}
+
+// The changed item is deleted if it has no new text.
+fn after_changing(plant: Plant, changed: Id, text: Text?) -> Plant {
+  var after = plant
+  if text is some(it) {
+    revise_statement(edit after, changed, it)
+  } else {
+    delete_item(edit after, changed)
+  }
+
+  after
+}
+
+// No change to one item gets another's statement shown as read, or its products as clear, without
+// an answer.
+pub proof fn changing_one_item_clears_no_other(
+  plant: Plant,
+  changed: Id,
+  text: Text?,
+  source: Id,
+  mark: Mark,
+) {
+  require after_changing(plant, changed, text) returns _
+  require open_suggestions(after_changing(plant, changed, text)) returns _
+  require review_products(
+    after_changing(plant, changed, text),
+    open_suggestions(after_changing(plant, changed, text)),
+  ) returns _
+  require source != changed and awaits_answer(plant, source, mark)
+  claim is_held_back(after_changing(plant, changed, text), source)
+
+  unanswered_is_never_clear(after_changing(plant, changed, text), source, mark)
 }
 
 fn after_dismissing(statement: Statement, suggested: Mark) -> Statement {

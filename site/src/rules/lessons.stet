@@ -2,7 +2,7 @@
 import ./allergens { Allergen, Certainty }
 import ./mending { mended }
 import ./plant { Id, Plant }
-import ./statement { Mark }
+import ./statement { Mark, Statement }
 import ./vocabulary { common_words }
 import ./wording { Word }
 
@@ -141,7 +141,22 @@ fn learn_word(edit lessons: Lessons, word: Str, allergen: Allergen) {
   lessons.get_or_insert(stem(word), []).push(Lesson { stems: [stem(word)], allergen })
 }
 
-pub fn learn_all(edit lessons: Lessons, marks: [Mark], words: [Word], source: Id?) {
+// What these marks teach, by both ways of reading their text.
+pub fn lessons_from(marks: [Mark], text: Str) -> Lessons {
+  claim every it: Lesson {
+    every mark in marks {
+      if teaches(mark, wording.words(text), it) { knows(result, it) }
+    }
+  }
+
+  var lessons: Lessons = Map()
+  words = wording.words(text)
+  learn_all(edit lessons, marks, words, none)
+  learn_all(edit lessons, marks, mended(text, words), none)
+  lessons
+}
+
+fn learn_all(edit lessons: Lessons, marks: [Mark], words: [Word], source: Id?) {
   claim every it: Lesson {
     every mark in marks {
       if teaches(mark, words, it) { knows(lessons, it) }
@@ -164,21 +179,58 @@ fn learn(edit lessons: Lessons, mark: Mark, words: [Word], source: Id?) {
     if knows(old lessons, it) { knows(lessons, it) }
   }
 
+  lesson = lesson_of(mark, words, source) else return
+
+  // A mark on a common word is kept beside it, so that a suggestion can name its teacher.
+  edit known = lessons.get_or_insert(lesson.stems[0], [])
+  is_known = known.any(
+    other => (other.taught_by is none) == (source is none)
+      and Lesson { ..other, taught_by: source } == lesson
+  )
+  if not is_known { known.push(lesson) }
+}
+
+fn lesson_of(mark: Mark, words: [Word], source: Id?) -> Lesson? {
+  claim every it: Lesson {
+    teaches(mark, words, it) == (result == Lesson { ..it, taught_by: source })
+  }
+
   phrase = words.filter(word => word.span.overlaps(mark.span))
-  first = phrase.first() else return
-  lesson = Lesson {
+  first = try phrase.first()
+  Lesson {
     stems: phrase.map(word => stem(word.folded)),
     allergen: mark.allergen,
     certainty: mark.certainty,
     was_hedged: first.is_hedged,
     taught_by: source,
   }
+}
 
-  // A mark on a common word is kept beside it, so that a suggestion can name its teacher.
-  edit known = lessons.get_or_insert(stem(first.folded), [])
-  is_known = known.any(
-    other => (other.taught_by is none) == (source is none)
-      and Lesson { ..other, taught_by: source } == lesson
-  )
-  if not is_known { known.push(lesson) }
+// The marks that taught something which the new wording's marks don't. One that's kept may be
+// among them, if it has moved into a precaution or out of one.
+pub fn lost_marks(before: Statement, after: Statement) -> List<Mark> {
+  claim every lesson: Lesson {
+    every was in before.marks {
+      if teaches(was, wording.words(before.text), lesson) {
+        result.has(was)
+          or any now in after.marks { teaches(now, wording.words(after.text), lesson) }
+      }
+    }
+  }
+
+  (was, now) = (taught_by_each(before), taught_by_each(after))
+  var lost = List<Mark>()
+  for at, mark in before.marks {
+    invariant every done in 0..at { lost.has(before.marks[done]) or now.has(was[done]) }
+
+    if not now.has(was[at]) { lost.push(mark) }
+  }
+
+  lost
+}
+
+fn taught_by_each(statement: Statement) -> List<(Lesson?, Lesson?)> {
+  words = wording.words(statement.text)
+  whole_words = mended(statement.text, words)
+  statement.marks.map(mark => (lesson_of(mark, words, none), lesson_of(mark, whole_words, none)))
 }

@@ -41,6 +41,12 @@ pub fn Item.members(self) -> [Id] {
   }
 }
 
+// This leaves out what other ingredients have suggested in its statement.
+pub fn Item.as_entered(self) -> Item {
+  :ingredient(it) = @body else return self
+  Item { ..self, body: :ingredient(Ingredient { ..it, statement: it.statement.as_entered() }) }
+}
+
 fn Item.set_members(edit self, take members: List<Id>) {
   match edit @body {
     :ingredient(_) => {}
@@ -158,15 +164,18 @@ pub fn Plant.find_named(self, name: Str) -> Id? {
   @items.keys().first_where(id => unicode.name_key(@name(id)) == wanted)
 }
 
+pub fn Plant.entered(self, id: Id) -> Item? { @items.get(id)?.as_entered() }
+
 pub spec fn Plant.differs_only_at(self, before: Plant, changed: Id) -> Bool {
   @labels == before.labels
     and every id: Id { id == changed or @items.get(id) == before.items.get(id) }
 }
 
 // Whether going on to `next` would change an item or a label that's no longer as it was in `seen`.
+// Leftovers don't count, since no dialog shows them or writes over them.
 pub fn Plant.would_overwrite(self, seen: Plant, next: Plant) -> Bool {
   (@items.keys() + next.items.keys()).any(id => {
-    (next.items.get(id) != @items.get(id) and seen.items.get(id) != @items.get(id))
+    (next.entered(id) != @entered(id) and seen.entered(id) != @entered(id))
       or (next.labels.get(id) != @labels.get(id) and seen.labels.get(id) != @labels.get(id))
   })
 }

@@ -1,7 +1,7 @@
 // Brings a statement up to date when its supplier changes the wording.
 import diff
 import ./statement { Mark, Span, Statement }
-import ./suggestions { recall, recalls_all }
+import ./suggestions { moved_leftovers, recall, recalls_all }
 import ./wording { Word }
 
 // The words that a span touches.
@@ -69,6 +69,7 @@ pub fn revised(statement: Statement, text: Str) -> Statement {
 
   if text == statement.text { return statement }
   var fresh = Statement(text, recalled: recall(statement, text))
+  fresh.add_leftovers(moved_leftovers(statement, text))
   moved = moved_marks(statement, text)
   for done, mark in moved {
     invariant every it in moved[..done] {

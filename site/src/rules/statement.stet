@@ -1,6 +1,7 @@
 // A supplier's exact words, and what the reader has made of them.
 import json { Json }
 import ./allergens { Allergen, Certainty }
+import ./plant { Id }
 
 // A stretch of a statement's text, in bytes.
 pub data Span is Json { start: Size, end: Size }
@@ -25,6 +26,9 @@ pub data Mark is Json { span: Span, allergen: Allergen, certainty: Certainty }
 
 pub fn Mark.label(self) -> Text { "{@certainty.label} {@allergen.label.lower_ascii()}" }
 
+// What a mark in another ingredient suggested, before that ingredient was revised or deleted.
+pub data Leftover is Json { mark: Mark, taught_by: Id }
+
 pub type Statement {
   pub readonly text: Text,
   pub readonly marks: List<Mark>,
@@ -33,10 +37,12 @@ pub type Statement {
   pub readonly is_read: Bool,
   // What the marks on the last wording suggest for this one.
   pub readonly recalled: List<Mark> = [],
+  pub readonly leftovers: List<Leftover> = [],
 }
   // Every mark is on words that the supplier wrote.
   claim every mark in @marks { mark.span.is_phrase_of(@text) }
   claim every mark in @recalled { mark.span.is_phrase_of(@text) }
+  claim every it in @leftovers { it.mark.span.is_phrase_of(@text) }
 
 pub Statement is Json
 
@@ -65,7 +71,7 @@ pub fn Statement.add_mark(edit self, mark: Mark) {
 
   claim every it in @marks { it == mark or (old @marks).has(it) }
   claim @text == old @text and @dismissed == old @dismissed and @is_read == old @is_read
-  claim @recalled == old @recalled
+  claim @recalled == old @recalled and @leftovers == old @leftovers
 
   if @marks.has(Mark { ..mark, certainty: :definite }) { return }
   @remove_mark(Mark { ..mark, certainty: :possible })
@@ -75,7 +81,7 @@ pub fn Statement.add_mark(edit self, mark: Mark) {
 pub fn Statement.remove_mark(edit self, mark: Mark) {
   claim every it: Mark { @marks.has(it) == (it != mark and (old @marks).has(it)) }
   claim @text == old @text and @dismissed == old @dismissed and @is_read == old @is_read
-  claim @recalled == old @recalled
+  claim @recalled == old @recalled and @leftovers == old @leftovers
 
   @marks.retain(other => other != mark)
 }
@@ -86,7 +92,7 @@ pub fn Statement.dismiss(edit self, suggested: Mark) {
   }
 
   claim @text == old @text and @marks == old @marks and @is_read == old @is_read
-  claim @recalled == old @recalled
+  claim @recalled == old @recalled and @leftovers == old @leftovers
 
   @dismissed.push(suggested)
 }
@@ -107,7 +113,8 @@ pub fn Statement.accept(edit self, suggested: Mark, certainty: Certainty) {
     @dismissed.has(it) == ((is_weakened and it == suggested) or (old @dismissed).has(it))
   }
 
-  claim @text == old @text and @is_read == old @is_read and @recalled == old @recalled
+  claim @text == old @text and @is_read == old @is_read
+  claim @recalled == old @recalled and @leftovers == old @leftovers
 
   @add_mark(Mark { ..suggested, certainty })
   if suggested.certainty == :definite and certainty == :possible { @dismiss(suggested) }
@@ -116,7 +123,7 @@ pub fn Statement.accept(edit self, suggested: Mark, certainty: Certainty) {
 pub fn Statement.restore_dismissed(edit self) {
   claim @dismissed.is_empty()
   claim @text == old @text and @marks == old @marks and @is_read == old @is_read
-  claim @recalled == old @recalled
+  claim @recalled == old @recalled and @leftovers == old @leftovers
 
   @dismissed.clear()
 }
@@ -124,7 +131,34 @@ pub fn Statement.restore_dismissed(edit self) {
 pub fn Statement.set_read(edit self, is_read: Bool) {
   claim @is_read == is_read
   claim @text == old @text and @marks == old @marks and @dismissed == old @dismissed
-  claim @recalled == old @recalled
+  claim @recalled == old @recalled and @leftovers == old @leftovers
 
   @is_read = is_read
+}
+
+// All of it that the reader entered for this ingredient.
+pub fn Statement.as_entered(self) -> Statement { Statement { ..self, leftovers: [] } }
+
+pub fn Statement.add_leftovers(edit self, added: [Leftover]) {
+  require every it in added { it.mark.span.is_phrase_of(@text) }
+  claim every it: Leftover {
+    @leftovers.has(it) == (added.has(it) or (old @leftovers).has(it))
+  }
+
+  claim @as_entered() == (old self).as_entered()
+
+  for it in added {
+    if not @leftovers.has(it) { @leftovers.push(it) }
+  }
+}
+
+// Drops what that ingredient left on the words of these marks, whatever its certainty.
+pub fn Statement.take_back(edit self, taught_by: Id, marks: [Mark]) {
+  claim every it in old @leftovers { it.taught_by == taught_by or @leftovers.has(it) }
+  claim @as_entered() == (old self).as_entered()
+
+  @leftovers.retain(it => {
+    it.taught_by != taught_by
+      or not marks.any(mark => mark.span == it.mark.span and mark.allergen == it.mark.allergen)
+  })
 }

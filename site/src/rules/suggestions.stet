@@ -1,15 +1,15 @@
 // Suggests marks, going by those that the reader has made and by a short vocabulary.
 import ./allergens { Certainty }
 import ./lessons {
-  Lesson, Lessons, is_taught, knows, learn_all, lessons_in, split_statements, stem, teaches,
+  Lesson, Lessons, is_taught, knows, lessons_from, lessons_in, split_statements, stem, teaches,
 }
 import ./mending { mended }
 import ./plant { Id, Plant }
-import ./statement { Mark, Span, Statement }
+import ./statement { Leftover, Mark, Span, Statement }
 import ./wording { Word }
 
 // `taught_by` is the ingredient in which the same phrase was marked, or none for a common word.
-pub data Suggestion { mark: Mark, taught_by: Id? }
+pub data Suggestion { mark: Mark, taught_by: Id?, is_left_over: Bool = false }
 
 // A mark speaks for another of its allergen that it touches, unless it's the less certain one.
 pub spec fn speaks_for(mark: Mark, other: Mark) -> Bool {
@@ -35,11 +35,13 @@ pub spec fn is_asked(open: [Suggestion], mark: Mark) -> Bool {
 }
 
 // Whether a common word calls for this mark, or a phrase that's marked anywhere in the plant, or
-// one that was marked before the statement was revised.
+// one that was marked before this statement or another was revised or deleted.
 pub spec fn is_called_for(plant: Plant, statement: Statement, mark: Mark) -> Bool {
-  statement.recalled.has(mark) or any lesson: Lesson, at: Size {
-    is_taught(plant, lesson) and calls_for(lesson, wording.words(statement.text), at, mark)
-  }
+  statement.recalled.has(mark)
+    or (any it in statement.leftovers { it.mark == mark })
+    or any lesson: Lesson, at: Size {
+      is_taught(plant, lesson) and calls_for(lesson, wording.words(statement.text), at, mark)
+    }
 }
 
 // Whether the lesson's phrase begins at this word, and the mark is what it means there.
@@ -86,7 +88,14 @@ pub fn open_suggestions(plant: Plant) -> Map<Id, List<Suggestion>> {
 
     statement = plant.statement(id) else continue
     recalled = statement.recalled.map(mark => Suggestion { mark, taught_by: id })
-    suggestions = unanswered(statement, all_matches(lessons, statement.text, words) + recalled)
+    left_over = statement.leftovers.map(it => Suggestion {
+      mark: it.mark,
+      taught_by: it.taught_by,
+      is_left_over: true,
+    })
+
+    found = all_matches(lessons, statement.text, words) + recalled + left_over
+    suggestions = unanswered(statement, found)
     if not suggestions.is_empty() { open[id] = suggestions }
   }
 
@@ -98,11 +107,36 @@ pub fn open_suggestions(plant: Plant) -> Map<Id, List<Suggestion>> {
 pub fn recall(statement: Statement, text: Str) -> List<Mark> {
   claim recalls_all(statement, text, result)
 
-  var lessons: Lessons = Map()
-  words = wording.words(statement.text)
   marks = statement.marks + statement.recalled.filter(mark => not has_answer(statement, mark))
-  learn_all(edit lessons, marks, words, none)
-  learn_all(edit lessons, marks, mended(statement.text, words), none)
+  suggested_in(text, lessons_from(marks, statement.text))
+}
+
+// The leftovers that still await an answer follow their words into the next wording.
+pub fn moved_leftovers(statement: Statement, text: Str) -> List<Leftover> {
+  var by_teacher = Map<Id, List<Mark>>()
+  for it in statement.leftovers {
+    if not has_answer(statement, it.mark) {
+      by_teacher.get_or_insert(it.taught_by, []).push(it.mark)
+    }
+  }
+
+  var moved = List<Leftover>()
+  for taught_by, marks in by_teacher {
+    for mark in suggested_in(text, lessons_from(marks, statement.text)) {
+      moved.push(Leftover { mark, taught_by })
+    }
+  }
+
+  moved
+}
+
+pub fn suggested_in(text: Str, lessons: Lessons) -> List<Mark> {
+  claim every lesson: Lesson, at: Size, mark: Mark {
+    if knows(lessons, lesson) and calls_for(lesson, wording.words(text), at, mark) {
+      result.has(mark)
+    }
+  }
+
   all_matches(lessons, text, wording.words(text)).map(it => it.mark)
 }
 
@@ -169,13 +203,19 @@ fn matches(lessons: Lessons, words: [Word]) -> List<Suggestion> {
   found
 }
 
-// Where matches overlap, a definite one wins, then a longer one, and then one of the reader's own.
+// Where matches overlap, a definite one wins, then a longer one, and then one of the reader's own,
+// unless that's a leftover.
 fn unanswered(statement: Statement, take found: List<Suggestion>) -> List<Suggestion> {
   claim every it in old found { is_answered(statement, it.mark) or is_asked(result, it.mark) }
   claim every it in result { not is_answered(statement, it.mark) }
 
   found.sort_by(
-    it => (Int(it.mark.certainty), it.mark.span.start - it.mark.span.end, it.taught_by is none)
+    it => (
+      Int(it.mark.certainty),
+      it.mark.span.start - it.mark.span.end,
+      it.is_left_over,
+      it.taught_by is none,
+    )
   )
   var kept = List<Suggestion>()
   for suggestion in found {
@@ -187,7 +227,7 @@ fn unanswered(statement: Statement, take found: List<Suggestion>) -> List<Sugges
   kept.sorted_by(it => it.mark.span.start)
 }
 
-fn has_answer(statement: Statement, suggested: Mark) -> Bool {
+pub fn has_answer(statement: Statement, suggested: Mark) -> Bool {
   statement.marks.any(mark => covers(mark, suggested))
     or statement.dismissed.any(
       mark => mark.certainty == suggested.certainty

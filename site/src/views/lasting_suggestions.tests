@@ -99,3 +99,59 @@ test "an unread statement keeps what a deleted one suggested, and a later one do
   paste(tab, "Stock", "Salt, yeast extract.")
   expect asked_in(tab, "Stock") == ["Unread"]
 }
+
+test "a suggestion says where its mark was, unless something else still calls for it" {
+  tab = doubt_nut_paste()
+  reword(tab, "Topping", "Hazelnuts, salt.")
+  show(tab, "Nut paste")
+  expect tab.is_visible("Contains tree nuts · marked in the old wording of Topping")
+  for name in ["Topping", "Cheese powder"] {
+    show(tab, name)
+    delete(tab, name)
+  }
+
+  show(tab, "Nut paste")
+  expect tab.is_visible("Contains tree nuts · marked in an ingredient that was deleted")
+  show(tab, "Smoke flavor")
+  expect tab.texts(in_row("whey", css("small"))) == ["Contains milk · a common word"]
+}
+
+test "a mark that outlasts a revision stays as certain elsewhere, and its × still takes that back" {
+  tab = doubt_nut_paste()
+  tab.click("Undo")
+  reword(tab, "Topping", "Salt. May contain filberts.")
+  mark_by_hand(tab, "filberts", "May contain", "Tree nuts")
+  reword(tab, "Topping", each("Sugar. May contain filberts.", "Salt, filberts."))
+  expect asked_in(tab, "Nut paste") == doubted
+  show(tab, "Topping")
+  tab.click("Remove filberts: May contain tree nuts")
+  expect asked_in(tab, "Nut paste") == ["Read"]
+}
+
+test "undoing the deletion and then the mark takes the suggestion back" {
+  tab = doubt_nut_paste()
+  delete(tab, "Topping")
+  for _ in 0..2 { tab.click("Undo") }
+  expect asked_in(tab, "Nut paste") == ["Read"]
+}
+
+test "an open form saves though another tab has left a suggestion, or changed where one is left" {
+  tab = doubt_nut_paste()
+  other = open_tab("/statements")
+  if each(true, false) {
+    tab.click("Edit Topping")
+    tab.type("The supplier's exact words", "Hazelnuts, salt.")
+    show(other, "Nut paste")
+    other.click("Mark as unread")
+  } else {
+    show(tab, "Nut paste")
+    tab.click("Edit Nut paste")
+    tab.type("The supplier's exact words", "Honey, sugar, filberts.")
+    show(other, "Topping")
+    delete(other, "Topping")
+  }
+
+  tab.click("Save")
+  expect tab.count(css("dialog")) == 0
+  expect asked_in(other, "Nut paste") == ["Unread", "filberts", "Contains tree nuts"]
+}

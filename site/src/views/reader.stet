@@ -1,6 +1,7 @@
 // One statement, with its marks, its suggestions and its sign-off.
 import icons { Icon }
 import router
+import ../rules/changes { remove_mark }
 import ../rules/plant { Id, Ingredient }
 import ../rules/statement { Mark, Statement }
 import ../rules/suggestions { Suggestion }
@@ -168,7 +169,9 @@ view Answers(id: Id, phrase: Str, mark: Mark) {
 fn reason(suggestion: Suggestion, statement: Statement) -> Text {
   if statement.recalled.has(suggestion.mark) { return "marked in the old wording" }
   teacher = suggestion.taught_by else return "a common word"
-  "marked in {workspace.current.name(teacher)}"
+  if not workspace.current.items.has(teacher) { return "marked in an ingredient that was deleted" }
+  name = workspace.current.name(teacher)
+  if suggestion.is_left_over { "marked in the old wording of {name}" } else { "marked in {name}" }
 }
 
 view Marks(id: Id, statement: Statement) {
@@ -183,7 +186,7 @@ view Marks(id: Id, statement: Statement) {
           <button
             class="small ghost icon"
             aria-label="Remove {statement.phrase(mark.span)}: {mark.label()}"
-            on.click={workspace.change_statement(id, it => it.remove_mark(mark))}
+            on.click={workspace.change(plant => remove_mark(edit plant, id, mark))}
           >
             <Icon name={icons.x}/>
           </button>
