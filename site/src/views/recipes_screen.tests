@@ -1,5 +1,6 @@
 import random
 import test_tabs { BrowserTab, css, open_tab, role }
+import ./reader { paste }
 import ./reading_back { add_to, clear_count, pause, paused_cards, resume, row }
 
 with test_tabs
@@ -207,4 +208,37 @@ test "a dialog doesn't undo a pause that another tab has made since it opened" {
     "Another tab has changed this since you began. Look at it, and start again."
   )
   expect paused_cards(other) == ["Salted popcorn"]
+}
+
+fn enter(tab: BrowserTab, holder: Str, typed: Str) {
+  tab.type("Add to {holder}", typed)
+  tab.press("enter")
+}
+
+test "Enter adds what's named in full, or nothing if that's a member already" {
+  set_time_limit(120s)
+  tab = open_tab("/statements")
+  paste(tab, "Milk powder", "Skimmed milk.")
+  paste(tab, "Coconut milk powder", "Coconut.")
+  tab.click("Recipes & oil")
+  with_milk: List<Text> = ["Popping corn", "Sunflower oil", "Sea salt", "Milk powder Unread"]
+
+  tab.type("Add to Salted popcorn", " milk powder")
+  expect tab.texts(role(:option)) == ["Milk powder Unread", "Coconut milk powder Unread"]
+  tab.press("enter")
+  expect members(tab, "Salted popcorn") == with_milk
+
+  enter(tab, "Salted popcorn", "Milk powder")
+  expect members(tab, "Salted popcorn") == with_milk
+  if each(true, false) {
+    tab.click(role(:option))
+  } else {
+    for key in ["down", "enter"] { tab.press(key) }
+  }
+
+  enter(tab, "Salted popcorn", "Sea salt")
+  expect members(tab, "Salted popcorn") == with_milk + ["Coconut milk powder Unread"]
+
+  enter(tab, "Barbecue popcorn", "coco")
+  expect members(tab, "Barbecue popcorn").last() == "Coconut milk powder Unread"
 }
