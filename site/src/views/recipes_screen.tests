@@ -1,7 +1,8 @@
 import random
 import test_tabs { BrowserTab, css, open_tab, role }
+import unicode
 import ./reader { paste }
-import ./reading_back { add_to, clear_count, pause, paused_cards, resume, row }
+import ./reading_back { add_to, clear_count, open_plant, pause, paused_cards, resume, row }
 
 with test_tabs
 
@@ -241,4 +242,40 @@ test "Enter adds what's named in full, or nothing if that's a member already" {
 
   enter(tab, "Barbecue popcorn", "coco")
   expect members(tab, "Barbecue popcorn").last() == "Coconut milk powder Unread"
+}
+
+// Each of these is found by a search for another, and some differ only in an accent.
+const nested_names: List<Text> = [
+  "Milk", "A milk", "Milk 2", "Crème", "Creme", "Bitter crème", "Weiß", "Edelweiss", "Nut", "Donut",
+]
+
+test "a whole name and Enter add just that, once, however it's typed and whatever else matches" {
+  set_time_limit(120s)
+  (holder, member, seed) = each(
+    (Body.seasoning([]), Body.seasoning([]), 1),
+    (Body.product([]), Body.product([]), 2),
+    (Body.fryer([]), Body.product([]), 3),
+  )
+  var rng = random.new(seed)
+  var plant = Plant()
+  _ = plant.add("Holder", holder)
+  for name in nested_names { _ = plant.add(name, member) }
+  tab = open_plant(plant)
+  tab.click("Recipes & oil")
+
+  var turns = nested_names + nested_names
+  rng.shuffle(edit turns)
+  var wanted = List<Text>()
+  for name in turns {
+    cased = [name, unicode.upper(name), unicode.lower(name)][rng.below(3)]
+    space = ["", " ", "\u{a0}"][rng.below(3)]
+    tab.type("Add to Holder", "{space}{cased}{space}")
+    if not wanted.has(name) {
+      expect tab.texts(role(:option)).first() == name
+      wanted.push(name)
+    }
+
+    tab.press("enter")
+    expect members(tab, "Holder") == wanted
+  }
 }
