@@ -3,7 +3,7 @@
 A page for a snack maker's quality lead. She highlights the allergens in her suppliers' ingredient statements, and the page follows each one through seasonings and shared frying oil to the finished snacks. There's no server, and the work is saved in the browser. It opens on an invented sample, with one statement left for you to read.
 
 1. **Statements.** Paste a supplier's words. Select a phrase, choose "Contains" or "May contain", and pick its allergen. Accept each suggestion with either certainty, or dismiss it, and mark the statement as read. "Outline" unfolds nested brackets.
-2. **Recipes & oil.** Say what goes into each seasoning and product, and which products share a fryer. Typing in their fields never takes a member out. Its own × does, by pointer or by keyboard, without asking, and that can be undone. Pause a product that's out of season, and resume it later.
+2. **Recipes & oil.** Say what goes into each seasoning and product, and which products share a fryer. In their fields, Enter adds the first match. A whole name, in any case, is listed first, and if it's a member's, Enter adds nothing until you choose a match. Typing there never takes a member out. Its own × does, by pointer or by keyboard, without asking, and that can be undone. Pause a product that's out of season, and resume it later.
 3. **Review.** Open any entry for the supplier's exact words and every route that they take. The findings download as CSV. A printout has every product that matches the search, in the table's order, whichever page is on the screen. If the search leaves some out, the printout gives the search, and says how many of all the unpaused products it shows.
 4. **Trails.** See a map of all that one allergen touches.
 5. **Labels.** Enter what each pack declares, see where that differs from the review, and approve it. **This compares the 14 groups only, and not how a pack words them.**
@@ -50,7 +50,7 @@ These rules, and the one on revising below, rely on jobs that are only tested: s
 - **Dismissing** changes no mark, and answers nothing outside its phrase or for another allergen.
 - **Accepting** a suggestion answers it, with whichever certainty you choose. It marks those words as you would by hand, and a "Contains" that you accept as "May contain" is dismissed too. Nothing else is marked or dismissed.
 - **No answer to a suggestion removes or weakens a "Contains" mark.**
-- **Adding a member** to a recipe or a fryer takes none out, and taking one out leaves all the others. That a field's keys can only add is only tested.
+- **Adding a member** to a recipe or a fryer takes none out, and taking one out leaves all the others. That a field's keys can only add, and which match Enter adds, is only tested.
 - **Deleting an item** keeps every other statement's words and marks, and the other members of every recipe and fryer. Only the routes through that item are lost, with one exception: a paused product that was made only for it stops using its fryers. Delete always asks first, given that pages behave as Stet's model of them says.
 - **Adding or changing an item** changes nothing that was entered for another.
 - **Revising a statement** makes it unread, and drops its dismissals. If a marked phrase is written at least as often as before, in any order, a copy of it keeps that allergen and is at least as certain. Every mark that's kept was on the same words before, apart from case, accents and punctuation. Whatever the old marks would suggest in the new wording has to be answered, so if a marked "May contain filberts" becomes "Salt, filberts", it asks whether that's now "Contains".
@@ -173,9 +173,10 @@ Where the page has guessed wrong, accept the suggestion with the other certainty
 
 `site/src/rules` has plain functions with no vars or views, `site/src/workspace.stet` has the state, and `site/src/views` has the screens.
 
-The page uses Stet's look, data_table, undo, uploads, icons, dialog, toasts, menus, tooltips, shortcuts and Combobox. It leaves these parts that might have fitted:
+The page uses Stet's look, data_table, undo, uploads, icons, dialog, toasts, menus, tooltips, shortcuts and combobox's list and keys. It leaves these parts that might have fitted:
 
-- **MultiSelect** takes a member out at a Backspace in its empty field, and its remove buttons are reached by Left and not by Tab. A recipe has its look, with a Combobox and ordinary buttons.
+- **MultiSelect** takes a member out at a Backspace in its empty field, and its remove buttons are reached by Left and not by Tab. A recipe has its look, with a plain field and ordinary buttons.
+- **Combobox** closes its list at an Enter that picks nothing, so that field has combobox's `choices` and `Listbox` under it.
 - **data_table** isn't used for Labels, where each product is a card with lists of its own, in one fixed order and with no pages.
 - **zoomable** starts with the whole picture in its frame, where a large map's names would be too small. The map scrolls instead.
 - **tree_view** and **code_view** work by rows or lines, but a statement, even as an outline, needs a selection that runs across its words.

@@ -186,29 +186,64 @@ view MemberField(holder: Id, members: [Id], on.pick: Id) {
   live offered: List<Id> = if @search is some(typed) {
     workspace.current.possible_members(holder)
       .filter(id => not members.has(id))
-      .filter(id => text_search.contains(workspace.current.name(id), typed.trim()))
-      .sorted_by(id => text_search.fold(workspace.current.name(id)))
+      .filter(
+        id => is_named(id, typed) or text_search.contains(workspace.current.name(id), typed.trim())
+      )
+      .sorted_by(id => (not is_named(id, typed), text_search.fold(workspace.current.name(id))))
   } else {
     []
   }
 
-  <combobox.Combobox
+  // If she has named a member, no option starts out active, so Enter adds nothing.
+  live names_member = @search is some(typed) and members.any(id => is_named(id, typed))
+  live list = combobox.choices(
+    @offered,
+    mode: if @names_member { :suggest } else { :auto_highlight },
+    on.pick: pick(value),
+  )
+
+  fn pick(id: Id) {
+    @search = ""
+    on.pick(id)
+  }
+
+  // An Enter that adds nothing leaves the list open, since she may want one of its matches.
+  fn press(key: KeyEvent) {
+    if key.key == "Enter" and @names_member and @list.active is none { return }
+    _ = @list.press(key)
+  }
+
+  <input
+    type="text"
+    role="combobox"
     id="members-{holder}"
     aria-label="Add to {workspace.current.name(holder)}"
+    aria-autocomplete="list"
+    aria-controls={@list.id}
+    aria-expanded={@list.is_showing}
+    aria-activedescendant={@list.active_id}
+    autocomplete="off"
     placeholder="Add…"
-    no_options="There's nothing like that to add."
-    mode={:auto_highlight}
-    text={@search else ""}
-    options={@offered}
+    value={@search else ""}
     on.focus={if @search is none { @search = "" }}
-    on.input={@search = value}
-    on.pick={
-      @search = ""
-      on.pick(value)
+    on.click={@list.open()}
+    on.input={
+      @search = value
+      @list.start_over()
     }
+    on.keydown={press(event)}
+    on.blur={@list.close()}
+  />
+  <combobox.Listbox
+    list={@list}
+    no_options={if @search is none | some("") { "" } else { "There's nothing like that to add." }}
   >
     view row(id) { <Member id={id}/> }
-  </combobox.Combobox>
+  </combobox.Listbox>
+}
+
+fn is_named(id: Id, typed: Str) -> Bool {
+  unicode.name_key(workspace.current.name(id)) == unicode.name_key(typed)
 }
 
 view Member(id: Id) {
