@@ -1,5 +1,6 @@
-import test_tabs { css, open_tab, role, wait }
-import ./reading_back { pause }
+import test_tabs { BrowserTab, css, open_tab, role, wait }
+import ../rules/sample { sample_plant }
+import ./reading_back { open_plant, pause }
 
 with test_tabs
 
@@ -72,4 +73,57 @@ test "a paused product is on a trail only while it carries that trail into one t
   tab.click("Trails")
   expect tab.texts(css(".box-product")) == ["Nacho triangles Contains"]
   expect tab.count(css(".map .strand")) == 3
+}
+
+// What's inside the default margins of Letter and A4, lying on their sides, in pixels.
+const papers: List<(Int, Int)> = [(979, 739), (1046, 718)]
+
+// Prints the trail, and returns the boxes that are wholly on the paper, on a map or in a list.
+fn printed_boxes(tab: BrowserTab, paper: (Int, Int)) -> List<Text> {
+  tab.resize(paper.0, paper.1)
+  tab.set_printing(true)
+  boxes = css(".stop, .listed")
+  (texts, places) = (tab.texts(boxes), tab.bounding_boxes(boxes))
+  expect texts.size == places.size
+  frame = tab.bounding_box(css("figure"))
+  expect frame.x >= 0.0 and frame.x + frame.width <= F64(paper.0)
+  var whole = List<Text>()
+  for at, place in places {
+    if place.x >= frame.x and place.x + place.width <= frame.x + frame.width {
+      whole.push(texts[at])
+    }
+  }
+
+  whole
+}
+
+const milk_boxes: List<Text> = [
+  "Cheese powder “Cheddar cheese” “milk” “whey”",
+  "Nacho dust Contains",
+  "Nacho triangles Contains",
+  "Main fryer Oil",
+  "Sea salt chips Oil",
+  "Party mix Oil",
+]
+
+test "the sample's milk and gluten trails are printed whole, on Letter and on A4" {
+  set_time_limit(120s)
+  paper = each(papers)
+  tab = open_tab("/trails")
+  expect printed_boxes(tab, paper).sorted() == milk_boxes.sorted()
+  tab.set_printing(false)
+  tab.click("Gluten")
+  on_screen = tab.texts(css(".stop"))
+  expect on_screen.size == 10 and printed_boxes(tab, paper).sorted() == on_screen.sorted()
+}
+
+test "a trail with twelve more products in a chain is printed whole" {
+  set_time_limit(120s)
+  var plant = sample_plant()
+  var last = plant.find_named("Nacho triangles") else panic("it's in the sample")
+  for number in 1..=12 { last = plant.add("Mix {number}", :product([last])) }
+  tab = open_plant(plant)
+  tab.click("Trails")
+  expect printed_boxes(tab, each(papers)).sorted()
+    == (milk_boxes + List.filled_by(12, at => "Mix {at + 1} Contains")).sorted()
 }
