@@ -1,4 +1,5 @@
 import test_tabs { BrowserTab, css, open_tab, role, wait }
+import ../rules/plants { generated_plant, with_pauses }
 import ../rules/sample { sample_plant }
 import ./reading_back { open_plant, pause }
 
@@ -126,4 +127,35 @@ test "a trail with twelve more products in a chain is printed whole" {
   tab.click("Trails")
   expect printed_boxes(tab, each(papers)).sorted()
     == (milk_boxes + List.filled_by(12, at => "Mix {at + 1} Contains")).sorted()
+}
+
+test "any trail's printout has each box uncut, says what leads to what, and leaves the screen alone" {
+  set_time_limit(120s)
+  (seed, products) = each((1, 1), (2, 2), (3, 4), (4, 8), (5, 30))
+  var plant = with_pauses(generated_plant(seed, products: products), u8.wrap(16 * seed))
+  for id in plant.items.keys() {
+    if id % 3 == 0 { plant.rename(id, "{plant.name(id)} {"W".repeat(40 * seed)}") }
+  }
+
+  allergen = Allergen.all.max_by(it => trail_of(plant, it).links.size) else panic("there are 14")
+  trail = trail_of(plant, allergen)
+  expect not trail.links.is_empty()
+  tab = open_plant(plant)
+  tab.visit("/trails?allergen={allergen.name}")
+  on_screen = tab.texts(css(".stop"))
+  expect on_screen.size == trail.signs.size and not tab.is_visible(css(".listed"))
+
+  // A map may shorten a name, so only the list counts as whole.
+  printed = printed_boxes(tab, papers[seed % 2])
+  expect printed.size == tab.texts(css(".stop, .listed")).size
+  expect tab.texts(css(".listed")).sorted() == on_screen.sorted()
+  expect not tab.overflows_horizontally(css("html, figure, figure li, .listed"))
+
+  var links = List<(Text, Text)>()
+  for at, name in tab.texts(css(".listed strong")) {
+    for to in tab.texts(css("figure li:nth-child({at + 1}) .onward b")) { links.push((name, to)) }
+  }
+
+  expect links.sorted()
+    == trail.links.map(it => ("{plant.name(it.from)}", "{plant.name(it.to)}")).sorted()
 }
