@@ -5,7 +5,7 @@ A page for a snack maker's quality lead. She highlights the allergens in her sup
 1. **Statements.** Paste a supplier's words. Select a phrase, choose "Contains" or "May contain", and pick its allergen. Accept each suggestion with either certainty, or dismiss it, and mark the statement as read. "Outline" unfolds nested brackets.
 2. **Recipes & oil.** Say what goes into each seasoning and product, and which products share a fryer. In their fields, Enter adds the first match. A whole name, in any case, is listed first, and if it's a member's, Enter adds nothing until you choose a match. Typing there never takes a member out. Its own × does, by pointer or by keyboard, without asking, and that can be undone. Pause a product that's out of season, and resume it later.
 3. **Review.** Open any entry for the supplier's exact words and every route that they take. The findings download as CSV. A printout has every product that matches the search, in the table's order, whichever page is on the screen. If the search leaves some out, the printout gives the search, and says how many of all the unpaused products it shows.
-4. **Trails.** See a map of all that one allergen touches.
+4. **Trails.** See a map of all that one allergen touches. A printout lists every box, with its whole name, its signs or phrases, and what it leads to. It has the map too, if that fits on the sheet.
 5. **Labels.** Enter what each pack declares, see where that differs from the review, and approve it. **This compares the 14 groups only, and not how a pack words them.**
 
 The last 100 changes can be undone, until the page is reloaded or another tab makes one. A dialog won't save over an item or a label that another tab has changed since it opened. The ⋯ menu has backups, and starts an empty plant. If the browser can't save, or the statement form has unsaved typing, you're asked before you leave. Typing is still lost if another tab deletes the ingredient that you're editing.
@@ -81,7 +81,7 @@ It's only tested that the screens, the trails, the downloads, the printouts and 
 
 ### What's only tested
 
-On generated plants, the suggestions, the badges, the drawn table, the phrases that an entry opens and the CSV are compared with a slow model ([model.tests](site/src/rules/model.tests)). The map's signs and the lists of routes are compared with models too, but are read from the page only for fixed plants. Generated labels and approvals, as drawn and as CSV, are compared with [a model of their own](site/src/rules/label_model.tests). The models are also tried with some products paused. Printouts of generated plants are compared with all the pages of their tables. Generated statements test that wrapping a line after a comma or before a small letter changes no suggestion, that a precaution stays within its sentence, paragraph and bracket, and that wide punctuation is read like the ordinary kind. Saving, backups, undo, two tabs at once and the rest of what's drawn have example tests.
+On generated plants, the suggestions, the badges, the drawn table, the phrases that an entry opens and the CSV are compared with a slow model ([model.tests](site/src/rules/model.tests)). The map's signs and the lists of routes are compared with models too, but are read from the page only for fixed plants. Generated labels and approvals, as drawn and as CSV, are compared with [a model of their own](site/src/rules/label_model.tests). The models are also tried with some products paused. Printouts of generated plants are compared with all the pages of their tables, and with the boxes and links of their trails. Generated statements test that wrapping a line after a comma or before a small letter changes no suggestion, that a precaution stays within its sentence, paragraph and bracket, and that wide punctuation is read like the ordinary kind. Saving, backups, undo, two tabs at once and the rest of what's drawn have example tests.
 
 A saved plant or a backup is checked each time that it's opened, and refused if a mark is outside its text, a recipe is circular or has a wrong member, or something that isn't a product has a label or is paused. So is one with an approval that has no name, lacks an entry, or is for a label that falls short of its recorded signs. An approval isn't a signature: anyone can type a name, or edit one in a backup. A backup is also refused if a name is blank or used twice, or a statement has no words. A backup whose id counter was set by hand may open, and take no new items. If saved work is refused, every screen says so and offers it as a download, until a change is saved in its place.
 
@@ -177,7 +177,7 @@ The page uses Stet's look, data_table, undo, uploads, icons, dialog, toasts, men
 
 - **MultiSelect** takes a member out at a Backspace in its empty field, and its remove buttons are reached by Left and not by Tab. A recipe has its look, with a plain field and ordinary buttons.
 - **Combobox** closes its list at an Enter that picks nothing, so that field has combobox's `choices` and `Listbox` under it.
-- **data_table** isn't used for Labels, where each product is a card with lists of its own, in one fixed order and with no pages.
+- **data_table** isn't used for Labels, where each product is a card with lists of its own, in one fixed order and with no pages. Nor is it for a trail's list, which is only ever on paper.
 - **zoomable** starts with the whole picture in its frame, where a large map's names would be too small. The map scrolls instead.
 - **tree_view** and **code_view** work by rows or lines, but a statement, even as an outline, needs a selection that runs across its words.
 - **diff_view** would need the old wording to be kept. A revised statement is read again in full.

@@ -68,4 +68,5 @@ h1 { font-size: 1.9rem; }
 @media print {
   .tools, .paging, .pens, .link { display: none; }
   .matrix { zoom: 0.78; }
+  .unread-notice { overflow-wrap: anywhere; }
 }

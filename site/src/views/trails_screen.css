@@ -76,10 +76,11 @@ figure {
   background: var(--wash);
 }
 
-.phrases {
+.phrases { font: 14px/1.25 var(--font-heading); }
+
+.box .phrases {
   display: -webkit-box;
   overflow: hidden;
-  font: 14px/1.25 var(--font-heading);
   -webkit-box-orient: vertical;
   -webkit-line-clamp: 2;
 }
@@ -96,3 +97,31 @@ figcaption {
 }
 
 figcaption span { display: flex; align-items: center; gap: 0.5rem; }
+
+ul { margin: 0; padding: 0 1.5rem; list-style: none; overflow-wrap: anywhere; }
+
+li {
+  display: grid;
+  grid-template-columns: repeat(2, minmax(0, 1fr));
+  align-items: baseline;
+  gap: 1.5rem;
+  margin: 0;
+  padding-block: 0.45rem;
+  break-inside: avoid;
+}
+
+li + li { border-block-start: 1px solid var(--border); }
+li p { margin: 0; }
+.listed { display: flex; flex-wrap: wrap; align-items: center; gap: 0.2rem 0.7rem; }
+.listed strong { margin-inline-start: 0.4rem; }
+.onward b { font-weight: 600; }
+
+@media screen {
+  ul { display: none; }
+}
+
+@media print {
+  .scroller { padding-block: 1.5rem; overflow: visible; break-inside: avoid; }
+  .map { width: min(100%, var(--width) * 1.3); }
+  .too-large :is(.scroller, figcaption) { display: none; }
+}

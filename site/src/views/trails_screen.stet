@@ -3,7 +3,7 @@ import ../rules/allergens { Allergen }
 import ../rules/plant { Id }
 import ../rules/review { Sign }
 import ../rules/trail { Trail, trail_of }
-import ../rules/trail_layout { LinkPath, lay_out }
+import ../rules/trail_layout { Layout, LinkPath, lay_out }
 import ../workspace
 import ./evidence { Evidence }
 import ./frame { Frame }
@@ -16,9 +16,15 @@ const column_step = 205
 
 const strand_spacing = 5
 
+// The largest map that fits under the heading, on Letter or A4. Its height is in pixels.
+const printed_columns = 4
+const printed_height = 400
+
 view TrailsScreen(edit allergen: Allergen = :milk) at "/trails" in Frame {
   var opened: Id? = none
   live trail = trail_of(workspace.current, @allergen)
+  live layout = lay_out(@trail)
+  live fits_paper = @layout.columns <= printed_columns and @layout.height <= printed_height
 
   <title>"Trails · Allergen Trail"</title>
   <header>
@@ -44,10 +50,11 @@ view TrailsScreen(edit allergen: Allergen = :milk) at "/trails" in Frame {
       "No phrase is marked for {@allergen.label.lower_ascii()}, so there's no trail to follow."
     </p>
   } else {
-    <figure style.--hue={@allergen.hue}>
+    <figure class.too-large={not @fits_paper} style.--hue={@allergen.hue}>
       <div class="scroller">
-        <TrailMap trail={@trail} allergen={@allergen} on.open={@opened = value}/>
+        <TrailMap trail={@trail} layout={@layout} allergen={@allergen} on.open={@opened = value}/>
       </div>
+      <TrailList trail={@trail} layout={@layout} allergen={@allergen}/>
       <StrandKey/>
     </figure>
   }
@@ -57,13 +64,12 @@ view TrailsScreen(edit allergen: Allergen = :milk) at "/trails" in Frame {
   }
 }
 
-view TrailMap(trail: Trail, allergen: Allergen, on.open: Id) {
-  live layout = lay_out(trail)
-  live width = max(0, @layout.columns - 1) * column_step + box_width
+view TrailMap(trail: Trail, layout: Layout, allergen: Allergen, on.open: Id) {
+  live width = max(0, layout.columns - 1) * column_step + box_width
 
-  <div class="map" style.height="{@layout.height}px" style.--width="{@width}px">
-    <svg viewBox="0 0 {@width} {@layout.height}" preserveAspectRatio="none" aria-hidden="true">
-      for path in @layout.paths key (path.link.from, path.link.to) {
+  <div class="map" style.height="{layout.height}px" style.--width="{@width}px">
+    <svg viewBox="0 0 {@width} {layout.height}" preserveAspectRatio="none" aria-hidden="true">
+      for path in layout.paths key (path.link.from, path.link.to) {
         strands = path.link.strands
         for at, sign in strands key at {
           <path
@@ -73,7 +79,7 @@ view TrailMap(trail: Trail, allergen: Allergen, on.open: Id) {
         }
       }
     </svg>
-    for id, place in @layout.places {
+    for id, place in layout.places {
       <div
         class="stop"
         style.left="{F64(100 * place.column * column_step) / F64(@width)}%"
@@ -125,15 +131,47 @@ view Stop(id: Id, allergen: Allergen, signs: [Sign], on.open) {
       }
     </div>
     if item.is_paused { <span class="badge paused">"Paused"</span> }
-    if workspace.current.statement(id) is some(statement) {
-      marks = statement.marks.filter(mark => mark.allergen == allergen)
-      <p class="phrases">{marks.map(mark => "“{statement.phrase(mark.span)}”").join(" ")}</p>
-    } else {
-      <div class="signs">
-        for sign in signs { <SignBadge sign={sign}/> }
-      </div>
-    }
+    <PhrasesOrSigns id={id} allergen={allergen} signs={signs}/>
   </div>
+}
+
+view PhrasesOrSigns(id: Id, allergen: Allergen, signs: [Sign]) {
+  if workspace.current.statement(id) is some(statement) {
+    marks = statement.marks.filter(mark => mark.allergen == allergen)
+    <p class="phrases">{marks.map(mark => "“{statement.phrase(mark.span)}”").join(" ")}</p>
+  } else {
+    <div class="signs">
+      for sign in signs { <SignBadge sign={sign}/> }
+    </div>
+  }
+}
+
+// This is for paper, which can't scroll a map or show the rest of a shortened name.
+view TrailList(trail: Trail, layout: Layout, allergen: Allergen) {
+  plant = workspace.current
+  ids = layout.places.keys().sorted_by(id => (layout.places[id].column, layout.places[id].middle))
+
+  <ul aria-label="What leads to what">
+    for id in ids {
+      onward = trail.links.filter(link => link.from == id).map(link => link.to)
+      <li>
+        <div class="listed">
+          <span><KindIcon kind={plant.kind(id)}/><strong>{plant.name(id)}</strong></span>
+          if plant.is_paused(id) { <span class="badge">"Paused"</span> }
+          <PhrasesOrSigns id={id} allergen={allergen} signs={trail.signs[id]}/>
+        </div>
+        if not onward.is_empty() {
+          <p class="onward">
+            "Leads to "
+            for at, to in onward key to {
+              if at > 0 { "; " }
+              <b>{plant.name(to)}</b>
+            }
+          </p>
+        }
+      </li>
+    }
+  </ul>
 }
 
 view StrandKey() {

@@ -131,7 +131,7 @@ test "a trail with twelve more products in a chain is printed whole" {
 
 test "any trail's printout has each box uncut, says what leads to what, and leaves the screen alone" {
   set_time_limit(120s)
-  (seed, products) = each((1, 1), (2, 2), (3, 4), (4, 8), (5, 30))
+  (seed, products) = each((1, 1), (6, 2), (3, 4), (4, 8), (5, 30))
   var plant = with_pauses(generated_plant(seed, products: products), u8.wrap(16 * seed))
   for id in plant.items.keys() {
     if id % 3 == 0 { plant.rename(id, "{plant.name(id)} {"W".repeat(40 * seed)}") }
@@ -158,4 +158,10 @@ test "any trail's printout has each box uncut, says what leads to what, and leav
 
   expect links.sorted()
     == trail.links.map(it => ("{plant.name(it.from)}", "{plant.name(it.to)}")).sorted()
+}
+
+test "a map that fits the paper is printed above its list" {
+  tab = open_tab("/trails?allergen=peanut")
+  on_screen = tab.texts(css(".stop"))
+  expect printed_boxes(tab, papers[0]).sorted() == (on_screen + on_screen).sorted()
 }
