@@ -249,3 +249,28 @@ test "a plant whose products are all paused says so, and doesn't ask for a first
   tab.click("7 paused products")
   expect tab.address() == "/recipes"
 }
+
+fn plant_of(products: Int) -> Plant {
+  var plant = Plant()
+  for number in 1..=products { _ = plant.add("Snack {number}", :product([])) }
+  plant
+}
+
+test "ten rows of 25 are counted and paged, after a pause in another tab or an Undo" {
+  set_time_limit(120s)
+  is_paused = each(true, false)
+  tab = open_plant(plant_of(if is_paused { 26 } else { 25 }))
+  if not is_paused {
+    tab.click("Recipes & oil")
+    tab.click("Add a product")
+    tab.type("Name", "Snack 26")
+    tab.click("Save")
+    tab.click("Review")
+  }
+
+  tab.type("Rows per page", "10")
+  if is_paused { pause(open_tab("/recipes"), "Snack 26") } else { tab.click("Undo") }
+  expect tab.count(css(".matrix strong")) == 10 and tab.has_text(css("main"), "1–10 of 25")
+  for _ in 0..2 { tab.click("Next page") }
+  expect tab.texts(css(".matrix strong")) == List.filled_by(5, at => "Snack {21 + at}")
+}
