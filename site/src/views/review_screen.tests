@@ -1,4 +1,5 @@
 import csv
+import json
 import test_tabs { BrowserTab, css, in_row, open_tab, role }
 import ../rules/model
 import ../rules/plant { Plant }
@@ -273,4 +274,32 @@ test "ten rows of 25 are counted and paged, after a pause in another tab or an U
   expect tab.count(css(".matrix strong")) == 10 and tab.has_text(css("main"), "1–10 of 25")
   for _ in 0..2 { tab.click("Next page") }
   expect tab.texts(css(".matrix strong")) == List.filled_by(5, at => "Snack {21 + at}")
+}
+
+test "whenever Review shows fewer products than match, it counts them and reaches them all" {
+  set_time_limit(120s)
+  (page_size, search) = each((10, ""), (10, "1"), (25, ""), (50, ""))
+  tab = open_plant(plant_of(26))
+  tab.type("Rows per page", "{page_size}")
+  tab.type("Find a product", search)
+  for products in [25, 19, 11, 10, 1, 26] {
+    plant = plant_of(products)
+    tab.store(:unsent, "plant", json.encode(plant))
+    while tab.is_visible("Previous page") and tab.is_enabled("Previous page") {
+      tab.click("Previous page")
+    }
+
+    matching = plant.names(plant.ids(:product)).filter(name => name.contains(search))
+    var reached = tab.texts(css(".matrix strong"))
+    if reached != matching {
+      expect tab.has_text(css("main"), "1–{reached.size} of {matching.size}")
+    }
+
+    while tab.is_visible("Next page") and tab.is_enabled("Next page") {
+      tab.click("Next page")
+      reached += tab.texts(css(".matrix strong"))
+    }
+
+    expect reached == matching
+  }
 }
