@@ -4,7 +4,7 @@ A page for a snack maker's quality lead. She highlights the allergens in her sup
 
 1. **Statements.** Paste a supplier's words. Select a phrase, choose "Contains" or "May contain", and pick its allergen. Accept each suggestion with either certainty, or dismiss it, and mark the statement as read. "Outline" unfolds nested brackets.
 2. **Recipes & oil.** Say what goes into each seasoning and product, and which products share a fryer. In their fields, Enter adds the first match. A whole name, in any case, is listed first, and if it's a member's, Enter adds nothing until you choose a match. Typing there never takes a member out. Its own × does, by pointer or by keyboard, without asking, and that can be undone. Pause a product that's out of season, and resume it later.
-3. **Review.** Open any entry for the supplier's exact words and every route that they take. The findings download as CSV. A printout has every product that matches the search, in the table's order, whichever page is on the screen. If the search leaves some out, the printout gives the search, and says how many of all the unpaused products it shows.
+3. **Review.** Open any entry for the supplier's exact words and every route that they take. Whenever the table is in pages, it says how many products match, and has buttons for the rest. The findings download as CSV. A printout has every product that matches the search, in the table's order, whichever page is on the screen. If the search leaves some out, the printout gives the search, and says how many of all the unpaused products it shows.
 4. **Trails.** See a map of all that one allergen touches. A printout lists every box, with its whole name, its signs or phrases, and what it leads to. It has the map too, if that fits on the sheet.
 5. **Labels.** Enter what each pack declares, see where that differs from the review, and approve it. **This compares the 14 groups only, and not how a pack words them.**
 

@@ -97,7 +97,9 @@ view ReviewScreen() at "/" in Frame {
       }
     }
   </data_table.Table>
-  if @rows.size > Query {}.page_size { <data_table.Footer table={@table} class="paging"/> }
+  if @rows.size > min(@query.page_size, Query {}.page_size) {
+    <data_table.Footer table={@table} class="paging"/>
+  }
   <Legend/>
   if @opened is some((product, allergen)) {
     <Evidence product={product} allergen={allergen} on.close={@opened = none}/>
