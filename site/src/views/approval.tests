@@ -1,8 +1,11 @@
 import json
 import test_tabs { BrowserTab, css, open_blank_tab, open_tab, role, wait }
+import ../rules/allergens { Allergen }
 import ../rules/sample { sample_plant }
+import ./old_backup { sample_before_pausing }
+import ./plant_menu { open_backup }
 import ./reading_back { add_to, pause, resume }
-import ./reading_labels { approval, approve, declare, outcome, remove_label }
+import ./reading_labels { approval, approve, declare, on_card, outcome, remove_label }
 
 with test_tabs
 
@@ -145,4 +148,32 @@ test "a label that's being entered while another tab pauses its product is kept 
   expect tab.count(css(".pack")) == 6
   resume(other, "Salted popcorn")
   expect outcome(tab, "Salted popcorn") == "Over-declared, Milk Not needed"
+}
+
+test "a name with nothing visible in it approves nothing, and one character is enough" {
+  tab = begin("Nacho triangles")
+  for name in ["\u{200b}", "  \u{200b} \u{2060} "] {
+    tab.type("Your name", name)
+    expect tab.is_disabled("Approve")
+    tab.press("enter")
+    expect tab.count(css(".approval")) == 0
+  }
+
+  tab.type("Your name", "李")
+  tab.click("Approve")
+  expect approval(tab, "Nacho triangles") == ["Approved by 李 on Mar 1, 2027"]
+}
+
+test "an old save or backup still opens, though its approver and a product have invisible names" {
+  entries = Allergen.all.map(it => "[\"{it.name}\",[\"clear\"]]").join(",")
+  by_nobody =
+    "\"name\":\"\u{200b}\",\"date\":\"2027-01-04\",\"declared\":[],\"entries\":[{entries}]"
+  saved = sample_before_pausing
+    .replace(`[20,{"declared":[]}]`, "[20,\{\"declared\":[],\"approval\":\{{by_nobody}}}]")
+    .replace("Party mix", "\u{2060}")
+  tab = open_tab("/")
+  if each(true, false) { open_backup(tab, saved) } else { tab.store(:unsent, "plant", saved) }
+  tab.reload()
+  expect on_card(tab, "Salted popcorn", ".approval .badge") == ["Approved"]
+  expect tab.count(css(".pack")) == 7 and not tab.is_visible("Party mix")
 }
