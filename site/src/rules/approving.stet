@@ -79,6 +79,9 @@ pub fn approve(edit plant: Plant, seen: Check, name: Str, date: Date) -> Bool {
       and label.declared == shown.declared
       and label.approval is some(it)
       and it.name == unicode.trim(name)
+      and (any char in it.name.char_list() {
+        not char.is_space() and not unicode.is_default_ignorable(char)
+      })
       and it.date == date
       and it.declared == shown.declared
       and it.entries == seen.entries

@@ -1,4 +1,5 @@
 import json
+import unicode
 import ./label_model
 import ./labelled_plants { labelled_plant, some_day }
 import ./plants { add_read }
@@ -51,6 +52,28 @@ test "a blank name approves nothing" {
     each("", " \t", "\u{a0}\u{3000}"),
     some_day(),
   )
+}
+
+test "no character that draws nothing is a name, and a name may have any of them in it" {
+  set_time_limit(120s)
+
+  // These three are symbols to Unicode: the empty Braille cell, a null notehead and a placeholder.
+  var invisible: List<Char> = ['\u{2800}', '\u{1d159}', '\u{fffc}']
+  for property in ["Default_Ignorable_Code_Point", "White_Space", "Cc", "Cf"] {
+    ranges = unicode.property_ranges(property) else panic("it's one of Unicode's")
+    for range in ranges.chunks(2) {
+      for code in range[0]..=range[1] { invisible.push(Char(code)) }
+    }
+  }
+
+  var plant = sample_plant()
+  seen = check_now(plant, nachos)
+  for char in invisible {
+    expect not approve(edit plant, seen, "{char} {char}", some_day())
+  }
+
+  all = invisible.map(char => "{char}").join("")
+  expect approve(edit plant, seen, "{all}{each("A", "李", "م", "7", "?", "🌽")}{all}", some_day())
 }
 
 test "a label that's changed back is approved again, in whatever order it's entered" {

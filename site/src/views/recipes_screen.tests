@@ -55,6 +55,20 @@ test "a renamed fryer keeps its products, and a deleted one passes nothing on" {
   expect clear_count(tab, "Sea salt chips") == 14
 }
 
+test "an item can't be given a name with nothing visible in it" {
+  (address, opener, field) = each(
+    ("/recipes", "Add a product", "Name"),
+    ("/recipes", "Rename Main fryer", "Name"),
+    ("/statements/9", "Edit Sea salt", "Ingredient"),
+  )
+  tab = open_tab(address)
+  tab.click(opener)
+  tab.type(field, "\u{200b} \u{3164}")
+  expect tab.is_disabled("Save")
+  tab.type(field, "\u{200b}李")
+  expect tab.is_enabled("Save")
+}
+
 test "an entry with many routes shows them all, a few at a time" {
   tab = open_tab("/recipes")
   for number in 1..=5 {
