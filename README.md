@@ -63,7 +63,7 @@ Where a phrase is written twice, which copy keeps a mark is a guess that's only 
 - **A label that falls short always raises the alarm.** It falls short if it omits a marked allergen that can reach the product, or doesn't say "Contains" for a definite one that comes by recipes. The verdict is then "Undeclared allergen", and it isn't Approved, whatever approval is saved. A product with no label raises no alarm, whatever is in it.
 - **Each difference and each verdict** is given just when [the rules below](#how-a-label-is-checked) say, and every product that isn't paused gets a verdict.
 - **A product is Approved exactly when** its review is complete, and its label and all 14 entries are as recorded.
-- **Approving** succeeds exactly when the label Matches or is Over-declared, the name isn't blank, the product isn't paused, and the label, its approval, the entries and what's incomplete are as they were when you began. It records that label and those signs, and changes nothing else. No screen records an approval in any other way, though a backup brings its own.
+- **Approving** succeeds exactly when the label Matches or is Over-declared, the name isn't blank, the product isn't paused, and the label, its approval, the entries and what's incomplete are as they were when you began. It records that label and those signs, and changes nothing else. The name has a character that isn't a space or one of Unicode's ignorable ones, and the other invisible ones are only tested. No screen records an approval in any other way, though a backup brings its own.
 - **Labels change no finding.** Entering, approving or removing one changes no statement, recipe, fryer or other label. Given the same open suggestions, the same phrases reach each product in the same way, whatever the labels are. That the suggestions, the routes and the findings' CSV stay the same is only tested.
 - **Changing a label keeps its approval on record.** Removing it, or deleting its product, removes both. No other change to an item touches a label.
 
@@ -83,7 +83,7 @@ It's only tested that the screens, the trails, the downloads, the printouts and 
 
 On generated plants, the suggestions, the badges, the drawn table, the phrases that an entry opens and the CSV are compared with a slow model ([model.tests](site/src/rules/model.tests)). The map's signs and the lists of routes are compared with models too, but are read from the page only for fixed plants. Generated labels and approvals, as drawn and as CSV, are compared with [a model of their own](site/src/rules/label_model.tests). The models are also tried with some products paused. Printouts of generated plants are compared with all the pages of their tables, and with the boxes and links of their trails. Generated statements test that wrapping a line after a comma or before a small letter changes no suggestion, that a precaution stays within its sentence, paragraph and bracket, and that wide punctuation is read like the ordinary kind. Saving, backups, undo, two tabs at once and the rest of what's drawn have example tests.
 
-A saved plant or a backup is checked each time that it's opened, and refused if a mark is outside its text, a recipe is circular or has a wrong member, or something that isn't a product has a label or is paused. So is one with an approval that has no name, lacks an entry, or is for a label that falls short of its recorded signs. An approval isn't a signature: anyone can type a name, or edit one in a backup. A backup is also refused if a name is blank or used twice, or a statement has no words. A backup whose id counter was set by hand may open, and take no new items. If saved work is refused, every screen says so and offers it as a download, until a change is saved in its place.
+A saved plant or a backup is checked each time that it's opened, and refused if a mark is outside its text, a recipe is circular or has a wrong member, or something that isn't a product has a label or is paused. So is one with an approval that has no name, lacks an entry, or is for a label that falls short of its recorded signs. An approval isn't a signature: anyone can type a name, or edit one in a backup. A backup is also refused if a name is empty, all spaces or used twice, or a statement has no words. A backup whose id counter was set by hand may open, and take no new items. If saved work is refused, every screen says so and offers it as a download, until a change is saved in its place.
 
 "Clear" means that every statement was read and no mark reaches the product. It's only as good as that reading, and it knows nothing of contact other than shared oil.
 
@@ -106,7 +106,7 @@ The last two are never said while the review is incomplete. Products are listed 
 4. **Over-declared:** the only differences are Too strong or Not needed.
 5. **Matches.**
 
-The last two can be approved, with a name that isn't blank. That records the name, the day on your device, the label and the signs of all 14 entries, in place of any earlier approval. The product says **Approved** exactly when its review is complete and its label and signs are as recorded, even if they were different for a while. Otherwise it says **Changed since approval**, and lists what differs, apart from Clear turning to "?". Names and routes aren't part of it. Approving is refused if another tab has changed that product's label, entries or approval since you began, or has paused it.
+The last two can be approved, with a name that isn't blank. A name with nothing visible in it is blank, as it is for an item, but a save or a backup that already has one still opens, and its approval stands. Approving records the name, the day on your device, the label and the signs of all 14 entries, in place of any earlier approval. The product says **Approved** exactly when its review is complete and its label and signs are as recorded, even if they were different for a while. Otherwise it says **Changed since approval**, and lists what differs, apart from Clear turning to "?". Names and routes aren't part of it. Approving is refused if another tab has changed that product's label, entries or approval since you began, or has paused it.
 
 Removing a label removes its approval, and deleting a product removes both. Saves and backups from before there were labels open with none.
 

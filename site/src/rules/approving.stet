@@ -2,8 +2,9 @@
 import time { Date }
 import unicode
 import ./allergens { Allergen, Certainty }
-import ./label { Approval, is_a_name }
+import ./label { Approval }
 import ./label_check { Check, check_label }
+import ./names { is_a_name }
 import ./plant { Id, Plant }
 import ./review { Sign, review }
 import ./suggestions { open_suggestions }

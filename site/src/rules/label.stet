@@ -37,7 +37,8 @@ pub table difference_between(needed: Certainty?, declared: Certainty?) -> Differ
 // Who approved a label and when, with the label and the signs as they were then.
 pub data Approval is Json { name: Text, date: Date, declared: Declared, entries: Entries }
   // So not even a backup that was edited by hand can pass off an undeclared allergen as approved.
-  where declares_enough(declared, entries) and is_a_name(name)
+  // This asks less of a name than approving does, since older saves may have an invisible one.
+  where declares_enough(declared, entries) and not unicode.trim(name).is_empty()
 
 pub fn declares_enough(declared: Declared, entries: Entries) -> Bool {
   Allergen.all.all(allergen => {
@@ -45,5 +46,3 @@ pub fn declares_enough(declared: Declared, entries: Entries) -> Bool {
     found is not some(:missing | :too_weak)
   })
 }
-
-pub fn is_a_name(text: Str) -> Bool { not unicode.trim(text).is_empty() }

@@ -3,8 +3,8 @@ import locale
 import time
 import widgets/dialog
 import ../rules/approving { approval_state, changes_since_approval }
-import ../rules/label { is_a_name }
 import ../rules/label_check { Check }
+import ../rules/names { is_a_name }
 import ../workspace
 import ./declarations { Declarations, quoted }
 import ./signs { AllergenName, Signs }

@@ -1,7 +1,7 @@
 // Naming and deleting, which are the same for every kind of item.
-import unicode
 import widgets/dialog
 import ../rules/changes { delete_item }
+import ../rules/names { is_a_name }
 import ../rules/plant { Id }
 import ../workspace
 
@@ -11,7 +11,7 @@ fn is_taken(name: Str, owner: Id?) -> Bool {
 }
 
 pub fn is_usable_name(name: Str, owner: Id?) -> Bool {
-  not unicode.trim(name).is_empty() and not is_taken(name, owner)
+  is_a_name(name) and not is_taken(name, owner)
 }
 
 pub view NameField(label: Str, owner: Id?, edit name: Text) {
