@@ -87,19 +87,30 @@ pub fn open_suggestions(plant: Plant) -> Map<Id, List<Suggestion>> {
     }
 
     statement = plant.statement(id) else continue
-    recalled = statement.recalled.map(mark => Suggestion { mark, taught_by: id })
-    left_over = statement.leftovers.map(it => Suggestion {
-      mark: it.mark,
-      taught_by: it.taught_by,
-      is_left_over: true,
-    })
-
-    found = all_matches(lessons, statement.text, words) + recalled + left_over
-    suggestions = unanswered(statement, found)
+    suggestions =
+      unanswered(statement, all_matches(lessons, statement.text, words) + saved_in(statement, id))
     if not suggestions.is_empty() { open[id] = suggestions }
   }
 
   open
+}
+
+// What earlier marks have left with this ingredient's statement.
+fn saved_in(statement: Statement, id: Id) -> List<Suggestion> {
+  claim every mark in statement.recalled {
+    any it in result { it.mark == mark }
+  }
+
+  claim every left in statement.leftovers {
+    any it in result { it.mark == left.mark }
+  }
+
+  statement.recalled.map(mark => Suggestion { mark, taught_by: id })
+    + statement.leftovers.map(it => Suggestion {
+      mark: it.mark,
+      taught_by: it.taught_by,
+      is_left_over: true,
+    })
 }
 
 // What a statement's marks suggest for its next wording. Those that were recalled for this one, and
