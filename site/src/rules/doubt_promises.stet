@@ -31,7 +31,10 @@ pub proof fn unanswered_is_never_clear(plant: Plant, source: Id, mark: Mark) {
     and not is_answered(statement, mark)
   claim is_held_back(plant, source)
 
+  // The mark is put to the reader.
   prove leaves_nothing_out(plant, open_suggestions(plant), source)
+
+  // So the statement is among those that the badges and the table treat as unread.
   prove open_suggestions(plant).has(source)
 }
 
