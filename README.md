@@ -21,7 +21,7 @@ Serve that folder at the top of a site, with index.html for any path that isn't 
 
 ## The rules, and what's proved
 
-Each proof covers every plant, and routes of any length. The proofs are about what the page works out. That it finishes without an error, draws the result, and makes the right change at each click is only tested. [REVIEWS.md](REVIEWS.md) has the bugs that are known.
+Each proof covers every plant, and routes of any length. The proofs are about what the page works out. That it finishes without an error, draws the result, and makes the right change at each click is only tested. [REVIEWS.md](REVIEWS.md) has what past reviews found.
 
 A product is [being made](#what-pausing-does) if it isn't paused, or goes into one that isn't. Only those products use their fryers, since the page takes the oil to have been changed. A paused product has no entries or verdict, so the rules about those don't cover it.
 
@@ -46,7 +46,7 @@ These rules, and the one on revising below, rely on jobs that are only tested: s
 
 ### Changes ([statement.stet](site/src/rules/statement.stet), [plant.stet](site/src/rules/plant.stet), [revision.stet](site/src/rules/revision.stet))
 
-- **Marks.** Every mark lies within its statement's text. Removing one removes no other. Adding one removes no other either, except that "Contains" replaces "May contain" for the same words and allergen. That a click or a double click on a × removes just its own mark is only tested.
+- **Marks.** Every mark lies within its statement's text. Removing one removes no other. Adding one removes no other either, except that "Contains" replaces "May contain" for the same words and allergen.
 - **Dismissing** changes no mark, and answers nothing outside its phrase or for another allergen.
 - **Accepting** a suggestion answers it, with whichever certainty you choose. It marks those words as you would by hand, and a "Contains" that you accept as "May contain" is dismissed too. Nothing else is marked or dismissed.
 - **No answer to a suggestion removes or weakens a "Contains" mark.**
@@ -81,7 +81,12 @@ It's only tested that the screens, the trails, the downloads, the printouts and 
 
 ### What's only tested
 
-On generated plants, the suggestions, the badges, the drawn table, the phrases that an entry opens and the CSV are compared with a slow model ([model.tests](site/src/rules/model.tests)). The map's signs and the lists of routes are compared with models too, but are read from the page only for fixed plants. Generated labels and approvals, as drawn and as CSV, are compared with [a model of their own](site/src/rules/label_model.tests). The models are also tried with some products paused. Printouts of generated plants are compared with all the pages of their tables, and with the boxes and links of their trails. Generated statements test that wrapping a line after a comma or before a small letter changes no suggestion, that a precaution stays within its sentence, paragraph and bracket, and that wide punctuation is read like the ordinary kind. Saving, backups, undo, two tabs at once and the rest of what's drawn have example tests.
+These must always hold, and are tested on the page:
+
+- One click or double click removes only the mark that it was aimed at.
+- Review never hides a product without saying so, and a printed trail has every box of its map. The tests use the print styles at the paper's width, and don't split the page into sheets.
+
+On generated plants, the suggestions, the badges, the drawn table, the phrases that an entry opens and the CSV are compared with a slow model ([model.tests](site/src/rules/model.tests)). The map's signs and the lists of routes are compared with models too, but are read from the page only for fixed plants. Generated labels and approvals, as drawn and as CSV, are compared with [a model of their own](site/src/rules/label_model.tests). The models are also tried with some products paused. Printouts of generated plants are compared with all the pages of their tables, and with the boxes and links of their trails. After a revision or a deletion, the other statements' suggestions are compared with the model's for a plant that still has the old statement. Generated statements test that wrapping a line after a comma or before a small letter changes no suggestion, that a precaution stays within its sentence, paragraph and bracket, and that wide punctuation is read like the ordinary kind. Saving, backups, undo, two tabs at once and the rest of what's drawn have example tests.
 
 A saved plant or a backup is checked each time that it's opened, and refused if a mark is outside its text, a recipe is circular or has a wrong member, or something that isn't a product has a label or is paused. So is one with an approval that has no name, lacks an entry, or is for a label that falls short of its recorded signs. An approval isn't a signature: anyone can type a name, or edit one in a backup. A backup is also refused if a name is empty, all spaces or used twice, or a statement has no words. A backup whose id counter was set by hand may open, and take no new items. If saved work is refused, every screen says so and offers it as a download, until a change is saved in its place.
 

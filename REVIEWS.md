@@ -1,5 +1,7 @@
 # Reviews
 
+The four bugs below have since been fixed, as has Enter adding something other than what was named. The owner has kept the other points as they are.
+
 ## 2027-01-08, at ebb056b
 
 ### Bugs
