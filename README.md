@@ -21,7 +21,7 @@ Serve that folder at the top of a site, with index.html for any path that isn't 
 
 ## The rules, and what's proved
 
-Each proof covers every plant, and routes of any length. The proofs are about what the page works out. That it finishes without an error, draws the result, and makes the right change at each click is only tested. [REVIEWS.md](REVIEWS.md) has what past reviews found.
+Each proof covers every plant, and routes of any length. The proofs are about what the page works out. That it finishes without an error, draws the result, and makes the right change at each click is only tested.
 
 A product is [being made](#what-pausing-does) if it isn't paused, or goes into one that isn't. Only those products use their fryers, since the page takes the oil to have been changed. A paused product has no entries or verdict, so the rules about those don't cover it.
 
@@ -173,6 +173,14 @@ Where the page has guessed wrong, accept the suggestion with the other certainty
 - A word is also found where a hyphen at a line's end or an invisible character breaks it, or a number is stuck to it, and "E 220" is E220. Its halves count too, so "pea- nuts" suggests both peanut and tree nuts.
 - If a new mark raises a suggestion in a statement that was read, that one says "Check again", and counts as unread until you answer.
 - When wording is revised, a mark follows its phrase wherever that moves. A marked ingredient is looked for among the ingredients first, and a marked precaution among the precautions.
+
+## Limits
+
+- A plural is found only if it just adds "s". The vocabulary misses words such as "wholewheat", "kamut" and "SO2".
+- A precaution runs on past a bar or a dash.
+- Enter in an empty "Add…" field adds the first option.
+- A paused part of a mix raises no alarm of its own, though it's still fried. The dialog for deleting the mix doesn't say that the part then leaves its fryers.
+- Trails warns of unread statements, but not of missing recipes. Neither it nor the downloads say how many products are paused.
 
 ## The code
 
