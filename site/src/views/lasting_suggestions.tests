@@ -1,5 +1,6 @@
 // What becomes of a suggestion when the ingredient that raised it is revised or deleted.
 import test_tabs { BrowserTab, css, in_row, open_tab }
+import ./old_backup { sample_with_leftovers }
 import ./plant_menu { choose, open_backup }
 import ./reader { mark_by_hand, paste }
 import ./reading_back { add_to }
@@ -154,4 +155,53 @@ test "an open form saves though another tab has left a suggestion, or changed wh
   tab.click("Save")
   expect tab.count(css("dialog")) == 0
   expect asked_in(other, "Nut paste") == ["Unread", "filberts", "Contains tree nuts"]
+}
+
+test "what its own old wording and a deleted ingredient left both follow a statement's revisions" {
+  set_time_limit(120s)
+  tab = open_tab("/statements")
+  match each("by hand", "save", "backup") {
+    "save" => tab.store(:unsent, "plant", sample_with_leftovers)
+    "backup" => open_backup(tab, sample_with_leftovers)
+    else => {
+      paste(tab, "Nut paste", "Quark, filberts.")
+      mark_by_hand(tab, "Quark", "Contains", "Milk")
+      paste(tab, "Topping", "Filberts, salt.")
+      mark_by_hand(tab, "Filberts", "Contains", "Tree nuts")
+      delete(tab, "Topping")
+      show(tab, "Nut paste")
+      reword(tab, "Nut paste", "Filberts, quarks.")
+    }
+  }
+
+  tab.reload()
+  show(tab, "Nut paste")
+  expect tab.texts(css(".suggestions .phrase")) == [
+    "Filberts Contains tree nuts · marked in an ingredient that was deleted",
+    "quarks Contains milk · marked in the old wording",
+  ]
+  reword(tab, "Nut paste", "Salt. May contain filberts, quarks.")
+  expect tab.texts(css(".suggestions .phrase")) == [
+    "filberts May contain tree nuts · marked in an ingredient that was deleted",
+    "quarks May contain milk · marked in the old wording",
+  ]
+}
+
+test "a statement's own old wording is named before a mark elsewhere, and no × takes it back" {
+  tab = open_tab("/statements")
+  for name in ["Curd", "Dip"] {
+    paste(tab, name, "Quark.")
+    mark_by_hand(tab, "Quark", "Contains", "Milk")
+  }
+
+  reword(tab, "Dip", "Quarks.")
+  asked: List<Text> = ["Quarks Contains milk · marked in the old wording"]
+  expect tab.texts(css(".suggestions .phrase")) == asked
+  show(tab, "Curd")
+  tab.click("Remove Quark: Contains milk")
+  show(tab, "Dip")
+  expect tab.texts(css(".suggestions .phrase")) == asked
+  tab.click("Accept Quarks: Contains milk")
+  tab.click("Remove Quarks: Contains milk")
+  expect tab.texts(css(".suggestions .phrase")) == asked
 }
