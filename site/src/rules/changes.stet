@@ -1,9 +1,10 @@
 // The changes to one item that bear on what's suggested in the others.
-import ./lessons { Lesson, Lessons, is_taught, knows, lessons_from, lost_marks, teaches }
+import ./leftovers { leave_suggestions, others_have_inherited }
+import ./lessons { Lesson, Lessons, Source, is_taught, knows, lessons_from, lost_marks, teaches }
 import ./plant { Id, Plant }
 import ./revision { revised }
-import ./statement { Leftover, Mark, Statement }
-import ./suggestions { calls_for, has_answer, is_answered, is_called_for, suggested_in }
+import ./statement { Mark }
+import ./suggestions { is_answered, is_called_for, suggested_in }
 import ./wording
 
 pub spec fn awaits_answer(plant: Plant, id: Id, mark: Mark) -> Bool {
@@ -30,7 +31,8 @@ pub fn revise_statement(edit plant: Plant, id: Id, text: Str) {
 
   was = copy (plant.statement(id) else return)
   now = revised(was, text)
-  lost = lessons_from(lost_marks(was, now), was.text)
+  source = Source.old_mark(:other_ingredient(id))
+  lost = lessons_from(lost_marks(was, now, source), was.text, source)
   prove every lesson: Lesson {
     every mark in was.marks {
       if teaches(mark, wording.words(was.text), lesson) {
@@ -59,7 +61,7 @@ pub fn delete_item(edit plant: Plant, removed: Id) {
   claim not plant.labels.has(removed) and plant.has_other_labels_of(old plant, removed)
 
   lost: Lessons = if plant.statement(removed) is some(was) {
-    lessons_from(was.marks, was.text)
+    lessons_from(was.marks, was.text, :old_mark(:other_ingredient(removed)))
   } else {
     Map()
   }
@@ -69,30 +71,10 @@ pub fn delete_item(edit plant: Plant, removed: Id) {
   proof inheriting_is_enough(old plant, plant, removed, lost)
 }
 
-// Whether the statement has gained each unanswered mark that the lessons call for, and lost
-// nothing.
-spec fn has_inherited(before: Statement, after: Statement, lessons: Lessons) -> Bool {
-  after.as_entered() == before.as_entered()
-    and (every it in before.leftovers { after.leftovers.has(it) })
-    and every lesson: Lesson, at: Size, mark: Mark {
-      if knows(lessons, lesson) and calls_for(lesson, wording.words(before.text), at, mark) {
-        is_answered(before, mark) or any it in after.leftovers { it.mark == mark }
-      }
-    }
-}
-
-spec fn others_have_inherited(before: Plant, after: Plant, changed: Id, lessons: Lessons) -> Bool {
-  every id: Id {
-    if id != changed and before.statement(id) is some(was) {
-      after.statement(id) is some(now) and has_inherited(was, now, lessons)
-    }
-  }
-}
-
 proof fn inheriting_is_enough(before: Plant, after: Plant, changed: Id, lost: Lessons) {
   require others_have_inherited(before, after, changed, lost)
   require every lesson: Lesson {
-    if lesson.taught_by == changed and is_taught(before, lesson) {
+    if lesson.source == :mark_in(changed) and is_taught(before, lesson) {
       is_taught(after, lesson) or knows(lost, lesson)
     }
   }
@@ -104,36 +86,6 @@ proof fn inheriting_is_enough(before: Plant, after: Plant, changed: Id, lost: Le
   }
 }
 
-// The lessons are about to be lost, so each other statement keeps what they're asking of it.
-fn leave_suggestions(edit plant: Plant, taught_by: Id, lessons: Lessons) {
-  claim identical(plant.labels, (old plant).labels)
-  claim every id: Id { plant.entered(id) == (old plant).entered(id) }
-  claim others_have_inherited(old plant, plant, taught_by, lessons)
-
-  if lessons.size == 0 { return }
-  ids = plant.items.keys()
-  for at, id in ids {
-    invariant every it: Id { plant.entered(it) == (old plant).entered(it) }
-    invariant every it: Id {
-      if it != taught_by and (old plant).statement(it) is some(was) {
-        plant.statement(it) is some(now)
-          and if ids[..at].has(it) { has_inherited(was, now, lessons) } else { now == was }
-      }
-    }
-
-    if id == taught_by { continue }
-    plant.change_ingredient(id, it => inherit(edit it.statement, taught_by, lessons))
-  }
-}
-
-fn inherit(edit statement: Statement, taught_by: Id, lessons: Lessons) {
-  claim has_inherited(old statement, statement, lessons)
-
-  open = suggested_in(statement.text, lessons).filter(mark => not has_answer(statement, mark))
-  statement.add_leftovers(open.map(mark => Leftover { mark, taught_by }))
-  prove every mark in open { statement.leftovers.has(Leftover { mark, taught_by }) }
-}
-
 // A mark that outlasted a revision may have left suggestions behind then, and they go with it.
 pub fn remove_mark(edit plant: Plant, marked: Id, mark: Mark) {
   claim keeps_other_entries(old plant, plant, marked)
@@ -142,11 +94,11 @@ pub fn remove_mark(edit plant: Plant, marked: Id, mark: Mark) {
       and every it: Mark { now.marks.has(it) == (it != mark and was.marks.has(it)) }
   }
 
-  lessons = lessons_from([mark], (plant.statement(marked) else return).text)
+  lessons = lessons_from([mark], (plant.statement(marked) else return).text, :mark_in(marked))
   plant.change_ingredient(marked, it => it.statement.remove_mark(mark))
   for id in plant.ids(:ingredient) {
     plant.change_ingredient(id, it => {
-      if it.statement.leftovers.any(left => left.taught_by == marked) {
+      if it.statement.leftovers.any(left => left.left_by == :other_ingredient(marked)) {
         it.statement.take_back(marked, suggested_in(it.statement.text, lessons))
       }
     })

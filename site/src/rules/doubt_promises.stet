@@ -61,7 +61,7 @@ pub proof fn a_listed_allergen_needs_a_definite_answer(
   claim is_held_back(plant, source)
 
   listed = wording.words(statement.text)[at]
-  lesson = Lesson { stems: [stem(listed.folded)], allergen }
+  lesson = Lesson { stems: [stem(listed.folded)], allergen, source: :common_word }
   mark = Mark { span: listed.span, allergen, certainty: :definite }
   prove is_taught(plant, lesson)
   unanswered_is_never_clear(plant, source, mark)
@@ -91,7 +91,7 @@ pub proof fn a_precaution_needs_an_answer_of_its_own(
   claim is_held_back(plant, source)
 
   warned = wording.words(statement.text)[at]
-  lesson = Lesson { stems: [stem(warned.folded)], allergen }
+  lesson = Lesson { stems: [stem(warned.folded)], allergen, source: :common_word }
   mark = Mark { span: warned.span, allergen, certainty: :possible }
   prove is_taught(plant, lesson)
   unanswered_is_never_clear(plant, source, mark)

@@ -1,10 +1,14 @@
 // Gathers the phrases to look for, from a short vocabulary and from the reader's own marks.
 import ./allergens { Allergen, Certainty }
+import ./leftovers { LeftBy }
 import ./mending { mended }
 import ./plant { Id, Plant }
 import ./statement { Mark, Statement }
 import ./vocabulary { common_words }
 import ./wording { Word }
+
+// Why a phrase is suggested: the vocabulary, a mark that an ingredient has now, or one that it had.
+pub type Source = common_word | mark_in(Id) | old_mark(LeftBy)
 
 // A phrase to look for, and what it meant where it was marked.
 pub data Lesson {
@@ -12,7 +16,7 @@ pub data Lesson {
   allergen: Allergen,
   certainty: Certainty = :definite,
   was_hedged: Bool = false,
-  taught_by: Id? = none,
+  source: Source,
 }
 
 // Lessons by their first stem.
@@ -23,9 +27,12 @@ pub fn stem(folded: Str) -> Text { folded.trim_suffix("s") }
 
 // Whether the vocabulary or some mark gives this lesson.
 pub spec fn is_taught(plant: Plant, lesson: Lesson) -> Bool {
-  source = lesson.taught_by else return is_common(lesson)
-  plant.statement(source) is some(statement)
-    and any mark in statement.marks { teaches(mark, wording.words(statement.text), lesson) }
+  match lesson.source {
+    :common_word => is_common(lesson)
+    :mark_in(id) => plant.statement(id) is some(statement)
+      and any mark in statement.marks { teaches(mark, wording.words(statement.text), lesson) }
+    :old_mark(_) => false
+  }
 }
 
 spec fn is_common(lesson: Lesson) -> Bool {
@@ -51,7 +58,7 @@ pub spec fn teaches(mark: Mark, words: [Word], lesson: Lesson) -> Bool {
     and lesson.was_hedged == phrase[0].is_hedged
 }
 
-// It doesn't matter who taught it.
+// Its source doesn't matter.
 pub spec fn knows(lessons: Lessons, lesson: Lesson) -> Bool {
   lesson.stems.size > 0 and lessons.get(lesson.stems[0]) is some(known) and any it in known {
     it.stems == lesson.stems
@@ -90,13 +97,13 @@ pub fn lessons_in(plant: Plant, words_by_id: Map<Id, List<Word>>) -> Lessons {
   for id, words in words_by_id {
     invariant every it: Lesson {
       if is_taught(plant, it) {
-        knows(lessons, it) or (it.taught_by is some(source) and _rest.has(source))
+        knows(lessons, it) or (it.source is :mark_in(teacher) and _rest.has(teacher))
       }
     }
 
     if plant.statement(id) is some(statement) {
-      learn_all(edit lessons, statement.marks, words, id)
-      learn_all(edit lessons, statement.marks, mended(statement.text, words), id)
+      learn_all(edit lessons, statement.marks, words, :mark_in(id))
+      learn_all(edit lessons, statement.marks, mended(statement.text, words), :mark_in(id))
     }
   }
 
@@ -138,11 +145,12 @@ fn learn_word(edit lessons: Lessons, word: Str, allergen: Allergen) {
     if knows(old lessons, it) { knows(lessons, it) }
   }
 
-  lessons.get_or_insert(stem(word), []).push(Lesson { stems: [stem(word)], allergen })
+  lessons.get_or_insert(stem(word), [])
+    .push(Lesson { stems: [stem(word)], allergen, source: :common_word })
 }
 
 // What these marks teach, by both ways of reading their text.
-pub fn lessons_from(marks: [Mark], text: Str) -> Lessons {
+pub fn lessons_from(marks: [Mark], text: Str, source: Source) -> Lessons {
   claim every it: Lesson {
     every mark in marks {
       if teaches(mark, wording.words(text), it) { knows(result, it) }
@@ -151,12 +159,12 @@ pub fn lessons_from(marks: [Mark], text: Str) -> Lessons {
 
   var lessons: Lessons = Map()
   words = wording.words(text)
-  learn_all(edit lessons, marks, words, none)
-  learn_all(edit lessons, marks, mended(text, words), none)
+  learn_all(edit lessons, marks, words, source)
+  learn_all(edit lessons, marks, mended(text, words), source)
   lessons
 }
 
-fn learn_all(edit lessons: Lessons, marks: [Mark], words: [Word], source: Id?) {
+fn learn_all(edit lessons: Lessons, marks: [Mark], words: [Word], source: Source) {
   claim every it: Lesson {
     every mark in marks {
       if teaches(mark, words, it) { knows(lessons, it) }
@@ -170,7 +178,7 @@ fn learn_all(edit lessons: Lessons, marks: [Mark], words: [Word], source: Id?) {
   for mark in marks { learn(edit lessons, mark, words, source) }
 }
 
-fn learn(edit lessons: Lessons, mark: Mark, words: [Word], source: Id?) {
+fn learn(edit lessons: Lessons, mark: Mark, words: [Word], source: Source) {
   claim every it: Lesson {
     if teaches(mark, words, it) { knows(lessons, it) }
   }
@@ -183,16 +191,14 @@ fn learn(edit lessons: Lessons, mark: Mark, words: [Word], source: Id?) {
 
   // A mark on a common word is kept beside it, so that a suggestion can name its teacher.
   edit known = lessons.get_or_insert(lesson.stems[0], [])
-  is_known = known.any(
-    other => (other.taught_by is none) == (source is none)
-      and Lesson { ..other, taught_by: source } == lesson
-  )
+  is_known =
+    known.any(other => other.source != :common_word and Lesson { ..other, source } == lesson)
   if not is_known { known.push(lesson) }
 }
 
-fn lesson_of(mark: Mark, words: [Word], source: Id?) -> Lesson? {
+fn lesson_of(mark: Mark, words: [Word], source: Source) -> Lesson? {
   claim every it: Lesson {
-    teaches(mark, words, it) == (result == Lesson { ..it, taught_by: source })
+    teaches(mark, words, it) == (result == Lesson { ..it, source })
   }
 
   phrase = words.filter(word => word.span.overlaps(mark.span))
@@ -202,13 +208,13 @@ fn lesson_of(mark: Mark, words: [Word], source: Id?) -> Lesson? {
     allergen: mark.allergen,
     certainty: mark.certainty,
     was_hedged: first.is_hedged,
-    taught_by: source,
+    source,
   }
 }
 
 // The marks that taught something which the new wording's marks don't. One that's kept may be
 // among them, if it has moved into a precaution or out of one.
-pub fn lost_marks(before: Statement, after: Statement) -> List<Mark> {
+pub fn lost_marks(before: Statement, after: Statement, source: Source) -> List<Mark> {
   claim every lesson: Lesson {
     every was in before.marks {
       if teaches(was, wording.words(before.text), lesson) {
@@ -218,7 +224,7 @@ pub fn lost_marks(before: Statement, after: Statement) -> List<Mark> {
     }
   }
 
-  (was, now) = (taught_by_each(before), taught_by_each(after))
+  (was, now) = (taught_by_each(before, source), taught_by_each(after, source))
   var lost = List<Mark>()
   for at, mark in before.marks {
     invariant every done in 0..at { lost.has(before.marks[done]) or now.has(was[done]) }
@@ -229,8 +235,10 @@ pub fn lost_marks(before: Statement, after: Statement) -> List<Mark> {
   lost
 }
 
-fn taught_by_each(statement: Statement) -> List<(Lesson?, Lesson?)> {
+fn taught_by_each(statement: Statement, source: Source) -> List<(Lesson?, Lesson?)> {
   words = wording.words(statement.text)
   whole_words = mended(statement.text, words)
-  statement.marks.map(mark => (lesson_of(mark, words, none), lesson_of(mark, whole_words, none)))
+  statement.marks.map(
+    mark => (lesson_of(mark, words, source), lesson_of(mark, whole_words, source))
+  )
 }

@@ -172,7 +172,7 @@ pub spec fn Plant.differs_only_at(self, before: Plant, changed: Id) -> Bool {
 }
 
 // Whether going on to `next` would change an item or a label that's no longer as it was in `seen`.
-// Leftovers don't count, since no dialog shows them or writes over them.
+// What other ingredients have left doesn't count, since no dialog shows it or writes over it.
 pub fn Plant.would_overwrite(self, seen: Plant, next: Plant) -> Bool {
   (@items.keys() + next.items.keys()).any(id => {
     (next.entered(id) != @entered(id) and seen.entered(id) != @entered(id))

@@ -1,7 +1,7 @@
 // Brings a statement up to date when its supplier changes the wording.
 import diff
+import ./leftovers { carried_over, forgets_no_mark }
 import ./statement { Mark, Span, Statement }
-import ./suggestions { moved_leftovers, recall, recalls_all }
 import ./wording { Word }
 
 // The words that a span touches.
@@ -48,7 +48,7 @@ pub fn revised(statement: Statement, text: Str) -> Statement {
   claim result.text == text
   claim if text == statement.text { result == statement } else { not result.is_read }
   claim text == statement.text or result.dismissed.is_empty()
-  claim text == statement.text or recalls_all(statement, text, result.recalled)
+  claim text == statement.text or forgets_no_mark(statement, text, result.leftovers)
 
   // No mark on an unchanged phrase is lost or weakened.
   claim text == statement.text or every was in statement.marks {
@@ -68,8 +68,8 @@ pub fn revised(statement: Statement, text: Str) -> Statement {
   }
 
   if text == statement.text { return statement }
-  var fresh = Statement(text, recalled: recall(statement, text))
-  fresh.add_leftovers(moved_leftovers(statement, text))
+  var fresh = Statement(text)
+  fresh.add_leftovers(carried_over(statement, text))
   moved = moved_marks(statement, text)
   for done, mark in moved {
     invariant every it in moved[..done] {

@@ -1,6 +1,7 @@
 // A supplier's exact words, and what the reader has made of them.
 import json { Json }
 import ./allergens { Allergen, Certainty }
+import ./leftovers { Leftover }
 import ./plant { Id }
 
 // A stretch of a statement's text, in bytes.
@@ -26,32 +27,24 @@ pub data Mark is Json { span: Span, allergen: Allergen, certainty: Certainty }
 
 pub fn Mark.label(self) -> Text { "{@certainty.label} {@allergen.label.lower_ascii()}" }
 
-// What a mark in another ingredient suggested, before that ingredient was revised or deleted.
-pub data Leftover is Json { mark: Mark, taught_by: Id }
-
 pub type Statement {
   pub readonly text: Text,
   pub readonly marks: List<Mark>,
   // The suggestions that the reader has turned down.
   pub readonly dismissed: List<Mark>,
   pub readonly is_read: Bool,
-  // What the marks on the last wording suggest for this one.
-  pub readonly recalled: List<Mark> = [],
-  pub readonly leftovers: List<Leftover> = [],
+  // The suggestions that have outlasted their marks.
+  pub readonly leftovers: List<Leftover>,
 }
   // Every mark is on words that the supplier wrote.
   claim every mark in @marks { mark.span.is_phrase_of(@text) }
-  claim every mark in @recalled { mark.span.is_phrase_of(@text) }
   claim every it in @leftovers { it.mark.span.is_phrase_of(@text) }
 
-pub Statement is Json
-
-pub fn Statement.new(text: Str, recalled: [Mark] = []) -> Statement {
-  require every mark in recalled { mark.span.is_phrase_of(text) }
+pub fn Statement.new(text: Str) -> Statement {
   claim result.text == text and not result.is_read
-  claim result.marks.is_empty() and result.dismissed.is_empty() and result.recalled == recalled
+  claim result.marks.is_empty() and result.dismissed.is_empty() and result.leftovers.is_empty()
 
-  Statement { text, marks: [], dismissed: [], is_read: false, recalled }
+  Statement { text, marks: [], dismissed: [], is_read: false, leftovers: [] }
 }
 
 pub fn Statement.phrase(self, span: Span) -> Str { @text[span.start..span.end] }
@@ -70,8 +63,7 @@ pub fn Statement.add_mark(edit self, mark: Mark) {
   }
 
   claim every it in @marks { it == mark or (old @marks).has(it) }
-  claim @text == old @text and @dismissed == old @dismissed and @is_read == old @is_read
-  claim @recalled == old @recalled and @leftovers == old @leftovers
+  claim self == Statement { ..old self, marks: @marks }
 
   if @marks.has(Mark { ..mark, certainty: :definite }) { return }
   @remove_mark(Mark { ..mark, certainty: :possible })
@@ -80,8 +72,7 @@ pub fn Statement.add_mark(edit self, mark: Mark) {
 
 pub fn Statement.remove_mark(edit self, mark: Mark) {
   claim every it: Mark { @marks.has(it) == (it != mark and (old @marks).has(it)) }
-  claim @text == old @text and @dismissed == old @dismissed and @is_read == old @is_read
-  claim @recalled == old @recalled and @leftovers == old @leftovers
+  claim self == Statement { ..old self, marks: @marks }
 
   @marks.retain(other => other != mark)
 }
@@ -91,8 +82,7 @@ pub fn Statement.dismiss(edit self, suggested: Mark) {
     @dismissed.has(it) == (it == suggested or (old @dismissed).has(it))
   }
 
-  claim @text == old @text and @marks == old @marks and @is_read == old @is_read
-  claim @recalled == old @recalled and @leftovers == old @leftovers
+  claim self == Statement { ..old self, dismissed: @dismissed }
 
   @dismissed.push(suggested)
 }
@@ -113,31 +103,28 @@ pub fn Statement.accept(edit self, suggested: Mark, certainty: Certainty) {
     @dismissed.has(it) == ((is_weakened and it == suggested) or (old @dismissed).has(it))
   }
 
-  claim @text == old @text and @is_read == old @is_read
-  claim @recalled == old @recalled and @leftovers == old @leftovers
+  claim self == Statement { ..old self, marks: @marks, dismissed: @dismissed }
 
   @add_mark(Mark { ..suggested, certainty })
   if suggested.certainty == :definite and certainty == :possible { @dismiss(suggested) }
 }
 
 pub fn Statement.restore_dismissed(edit self) {
-  claim @dismissed.is_empty()
-  claim @text == old @text and @marks == old @marks and @is_read == old @is_read
-  claim @recalled == old @recalled and @leftovers == old @leftovers
+  claim self == Statement { ..old self, dismissed: [] }
 
   @dismissed.clear()
 }
 
 pub fn Statement.set_read(edit self, is_read: Bool) {
-  claim @is_read == is_read
-  claim @text == old @text and @marks == old @marks and @dismissed == old @dismissed
-  claim @recalled == old @recalled and @leftovers == old @leftovers
+  claim self == Statement { ..old self, is_read }
 
   @is_read = is_read
 }
 
 // All of it that the reader entered for this ingredient.
-pub fn Statement.as_entered(self) -> Statement { Statement { ..self, leftovers: [] } }
+pub fn Statement.as_entered(self) -> Statement {
+  Statement { ..self, leftovers: @leftovers.filter(it => it.left_by == :own_wording) }
+}
 
 pub fn Statement.add_leftovers(edit self, added: [Leftover]) {
   require every it in added { it.mark.span.is_phrase_of(@text) }
@@ -145,7 +132,10 @@ pub fn Statement.add_leftovers(edit self, added: [Leftover]) {
     @leftovers.has(it) == (added.has(it) or (old @leftovers).has(it))
   }
 
-  claim @as_entered() == (old self).as_entered()
+  claim self == Statement { ..old self, leftovers: @leftovers }
+  claim if (every it in added { it.left_by != :own_wording }) {
+    @as_entered() == (old self).as_entered()
+  }
 
   for it in added {
     if not @leftovers.has(it) { @leftovers.push(it) }
@@ -153,12 +143,64 @@ pub fn Statement.add_leftovers(edit self, added: [Leftover]) {
 }
 
 // Drops what that ingredient left on the words of these marks, whatever its certainty.
-pub fn Statement.take_back(edit self, taught_by: Id, marks: [Mark]) {
-  claim every it in old @leftovers { it.taught_by == taught_by or @leftovers.has(it) }
+pub fn Statement.take_back(edit self, ingredient: Id, marks: [Mark]) {
+  claim every it in old @leftovers {
+    it.left_by == :other_ingredient(ingredient) or @leftovers.has(it)
+  }
+
   claim @as_entered() == (old self).as_entered()
 
-  @leftovers.retain(it => {
-    it.taught_by != taught_by
-      or not marks.any(mark => mark.span == it.mark.span and mark.allergen == it.mark.allergen)
-  })
+  var kept = List<Leftover>()
+  for it in @leftovers {
+    is_taken_back = it.left_by == :other_ingredient(ingredient)
+      and marks.any(mark => mark.span == it.mark.span and mark.allergen == it.mark.allergen)
+    if not is_taken_back { kept.push(it) }
+  }
+
+  @leftovers = kept
+}
+
+// Saves and backups list a statement's own leftovers apart from the others, as `recalled`.
+data SavedStatement {
+  text: Text,
+  marks: List<Mark>,
+  dismissed: List<Mark>,
+  is_read: Bool,
+  recalled: List<Mark> = [],
+  leftovers: List<SavedLeftover> = [],
+}
+
+pub SavedStatement is Json
+
+data SavedLeftover { mark: Mark, taught_by: Id }
+pub SavedLeftover is Json
+
+pub Statement is StandIn {
+  fn stand_in(self) -> SavedStatement {
+    var saved = SavedStatement {
+      text: @text,
+      marks: @marks,
+      dismissed: @dismissed,
+      is_read: @is_read,
+    }
+
+    for it in @leftovers {
+      match it.left_by {
+        :own_wording => saved.recalled.push(it.mark)
+        :other_ingredient(taught_by) =>
+          saved.leftovers.push(SavedLeftover { mark: it.mark, taught_by })
+      }
+    }
+
+    saved
+  }
+
+  fn from_stand_in(take saved: SavedStatement) -> Statement? {
+    SavedStatement { text, marks, dismissed, is_read, recalled, leftovers: others } = take saved
+    leftovers = recalled.map(mark => Leftover { mark, left_by: :own_wording })
+      + others.map(it => Leftover { mark: it.mark, left_by: :other_ingredient(it.taught_by) })
+    if not marks.all(mark => mark.span.is_phrase_of(text)) { return none }
+    if not leftovers.all(it => it.mark.span.is_phrase_of(text)) { return none }
+    Statement { text, marks, dismissed, is_read, leftovers }
+  }
 }

@@ -1,15 +1,13 @@
 // Suggests marks, going by those that the reader has made and by a short vocabulary.
 import ./allergens { Certainty }
-import ./lessons {
-  Lesson, Lessons, is_taught, knows, lessons_from, lessons_in, split_statements, stem, teaches,
-}
+import ./leftovers { Leftover }
+import ./lessons { Lesson, Lessons, Source, is_taught, knows, lessons_in, split_statements, stem }
 import ./mending { mended }
 import ./plant { Id, Plant }
-import ./statement { Leftover, Mark, Span, Statement }
+import ./statement { Mark, Span, Statement }
 import ./wording { Word }
 
-// `taught_by` is the ingredient in which the same phrase was marked, or none for a common word.
-pub data Suggestion { mark: Mark, taught_by: Id?, is_left_over: Bool = false }
+pub data Suggestion { mark: Mark, source: Source }
 
 // A mark speaks for another of its allergen that it touches, unless it's the less certain one.
 pub spec fn speaks_for(mark: Mark, other: Mark) -> Bool {
@@ -37,11 +35,9 @@ pub spec fn is_asked(open: [Suggestion], mark: Mark) -> Bool {
 // Whether a common word calls for this mark, or a phrase that's marked anywhere in the plant, or
 // one that was marked before this statement or another was revised or deleted.
 pub spec fn is_called_for(plant: Plant, statement: Statement, mark: Mark) -> Bool {
-  statement.recalled.has(mark)
-    or (any it in statement.leftovers { it.mark == mark })
-    or any lesson: Lesson, at: Size {
-      is_taught(plant, lesson) and calls_for(lesson, wording.words(statement.text), at, mark)
-    }
+  (any it in statement.leftovers { it.mark == mark }) or any lesson: Lesson, at: Size {
+    is_taught(plant, lesson) and calls_for(lesson, wording.words(statement.text), at, mark)
+  }
 }
 
 // Whether the lesson's phrase begins at this word, and the mark is what it means there.
@@ -88,57 +84,19 @@ pub fn open_suggestions(plant: Plant) -> Map<Id, List<Suggestion>> {
 
     statement = plant.statement(id) else continue
     suggestions =
-      unanswered(statement, all_matches(lessons, statement.text, words) + saved_in(statement, id))
+      unanswered(statement, all_matches(lessons, statement.text, words) + left_over_in(statement))
     if not suggestions.is_empty() { open[id] = suggestions }
   }
 
   open
 }
 
-// What earlier marks have left with this ingredient's statement.
-fn saved_in(statement: Statement, id: Id) -> List<Suggestion> {
-  claim every mark in statement.recalled {
-    any it in result { it.mark == mark }
-  }
-
+fn left_over_in(statement: Statement) -> List<Suggestion> {
   claim every left in statement.leftovers {
     any it in result { it.mark == left.mark }
   }
 
-  statement.recalled.map(mark => Suggestion { mark, taught_by: id })
-    + statement.leftovers.map(it => Suggestion {
-      mark: it.mark,
-      taught_by: it.taught_by,
-      is_left_over: true,
-    })
-}
-
-// What a statement's marks suggest for its next wording. Those that were recalled for this one, and
-// still await an answer, are passed on too.
-pub fn recall(statement: Statement, text: Str) -> List<Mark> {
-  claim recalls_all(statement, text, result)
-
-  marks = statement.marks + statement.recalled.filter(mark => not has_answer(statement, mark))
-  suggested_in(text, lessons_from(marks, statement.text))
-}
-
-// The leftovers that still await an answer follow their words into the next wording.
-pub fn moved_leftovers(statement: Statement, text: Str) -> List<Leftover> {
-  var by_teacher = Map<Id, List<Mark>>()
-  for it in statement.leftovers {
-    if not has_answer(statement, it.mark) {
-      by_teacher.get_or_insert(it.taught_by, []).push(it.mark)
-    }
-  }
-
-  var moved = List<Leftover>()
-  for taught_by, marks in by_teacher {
-    for mark in suggested_in(text, lessons_from(marks, statement.text)) {
-      moved.push(Leftover { mark, taught_by })
-    }
-  }
-
-  moved
+  statement.leftovers.map(it => Suggestion { mark: it.mark, source: :old_mark(it.left_by) })
 }
 
 pub fn suggested_in(text: Str, lessons: Lessons) -> List<Mark> {
@@ -149,17 +107,6 @@ pub fn suggested_in(text: Str, lessons: Lessons) -> List<Mark> {
   }
 
   all_matches(lessons, text, wording.words(text)).map(it => it.mark)
-}
-
-pub spec fn recalls_all(statement: Statement, text: Str, recalled: [Mark]) -> Bool {
-  every lesson: Lesson, at: Size, mark: Mark {
-    every was in statement.marks {
-      if teaches(was, wording.words(statement.text), lesson)
-          and calls_for(lesson, wording.words(text), at, mark) {
-        recalled.has(mark)
-      }
-    }
-  }
 }
 
 // "Peanuts" is only possible after "may contain", but it's definite in a list of ingredients.
@@ -207,35 +154,44 @@ fn matches(lessons: Lessons, words: [Word]) -> List<Suggestion> {
         certainty: certainty_here(lesson.certainty, lesson.was_hedged, word.is_hedged),
       }
 
-      found.push(Suggestion { mark, taught_by: lesson.taught_by })
+      found.push(Suggestion { mark, source: lesson.source })
     }
   }
 
   found
 }
 
-// Where matches overlap, a definite one wins, then a longer one, and then one of the reader's own,
-// unless that's a leftover.
+// Where matches overlap, a definite one wins, then a longer one, and then the one of lower rank.
 fn unanswered(statement: Statement, take found: List<Suggestion>) -> List<Suggestion> {
   claim every it in old found { is_answered(statement, it.mark) or is_asked(result, it.mark) }
   claim every it in result { not is_answered(statement, it.mark) }
 
   found.sort_by(
-    it => (
-      Int(it.mark.certainty),
-      it.mark.span.start - it.mark.span.end,
-      it.is_left_over,
-      it.taught_by is none,
-    )
+    it => (Int(it.mark.certainty), it.mark.span.start - it.mark.span.end, rank(it.source))
   )
   var kept = List<Suggestion>()
   for suggestion in found {
     is_covered = has_answer(statement, suggestion.mark)
       or kept.any(other => covers(other.mark, suggestion.mark))
-    if not is_covered { kept.push(suggestion) }
+    if not is_covered { kept.push(credited(suggestion, statement)) }
   }
 
   kept.sorted_by(it => it.mark.span.start)
+}
+
+table rank(source: Source) -> Int {
+  :mark_in(_) or :old_mark(:own_wording) => 0
+  :common_word                           => 1
+  :old_mark(:other_ingredient(_))        => 2
+}
+
+// If a mark and the statement's own old wording suggest the very same thing, the wording is named.
+fn credited(suggestion: Suggestion, statement: Statement) -> Suggestion {
+  claim result.mark == suggestion.mark
+
+  own = Leftover { mark: suggestion.mark, left_by: :own_wording }
+  is_tie = suggestion.source is :mark_in(_) and statement.leftovers.has(own)
+  if is_tie { Suggestion { ..suggestion, source: :old_mark(:own_wording) } } else { suggestion }
 }
 
 pub fn has_answer(statement: Statement, suggested: Mark) -> Bool {

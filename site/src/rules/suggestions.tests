@@ -36,7 +36,7 @@ test "a marked phrase is suggested wherever else it's written" {
   mark_phrase(edit plant, 1, "natural flavor", :celery, :possible)
   expect suggested(plant, 1) == ["natural flavor: May contain celery"]
   expect suggested(plant, 2) == ["Natural\nFlavors: May contain celery"]
-  expect open_suggestions(plant)[2][0].taught_by == 1
+  expect open_suggestions(plant)[2][0].source == :mark_in(1)
 }
 
 test "a suggestion's certainty follows the wording around it" {

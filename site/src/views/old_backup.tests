@@ -37,8 +37,11 @@ pub const sample_before_pausing = [
 
 // The sample and Nut paste, which has a suggestion left by its own old wording, and another left by
 // a deleted ingredient.
-pub const sample_with_leftovers = sample_before_pausing.replace(`],"next_id":23`, [
-  `,[23,{"name":"Nut paste","body":{"ingredient":{"supplier":"","statement":{"text":"Filberts, quarks.","marks":[],"dismissed":[],"is_read":false,`,
-  `"recalled":[{"span":{"start":10,"end":16},"allergen":"milk","certainty":"definite"},{"span":{"start":10,"end":16},"allergen":"milk","certainty":"definite"}],`,
-  `"leftovers":[{"mark":{"span":{"start":0,"end":8},"allergen":"tree_nuts","certainty":"definite"},"taught_by":24}]}}},"is_paused":false}]],"next_id":25`,
-].join(""))
+pub const sample_with_leftovers = sample_before_pausing.replace(
+  `],"next_id":23`,
+  [
+    `,[23,{"name":"Nut paste","body":{"ingredient":{"supplier":"","statement":{"text":"Filberts, quarks.","marks":[],"dismissed":[],"is_read":false,`,
+    `"recalled":[{"span":{"start":10,"end":16},"allergen":"milk","certainty":"definite"},{"span":{"start":10,"end":16},"allergen":"milk","certainty":"definite"}],`,
+    `"leftovers":[{"mark":{"span":{"start":0,"end":8},"allergen":"tree_nuts","certainty":"definite"},"taught_by":24}]}}},"is_paused":false}]],"next_id":25`,
+  ].join(""),
+)

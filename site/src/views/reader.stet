@@ -2,6 +2,7 @@
 import icons { Icon }
 import router
 import ../rules/changes { remove_mark }
+import ../rules/lessons { Source }
 import ../rules/plant { Id, Ingredient }
 import ../rules/statement { Mark, Statement }
 import ../rules/suggestions { Suggestion }
@@ -122,7 +123,7 @@ view Suggestions(id: Id, statement: Statement, suggestions: List<Suggestion>) {
       for suggestion in suggestions key row_key(suggestion.mark) {
         <li>
           <Phrase statement={statement} mark={suggestion.mark}>
-            " · {reason(suggestion, statement)}"
+            " · {reason(suggestion.source)}"
           </Phrase>
           <Answers id={id} phrase={statement.phrase(suggestion.mark.span)} mark={suggestion.mark}/>
         </li>
@@ -166,12 +167,17 @@ view Answers(id: Id, phrase: Str, mark: Mark) {
   </div>
 }
 
-fn reason(suggestion: Suggestion, statement: Statement) -> Text {
-  if statement.recalled.has(suggestion.mark) { return "marked in the old wording" }
-  teacher = suggestion.taught_by else return "a common word"
-  if not workspace.current.items.has(teacher) { return "marked in an ingredient that was deleted" }
-  name = workspace.current.name(teacher)
-  if suggestion.is_left_over { "marked in the old wording of {name}" } else { "marked in {name}" }
+fn reason(source: Source) -> Text {
+  match source {
+    :common_word => "a common word"
+    :mark_in(id) => "marked in {workspace.current.name(id)}"
+    :old_mark(:own_wording) => "marked in the old wording"
+    :old_mark(:other_ingredient(id)) => if workspace.current.items.has(id) {
+      "marked in the old wording of {workspace.current.name(id)}"
+    } else {
+      "marked in an ingredient that was deleted"
+    }
+  }
 }
 
 view Marks(id: Id, statement: Statement) {
