@@ -2,7 +2,7 @@ import json
 import test_tabs { css, open_tab, role }
 import ./rules/plant { Plant }
 import ./rules/sample { sample_plant }
-import ./views/reading_back { row }
+import ./test_helpers/reading_back { row }
 
 with test_tabs
 

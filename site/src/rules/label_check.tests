@@ -1,14 +1,10 @@
 import ./label_model
-import ./labelled_plants { labelled_plant }
+import ./labelled_plants { checks_of, labelled_plant }
 import ./overview { review_products }
 import ./plants { add_read }
 import ./report { findings_csv }
 import ./sample { declaring }
 import ./suggestions { open_suggestions }
-
-pub fn checks_of(plant: Plant) -> List<Check> {
-  check_labels(plant, review_products(plant, open_suggestions(plant)))
-}
 
 test "generated labels have the model's order, verdicts and differences" (seed: Int) {
   plant = labelled_plant(seed)

@@ -1,6 +1,5 @@
-import ./label_check { checks_of }
 import ./label_model
-import ./labelled_plants { labelled_plant }
+import ./labelled_plants { checks_of, labelled_plant }
 import ./plants { with_pauses }
 
 test "the labels' CSV has the model's rows, and no cell that would run as a formula" (

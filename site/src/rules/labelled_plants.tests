@@ -4,9 +4,12 @@ import time { Date }
 import ./allergens { Allergen, Certainty }
 import ./approving { approve, check_now }
 import ./label { Declared }
+import ./label_check { Check, check_labels }
 import ./model
+import ./overview { review_products }
 import ./plant { Plant }
 import ./plants { generated_plant }
+import ./suggestions { open_suggestions }
 
 // Labels that were picked at random would all have something missing, so these start out right.
 pub fn labelled_plant(seed: Int, products: Int = 4) -> Plant {
@@ -77,4 +80,8 @@ fn misprint(edit rng: random.Rng, edit declared: Declared) {
   } else {
     declared[allergen] = declared[allergen].other()
   }
+}
+
+pub fn checks_of(plant: Plant) -> List<Check> {
+  check_labels(plant, review_products(plant, open_suggestions(plant)))
 }

@@ -1,5 +1,4 @@
-import ./label_check { checks_of }
-import ./labelled_plants { labelled_plant }
+import ./labelled_plants { checks_of, labelled_plant }
 import ./plants { with_pauses }
 import ./suggestions { open_suggestions }
 

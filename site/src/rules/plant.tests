@@ -1,4 +1,4 @@
-import ../views/old_backup { sample_before_pausing }
+import ../test_helpers/old_saves { sample_before_pausing }
 import ./sample { declaring, sample_plant }
 
 const salt = 1

@@ -2,10 +2,9 @@ import json
 import test_tabs { BrowserTab, css, open_blank_tab, open_tab, role, wait }
 import ../rules/allergens { Allergen }
 import ../rules/sample { sample_plant }
-import ./old_backup { sample_before_pausing }
-import ./plant_menu { open_backup }
-import ./reading_back { add_to, pause, resume }
-import ./reading_labels { approval, approve, declare, on_card, outcome, remove_label }
+import ../test_helpers/old_saves { sample_before_pausing }
+import ../test_helpers/reading_back { approval, on_card, outcome }
+import ../test_helpers/steps { add_to, approve, declare, open_backup, pause, remove_label, resume }
 
 with test_tabs
 

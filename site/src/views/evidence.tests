@@ -2,7 +2,7 @@ import test_tabs { css, open_tab }
 import ../rules/allergens { Certainty }
 import ../rules/model
 import ../rules/plants { generated_plant }
-import ./reading_back { open_plant }
+import ../test_helpers/steps { open_plant }
 
 with test_tabs
 

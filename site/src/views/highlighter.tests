@@ -1,6 +1,7 @@
 import test_tabs { BrowserTab, css, open_blank_tab, open_tab }
 import ../rules/plant { Plant }
-import ./reading_back { clear_count, open_plant, row }
+import ../test_helpers/reading_back { clear_count, row }
+import ../test_helpers/steps { open_plant }
 
 with test_tabs
 

@@ -1,12 +1,9 @@
 // The owner's cases for labels, each from start to finish. The first is in labels_screen.tests.
 import test_tabs { BrowserTab, css, open_tab, wait }
-import ./old_backup { sample_before_labels }
-import ./plant_menu { choose, open_backup }
-import ./reader { paste }
-import ./reading_back { add_to }
-import ./reading_labels {
-  approval, approve, declare, on_card, outcome, remove_label, show_labels, warning_count,
-}
+import ../test_helpers/old_saves { sample_before_labels }
+import ../test_helpers/reading_back { approval, on_card, outcome, warning_count }
+import ../test_helpers/screens { go_to }
+import ../test_helpers/steps { add_to, approve, choose, declare, open_backup, paste, remove_label }
 
 with test_tabs
 
@@ -181,7 +178,7 @@ test "a save or a backup from before there were labels opens with none" {
     tab.reload()
   }
 
-  show_labels(tab)
+  go_to(tab, :labels)
   expect tab.texts(css(".outcome")) == List<Text>.filled(7, "No label")
   expect warning_count(tab) is none
 }

@@ -1,5 +1,6 @@
 import test_tabs { css, open_tab, role, wait }
-import ./reading_labels { declare, on_card, outcome, remove_label }
+import ../test_helpers/reading_back { on_card, outcome }
+import ../test_helpers/steps { declare, remove_label }
 
 with test_tabs
 

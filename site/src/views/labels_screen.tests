@@ -4,8 +4,9 @@ import ../rules/label_model
 import ../rules/labelled_plants { labelled_plant }
 import ../rules/plant { Plant }
 import ../rules/plants { with_pauses }
-import ./reading_back { open_plant }
-import ./reading_labels { approve, declare, on_card, outcome, show_labels, warning_count }
+import ../test_helpers/reading_back { on_card, outcome, warning_count }
+import ../test_helpers/screens { go_to }
+import ../test_helpers/steps { approve, declare, open_plant }
 
 with test_tabs
 
@@ -55,7 +56,7 @@ test "a difference opens just what its entry does" {
   tab.click(entry)
   from_review = tab.texts(css(".evidence"))
   tab.click("Close")
-  show_labels(tab)
+  go_to(tab, :labels)
   tab.click(entry)
   expect tab.texts(css(".evidence")) == from_review
 }
@@ -70,7 +71,7 @@ test "the chips' milk opens the words of Cheese powder, as contact through Main 
 
 test "a plant with no products is sent to the recipes" {
   tab = open_plant(Plant())
-  show_labels(tab)
+  go_to(tab, :labels)
   tab.click("add a product")
   expect tab.address() == "/recipes"
 }
@@ -82,7 +83,7 @@ test "a generated plant's labels are drawn as the model says" {
   plant = with_pauses(labelled_plant(seed, products: 8), pauses)
   sheets = label_model.sheets(plant)
   tab = open_plant(plant)
-  show_labels(tab)
+  go_to(tab, :labels)
   expect tab.texts(css(".pack h2")) == plant.names(sheets.map(it => it.product))
   warned = sheets.count(
     it => it.verdict == "Undeclared allergen" or it.approval == "Changed since approval"
@@ -140,7 +141,7 @@ test "the download has a row for each product and allergen, with its approval" {
 test "a printout has all that's said of 60 products, without the buttons" {
   set_time_limit(120s)
   tab = open_plant(labelled_plant(1, products: 60))
-  show_labels(tab)
+  go_to(tab, :labels)
   said = css(".pack :is(.about, .difference, .gaps, .changes)")
   on_screen = tab.texts(said)
   expect tab.is_visible("Download labels") and tab.texts(css(".pack .tools")).size == 60

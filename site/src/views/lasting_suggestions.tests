@@ -1,10 +1,9 @@
 // What becomes of a suggestion when the ingredient that raised it is revised or deleted.
 import test_tabs { BrowserTab, css, in_row, open_tab }
-import ./old_backup { sample_with_leftovers }
-import ./plant_menu { choose, open_backup }
-import ./reader { mark_by_hand, paste }
-import ./reading_back { add_to }
-import ./reading_labels { outcome, warning_count }
+import ../test_helpers/old_saves { sample_with_leftovers }
+import ../test_helpers/reading_back { outcome, warning_count }
+import ../test_helpers/screens { show_statement }
+import ../test_helpers/steps { add_to, choose, delete, mark_by_hand, open_backup, paste, reword }
 
 with test_tabs
 
@@ -20,25 +19,9 @@ fn doubt_nut_paste() -> BrowserTab {
   tab
 }
 
-fn reword(tab: BrowserTab, name: Str, text: Str) {
-  tab.click("Edit {name}")
-  tab.type("The supplier's exact words", text)
-  tab.click("Save")
-}
-
-fn delete(tab: BrowserTab, name: Str) {
-  tab.click("Delete {name}")
-  tab.click("Delete")
-}
-
-fn show(tab: BrowserTab, name: Str) {
-  tab.click("Statements")
-  tab.click(css(".shelf nav a", showing: name))
-}
-
 // Its badge, and then each suggestion's phrase and mark.
 fn asked_in(tab: BrowserTab, name: Str) -> List<Text> {
-  show(tab, name)
+  show_statement(tab, name)
   tab.texts(css("h2 .badge, .suggestions q, .suggestions b"))
 }
 
@@ -92,7 +75,7 @@ test "removing a mark by its ×, or undoing it, takes back what it suggested" {
 test "an unread statement keeps what a deleted one suggested, and a later one doesn't get it" {
   tab = open_tab("/statements")
   before = asked_in(tab, "Smoke flavor")
-  show(tab, "Soy sauce powder")
+  show_statement(tab, "Soy sauce powder")
   delete(tab, "Soy sauce powder")
   expect asked_in(tab, "Smoke flavor") == before
   expect tab.count(css(".suggestions q")) == 6
@@ -104,16 +87,16 @@ test "an unread statement keeps what a deleted one suggested, and a later one do
 test "a suggestion says where its mark was, unless something else still calls for it" {
   tab = doubt_nut_paste()
   reword(tab, "Topping", "Hazelnuts, salt.")
-  show(tab, "Nut paste")
+  show_statement(tab, "Nut paste")
   expect tab.is_visible("Contains tree nuts · marked in the old wording of Topping")
   for name in ["Topping", "Cheese powder"] {
-    show(tab, name)
+    show_statement(tab, name)
     delete(tab, name)
   }
 
-  show(tab, "Nut paste")
+  show_statement(tab, "Nut paste")
   expect tab.is_visible("Contains tree nuts · marked in an ingredient that was deleted")
-  show(tab, "Smoke flavor")
+  show_statement(tab, "Smoke flavor")
   expect tab.texts(in_row("whey", css("small"))) == ["Contains milk · a common word"]
 }
 
@@ -124,7 +107,7 @@ test "a mark that outlasts a revision stays as certain elsewhere, and its × sti
   mark_by_hand(tab, "filberts", "May contain", "Tree nuts")
   reword(tab, "Topping", each("Sugar. May contain filberts.", "Salt, filberts."))
   expect asked_in(tab, "Nut paste") == doubted
-  show(tab, "Topping")
+  show_statement(tab, "Topping")
   tab.click("Remove filberts: May contain tree nuts")
   expect asked_in(tab, "Nut paste") == ["Read"]
 }
@@ -142,13 +125,13 @@ test "an open form saves though another tab has left a suggestion, or changed wh
   if each(true, false) {
     tab.click("Edit Topping")
     tab.type("The supplier's exact words", "Hazelnuts, salt.")
-    show(other, "Nut paste")
+    show_statement(other, "Nut paste")
     other.click("Mark as unread")
   } else {
-    show(tab, "Nut paste")
+    show_statement(tab, "Nut paste")
     tab.click("Edit Nut paste")
     tab.type("The supplier's exact words", "Honey, sugar, filberts.")
-    show(other, "Topping")
+    show_statement(other, "Topping")
     delete(other, "Topping")
   }
 
@@ -169,13 +152,13 @@ test "what its own old wording and a deleted ingredient left both follow a state
       paste(tab, "Topping", "Filberts, salt.")
       mark_by_hand(tab, "Filberts", "Contains", "Tree nuts")
       delete(tab, "Topping")
-      show(tab, "Nut paste")
+      show_statement(tab, "Nut paste")
       reword(tab, "Nut paste", "Filberts, quarks.")
     }
   }
 
   tab.reload()
-  show(tab, "Nut paste")
+  show_statement(tab, "Nut paste")
   expect tab.texts(css(".suggestions .phrase")) == [
     "Filberts Contains tree nuts · marked in an ingredient that was deleted",
     "quarks Contains milk · marked in the old wording",
@@ -197,9 +180,9 @@ test "a statement's own old wording is named before a mark elsewhere, and no × 
   reword(tab, "Dip", "Quarks.")
   asked: List<Text> = ["Quarks Contains milk · marked in the old wording"]
   expect tab.texts(css(".suggestions .phrase")) == asked
-  show(tab, "Curd")
+  show_statement(tab, "Curd")
   tab.click("Remove Quark: Contains milk")
-  show(tab, "Dip")
+  show_statement(tab, "Dip")
   expect tab.texts(css(".suggestions .phrase")) == asked
   tab.click("Accept Quarks: Contains milk")
   tab.click("Remove Quarks: Contains milk")

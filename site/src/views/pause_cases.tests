@@ -1,11 +1,11 @@
 // The owner's cases for pausing, each from start to finish.
 import csv
 import test_tabs { BrowserTab, css, open_tab, role, wait }
-import ./old_backup { sample_before_pausing }
-import ./plant_menu { choose, open_backup }
-import ./reading_back { add_to, clear_count, pause, paused_cards, paused_notice, resume, row }
-import ./reading_labels { approval, approve, declare, outcome, warning_count }
-import ./recipes_screen { members }
+import ../test_helpers/old_saves { sample_before_pausing }
+import ../test_helpers/reading_back {
+  approval, clear_count, members, outcome, paused_cards, paused_notice, row, warning_count,
+}
+import ../test_helpers/steps { add_to, approve, choose, declare, open_backup, pause, resume }
 
 with test_tabs
 

@@ -1,18 +1,8 @@
 import test_tabs { BrowserTab, css, open_tab }
-import ./reading_back { clear_count, row }
+import ../test_helpers/reading_back { row }
+import ../test_helpers/steps { choose, open_backup }
 
 with test_tabs
-
-pub fn choose(tab: BrowserTab, item: Str) {
-  tab.click("Backups and starting over")
-  tab.click(item)
-}
-
-pub fn open_backup(tab: BrowserTab, contents: [u8]) {
-  choose(tab, "Open a backup")
-  tab.add_file("backup.json", "application/json", contents)
-  tab.drop_files(css(".drop-zone"), ["backup.json"])
-}
 
 test "a backup opens in another browser" {
   tab = open_tab("/statements")

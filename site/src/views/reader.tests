@@ -1,15 +1,9 @@
 import test_tabs { BrowserTab, css, in_row, open_tab, wait }
 import ../rules/plant { Plant }
-import ./reading_back { add_to, clear_count, open_plant, row }
+import ../test_helpers/reading_back { clear_count, row }
+import ../test_helpers/steps { add_to, mark_by_hand, open_plant, paste }
 
 with test_tabs
-
-pub fn paste(tab: BrowserTab, name: Str, text: Str) {
-  tab.click("Paste a statement")
-  tab.type("Ingredient", name)
-  tab.type("The supplier's exact words", text)
-  tab.click("Save")
-}
 
 test "answering the suggestions isn't enough, until the statement is marked as read" {
   tab = open_tab("/statements")
@@ -225,12 +219,6 @@ test "a dismissed May contain is asked again once the phrase is marked Contains 
   tab.click("Gluten")
   tab.visit("/statements/6")
   expect tab.is_visible("Accept yeast extract: Contains gluten")
-}
-
-pub fn mark_by_hand(tab: BrowserTab, word: Str, certainty: Str, allergen: Str) {
-  tab.click(css(".word", text: word))
-  tab.click(css(".tray .segmented button", text: certainty))
-  tab.click(allergen)
 }
 
 test "May contain is asked as soon as Contains is dismissed" {

@@ -1,8 +1,8 @@
 import random
 import test_tabs { BrowserTab, css, open_tab, role }
 import unicode
-import ./reader { paste }
-import ./reading_back { add_to, clear_count, open_plant, pause, paused_cards, resume, row }
+import ../test_helpers/reading_back { clear_count, members, paused_cards, row }
+import ../test_helpers/steps { add_to, open_plant, paste, pause, resume }
 
 with test_tabs
 
@@ -83,10 +83,6 @@ test "an entry with many routes shows them all, a few at a time" {
   expect tab.count(css(".route")) == 5
   tab.click("Show more routes")
   expect tab.count(css(".route")) == 6 and not tab.is_visible("Show more routes")
-}
-
-pub fn members(tab: BrowserTab, holder: Str) -> List<Text> {
-  tab.texts(css(".item:has([aria-label='Add to {holder}']) .chip .member"))
 }
 
 test "Backspace and Delete only edit what's typed" {

@@ -4,9 +4,10 @@ import test_tabs { BrowserTab, css, in_row, open_tab, role }
 import ../rules/model
 import ../rules/plant { Plant }
 import ../rules/plants { generated_plant, with_pauses }
-import ../rules/report { expect_models_rows }
+import ../rules/report_model { expect_models_rows }
 import ../rules/sample { sample_plant }
-import ./reading_back { clear_count, open_plant, pause, paused_notice, row }
+import ../test_helpers/reading_back { clear_count, paused_notice, row }
+import ../test_helpers/steps { open_plant, pause }
 
 with test_tabs
 

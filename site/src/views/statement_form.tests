@@ -1,16 +1,11 @@
 import test_tabs { BrowserTab, css, open_tab }
-import ./reading_back { clear_count, row }
+import ../test_helpers/reading_back { clear_count, row }
+import ../test_helpers/steps { reword }
 
 with test_tabs
 
 const cheese_powder = "/statements/1"
 const sea_salt = "/statements/9"
-
-fn reword(tab: BrowserTab, text: Str) {
-  tab.click("Edit Sea salt")
-  tab.type("The supplier's exact words", text)
-  tab.click("Save")
-}
 
 test "new wording keeps the marks that still apply, and has to be read again" {
   tab = open_tab(cheese_powder)
@@ -61,10 +56,14 @@ test "deleting an ingredient says where it's used, and can be undone" {
 
 test "a marked phrase that's an ingredient in the new wording is asked about, if no mark says so" {
   tab = open_tab(sea_salt)
-  reword(tab, each("Salt. May contain filberts.", "Filberts, salt, aroma (FILBERTS type)."))
+  reword(
+    tab,
+    "Sea salt",
+    each("Salt. May contain filberts.", "Filberts, salt, aroma (FILBERTS type)."),
+  )
   tab.click(css(".word", showing: "ilberts"))
   tab.click("Tree nuts")
-  reword(tab, "Salt, aroma, filberts.")
+  reword(tab, "Sea salt", "Salt, aroma, filberts.")
   tab.reload()
   expect tab.texts(css(".suggestions b")) == ["Contains tree nuts"]
   expect tab.is_visible("Contains tree nuts · marked in the old wording")
@@ -78,7 +77,7 @@ test "a form that was left open doesn't put old wording back over another tab's"
   (first, second) = (open_tab(sea_salt), open_tab(sea_salt))
   first.click("Edit Sea salt")
   first.type("Supplier (optional)", "Saltworks")
-  reword(second, "Sea salt, peanuts.")
+  reword(second, "Sea salt", "Sea salt, peanuts.")
   second.click("Accept peanuts: Contains peanut")
   first.click("Save")
   expect second.texts(css("mark")) == ["peanuts"]

@@ -1,7 +1,7 @@
 import test_tabs { BrowserTab, css, open_tab, role, wait }
 import ../rules/plants { generated_plant, with_pauses }
 import ../rules/sample { sample_plant }
-import ./reading_back { open_plant, pause }
+import ../test_helpers/steps { open_plant, pause }
 
 with test_tabs
 

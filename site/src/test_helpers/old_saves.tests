@@ -1,4 +1,6 @@
-// A backup of the sample, as the page wrote it before there were labels.
+// Saves and backups that earlier versions of the page wrote, which have to go on opening.
+
+// The sample, as the page wrote it before there were labels.
 pub const sample_before_labels = [
   `{"items":[[1,{"name":"Cheese powder","body":{"ingredient":{"supplier":"Dale & Daughters","statement":{"text":"Cheddar cheese (pasteurized milk, salt, cultures, enzymes [microbial rennet, lipase]), whey, emulsifier (disodium phosphate), color (annatto [carrier: sunflower oil]). May contain soy.","marks":[{"span":{"start":0,"end":14},"allergen":"milk","certainty":"definite"},{"span":{"start":28,"end":32},"allergen":"milk","certainty":"definite"},{"span":{"start":87,"end":91},"allergen":"milk","certainty":"definite"},{"span":{"start":180,"end":183},"allergen":"soy","certainty":"possible"}],"dismissed":[],"is_read":true,"recalled":[]}}}}],`,
   `[2,{"name":"Corn masa","body":{"ingredient":{"supplier":"Molino Verde","statement":{"text":"Whole white corn, lime. Milled on equipment that also processes wheat.","marks":[{"span":{"start":64,"end":69},"allergen":"gluten","certainty":"possible"}],"dismissed":[],"is_read":true,"recalled":[]}}}}],`,
