@@ -3,6 +3,7 @@ import test_tabs { css, open_tab, role }
 import ./rules/plant { Plant }
 import ./rules/sample { sample_plant }
 import ./test_helpers/reading_back { row }
+import ./test_helpers/steps { add_item, paste, type_and_enter }
 
 with test_tabs
 
@@ -17,10 +18,7 @@ test "a plant is built from nothing, and its milk is followed into shared oil" {
   tab.click("Start your own")
   tab.click("Go to the statements")
   for (name, text) in [("Tang", "Salt, quark (dried)"), ("Corn", "Corn")] {
-    tab.click("Paste a statement")
-    tab.type("Ingredient", name)
-    tab.type("The supplier's exact words", text)
-    tab.click("Save")
+    paste(tab, name, text)
     if name == "Tang" {
       tab.click(css(".word", text: "quark"))
       tab.click("Milk")
@@ -34,13 +32,8 @@ test "a plant is built from nothing, and its milk is followed into shared oil" {
     ("seasoning", "Dust", "Tang"), ("product", "Puffs", "Corn Dust"), ("product", "Chips", "Corn"),
     ("fryer", "Vat", "Puffs Chips"),
   ] {
-    tab.click("Add a {kind}")
-    tab.type("Name", name)
-    tab.click("Save")
-    for member in members.words() {
-      tab.type("Add to {name}", member)
-      tab.press("enter")
-    }
+    add_item(tab, kind, name)
+    for member in members.words() { type_and_enter(tab, name, member) }
   }
 
   tab.reload()
@@ -81,8 +74,10 @@ fn large_plant() -> Plant {
 test "a large plant is marked, paged and traced" {
   set_time_limit(120s)
   tab = open_tab("/")
-  tab.store(:unsent, "plant", json.encode(large_plant()))
-  tab.visit("/statements/6")
+  plant = large_plant()
+  tab.store(:unsent, "plant", json.encode(plant))
+  smoky = plant.find_named("Ingredient 5") else panic("it's the first copy of Smoke flavor")
+  tab.visit("/statements/{smoky}")
   tab.click("Accept anchovies: Contains fish")
   expect row(tab, "Snack 0").contains("Fish Contains")
   expect row(tab, "Snack 1").contains("Fish Oil")

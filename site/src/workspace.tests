@@ -1,21 +1,26 @@
 import json
 import test_tabs { BrowserTab, css, open_tab }
 import ./rules/sample { declaring }
+import ./test_helpers/reading_back { says_changed_elsewhere }
+import ./test_helpers/sample_ids { sample_id, statement_address }
+import ./test_helpers/screens { go_to }
+import ./test_helpers/steps { choose }
 
 with test_tabs
 
 // Each dialog that changes what's already there, with an item that it writes.
-table Asking         | address: Str    | item: Id | finish: Str {
-  edit_statement     | "/statements/7" | 7        | "Save"
-  delete_statement   | "/statements/7" | 7        | "Delete"
-  delete_from_recipe | "/statements/7" | 20       | "Delete"
-  rename_fryer       | "/recipes"      | 21       | "Save"
-  delete_fryer       | "/recipes"      | 21       | "Delete"
-  start_over         | "/statements/7" | 1        | "Replace"
+table Asking         | item: Str        | finish: Str {
+  edit_statement     | "Popping corn"   | "Save"
+  delete_statement   | "Popping corn"   | "Delete"
+  delete_from_recipe | "Salted popcorn" | "Delete"
+  rename_fryer       | "Main fryer"     | "Save"
+  delete_fryer       | "Main fryer"     | "Delete"
+  start_over         | "Cheese powder"  | "Replace"
 }
 
 fn begin(asking: Asking) -> BrowserTab {
-  tab = open_tab(asking.address)
+  tab = open_tab(statement_address("Popping corn"))
+  if asking is :rename_fryer | :delete_fryer { go_to(tab, :recipes) }
   match asking {
     :edit_statement => {
       tab.click("Edit Popping corn")
@@ -29,17 +34,16 @@ fn begin(asking: Asking) -> BrowserTab {
     :delete_fryer => tab.click("Delete Main fryer")
     :start_over => {
       tab.click("Mark as unread")
-      tab.click("Backups and starting over")
-      tab.click("Start from nothing")
+      choose(tab, "Start from nothing")
     }
   }
 
   tab
 }
 
-fn rename_in_another_tab(tab: BrowserTab, id: Id) -> Text {
+fn rename_in_another_tab(tab: BrowserTab, name: Str) -> Text {
   var plant = sample_plant()
-  plant.rename(id, "Changed meanwhile")
+  plant.rename(sample_id(name), "Changed meanwhile")
   tab.store(:unsent, "plant", json.encode(plant))
   json.encode(plant)
 }
@@ -50,15 +54,13 @@ test "no dialog writes over an item that another tab has changed since it opened
   theirs = rename_in_another_tab(tab, asking.item)
   tab.click(asking.finish)
   expect tab.stored(:unsent, "plant") == theirs
-  expect tab.is_visible(
-    "Another tab has changed this since you began. Look at it, and start again."
-  )
+  expect says_changed_elsewhere(tab)
 }
 
 test "a dialog goes ahead if another tab has only changed something else, and keeps that" {
   asking = each(Asking.all.filter(it => it != :start_over))
   tab = begin(asking)
-  theirs = rename_in_another_tab(tab, 1)
+  theirs = rename_in_another_tab(tab, "Cheese powder")
   tab.click(asking.finish)
   stored = tab.stored(:unsent, "plant") else panic("the plant was saved")
   expect stored != theirs and stored.contains("Changed meanwhile")
@@ -98,17 +100,14 @@ test "neither deleting a product nor starting over loses a label that another ta
   if finish == "Delete" {
     tab.click("Delete Salted popcorn")
   } else {
-    tab.click("Backups and starting over")
-    tab.click("Start from nothing")
+    choose(tab, "Start from nothing")
   }
 
   var theirs = sample_plant()
-  theirs.remove_member(13, 6)
-  theirs.set_label(20, declaring(contains: [:milk]))
+  theirs.remove_member(sample_id("Barbecue rub"), sample_id("Smoke flavor"))
+  theirs.set_label(sample_id("Salted popcorn"), declaring(contains: [:milk]))
   tab.store(:unsent, "plant", json.encode(theirs))
   tab.click(finish)
   expect tab.stored(:unsent, "plant") == json.encode(theirs)
-  expect tab.is_visible(
-    "Another tab has changed this since you began. Look at it, and start again."
-  )
+  expect says_changed_elsewhere(tab)
 }

@@ -1,12 +1,13 @@
 import json
 import unicode
+import ../test_helpers/sample_ids { sample_id }
 import ./label_model
 import ./labelled_plants { labelled_plant, some_day }
 import ./plants { add_read }
 import ./sample { declaring, sample_plant }
 
-const masa = 2
-const nachos = 14
+const masa = sample_id("Corn masa")
+const nachos = sample_id("Nacho triangles")
 
 fn approved_sample() -> Plant {
   var plant = sample_plant()

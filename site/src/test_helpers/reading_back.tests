@@ -50,6 +50,10 @@ pub fn outcome(tab: BrowserTab, product: Str) -> Text {
   (on_card(tab, product, ".outcome") + on_card(tab, product, ".finding")).join(", ")
 }
 
+// The line of an approval by QA on a test's first day, while it stands and once it doesn't.
+pub const approved_by_qa = "Approved by QA on Mar 1, 2027"
+pub const changed_since_qa = "Changed since approval Last signed by QA on Mar 1, 2027"
+
 // The approval's line and the changes under it, or nothing if it has none.
 pub fn approval(tab: BrowserTab, product: Str) -> List<Text> {
   on_card(tab, product, ".approval") + on_card(tab, product, ".changes li")
@@ -57,3 +61,7 @@ pub fn approval(tab: BrowserTab, product: Str) -> List<Text> {
 
 // The count on the link to Labels, on whichever screen is showing.
 pub fn warning_count(tab: BrowserTab) -> Text? { tab.texts(css(".label-count b")).first() }
+
+pub fn says_changed_elsewhere(tab: BrowserTab) -> Bool {
+  tab.is_visible("Another tab has changed this since you began. Look at it, and start again.")
+}

@@ -31,6 +31,22 @@ pub fn mark_by_hand(tab: BrowserTab, word: Str, certainty: Str, allergen: Str) {
   tab.click(allergen)
 }
 
+// The kind is "seasoning", "product" or "fryer".
+pub fn add_item(tab: BrowserTab, kind: Str, name: Str) {
+  go_to(tab, :recipes)
+  tab.click("Add a {kind}")
+  tab.type("Name", name)
+  tab.click("Save")
+}
+
+pub fn rename(tab: BrowserTab, name: Str, new_name: Str) {
+  go_to(tab, :recipes)
+  tab.click("Rename {name}")
+  tab.type("Name", new_name)
+  tab.click("Save")
+}
+
+// The item has to be on the screen.
 pub fn delete(tab: BrowserTab, name: Str) {
   tab.click("Delete {name}")
   tab.click("Delete")
@@ -40,6 +56,12 @@ pub fn add_to(tab: BrowserTab, holder: Str, member: Str) {
   go_to(tab, :recipes)
   tab.type("Add to {holder}", member)
   tab.click(role(:option))
+}
+
+pub fn type_and_enter(tab: BrowserTab, holder: Str, typed: Str) {
+  go_to(tab, :recipes)
+  tab.type("Add to {holder}", typed)
+  tab.press("enter")
 }
 
 pub fn pause(tab: BrowserTab, product: Str) {

@@ -3,12 +3,15 @@ import test_tabs { BrowserTab, css, open_blank_tab, open_tab, role, wait }
 import ../rules/allergens { Allergen }
 import ../rules/sample { sample_plant }
 import ../test_helpers/old_saves { sample_before_pausing }
-import ../test_helpers/reading_back { approval, on_card, outcome }
-import ../test_helpers/steps { add_to, approve, declare, open_backup, pause, remove_label, resume }
+import ../test_helpers/reading_back {
+  approval, approved_by_qa, on_card, outcome, says_changed_elsewhere,
+}
+import ../test_helpers/sample_ids { sample_id, statement_address }
+import ../test_helpers/steps {
+  add_to, approve, declare, delete, open_backup, pause, remove_label, rename, resume,
+}
 
 with test_tabs
-
-const refusal = "Another tab has changed this since you began. Look at it, and start again."
 
 fn begin(product: Str) -> BrowserTab {
   tab = open_tab("/labels")
@@ -68,7 +71,7 @@ test "deleting a product says that its label and approval go too, and Undo bring
   tab.click("Delete")
   expect not (tab.stored(:unsent, "plant") else "QA").contains("QA")
   tab.click("Undo")
-  expect approval(tab, "Salted popcorn") == ["Approved by QA on Mar 1, 2027"]
+  expect approval(tab, "Salted popcorn") == [approved_by_qa]
 }
 
 type Meddling = label | removal | entry | unread | approval | deletion
@@ -80,40 +83,34 @@ test "approving is refused, however often it's tried, once another tab has chang
     :removal => remove_label(other, "Tortilla strips")
     :entry => other.click("Remove: Peanuts")
     :unread => {
-      other.visit("/statements/2")
+      other.visit(statement_address("Corn masa"))
       other.click("Mark as unread")
     }
     :approval => approve(other, "Tortilla strips", name: "Bo")
-    :deletion => {
-      other.click("Delete Tortilla strips")
-      other.click("Delete")
-    }
+    :deletion => delete(other, "Tortilla strips")
   }
 
   theirs = other.stored(:unsent, "plant")
   for _ in 0..2 { tab.click("Approve") }
-  expect tab.is_visible(refusal) and tab.stored(:unsent, "plant") == theirs
+  expect says_changed_elsewhere(tab) and tab.stored(:unsent, "plant") == theirs
 }
 
 test "approving is refused even if this tab hasn't yet heard of the change" {
   tab = begin("Tortilla strips")
   var theirs = sample_plant()
-  theirs.remove_member(22, 17)
+  theirs.remove_member(sample_id("Batch kettle"), sample_id("Tortilla strips"))
   tab.store(:unsent, "plant", json.encode(theirs), is_heard: false)
   for _ in 0..2 { tab.click("Approve") }
-  expect tab.is_visible(refusal) and tab.stored(:unsent, "plant") == json.encode(theirs)
+  expect says_changed_elsewhere(tab) and tab.stored(:unsent, "plant") == json.encode(theirs)
 }
 
 test "approving goes ahead if another tab has changed only a name, a route or another label" {
   (tab, other) = (begin("Tortilla strips"), open_tab("/recipes"))
-  other.click("Rename Tortilla strips")
-  other.type("Name", "Strips")
-  other.click("Save")
+  rename(other, "Tortilla strips", "Strips")
   add_to(other, "Strips", "Potatoes")
   approve(other, "Salted popcorn", name: "Bo")
   tab.click("Approve")
-  expect other.texts(css(".approval"))
-    == ["Approved by QA on Mar 1, 2027", "Approved by Bo on Mar 1, 2027"]
+  expect other.texts(css(".approval")) == [approved_by_qa, "Approved by Bo on Mar 1, 2027"]
   expect outcome(other, "Strips").starts_with("Over-declared")
 }
 
@@ -122,7 +119,7 @@ test "approving is refused once another tab has paused the product, though no en
   pause(other, "Salted popcorn")
   theirs = other.stored(:unsent, "plant")
   tab.click("Approve")
-  expect tab.is_visible(refusal) and tab.stored(:unsent, "plant") == theirs
+  expect says_changed_elsewhere(tab) and tab.stored(:unsent, "plant") == theirs
 }
 
 test "another tab's pause of another product refuses an approval just if it changes an entry" {
@@ -134,7 +131,7 @@ test "another tab's pause of another product refuses an approval just if it chan
   other = open_tab("/recipes")
   pause(other, paused)
   tab.click("Approve")
-  expect tab.is_visible(refusal) == is_refused
+  expect says_changed_elsewhere(tab) == is_refused
   expect approval(other, "Teriyaki peanuts").is_empty() == is_refused
 }
 
@@ -167,8 +164,10 @@ test "an old save or backup still opens, though its approver and a product have 
   entries = Allergen.all.map(it => "[\"{it.name}\",[\"clear\"]]").join(",")
   by_nobody =
     "\"name\":\"\u{200b}\",\"date\":\"2027-01-04\",\"declared\":[],\"entries\":[{entries}]"
+
+  // Salted popcorn's is the only label that declares nothing.
   saved = sample_before_pausing
-    .replace(`[20,{"declared":[]}]`, "[20,\{\"declared\":[],\"approval\":\{{by_nobody}}}]")
+    .replace(`{"declared":[]}`, "\{\"declared\":[],\"approval\":\{{by_nobody}}}")
     .replace("Party mix", "\u{2060}")
   tab = open_tab("/")
   if each(true, false) { open_backup(tab, saved) } else { tab.store(:unsent, "plant", saved) }

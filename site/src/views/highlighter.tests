@@ -1,12 +1,13 @@
 import test_tabs { BrowserTab, css, open_blank_tab, open_tab }
 import ../rules/plant { Plant }
 import ../test_helpers/reading_back { clear_count, row }
+import ../test_helpers/sample_ids { statement_address }
 import ../test_helpers/steps { open_plant }
 
 with test_tabs
 
 // It says "Dried onion, anti-caking agent (E551). Packed in a facility that also handles celery."
-const onion_powder = "/statements/3"
+const onion_powder = statement_address("Onion powder")
 
 fn word(text: Str) -> Text { css(".word", text: text) }
 fn selected(tab: BrowserTab) -> List<Text> { tab.texts(css("#selected q")) }
@@ -67,7 +68,7 @@ test "a phrase is selected by a finger, a word at a time" {
 }
 
 test "marking a definite phrase as possible changes nothing, and says why" {
-  tab = open_tab("/statements/1")
+  tab = open_tab(statement_address("Cheese powder"))
   tab.click(word("whey"))
   tab.click("May contain")
   tab.click("Milk")
@@ -76,7 +77,7 @@ test "marking a definite phrase as possible changes nothing, and says why" {
 }
 
 test "a new mark reopens another statement that has the same phrase" {
-  tab = open_tab("/statements/7")
+  tab = open_tab(statement_address("Popping corn"))
   tab.click(word("corn"))
   tab.click("Lupin")
   expect clear_count(tab, "Tortilla strips") == 0

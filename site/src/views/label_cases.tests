@@ -1,14 +1,17 @@
 // The owner's cases for labels, each from start to finish. The first is in labels_screen.tests.
 import test_tabs { BrowserTab, css, open_tab, wait }
 import ../test_helpers/old_saves { sample_before_labels }
-import ../test_helpers/reading_back { approval, on_card, outcome, warning_count }
+import ../test_helpers/reading_back {
+  approval, approved_by_qa, changed_since_qa, on_card, outcome, says_changed_elsewhere,
+  warning_count,
+}
+import ../test_helpers/sample_ids { statement_address }
 import ../test_helpers/screens { go_to }
-import ../test_helpers/steps { add_to, approve, choose, declare, open_backup, paste, remove_label }
+import ../test_helpers/steps {
+  add_to, approve, choose, declare, open_backup, paste, remove_label, rename, reword,
+}
 
 with test_tabs
-
-const approved = "Approved by QA on Mar 1, 2027"
-const changed = "Changed since approval Last signed by QA on Mar 1, 2027"
 
 test "reading Smoke flavor shows what Barbecue popcorn's label lacks" {
   tab = open_tab("/statements")
@@ -41,26 +44,25 @@ test "reading Smoke flavor shows what Barbecue popcorn's label lacks" {
 test "an approval outlasts a new name, and stands again once revised wording is read" {
   tab = open_tab("/labels")
   approve(tab, "Nacho triangles")
-  tab.click("Recipes & oil")
-  tab.click("Rename Nacho triangles")
-  tab.type("Name", "Nachos")
-  tab.click("Save")
-  expect approval(tab, "Nachos") == [approved]
+  rename(tab, "Nacho triangles", "Nachos")
+  expect approval(tab, "Nachos") == [approved_by_qa]
 
-  tab.visit("/statements/2")
-  tab.click("Edit Corn masa")
-  words = "The supplier's exact words"
-  tab.type(words, tab.value(words).replace("white", "yellow"))
-  tab.click("Save")
-  expect outcome(tab, "Nachos") == "Can't confirm yet" and approval(tab, "Nachos") == [changed]
+  tab.visit(statement_address("Corn masa"))
+  reword(
+    tab,
+    "Corn masa",
+    "Whole yellow corn, lime. Milled on equipment that also processes wheat.",
+  )
+  expect outcome(tab, "Nachos") == "Can't confirm yet"
+    and approval(tab, "Nachos") == [changed_since_qa]
   expect on_card(tab, "Nachos", ".gaps li") == ["Corn masa: Unread"]
   expect outcome(tab, "Tortilla strips") == "Can't confirm yet"
   expect warning_count(tab) == "3"
 
   wait(48h)
-  tab.visit("/statements/2")
+  tab.visit(statement_address("Corn masa"))
   tab.click("Mark as read")
-  expect approval(tab, "Nachos") == [approved]
+  expect approval(tab, "Nachos") == [approved_by_qa]
 }
 
 test "joining a fryer ends an approval, until that's undone" {
@@ -73,7 +75,7 @@ test "joining a fryer ends an approval, until that's undone" {
   expect on_card(tab, "Salted popcorn", ".needs")
     == List<Text>.filled(5, "Needs “May contain”, declares nothing")
   expect approval(tab, "Salted popcorn") == [
-    changed,
+    changed_since_qa,
     "Gluten was Clear and is Oil Oil?",
     "Soy was Clear and is Oil",
     "Peanut was Clear and is Oil",
@@ -82,7 +84,7 @@ test "joining a fryer ends an approval, until that's undone" {
   ]
   expect warning_count(tab) == "3"
   tab.click("Undo")
-  expect approval(tab, "Salted popcorn") == [approved] and warning_count(tab) == "2"
+  expect approval(tab, "Salted popcorn") == [approved_by_qa] and warning_count(tab) == "2"
 }
 
 test "a label that still matches has to be approved again if a sign changes" {
@@ -92,9 +94,9 @@ test "a label that still matches has to be approved again if a sign changes" {
   expect warning_count(tab) == "1"
   add_to(tab, "Sea salt chips", "Corn masa")
   expect outcome(tab, "Sea salt chips") == "Matches" and warning_count(tab) == "2"
-  expect approval(tab, "Sea salt chips") == [changed, "Gluten was Oil? and is May"]
+  expect approval(tab, "Sea salt chips") == [changed_since_qa, "Gluten was Oil? and is May"]
   approve(tab, "Sea salt chips")
-  expect approval(tab, "Sea salt chips") == [approved]
+  expect approval(tab, "Sea salt chips") == [approved_by_qa]
 }
 
 // The review table, and the findings' CSV.
@@ -112,14 +114,14 @@ test "changing and removing labels changes their approvals, and never the review
   declare(tab, "Nacho triangles", [("Celery", "Contains")])
   expect outcome(tab, "Nacho triangles") == "Over-declared, Celery Too strong"
   expect approval(tab, "Nacho triangles")
-    == [changed, "Celery was declared “May contain” and is “Contains”"]
+    == [changed_since_qa, "Celery was declared “May contain” and is “Contains”"]
   expect findings(tab) == at_first
 
   remove_label(tab, "Nacho triangles")
   expect outcome(tab, "Nacho triangles") == "No label" and approval(tab, "Nacho triangles") == []
   expect findings(tab) == at_first
   for _ in 0..2 { tab.click("Undo") }
-  expect approval(tab, "Nacho triangles") == [approved]
+  expect approval(tab, "Nacho triangles") == [approved_by_qa]
 
   declare(tab, "Party mix", [
     ("Gluten", "Contains"), ("Soy", "Contains"), ("Peanut", "Contains"),
@@ -137,15 +139,15 @@ test "an open suggestion holds an approval back, and it lasts through a reload a
   paste(tab, "Antioxidant", "Rosemary extract.")
   tab.click(css(".word", text: "Rosemary"))
   for step in ["Add the word after", "May contain", "Soy"] { tab.click(step) }
-  expect approval(tab, "Salted popcorn") == [changed]
+  expect approval(tab, "Salted popcorn") == [changed_since_qa]
   expect on_card(tab, "Salted popcorn", ".gaps li") == ["Sunflower oil: Check again"]
   expect not tab.texts(css(".outcome")).any(it => it is "Matches" | "Over-declared")
 
-  tab.visit("/statements/10")
+  tab.visit(statement_address("Sunflower oil"))
   tab.click("Dismiss rosemary extract: May contain soy")
-  expect approval(tab, "Salted popcorn") == [approved]
+  expect approval(tab, "Salted popcorn") == [approved_by_qa]
   tab.reload()
-  expect approval(tab, "Salted popcorn") == [approved]
+  expect approval(tab, "Salted popcorn") == [approved_by_qa]
 
   choose(tab, "Download a backup")
   choose(tab, "Start from nothing")
@@ -153,7 +155,7 @@ test "an open suggestion holds an approval back, and it lasts through a reload a
   tab.click("Replace")
   expect warning_count(tab) is none
   open_backup(tab, tab.downloads()[0].body)
-  expect approval(tab, "Salted popcorn") == [approved]
+  expect approval(tab, "Salted popcorn") == [approved_by_qa]
 }
 
 test "approving is refused once another tab has taken the product out of its fryer" {
@@ -162,9 +164,7 @@ test "approving is refused once another tab has taken the product out of its fry
   tab.type("Your name", "QA")
   other.click("Remove: Tortilla strips")
   tab.click("Approve")
-  expect tab.is_visible(
-    "Another tab has changed this since you began. Look at it, and start again."
-  )
+  expect says_changed_elsewhere(tab)
   tab.click("Cancel")
   expect approval(tab, "Tortilla strips") == [] and approval(other, "Tortilla strips") == []
 }

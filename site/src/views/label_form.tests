@@ -1,10 +1,8 @@
 import test_tabs { css, open_tab, role, wait }
-import ../test_helpers/reading_back { on_card, outcome }
-import ../test_helpers/steps { declare, remove_label }
+import ../test_helpers/reading_back { on_card, outcome, says_changed_elsewhere }
+import ../test_helpers/steps { declare, delete, remove_label }
 
 with test_tabs
-
-const refusal = "Another tab has changed this since you began. Look at it, and start again."
 
 test "a label is entered as one step, and lasts through a reload" {
   tab = open_tab("/labels")
@@ -53,16 +51,15 @@ test "a label isn't saved or removed over what another tab has done to it since"
   declare(other, "Nacho triangles", [("Milk", "Nothing")])
   theirs = other.stored(:unsent, "plant")
   tab.click(finish)
-  expect tab.is_visible(refusal) and tab.stored(:unsent, "plant") == theirs
+  expect says_changed_elsewhere(tab) and tab.stored(:unsent, "plant") == theirs
 }
 
 test "a label isn't saved for a product that another tab has deleted" {
   (tab, other) = (open_tab("/labels"), open_tab("/recipes"))
   tab.click("Enter the label of Party mix")
-  other.click("Delete Party mix")
-  other.click("Delete")
+  delete(other, "Party mix")
   tab.click("Save")
-  expect tab.is_visible(refusal)
+  expect says_changed_elsewhere(tab)
 }
 
 test "two tabs can each change a different label" {

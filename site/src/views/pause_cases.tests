@@ -3,14 +3,13 @@ import csv
 import test_tabs { BrowserTab, css, open_tab, role, wait }
 import ../test_helpers/old_saves { sample_before_pausing }
 import ../test_helpers/reading_back {
-  approval, clear_count, members, outcome, paused_cards, paused_notice, row, warning_count,
+  approval, approved_by_qa, changed_since_qa, clear_count, members, outcome, paused_cards,
+  paused_notice, row, warning_count,
 }
+import ../test_helpers/sample_ids { statement_address }
 import ../test_helpers/steps { add_to, approve, choose, declare, open_backup, pause, resume }
 
 with test_tabs
-
-const approved = "Approved by QA on Mar 1, 2027"
-const changed = "Changed since approval Last signed by QA on Mar 1, 2027"
 
 fn reviewed(tab: BrowserTab) -> List<Text> {
   tab.click("Review")
@@ -57,7 +56,7 @@ test "a product that's resumed after a reload is back in its place, and still ap
   resume(tab, "Nacho triangles")
   expect reviewed(tab).first() == "Nacho triangles" and paused_notice(tab) is none
   expect tab.texts(css(".matrix tr")) == at_first
-  expect approval(tab, "Nacho triangles") == [approved] and warning_count(tab) == "2"
+  expect approval(tab, "Nacho triangles") == [approved_by_qa] and warning_count(tab) == "2"
 }
 
 test "a pause ends the approval of a product that shared its oil, until that's undone" {
@@ -69,7 +68,7 @@ test "a pause ends the approval of a product that shared its oil, until that's u
   pause(tab, "Nacho triangles")
   expect outcome(tab, "Sea salt chips").starts_with("Over-declared")
   expect approval(tab, "Sea salt chips") == [
-    changed,
+    changed_since_qa,
     "Milk was Oil and is Clear",
     "Gluten was Oil? and is Clear",
     "Soy was Oil? and is Clear",
@@ -77,7 +76,7 @@ test "a pause ends the approval of a product that shared its oil, until that's u
   ]
   expect warning_count(tab) == "2"
   tab.click("Undo")
-  expect approval(tab, "Sea salt chips") == [approved] and warning_count(tab) == "1"
+  expect approval(tab, "Sea salt chips") == [approved_by_qa] and warning_count(tab) == "1"
 }
 
 test "a paused product no longer links two fryers" {
@@ -103,12 +102,12 @@ test "a recipe that's changed during a pause is judged once its product is resum
   expect warning_count(tab) == "2"
   resume(tab, "Salted popcorn")
   expect outcome(tab, "Salted popcorn") == "Undeclared allergen, Peanut Missing, Tree nuts Missing"
-  expect approval(tab, "Salted popcorn").first() == changed and warning_count(tab) == "3"
+  expect approval(tab, "Salted popcorn").first() == changed_since_qa and warning_count(tab) == "3"
 }
 
 test "printouts say that two paused products are left out, and a backup keeps them paused" {
   set_time_limit(120s)
-  tab = open_tab("/statements/6")
+  tab = open_tab(statement_address("Smoke flavor"))
   suggested = tab.texts(css(".suggestions li"))
   popcorns: List<Text> = ["Barbecue popcorn", "Salted popcorn"]
   for name in popcorns { pause(tab, name) }
@@ -122,7 +121,7 @@ test "printouts say that two paused products are left out, and a backup keeps th
     tab.set_printing(false)
   }
 
-  tab.visit("/statements/6")
+  tab.visit(statement_address("Smoke flavor"))
   expect tab.texts(css(".reader h2 .badge")) == ["Unread"]
   expect not suggested.is_empty() and tab.texts(css(".suggestions li")) == suggested
 

@@ -1,6 +1,7 @@
 import test_tabs { BrowserTab, css, in_row, open_tab, wait }
 import ../rules/plant { Plant }
 import ../test_helpers/reading_back { clear_count, row }
+import ../test_helpers/sample_ids { statement_address }
 import ../test_helpers/steps { add_to, mark_by_hand, open_plant, paste }
 
 with test_tabs
@@ -79,12 +80,8 @@ test "a mark that the wording disagrees with is kept, and only a weaker one is q
   tab = open_tab("/statements")
   paste(tab, "Spice", "Whey. May contain milk,\nlupin.")
   tab.click("Accept milk: May contain milk")
-  tab.click(css(".word", text: "Whey"))
-  tab.click("May contain")
-  tab.click("Milk")
-  tab.click(css(".word", text: "lupin"))
-  tab.click("Contains")
-  tab.click("Lupin")
+  mark_by_hand(tab, "Whey", "May contain", "Milk")
+  mark_by_hand(tab, "lupin", "Contains", "Lupin")
   tab.reload()
   expect tab.texts(css(".marks q")) == ["Whey", "milk", "lupin"]
   expect tab.texts(css(".marks b")) == ["May contain milk", "May contain milk", "Contains lupin"]
@@ -137,7 +134,7 @@ test "marks stay on the screen while the browser has no room to save them" {
 
 test "a double click removes only one mark, as one change, at any width" {
   set_time_limit(120s)
-  tab = open_tab("/statements/1")
+  tab = open_tab(statement_address("Cheese powder"))
   tab.resize(each(390, 800, 1366, 1920), 768)
   tab.double_click("Remove Cheddar cheese: Contains milk")
   expect tab.texts(css("mark")) == ["milk", "whey", "soy"]
@@ -191,7 +188,7 @@ test "pressing any mark's × twice, by pointer or by key, removes that mark alon
 }
 
 test "the outline has a line for each item" {
-  tab = open_tab("/statements/10")
+  tab = open_tab(statement_address("Sunflower oil"))
   tab.click("Outline")
   expect tab.texts(css(".line"))
     == ["High oleic sunflower oil,", "antioxidant (", "rosemary extract)."]
@@ -213,11 +210,11 @@ test "Dismiss and Remove leave a phrase's other allergen, and its other copies" 
 test "a dismissed May contain is asked again once the phrase is marked Contains elsewhere" {
   tab = open_tab("/statements")
   tab.click("Dismiss yeast extract: May contain gluten")
-  tab.visit("/statements/5")
+  tab.visit(statement_address("Soy sauce powder"))
   tab.click(css(".word", text: "yeast"))
   tab.click("Add the word after")
   tab.click("Gluten")
-  tab.visit("/statements/6")
+  tab.visit(statement_address("Smoke flavor"))
   expect tab.is_visible("Accept yeast extract: Contains gluten")
 }
 

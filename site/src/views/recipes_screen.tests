@@ -1,8 +1,13 @@
 import random
 import test_tabs { BrowserTab, css, open_tab, role }
 import unicode
-import ../test_helpers/reading_back { clear_count, members, paused_cards, row }
-import ../test_helpers/steps { add_to, open_plant, paste, pause, resume }
+import ../test_helpers/reading_back {
+  clear_count, members, paused_cards, row, says_changed_elsewhere,
+}
+import ../test_helpers/sample_ids { statement_address }
+import ../test_helpers/steps {
+  add_item, add_to, delete, open_plant, paste, pause, rename, resume, type_and_enter,
+}
 
 with test_tabs
 
@@ -13,7 +18,6 @@ test "a new product isn't clear until it has a recipe" {
   tab.press("enter")
   expect tab.is_focused("Add to Cheese puffs")
   expect clear_count(tab, "Cheese puffs") == 0
-  tab.click("Recipes & oil")
   add_to(tab, "Cheese puffs", "Nacho dust")
   expect row(tab, "Cheese puffs") == "Milk Contains, Soy May, Celery May"
 }
@@ -43,15 +47,12 @@ test "a product isn't offered the mix that it goes into" {
 
 test "a renamed fryer keeps its products, and a deleted one passes nothing on" {
   tab = open_tab("/recipes")
-  tab.click("Rename Main fryer")
-  tab.type("Name", "Line 1")
-  tab.click("Save")
+  rename(tab, "Main fryer", "Line 1")
   tab.click("Delete Line 1")
   tab.click("Cancel")
   expect clear_count(tab, "Sea salt chips") == 10
   tab.click("Recipes & oil")
-  tab.click("Delete Line 1")
-  tab.click("Delete")
+  delete(tab, "Line 1")
   expect clear_count(tab, "Sea salt chips") == 14
 }
 
@@ -59,7 +60,7 @@ test "an item can't be given a name with nothing visible in it" {
   (address, opener, field) = each(
     ("/recipes", "Add a product", "Name"),
     ("/recipes", "Rename Main fryer", "Name"),
-    ("/statements/9", "Edit Sea salt", "Ingredient"),
+    (statement_address("Sea salt"), "Edit Sea salt", "Ingredient"),
   )
   tab = open_tab(address)
   tab.click(opener)
@@ -72,9 +73,7 @@ test "an item can't be given a name with nothing visible in it" {
 test "an entry with many routes shows them all, a few at a time" {
   tab = open_tab("/recipes")
   for number in 1..=5 {
-    tab.click("Add a fryer")
-    tab.type("Name", "Vat {number}")
-    tab.click("Save")
+    add_item(tab, "fryer", "Vat {number}")
     for product in ["Nacho triangles", "Sea salt chips"] { add_to(tab, "Vat {number}", product) }
   }
 
@@ -174,9 +173,7 @@ test "pausing and resuming are each one change, and only products have the butto
 test "a paused product can be renamed, given other parts and fryers, and deleted" {
   tab = open_tab("/recipes")
   pause(tab, "Nacho triangles")
-  tab.click("Rename Nacho triangles")
-  tab.type("Name", "Nachos")
-  tab.click("Save")
+  rename(tab, "Nacho triangles", "Nachos")
   tab.click("Remove: Nacho dust")
   add_to(tab, "Nachos", "Cheese powder")
   tab.click("Remove: Nachos")
@@ -189,8 +186,7 @@ test "a paused product can be renamed, given other parts and fryers, and deleted
   expect row(tab, "Tortilla strips").starts_with("Milk Oil,")
 
   pause(tab, "Nachos")
-  tab.click("Delete Nachos")
-  tab.click("Delete")
+  delete(tab, "Nachos")
   expect paused_cards(tab) == []
   expect members(tab, "Batch kettle") == ["Teriyaki peanuts", "Tortilla strips"]
 }
@@ -215,15 +211,8 @@ test "a dialog doesn't undo a pause that another tab has made since it opened" {
   if begin == "Rename" { tab.type("Name", "Popcorn") }
   pause(other, "Salted popcorn")
   tab.click(finish)
-  expect tab.is_visible(
-    "Another tab has changed this since you began. Look at it, and start again."
-  )
+  expect says_changed_elsewhere(tab)
   expect paused_cards(other) == ["Salted popcorn"]
-}
-
-fn enter(tab: BrowserTab, holder: Str, typed: Str) {
-  tab.type("Add to {holder}", typed)
-  tab.press("enter")
 }
 
 test "Enter adds what's named in full, or nothing if that's a member already" {
@@ -239,7 +228,7 @@ test "Enter adds what's named in full, or nothing if that's a member already" {
   tab.press("enter")
   expect members(tab, "Salted popcorn") == with_milk
 
-  enter(tab, "Salted popcorn", "Milk powder")
+  type_and_enter(tab, "Salted popcorn", "Milk powder")
   expect members(tab, "Salted popcorn") == with_milk
   if each(true, false) {
     tab.click(role(:option))
@@ -247,10 +236,10 @@ test "Enter adds what's named in full, or nothing if that's a member already" {
     for key in ["down", "enter"] { tab.press(key) }
   }
 
-  enter(tab, "Salted popcorn", "Sea salt")
+  type_and_enter(tab, "Salted popcorn", "Sea salt")
   expect members(tab, "Salted popcorn") == with_milk + ["Coconut milk powder Unread"]
 
-  enter(tab, "Barbecue popcorn", "coco")
+  type_and_enter(tab, "Barbecue popcorn", "coco")
   expect members(tab, "Barbecue popcorn").last() == "Coconut milk powder Unread"
 }
 

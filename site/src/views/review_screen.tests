@@ -7,7 +7,7 @@ import ../rules/plants { generated_plant, with_pauses }
 import ../rules/report_model { expect_models_rows }
 import ../rules/sample { sample_plant }
 import ../test_helpers/reading_back { clear_count, paused_notice, row }
-import ../test_helpers/steps { open_plant, pause }
+import ../test_helpers/steps { add_item, open_plant, pause }
 
 with test_tabs
 
@@ -263,10 +263,7 @@ test "ten rows of 25 are counted and paged, after a pause in another tab or an U
   is_paused = each(true, false)
   tab = open_plant(plant_of(if is_paused { 26 } else { 25 }))
   if not is_paused {
-    tab.click("Recipes & oil")
-    tab.click("Add a product")
-    tab.type("Name", "Snack 26")
-    tab.click("Save")
+    add_item(tab, "product", "Snack 26")
     tab.click("Review")
   }
 

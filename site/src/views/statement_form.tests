@@ -1,18 +1,17 @@
 import test_tabs { BrowserTab, css, open_tab }
 import ../test_helpers/reading_back { clear_count, row }
+import ../test_helpers/sample_ids { statement_address }
 import ../test_helpers/steps { reword }
 
 with test_tabs
 
-const cheese_powder = "/statements/1"
-const sea_salt = "/statements/9"
+const cheese_powder = statement_address("Cheese powder")
+const sea_salt = statement_address("Sea salt")
 
 test "new wording keeps the marks that still apply, and has to be read again" {
   tab = open_tab(cheese_powder)
   tab.click(css(".word", text: "annatto"))
-  tab.click("Edit Cheese powder")
-  tab.type("The supplier's exact words", "Aged Cheddar cheese (milk). Contains soy.")
-  tab.click("Save")
+  reword(tab, "Cheese powder", "Aged Cheddar cheese (milk). Contains soy.")
   expect tab.texts(css("mark")) == ["Cheddar cheese", "milk", "soy"]
   expect tab.is_visible("Removed 1 mark whose words have changed.")
   expect tab.texts(css(".suggestions b")) == ["Contains soy"]
@@ -21,13 +20,8 @@ test "new wording keeps the marks that still apply, and has to be read again" {
 }
 
 test "a reordered statement loses no mark, and no allergen from the review" {
-  tab = open_tab("/statements/2")
-  tab.click("Edit Corn masa")
-  tab.type(
-    "The supplier's exact words",
-    "Wheat is milled on the same equipment. Whole white corn, lime.",
-  )
-  tab.click("Save")
+  tab = open_tab(statement_address("Corn masa"))
+  reword(tab, "Corn masa", "Wheat is milled on the same equipment. Whole white corn, lime.")
   expect tab.texts(css("mark")) == ["Wheat"]
   expect row(tab, "Nacho triangles").contains("Gluten May,")
 }

@@ -1,6 +1,7 @@
 import test_tabs { BrowserTab, css, open_tab, role, wait }
 import ../rules/plants { generated_plant, with_pauses }
 import ../rules/sample { sample_plant }
+import ../test_helpers/sample_ids { sample_id }
 import ../test_helpers/steps { open_plant, pause }
 
 with test_tabs
@@ -121,7 +122,7 @@ test "the sample's milk and gluten trails are printed whole, on Letter and on A4
 test "a trail with twelve more products in a chain is printed whole" {
   set_time_limit(120s)
   var plant = sample_plant()
-  var last = plant.find_named("Nacho triangles") else panic("it's in the sample")
+  var last = sample_id("Nacho triangles")
   for number in 1..=12 { last = plant.add("Mix {number}", :product([last])) }
   tab = open_plant(plant)
   tab.click("Trails")
