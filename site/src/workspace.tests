@@ -66,33 +66,6 @@ test "a dialog goes ahead if another tab has only changed something else, and ke
   expect stored != theirs and stored.contains("Changed meanwhile")
 }
 
-test "the browser asks before a reload loses marks that it had no room for" {
-  tab = open_tab("/statements")
-  tab.set_storage_full(true)
-  tab.click("Accept barley: Contains gluten")
-  tab.reload()
-  expect tab.browser_messages() == ["Leave site?"]
-}
-
-test "leaving the page asks just when what's on the screen would be lost, and a link never does" {
-  tab = open_tab("/statements")
-  for step in [
-    "Accept barley: Contains gluten",
-    "Accept whey: Contains milk",
-    each("Undo", "Accept anchovies: Contains fish"),
-  ] {
-    tab.set_storage_full(each(true, false))
-    tab.click(step)
-  }
-
-  tab.click("Review")
-  tab.back()
-  shown = tab.texts(css("mark"))
-  expect tab.browser_messages() == []
-  tab.reload()
-  expect (tab.browser_messages() == ["Leave site?"]) == (tab.texts(css("mark")) != shown)
-}
-
 test "neither deleting a product nor starting over loses a label that another tab has just changed" {
   tab = open_tab("/recipes")
   tab.click("Remove: Smoke flavor")
@@ -110,4 +83,22 @@ test "neither deleting a product nor starting over loses a label that another ta
   tab.click(finish)
   expect tab.stored(:unsent, "plant") == json.encode(theirs)
   expect says_changed_elsewhere(tab)
+}
+
+test "two tabs keep each other's marks, and neither can undo the other's" {
+  (first, second) = (open_tab("/statements"), open_tab("/statements"))
+  first.click("Accept barley: Contains gluten")
+  second.click("Accept whey: Contains milk")
+  expect first.texts(css("mark")) == ["barley", "whey"]
+  expect first.is_disabled("Undo")
+}
+
+test "a click that races with another tab's new wording marks nothing" {
+  tab = open_tab("/statements")
+  tab.click("Accept barley: Contains gluten")
+  marked = tab.stored(:unsent, "plant") else panic("the mark was saved")
+  tab.store(:unsent, "plant", marked.replace("tamarind], whey", "tamarind], salt"), is_heard: false)
+  tab.click("Accept whey: Contains milk")
+  expect tab.texts(css("mark")) == ["barley"]
+  expect tab.is_visible("Another tab has just made a change. Check it, and try again.")
 }

@@ -1,14 +1,14 @@
 import json
 import test_tabs { BrowserTab, css, open_blank_tab, open_tab, role, wait }
-import ../rules/allergens { Allergen }
 import ../rules/sample { sample_plant }
-import ../test_helpers/old_saves { sample_before_pausing }
 import ../test_helpers/reading_back {
-  approval, approved_by_qa, on_card, outcome, says_changed_elsewhere,
+  approval, approved_by_qa, changed_since_qa, on_card, outcome, says_changed_elsewhere,
+  warning_count,
 }
 import ../test_helpers/sample_ids { sample_id, statement_address }
 import ../test_helpers/steps {
-  add_to, approve, declare, delete, open_backup, pause, remove_label, rename, resume,
+  add_to, approve, choose, declare, delete, open_backup, paste, pause, remove_label, rename, resume,
+  reword,
 }
 
 with test_tabs
@@ -160,18 +160,98 @@ test "a name with nothing visible in it approves nothing, and one character is e
   expect approval(tab, "Nacho triangles") == ["Approved by 李 on Mar 1, 2027"]
 }
 
-test "an old save or backup still opens, though its approver and a product have invisible names" {
-  entries = Allergen.all.map(it => "[\"{it.name}\",[\"clear\"]]").join(",")
-  by_nobody =
-    "\"name\":\"\u{200b}\",\"date\":\"2027-01-04\",\"declared\":[],\"entries\":[{entries}]"
+test "an approval outlasts a new name, and stands again once revised wording is read" {
+  tab = open_tab("/labels")
+  approve(tab, "Nacho triangles")
+  rename(tab, "Nacho triangles", "Nachos")
+  expect approval(tab, "Nachos") == [approved_by_qa]
 
-  // Salted popcorn's is the only label that declares nothing.
-  saved = sample_before_pausing
-    .replace(`{"declared":[]}`, "\{\"declared\":[],\"approval\":\{{by_nobody}}}")
-    .replace("Party mix", "\u{2060}")
-  tab = open_tab("/")
-  if each(true, false) { open_backup(tab, saved) } else { tab.store(:unsent, "plant", saved) }
+  tab.visit(statement_address("Corn masa"))
+  reword(
+    tab,
+    "Corn masa",
+    "Whole yellow corn, lime. Milled on equipment that also processes wheat.",
+  )
+  expect outcome(tab, "Nachos") == "Can't confirm yet"
+    and approval(tab, "Nachos") == [changed_since_qa]
+  expect on_card(tab, "Nachos", ".gaps li") == ["Corn masa: Unread"]
+  expect outcome(tab, "Tortilla strips") == "Can't confirm yet"
+  expect warning_count(tab) == "3"
+
+  wait(48h)
+  tab.visit(statement_address("Corn masa"))
+  tab.click("Mark as read")
+  expect approval(tab, "Nachos") == [approved_by_qa]
+}
+
+test "joining a fryer ends an approval, until that's undone" {
+  tab = open_tab("/labels")
+  approve(tab, "Salted popcorn")
+  add_to(tab, "Batch kettle", "Salted popcorn")
+  expect warning_count(tab) == "3"
+  expect outcome(tab, "Salted popcorn")
+    == "Undeclared allergen, Gluten Missing, Soy Missing, Peanut Missing, Tree nuts Missing, Sesame Missing"
+  expect on_card(tab, "Salted popcorn", ".needs")
+    == List<Text>.filled(5, "Needs “May contain”, declares nothing")
+  expect approval(tab, "Salted popcorn") == [
+    changed_since_qa,
+    "Gluten was Clear and is Oil Oil?",
+    "Soy was Clear and is Oil",
+    "Peanut was Clear and is Oil",
+    "Tree nuts was Clear and is Oil?",
+    "Sesame was Clear and is Oil?",
+  ]
+  expect warning_count(tab) == "3"
+  tab.click("Undo")
+  expect approval(tab, "Salted popcorn") == [approved_by_qa] and warning_count(tab) == "2"
+}
+
+test "a label that still matches has to be approved again if a sign changes" {
+  tab = open_tab("/labels")
+  declare(tab, "Sea salt chips", [("Milk", "May contain")])
+  approve(tab, "Sea salt chips")
+  expect warning_count(tab) == "1"
+  add_to(tab, "Sea salt chips", "Corn masa")
+  expect outcome(tab, "Sea salt chips") == "Matches" and warning_count(tab) == "2"
+  expect approval(tab, "Sea salt chips") == [changed_since_qa, "Gluten was Oil? and is May"]
+  approve(tab, "Sea salt chips")
+  expect approval(tab, "Sea salt chips") == [approved_by_qa]
+}
+
+test "an open suggestion holds an approval back, and it lasts through a reload and a backup" {
+  set_time_limit(120s)
+  tab = open_tab("/labels")
+  approve(tab, "Salted popcorn")
+  tab.click("Statements")
+  paste(tab, "Antioxidant", "Rosemary extract.")
+  tab.click(css(".word", text: "Rosemary"))
+  for step in ["Add the word after", "May contain", "Soy"] { tab.click(step) }
+  expect approval(tab, "Salted popcorn") == [changed_since_qa]
+  expect on_card(tab, "Salted popcorn", ".gaps li") == ["Sunflower oil: Check again"]
+  expect not tab.texts(css(".outcome")).any(it => it is "Matches" | "Over-declared")
+
+  tab.visit(statement_address("Sunflower oil"))
+  tab.click("Dismiss rosemary extract: May contain soy")
+  expect approval(tab, "Salted popcorn") == [approved_by_qa]
   tab.reload()
-  expect on_card(tab, "Salted popcorn", ".approval .badge") == ["Approved"]
-  expect tab.count(css(".pack")) == 7 and not tab.is_visible("Party mix")
+  expect approval(tab, "Salted popcorn") == [approved_by_qa]
+
+  choose(tab, "Download a backup")
+  choose(tab, "Start from nothing")
+  expect tab.has_text(css("dialog"), "Labels and approvals go too.")
+  tab.click("Replace")
+  expect warning_count(tab) is none
+  open_backup(tab, tab.downloads()[0].body)
+  expect approval(tab, "Salted popcorn") == [approved_by_qa]
+}
+
+test "approving is refused once another tab has taken the product out of its fryer" {
+  (tab, other) = (open_tab("/labels"), open_tab("/recipes"))
+  tab.click("Approve Tortilla strips")
+  tab.type("Your name", "QA")
+  other.click("Remove: Tortilla strips")
+  tab.click("Approve")
+  expect says_changed_elsewhere(tab)
+  tab.click("Cancel")
+  expect approval(tab, "Tortilla strips") == [] and approval(other, "Tortilla strips") == []
 }

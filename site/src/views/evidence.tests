@@ -2,7 +2,7 @@ import test_tabs { css, open_tab }
 import ../rules/allergens { Certainty }
 import ../rules/model
 import ../rules/plants { generated_plant }
-import ../test_helpers/steps { open_plant }
+import ../test_helpers/steps { add_item, add_to, open_plant }
 
 with test_tabs
 
@@ -74,4 +74,18 @@ test "a generated plant's entry opens each phrase that it rests on, and each gap
       .filter_map(it => "{(try plant.statement(it.source)).phrase(it.mark.span)}")
     expect tab.texts(css(".cited .mark-{certainty.name}")).sorted() == phrases.sorted()
   }
+}
+
+test "an entry with many routes shows them all, a few at a time" {
+  tab = open_tab("/recipes")
+  for number in 1..=5 {
+    add_item(tab, "fryer", "Vat {number}")
+    for product in ["Nacho triangles", "Sea salt chips"] { add_to(tab, "Vat {number}", product) }
+  }
+
+  tab.click("Review")
+  tab.click("Milk in Sea salt chips")
+  expect tab.count(css(".route")) == 5
+  tab.click("Show more routes")
+  expect tab.count(css(".route")) == 6 and not tab.is_visible("Show more routes")
 }

@@ -1,6 +1,8 @@
-import test_tabs { css, open_tab, role, wait }
-import ../test_helpers/reading_back { on_card, outcome, says_changed_elsewhere }
-import ../test_helpers/steps { declare, delete, remove_label }
+import test_tabs { BrowserTab, css, open_tab, role, wait }
+import ../test_helpers/reading_back {
+  approval, approved_by_qa, changed_since_qa, on_card, outcome, says_changed_elsewhere,
+}
+import ../test_helpers/steps { approve, declare, delete, remove_label }
 
 with test_tabs
 
@@ -82,4 +84,36 @@ test "on a phone, the form fits, and a saved label is followed to its new place"
   wait(1s)
   button = tab.bounding_box("Approve Sea salt chips")
   expect 0.0 < button.y and button.y + button.height < tab.bounding_box("Labels").y
+}
+
+// The review table, and the findings' CSV.
+fn findings(tab: BrowserTab) -> (List<Text>, Text) {
+  tab.click("Review")
+  tab.click("Download findings")
+  (tab.texts(css(".matrix tr")), tab.downloads().last()?.text() else panic("it was downloaded"))
+}
+
+test "changing and removing labels changes their approvals, and never the review" {
+  set_time_limit(120s)
+  tab = open_tab("/")
+  at_first = findings(tab)
+  approve(tab, "Nacho triangles")
+  declare(tab, "Nacho triangles", [("Celery", "Contains")])
+  expect outcome(tab, "Nacho triangles") == "Over-declared, Celery Too strong"
+  expect approval(tab, "Nacho triangles")
+    == [changed_since_qa, "Celery was declared “May contain” and is “Contains”"]
+  expect findings(tab) == at_first
+
+  remove_label(tab, "Nacho triangles")
+  expect outcome(tab, "Nacho triangles") == "No label" and approval(tab, "Nacho triangles") == []
+  expect findings(tab) == at_first
+  for _ in 0..2 { tab.click("Undo") }
+  expect approval(tab, "Nacho triangles") == [approved_by_qa]
+
+  declare(tab, "Party mix", [
+    ("Gluten", "Contains"), ("Soy", "Contains"), ("Peanut", "Contains"),
+    ("Tree nuts", "May contain"), ("Sesame", "May contain"), ("Celery", "May contain"),
+  ])
+  expect outcome(tab, "Party mix") == "Undeclared allergen, Milk Missing"
+  expect findings(tab) == at_first
 }

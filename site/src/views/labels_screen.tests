@@ -149,3 +149,31 @@ test "a printout has all that's said of 60 products, without the buttons" {
   expect tab.texts(said) == on_screen and tab.texts(css(".pack h2")).size == 60
   expect not tab.is_visible("Download labels") and tab.texts(css(".pack .tools")).is_empty()
 }
+
+test "reading Smoke flavor shows what Barbecue popcorn's label lacks" {
+  tab = open_tab("/statements")
+  tab.click("Accept barley: Contains gluten")
+  expect warning_count(tab) == "3"
+  expect outcome(tab, "Barbecue popcorn") == "Undeclared allergen, Gluten Missing"
+
+  tab.click("Smoke flavor")
+  for answer in [
+    "Dismiss butter: Contains milk",
+    "Accept anchovies: Contains fish",
+    "Accept whey: Contains milk",
+    "Accept yeast extract: May contain gluten",
+    "Accept mustard: May contain mustard",
+    "Mark as read",
+  ] {
+    tab.click(answer)
+  }
+
+  expect outcome(tab, "Barbecue popcorn")
+    == "Undeclared allergen, Gluten Missing, Mustard Missing, Fish Missing"
+  expect on_card(tab, "Barbecue popcorn", ".needs")
+    == ["Contains", "May contain", "Contains"].map(it => "Needs “{it}”, declares nothing")
+  declare(tab, "Barbecue popcorn", [
+    ("Gluten", "Contains"), ("Fish", "Contains"), ("Mustard", "May contain"),
+  ])
+  expect outcome(tab, "Barbecue popcorn") == "Matches"
+}

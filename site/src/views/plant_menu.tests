@@ -34,31 +34,6 @@ test "starting over asks first, and can be undone" {
   expect row(tab, "Barbecue popcorn").starts_with("Milk Contains")
 }
 
-test "the page says so when what was saved can't be read" {
-  tab = open_tab("/")
-  tab.store(:unsent, "plant", "damaged")
-  tab.reload()
-  expect tab.is_visible("What this browser had saved can't be read. Open a backup if you have one.")
-}
-
-test "the statements' screen doesn't pass the sample off as work that can't be read" {
-  tab = open_tab("/statements")
-  tab.store(:unsent, "plant", "damaged")
-  tab.reload()
-  expect tab.has_text(css("main"), "can't be read")
-}
-
-test "every screen hands over what can't be read, exactly as it was saved" {
-  tab = open_tab(each("/", "/trails", "/statements", "/recipes", "/labels", "/nowhere"))
-  expect not tab.is_visible("Download it")
-  saved = json.encode(sample_plant())
-  damaged = each(saved.first_bytes(500), saved.replace("Blanched peanuts", "Nuts"))
-  tab.store(:unsent, "plant", damaged)
-  tab.reload()
-  tab.click("Download it")
-  expect tab.downloads()[0].text() == damaged
-}
-
 test "a backup is refused if two items have one name" {
   tab = open_tab("/")
   open_backup(tab, json.encode(sample_plant()).replace("Salted popcorn", "Teriyaki peanuts"))

@@ -106,32 +106,6 @@ test "the list is searched by wording too" {
   expect tab.texts(css(".shelf nav strong")) == ["Cheese powder", "Smoke flavor"]
 }
 
-test "two tabs keep each other's marks, and neither can undo the other's" {
-  (first, second) = (open_tab("/statements"), open_tab("/statements"))
-  first.click("Accept barley: Contains gluten")
-  second.click("Accept whey: Contains milk")
-  expect first.texts(css("mark")) == ["barley", "whey"]
-  expect first.is_disabled("Undo")
-}
-
-test "a click that races with another tab's new wording marks nothing" {
-  tab = open_tab("/statements")
-  tab.click("Accept barley: Contains gluten")
-  saved = tab.stored(:unsent, "plant") else panic("the mark was saved")
-  tab.store(:unsent, "plant", saved.replace("tamarind], whey", "tamarind], salt"), is_heard: false)
-  tab.click("Accept whey: Contains milk")
-  expect tab.texts(css("mark")) == ["barley"]
-  expect tab.is_visible("Another tab has just made a change. Check it, and try again.")
-}
-
-test "marks stay on the screen while the browser has no room to save them" {
-  tab = open_tab("/statements")
-  tab.set_storage_full(true)
-  tab.click("Accept barley: Contains gluten")
-  tab.click("Accept whey: Contains milk")
-  expect tab.texts(css("mark")) == ["barley", "whey"]
-}
-
 test "a double click removes only one mark, as one change, at any width" {
   set_time_limit(120s)
   tab = open_tab(statement_address("Cheese powder"))

@@ -1,13 +1,9 @@
 import random
 import test_tabs { BrowserTab, css, open_tab, role }
 import unicode
-import ../test_helpers/reading_back {
-  clear_count, members, paused_cards, row, says_changed_elsewhere,
-}
+import ../test_helpers/reading_back { clear_count, members, row }
 import ../test_helpers/sample_ids { statement_address }
-import ../test_helpers/steps {
-  add_item, add_to, delete, open_plant, paste, pause, rename, resume, type_and_enter,
-}
+import ../test_helpers/steps { add_to, delete, open_plant, paste, rename, type_and_enter }
 
 with test_tabs
 
@@ -68,20 +64,6 @@ test "an item can't be given a name with nothing visible in it" {
   expect tab.is_disabled("Save")
   tab.type(field, "\u{200b}李")
   expect tab.is_enabled("Save")
-}
-
-test "an entry with many routes shows them all, a few at a time" {
-  tab = open_tab("/recipes")
-  for number in 1..=5 {
-    add_item(tab, "fryer", "Vat {number}")
-    for product in ["Nacho triangles", "Sea salt chips"] { add_to(tab, "Vat {number}", product) }
-  }
-
-  tab.click("Review")
-  tab.click("Milk in Sea salt chips")
-  expect tab.count(css(".route")) == 5
-  tab.click("Show more routes")
-  expect tab.count(css(".route")) == 6 and not tab.is_visible("Show more routes")
 }
 
 test "Backspace and Delete only edit what's typed" {
@@ -152,67 +134,6 @@ test "pressing a remove button twice takes out one member, which Ctrl+Z puts bac
   expect members(tab, "Main fryer") == ["Sea salt chips"]
   tab.press("ctrl+z")
   expect members(tab, "Main fryer") == ["Nacho triangles", "Sea salt chips"]
-}
-
-test "pausing and resuming are each one change, and only products have the button" {
-  tab = open_tab("/recipes")
-  expect tab.count(css("[data-tip='Pause']")) == 7 and paused_cards(tab) == []
-  tab.focus("Pause Nacho triangles")
-  tab.press("enter")
-  expect paused_cards(tab) == ["Nacho triangles"] and tab.is_focused("Resume Nacho triangles")
-  expect members(tab, "Main fryer") == ["Nacho triangles Paused", "Sea salt chips"]
-  resume(tab, "Nacho triangles")
-  expect paused_cards(tab) == []
-  expect members(tab, "Main fryer") == ["Nacho triangles", "Sea salt chips"]
-  tab.click("Undo")
-  expect paused_cards(tab) == ["Nacho triangles"]
-  tab.click("Undo")
-  expect paused_cards(tab) == [] and tab.is_disabled("Undo")
-}
-
-test "a paused product can be renamed, given other parts and fryers, and deleted" {
-  tab = open_tab("/recipes")
-  pause(tab, "Nacho triangles")
-  rename(tab, "Nacho triangles", "Nachos")
-  tab.click("Remove: Nacho dust")
-  add_to(tab, "Nachos", "Cheese powder")
-  tab.click("Remove: Nachos")
-  add_to(tab, "Batch kettle", "Nachos")
-  expect paused_cards(tab) == ["Nachos"]
-  expect members(tab, "Nachos") == ["Corn masa", "Sunflower oil", "Cheese powder"]
-  expect members(tab, "Batch kettle") == ["Teriyaki peanuts", "Tortilla strips", "Nachos Paused"]
-  expect not row(tab, "Tortilla strips").contains("Milk")
-  resume(tab, "Nachos")
-  expect row(tab, "Tortilla strips").starts_with("Milk Oil,")
-
-  pause(tab, "Nachos")
-  delete(tab, "Nachos")
-  expect paused_cards(tab) == []
-  expect members(tab, "Batch kettle") == ["Teriyaki peanuts", "Tortilla strips"]
-}
-
-test "a paused product that goes into a mix keeps its oil, and says so, until the mix is paused" {
-  tab = open_tab("/")
-  at_first = ["Party mix", "Tortilla strips"].map(name => row(tab, name))
-  for name in ["Sea salt chips", "Teriyaki peanuts"] { pause(tab, name) }
-  note = "It's still made for Party mix, so it still uses any fryer that lists it."
-  expect tab.texts(css(".still-made")) == [note, note]
-  expect members(tab, "Party mix") == ["Sea salt chips Paused", "Teriyaki peanuts Paused"]
-  expect ["Party mix", "Tortilla strips"].map(name => row(tab, name)) == at_first
-  pause(tab, "Party mix")
-  expect tab.count(css(".still-made")) == 0
-  expect row(tab, "Tortilla strips") == "Gluten May"
-}
-
-test "a dialog doesn't undo a pause that another tab has made since it opened" {
-  (tab, other) = (open_tab("/recipes"), open_tab("/recipes"))
-  (begin, finish) = each(("Rename", "Save"), ("Delete", "Delete"))
-  tab.click("{begin} Salted popcorn")
-  if begin == "Rename" { tab.type("Name", "Popcorn") }
-  pause(other, "Salted popcorn")
-  tab.click(finish)
-  expect says_changed_elsewhere(tab)
-  expect paused_cards(other) == ["Salted popcorn"]
 }
 
 test "Enter adds what's named in full, or nothing if that's a member already" {

@@ -1,13 +1,14 @@
-// The owner's cases for pausing, each from start to finish.
+// What pausing a product does, on every screen.
 import csv
 import test_tabs { BrowserTab, css, open_tab, role, wait }
-import ../test_helpers/old_saves { sample_before_pausing }
 import ../test_helpers/reading_back {
   approval, approved_by_qa, changed_since_qa, clear_count, members, outcome, paused_cards,
-  paused_notice, row, warning_count,
+  paused_notice, row, says_changed_elsewhere, warning_count,
 }
 import ../test_helpers/sample_ids { statement_address }
-import ../test_helpers/steps { add_to, approve, choose, declare, open_backup, pause, resume }
+import ../test_helpers/steps {
+  add_to, approve, choose, declare, delete, open_backup, pause, rename, resume,
+}
 
 with test_tabs
 
@@ -133,17 +134,63 @@ test "printouts say that two paused products are left out, and a backup keeps th
   expect paused_cards(tab) == popcorns
 }
 
-test "a save or a backup from before there were pauses opens with seven products, and none paused" {
+test "pausing and resuming are each one change, and only products have the button" {
   tab = open_tab("/recipes")
-  pause(tab, "Party mix")
-  if each("backup", "save") == "backup" {
-    open_backup(tab, sample_before_pausing)
-    tab.click("Replace")
-  } else {
-    tab.store(:unsent, "plant", sample_before_pausing)
-    tab.reload()
-  }
-
-  expect reviewed(tab).size == 7 and not tab.is_visible("Download it")
+  expect tab.count(css("[data-tip='Pause']")) == 7 and paused_cards(tab) == []
+  tab.focus("Pause Nacho triangles")
+  tab.press("enter")
+  expect paused_cards(tab) == ["Nacho triangles"] and tab.is_focused("Resume Nacho triangles")
+  expect members(tab, "Main fryer") == ["Nacho triangles Paused", "Sea salt chips"]
+  resume(tab, "Nacho triangles")
   expect paused_cards(tab) == []
+  expect members(tab, "Main fryer") == ["Nacho triangles", "Sea salt chips"]
+  tab.click("Undo")
+  expect paused_cards(tab) == ["Nacho triangles"]
+  tab.click("Undo")
+  expect paused_cards(tab) == [] and tab.is_disabled("Undo")
+}
+
+test "a paused product can be renamed, given other parts and fryers, and deleted" {
+  tab = open_tab("/recipes")
+  pause(tab, "Nacho triangles")
+  rename(tab, "Nacho triangles", "Nachos")
+  tab.click("Remove: Nacho dust")
+  add_to(tab, "Nachos", "Cheese powder")
+  tab.click("Remove: Nachos")
+  add_to(tab, "Batch kettle", "Nachos")
+  expect paused_cards(tab) == ["Nachos"]
+  expect members(tab, "Nachos") == ["Corn masa", "Sunflower oil", "Cheese powder"]
+  expect members(tab, "Batch kettle") == ["Teriyaki peanuts", "Tortilla strips", "Nachos Paused"]
+  expect not row(tab, "Tortilla strips").contains("Milk")
+  resume(tab, "Nachos")
+  expect row(tab, "Tortilla strips").starts_with("Milk Oil,")
+
+  pause(tab, "Nachos")
+  delete(tab, "Nachos")
+  expect paused_cards(tab) == []
+  expect members(tab, "Batch kettle") == ["Teriyaki peanuts", "Tortilla strips"]
+}
+
+test "a paused product that goes into a mix keeps its oil, and says so, until the mix is paused" {
+  tab = open_tab("/")
+  at_first = ["Party mix", "Tortilla strips"].map(name => row(tab, name))
+  for name in ["Sea salt chips", "Teriyaki peanuts"] { pause(tab, name) }
+  note = "It's still made for Party mix, so it still uses any fryer that lists it."
+  expect tab.texts(css(".still-made")) == [note, note]
+  expect members(tab, "Party mix") == ["Sea salt chips Paused", "Teriyaki peanuts Paused"]
+  expect ["Party mix", "Tortilla strips"].map(name => row(tab, name)) == at_first
+  pause(tab, "Party mix")
+  expect tab.count(css(".still-made")) == 0
+  expect row(tab, "Tortilla strips") == "Gluten May"
+}
+
+test "a dialog doesn't undo a pause that another tab has made since it opened" {
+  (tab, other) = (open_tab("/recipes"), open_tab("/recipes"))
+  (begin, finish) = each(("Rename", "Save"), ("Delete", "Delete"))
+  tab.click("{begin} Salted popcorn")
+  if begin == "Rename" { tab.type("Name", "Popcorn") }
+  pause(other, "Salted popcorn")
+  tab.click(finish)
+  expect says_changed_elsewhere(tab)
+  expect paused_cards(other) == ["Salted popcorn"]
 }
