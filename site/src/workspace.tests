@@ -102,3 +102,14 @@ test "a click that races with another tab's new wording marks nothing" {
   expect tab.texts(css("mark")) == ["barley"]
   expect tab.is_visible("Another tab has just made a change. Check it, and try again.")
 }
+
+test "just the last 100 changes can be undone" {
+  set_time_limit(120s)
+  tab = open_tab(statement_address("Sea salt"))
+  for turn in 0..101 {
+    tab.click(if turn % 2 == 0 { "Mark as unread" } else { "Mark as read" })
+  }
+
+  for _ in 0..100 { tab.click("Undo") }
+  expect tab.is_disabled("Undo") and tab.texts(css("h2 .badge")) == ["Unread"]
+}

@@ -2,7 +2,9 @@ import test_tabs { css, open_tab }
 import ../rules/allergens { Certainty }
 import ../rules/model
 import ../rules/plants { generated_plant }
-import ../test_helpers/steps { add_item, add_to, open_plant }
+import ../test_helpers/reading_back { on_card, outcome }
+import ../test_helpers/screens { go_to }
+import ../test_helpers/steps { add_item, add_to, open_plant, type_and_enter }
 
 with test_tabs
 
@@ -88,4 +90,33 @@ test "an entry with many routes shows them all, a few at a time" {
   expect tab.count(css(".route")) == 5
   tab.click("Show more routes")
   expect tab.count(css(".route")) == 6 and not tab.is_visible("Show more routes")
+}
+
+test "a missing recipe is a gap in the entry, on Labels and in the download, but not on Trails" {
+  set_time_limit(120s)
+  tab = open_tab("/")
+  add_item(tab, "seasoning", "Dust")
+  type_and_enter(tab, "Salted popcorn", "Dust")
+  go_to(tab, :review)
+  tab.click("Download findings")
+  expect tab.downloads()[0]
+    .text()
+    .lines()
+    .has("Salted popcorn,Review incomplete,,No recipe,,,Dust,,")
+
+  tab.click("Egg in Salted popcorn")
+  expect tab.texts(css(".verdict")) == ["Not known yet"]
+  expect tab.texts(css(".gap h3, .gap .badge")) == ["Dust", "No recipe"]
+  expect tab.texts(css(".gap li")) == ["Dust", "Salted popcorn"]
+  tab.click(css(".gap a"))
+  expect tab.address() == "/recipes"
+
+  expect outcome(tab, "Salted popcorn") == "Can't confirm yet"
+  expect on_card(tab, "Salted popcorn", ".gaps li") == ["Dust: No recipe"]
+  tab.click("Dust")
+  expect tab.address() == "/recipes"
+
+  tab.click("Trails")
+  expect tab.texts(css(".alert"))
+    == ["1 statement is still to be read, so there may be more to find. Read Smoke flavor"]
 }

@@ -1,5 +1,5 @@
 import test_tabs { BrowserTab, css, open_tab }
-import ../test_helpers/reading_back { row }
+import ../test_helpers/reading_back { row, warning_count }
 import ../test_helpers/steps { choose, open_backup }
 
 with test_tabs
@@ -67,4 +67,17 @@ test "a backup takes just the names and wording that the form does, and saved wo
   tab.store(:unsent, "plant", json.encode(plant))
   tab.visit("/statements")
   expect tab.count(css(".shelf nav li")) == 11
+}
+
+test "neither the sample nor an empty plant is asked about before it's replaced" {
+  tab = open_tab("/")
+  for item in ["Start from nothing", "Load the sample"] {
+    choose(tab, item)
+    expect tab.count(css("dialog")) == 0
+  }
+
+  expect tab.count(css(".matrix strong")) == 7 and warning_count(tab) == "2"
+  tab.click("Undo")
+  expect tab.stored(:unsent, "plant") == json.encode(Plant())
+  expect tab.is_visible("Review every snack")
 }

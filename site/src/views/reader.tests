@@ -2,6 +2,7 @@ import test_tabs { BrowserTab, css, in_row, open_tab, wait }
 import ../rules/plant { Plant }
 import ../test_helpers/reading_back { clear_count, row }
 import ../test_helpers/sample_ids { statement_address }
+import ../test_helpers/screens { show_statement }
 import ../test_helpers/steps { add_to, mark_by_hand, open_plant, paste }
 
 with test_tabs
@@ -295,4 +296,27 @@ test "each button that accepts shows the certainty that it gives, on a phone too
   tab.click(button)
   expect tab.texts(css(".marks li")) == ["{phrase} {certainty} {allergen}"]
   expect not tab.texts(css(".suggestions q")).has(phrase)
+}
+
+test "a plural in -ies isn't found, and a precaution runs on past a bar" {
+  tab = open_tab("/statements")
+  paste(tab, "Crumb", "Sugar, pastries.")
+  tab.click("Mark as read")
+  paste(tab, "Shell", "Pastry, salt.")
+  mark_by_hand(tab, "Pastry", "Contains", "Gluten")
+  show_statement(tab, "Crumb")
+  expect tab.texts(css("h2 .badge")) == ["Read"]
+  paste(tab, "Bar", "May contain nuts | Allergens: milk")
+  expect tab.texts(css(".suggestions b")) == ["May contain tree nuts", "May contain milk"]
+}
+
+test "Read the next opens the first statement that's still to be read" {
+  tab = open_tab(statement_address("Corn masa"))
+  tab.click("Mark as unread")
+  show_statement(tab, "Sea salt")
+  tab.click("Read the next")
+  expect tab.address() == statement_address("Corn masa")
+  tab.click("Mark as read")
+  tab.click("Read the next")
+  expect tab.address() == statement_address("Smoke flavor")
 }

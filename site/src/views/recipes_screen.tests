@@ -199,3 +199,23 @@ test "a whole name and Enter add just that, once, however it's typed and whateve
     expect members(tab, "Holder") == wanted
   }
 }
+
+test "Enter adds the first option if nothing is typed, or what's named can't be added" {
+  set_time_limit(120s)
+  tab = open_tab("/recipes")
+  tab.click("Add to Salted popcorn")
+  tab.press("enter")
+  expect members(tab, "Salted popcorn")
+    == ["Popping corn", "Sunflower oil", "Sea salt", "Barbecue popcorn"]
+  type_and_enter(tab, "Batch kettle", "Sea salt")
+  expect members(tab, "Batch kettle") == ["Teriyaki peanuts", "Tortilla strips", "Sea salt chips"]
+}
+
+test "a field says so when nothing matches, and Enter changes nothing" {
+  tab = open_tab("/recipes")
+  tab.type("Add to Main fryer", "zzz")
+  expect tab.is_visible("There's nothing like that to add.")
+  tab.press("enter")
+  expect members(tab, "Main fryer") == ["Nacho triangles", "Sea salt chips"]
+  expect tab.is_disabled("Undo")
+}

@@ -301,3 +301,14 @@ test "whenever Review shows fewer products than match, it counts them and reache
     expect reached == matching
   }
 }
+
+test "Rows per page is offered from 26 products on, even once they all fit on one page" {
+  set_time_limit(120s)
+  tab = open_plant(plant_of(25))
+  expect tab.count(css(".matrix strong")) == 25 and not tab.is_visible("Rows per page")
+  tab.store(:unsent, "plant", json.encode(plant_of(26)))
+  tab.type("Rows per page", "50")
+  expect tab.count(css(".matrix strong")) == 26 and tab.is_visible("Rows per page")
+  tab.type("Rows per page", "10")
+  expect tab.count(css(".matrix strong")) == 10
+}
