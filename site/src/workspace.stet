@@ -10,8 +10,10 @@ import ./rules/overview { Reading, reading_of, review_products }
 import ./rules/plant { Id, Plant }
 import ./rules/production { idle_products }
 import ./rules/sample { sample_plant }
+import ./rules/saves { plant_from_save }
 import ./rules/statement { Statement }
 import ./rules/suggestions { open_suggestions }
+import ./rules/two_tabs { would_overwrite }
 
 var history = undo.History<Plant>.new(max_steps: 100)
 
@@ -19,7 +21,7 @@ var history = undo.History<Plant>.new(max_steps: 100)
 live saved = storage.slot(
   "plant",
   sample_plant(),
-  from_text: Plant.from_json,
+  from_text: plant_from_save,
   area: :unsent,
   on.outside_change: @history.clear(),
 )
@@ -68,7 +70,7 @@ pub fn change(make_change: fn(edit Plant)) -> ignorable Bool {
 pub fn change_since(seen: Plant, make_change: fn(edit Plant)) -> Bool {
   var next = copy @current
   make_change(edit next)
-  if not @current.would_overwrite(seen, next) { return change(plant => plant = copy next) }
+  if not would_overwrite(seen, @current, next) { return change(plant => plant = copy next) }
   say_changed_elsewhere()
   false
 }

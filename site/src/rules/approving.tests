@@ -5,6 +5,7 @@ import ./label_model
 import ./labelled_plants { labelled_plant, some_day }
 import ./plants { add_read }
 import ./sample { declaring, sample_plant }
+import ./saves { plant_from_backup, plant_from_save }
 
 const masa = sample_id("Corn masa")
 const nachos = sample_id("Nacho triangles")
@@ -34,7 +35,7 @@ test "just the model's Matches and Over-declared can be approved, and are then A
       expect after == plant
     }
 
-    expect Plant.from_backup(json.encode(after)) == after
+    expect plant_from_backup(json.encode(after)) == after
   }
 }
 
@@ -116,6 +117,6 @@ test "a save is refused if its approval is one that the page couldn't have made"
     (`["egg",["clear"]]`, `["egg",["oil"]]`),
     (`["milk","definite"]`, `["milk","possible"]`),
   )
-  expect Plant.from_json(saved) is not none and saved.contains(was)
-  expect Plant.from_json(saved.replace(was, edited)) is none
+  expect plant_from_save(saved) is not none and saved.contains(was)
+  expect plant_from_save(saved.replace(was, edited)) is none
 }

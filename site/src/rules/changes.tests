@@ -3,6 +3,7 @@ import random
 import ./allergens { Allergen, Certainty }
 import ./model
 import ./plants { generated_plant }
+import ./saves { plant_from_backup }
 import ./statement { Span }
 import ./suggestions { open_suggestions }
 import ./wording
@@ -155,6 +156,6 @@ test "a leftover that was dismissed can be brought back, until its statement is 
 
 test "a backup is refused if a leftover is outside its text" {
   saved = json.encode(plant_with_leftover())
-  expect Plant.from_backup(saved) == plant_with_leftover()
-  expect Plant.from_backup(saved.replace("Filberts, sugar.", "Sugar.")) is none
+  expect plant_from_backup(saved) == plant_with_leftover()
+  expect plant_from_backup(saved.replace("Filberts, sugar.", "Sugar.")) is none
 }

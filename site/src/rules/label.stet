@@ -1,8 +1,8 @@
 // What a product's pack declares, what it has to, and who approved it.
 import json { Json }
 import time { Date }
-import unicode
 import ./allergens { Allergen, Certainty }
+import ./names { is_a_saved_name }
 import ./review { Sign }
 
 // An allergen that the pack doesn't mention is left out.
@@ -37,8 +37,7 @@ pub table difference_between(needed: Certainty?, declared: Certainty?) -> Differ
 // Who approved a label and when, with the label and the signs as they were then.
 pub data Approval is Json { name: Text, date: Date, declared: Declared, entries: Entries }
   // So not even a backup that was edited by hand can pass off an undeclared allergen as approved.
-  // This asks less of a name than approving does, since older saves may have an invisible one.
-  where declares_enough(declared, entries) and not unicode.trim(name).is_empty()
+  where declares_enough(declared, entries) and is_a_saved_name(name)
 
 pub fn declares_enough(declared: Declared, entries: Entries) -> Bool {
   Allergen.all.all(allergen => {

@@ -3,7 +3,6 @@ import json { Json }
 import unicode
 import ./label { Approval, Declared, Label }
 import ./statement { Statement }
-import ./wording
 
 pub type Id = Size
 
@@ -118,42 +117,6 @@ pub fn Plant.fried_in(self, fryer: Id) -> [Id] {
   if item.body is :fryer(products) { products } else { [] }
 }
 
-pub spec fn Plant.has_fryers(self, by_product: Map<Id, List<Id>>) -> Bool {
-  every product: Id, fryer: Id {
-    is_listed(by_product, product, fryer) == @fried_in(fryer).has(product)
-  }
-}
-
-spec fn is_listed(by_product: Map<Id, List<Id>>, product: Id, fryer: Id) -> Bool {
-  by_product.get(product) is some(fryers) and fryers.has(fryer)
-}
-
-// Tracing needs the fryers of every item that it meets, so they're all found in one pass.
-pub fn Plant.fryers_by_product(self) -> Map<Id, List<Id>> {
-  claim @has_fryers(result)
-
-  var found = Map<Id, List<Id>>()
-  for id, item in @items {
-    invariant every product: Id, fryer: Id {
-      is_listed(found, product, fryer) == (not _rest.has(fryer) and @fried_in(fryer).has(product))
-    }
-
-    :fryer(products) = item.body else continue
-    list_fryer(edit found, id, products)
-  }
-
-  found
-}
-
-fn list_fryer(edit by_product: Map<Id, List<Id>>, added: Id, products: [Id]) {
-  claim every product: Id, fryer: Id {
-    is_listed(by_product, product, fryer)
-      == (is_listed(old by_product, product, fryer) or (fryer == added and products.has(product)))
-  }
-
-  for product in products { by_product.get_or_insert(product, []).push(added) }
-}
-
 // The recipes and the fryers that name this item.
 pub fn Plant.holders(self, member: Id) -> List<Id> {
   @items.keys().filter(id => @items[id].members().has(member))
@@ -169,15 +132,6 @@ pub fn Plant.entered(self, id: Id) -> Item? { @items.get(id)?.as_entered() }
 pub spec fn Plant.differs_only_at(self, before: Plant, changed: Id) -> Bool {
   @labels == before.labels
     and every id: Id { id == changed or @items.get(id) == before.items.get(id) }
-}
-
-// Whether going on to `next` would change an item or a label that's no longer as it was in `seen`.
-// What other ingredients have left doesn't count, since no dialog shows it or writes over it.
-pub fn Plant.would_overwrite(self, seen: Plant, next: Plant) -> Bool {
-  (@items.keys() + next.items.keys()).any(id => {
-    (next.entered(id) != @entered(id) and seen.entered(id) != @entered(id))
-      or (next.labels.get(id) != @labels.get(id) and seen.labels.get(id) != @labels.get(id))
-  })
 }
 
 pub fn Plant.add(edit self, name: Str, take body: Body) -> Id {
@@ -335,31 +289,4 @@ fn Plant.with_all_holders(self, id: Id) -> Set<Id> {
   }
 
   found
-}
-
-// Returns none unless its marks, recipes and labels are ones that the page could have made.
-pub fn Plant.from_json(text: Str) -> Plant? {
-  plant = try json.try_decode<Plant>(text)
-  if plant.labels.any((id, _) => plant.kind(id) != :product) { return none }
-  for id, item in plant.items {
-    if item.members().is_empty() { continue }
-    allowed = plant.possible_members(id)
-    if not item.members().all(member => allowed.has(member)) { return none }
-    if Set.of(item.members()).size != item.members().size { return none }
-  }
-
-  plant
-}
-
-// A backup also has to keep to the forms' rules. Saved work doesn't, since the forms can mend it.
-pub fn Plant.from_backup(text: Str) -> Plant? {
-  plant = try Plant.from_json(text)
-  var names = Set<Text>()
-  for id, item in plant.items {
-    name = unicode.name_key(item.name)
-    if name.is_empty() or not names.add(name) { return none }
-    if plant.statement(id) is some(it) and wording.words(it.text).is_empty() { return none }
-  }
-
-  plant
 }

@@ -1,5 +1,5 @@
-import ../test_helpers/old_saves { sample_before_pausing }
-import ./sample { declaring, sample_plant }
+import ./sample { declaring }
+import ./saves { plant_from_backup, plant_from_save }
 
 const salt = 1
 const rub = 2
@@ -42,18 +42,16 @@ test "a name is found whatever its case" {
 
 test "a plant reads back, unless a recipe is circular, repeats a part or has a wrong one" {
   var plant = small_plant()
-  expect Plant.from_json(json.encode(plant)) == plant
+  expect plant_from_save(json.encode(plant)) == plant
   plant.set_members(chips, [salt, each(mix, chips, salt, fryer, 99)])
-  expect Plant.from_json(json.encode(plant)) is none
+  expect plant_from_save(json.encode(plant)) is none
 }
-
-expect Plant.from_json("\{}") is none
 
 test "a label that declares nothing is saved, and isn't the same as no label" {
   var plant = small_plant()
   plant.set_label(chips, declaring())
   plant.set_label(mix, declaring(contains: [:milk], may_contain: [:soy]))
-  expect Plant.from_backup(json.encode(plant)) == plant
+  expect plant_from_backup(json.encode(plant)) == plant
   plant.remove_label(mix)
   expect plant.labels.keys() == [chips]
 }
@@ -72,7 +70,7 @@ test "only a product can have a label, even in a save that was edited by hand" {
   expect plant == small_plant()
   plant.set_label(chips, declaring())
   saved = json.encode(plant)
-  expect Plant.from_json(saved.replace(`"labels":[[3,`, `"labels":[[` + "{id},")) is none
+  expect plant_from_save(saved.replace(`"labels":[[3,`, `"labels":[[` + "{id},")) is none
 }
 
 test "a pause is saved, and resuming leaves the plant as it was" {
@@ -80,7 +78,7 @@ test "a pause is saved, and resuming leaves the plant as it was" {
   expect not plant.is_paused(chips)
   plant.set_paused(chips, true)
   expect plant.items.keys().filter(id => plant.is_paused(id)) == [chips]
-  expect Plant.from_backup(json.encode(plant)) == plant
+  expect plant_from_backup(json.encode(plant)) == plant
   plant.set_paused(chips, false)
   expect json.encode(plant) == json.encode(small_plant())
 }
@@ -101,10 +99,5 @@ test "only a product can be paused, even in a save that was edited by hand" {
   plant.set_paused(each(salt, rub, fryer, 6), true)
   expect plant == small_plant()
   plant.set_paused(mix, true)
-  expect Plant.from_json(json.encode(plant).replace(`"product":[3]`, `"fryer":[3]`)) is none
-}
-
-test "a backup from before there were pauses opens as the sample, with none" {
-  expect Plant.from_backup(sample_before_pausing) == sample_plant()
-  expect not sample_plant().items.any((_, item) => item.is_paused)
+  expect plant_from_save(json.encode(plant).replace(`"product":[3]`, `"fryer":[3]`)) is none
 }

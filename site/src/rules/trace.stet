@@ -27,7 +27,7 @@ fn feeders(
   fryers: Map<Id, List<Id>>,
   idle: Set<Id>,
 ) -> List<Id> {
-  proved require if with_oil { plant.has_fryers(fryers) }
+  proved require if with_oil { has_fryers(plant, fryers) }
   proved require if with_oil {
     every id: Id { idle.has(id) == not is_made(plant, id) }
   }
@@ -59,7 +59,7 @@ pub fn upstream(plant: Plant, target: Id, with_oil: Bool, avoided: [Id] = []) ->
     every id: Id { result.has(id) == reaches(plant, id, target, with_oil) }
   }
 
-  fryers: Map<Id, List<Id>> = if with_oil { plant.fryers_by_product() } else { Map() }
+  fryers: Map<Id, List<Id>> = if with_oil { fryers_by_product(plant) } else { Map() }
   idle: Set<Id> = if with_oil { idle_products(plant) } else { Set() }
   var routes = Map<Id, List<Id>>()
   routes[target] = [target]
@@ -111,4 +111,41 @@ proof fn route_stays_inside(
   if route.size > 1 {
     route_stays_inside(plant, routes, route[1..], route[1], to, with_oil)
   }
+}
+
+spec fn has_fryers(plant: Plant, by_product: Map<Id, List<Id>>) -> Bool {
+  every product: Id, fryer: Id {
+    is_listed(by_product, product, fryer) == plant.fried_in(fryer).has(product)
+  }
+}
+
+spec fn is_listed(by_product: Map<Id, List<Id>>, product: Id, fryer: Id) -> Bool {
+  by_product.get(product) is some(fryers) and fryers.has(fryer)
+}
+
+// Tracing needs the fryers of every item that it meets, so they're all found in one pass.
+fn fryers_by_product(plant: Plant) -> Map<Id, List<Id>> {
+  claim has_fryers(plant, result)
+
+  var found = Map<Id, List<Id>>()
+  for id, item in plant.items {
+    invariant every product: Id, fryer: Id {
+      is_listed(found, product, fryer)
+        == (not _rest.has(fryer) and plant.fried_in(fryer).has(product))
+    }
+
+    :fryer(products) = item.body else continue
+    list_fryer(edit found, id, products)
+  }
+
+  found
+}
+
+fn list_fryer(edit by_product: Map<Id, List<Id>>, added: Id, products: [Id]) {
+  claim every product: Id, fryer: Id {
+    is_listed(by_product, product, fryer)
+      == (is_listed(old by_product, product, fryer) or (fryer == added and products.has(product)))
+  }
+
+  for product in products { by_product.get_or_insert(product, []).push(added) }
 }

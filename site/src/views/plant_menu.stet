@@ -8,6 +8,7 @@ import widgets/dialog
 import widgets/menus
 import ../rules/plant { Plant }
 import ../rules/sample { sample_plant }
+import ../rules/saves { plant_from_backup }
 import ../workspace
 
 pub view PlantMenu() {
@@ -34,7 +35,7 @@ view OpenBackup(on.close) {
     restart if running
 
     text = await Files.read_text(file)
-    opened = Plant.from_backup(text else "")
+    opened = plant_from_backup(text else "")
     @is_refused = opened is none
     replace_plant(opened else return)
     await on.close()
