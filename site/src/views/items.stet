@@ -1,4 +1,5 @@
 // Naming and deleting, which are the same for every kind of item.
+import unicode
 import widgets/dialog
 import ../rules/changes { delete_item }
 import ../rules/names { is_a_name }
@@ -19,6 +20,22 @@ pub view NameField(label: Str, owner: Id?, edit name: Text) {
   if is_taken(@name, owner) {
     <p class="danger" role="alert">"Something else already has that name."</p>
   }
+}
+
+pub view NameDialog(title: Str, owner: Id? = none, on.save: Text, on.close) {
+  var name: Text = if owner is some(id) { workspace.current.name(id) } else { "" }
+  live is_usable = is_usable_name(@name, owner)
+
+  <dialog.Dialog aria-labelledby="name-title" on.close={on.close()}>
+    <h2 id="name-title">{title}</h2>
+    <form on.submit={if @is_usable { on.save(unicode.trim(@name)) }}>
+      <NameField label="Name" owner={owner} name={edit @name}/>
+      <footer>
+        <button type="button" on.click={on.close()}>"Cancel"</button>
+        <button class="primary" disabled={not @is_usable}>"Save"</button>
+      </footer>
+    </form>
+  </dialog.Dialog>
 }
 
 // Returns whether it was deleted.

@@ -23,7 +23,3 @@ h3 { flex: 1; overflow-wrap: anywhere; }
 .item > .row { --gap: 0; flex-wrap: nowrap; margin-block-end: 0.3rem; }
 .item .badge { flex: none; margin-inline: 0.4rem; }
 .still-made { margin-block: 0.45rem 0; color: var(--unread); font-size: 0.8rem; overflow-wrap: anywhere; }
-.member { display: inline-flex; align-items: center; gap: 0.3rem; }
-.member :global(svg) { color: var(--muted-foreground); }
-em { color: var(--unread); font-size: 0.72rem; font-style: normal; font-weight: 700; }
-em.paused { color: var(--muted-foreground); }

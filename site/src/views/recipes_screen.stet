@@ -1,13 +1,10 @@
 // Says what goes into each product and seasoning, and which products share oil.
 import icons { Icon }
-import text_search
-import unicode
-import widgets/combobox
-import widgets/dialog
 import ../rules/plant { Body, Id, Kind, Plant }
 import ../workspace
 import ./frame { Frame }
-import ./items { NameField, ask_to_delete, is_usable_name }
+import ./items { NameDialog, ask_to_delete }
+import ./members { Members }
 import ./signs { KindIcon }
 
 view RecipesScreen() at "/recipes" in Frame {
@@ -140,133 +137,4 @@ view StillMade(product: Id) {
   <p class="still-made">
     "It's still made for {plant.names(wholes).join(", ")}, so it still uses any fryer that lists it."
   </p>
-}
-
-// This looks like a MultiSelect, but that has keys in its field that take members out.
-view Members(holder: Id, members: [Id]) {
-  var announcement = ""
-
-  fn add(id: Id) {
-    if not workspace.change(plant => plant.add_member(holder, id)) { return }
-    @announcement = "Added: {workspace.current.name(id)}"
-  }
-
-  fn remove(id: Id) {
-    if not workspace.change(plant => plant.remove_member(holder, id)) { return }
-    @announcement = "Removed: {workspace.current.name(id)}"
-  }
-
-  <div
-    class="multi-select"
-    role="presentation"
-    tabindex="-1"
-    on.click={if event.target_is_self { Window.focus("members-{holder}") }}
-  >
-    for id in members {
-      <span class="chip">
-        <Member id={id}/>
-        <button
-          type="button"
-          class="chip-remove"
-          aria-label="Remove: {workspace.current.name(id)}"
-          on.click={remove(id)}
-        >
-          "×"
-        </button>
-      </span>
-    }
-    <MemberField holder={holder} members={members} on.pick={add(value)}/>
-    <span class="sr-only" role="status">{@announcement}</span>
-  </div>
-}
-
-view MemberField(holder: Id, members: [Id], on.pick: Id) {
-  // This is none until the field is used, since a large plant has many fields and many options.
-  var search: Text? = none
-  live offered: List<Id> = if @search is some(typed) {
-    workspace.current.possible_members(holder)
-      .filter(id => not members.has(id))
-      .filter(
-        id => is_named(id, typed) or text_search.contains(workspace.current.name(id), typed.trim())
-      )
-      .sorted_by(id => (not is_named(id, typed), text_search.fold(workspace.current.name(id))))
-  } else {
-    []
-  }
-
-  // If she has named a member, no option starts out active, so Enter adds nothing.
-  live names_member = @search is some(typed) and members.any(id => is_named(id, typed))
-  live list = combobox.choices(
-    @offered,
-    mode: if @names_member { :suggest } else { :auto_highlight },
-    on.pick: pick(value),
-  )
-
-  fn pick(id: Id) {
-    @search = ""
-    on.pick(id)
-  }
-
-  // An Enter that adds nothing leaves the list open, since she may want one of its matches.
-  fn press(key: KeyEvent) {
-    if key.key == "Enter" and @names_member and @list.active is none { return }
-    _ = @list.press(key)
-  }
-
-  <input
-    type="text"
-    role="combobox"
-    id="members-{holder}"
-    aria-label="Add to {workspace.current.name(holder)}"
-    aria-autocomplete="list"
-    aria-controls={@list.id}
-    aria-expanded={@list.is_showing}
-    aria-activedescendant={@list.active_id}
-    autocomplete="off"
-    placeholder="Add…"
-    value={@search else ""}
-    on.focus={if @search is none { @search = "" }}
-    on.click={@list.open()}
-    on.input={
-      @search = value
-      @list.start_over()
-    }
-    on.keydown={press(event)}
-    on.blur={@list.close()}
-  />
-  <combobox.Listbox
-    list={@list}
-    no_options={if @search is none | some("") { "" } else { "There's nothing like that to add." }}
-  >
-    view row(id) { <Member id={id}/> }
-  </combobox.Listbox>
-}
-
-fn is_named(id: Id, typed: Str) -> Bool {
-  unicode.name_key(workspace.current.name(id)) == unicode.name_key(typed)
-}
-
-view Member(id: Id) {
-  <span class="member">
-    <KindIcon kind={workspace.current.kind(id)}/>
-    {workspace.current.name(id)}
-    if workspace.reading(id) is some(reading) and reading != :done { <em>{reading.label}</em> }
-    if workspace.current.is_paused(id) { <em class="paused">"Paused"</em> }
-  </span>
-}
-
-view NameDialog(title: Str, owner: Id? = none, on.save: Text, on.close) {
-  var name: Text = if owner is some(id) { workspace.current.name(id) } else { "" }
-  live is_usable = is_usable_name(@name, owner)
-
-  <dialog.Dialog aria-labelledby="name-title" on.close={on.close()}>
-    <h2 id="name-title">{title}</h2>
-    <form on.submit={if @is_usable { on.save(unicode.trim(@name)) }}>
-      <NameField label="Name" owner={owner} name={edit @name}/>
-      <footer>
-        <button type="button" on.click={on.close()}>"Cancel"</button>
-        <button class="primary" disabled={not @is_usable}>"Save"</button>
-      </footer>
-    </form>
-  </dialog.Dialog>
 }
