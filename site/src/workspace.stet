@@ -68,17 +68,21 @@ pub fn change(make_change: fn(edit Plant)) -> ignorable Bool {
 
 // The same for a dialog, which shows the plant as it was `seen` when the dialog opened.
 pub fn change_since(seen: Plant, make_change: fn(edit Plant)) -> Bool {
-  var next = copy @current
-  make_change(edit next)
-  if not would_overwrite(seen, @current, next) { return change(plant => plant = copy next) }
-  say_changed_elsewhere()
-  false
+  change_unless_stale(next => {
+    make_change(edit next)
+    not would_overwrite(seen, @current, next)
+  })
 }
 
 // Refuses if the product's label or entries aren't as they were `seen` when the dialog opened.
 pub fn approve(seen: Check, name: Str, date: Date) -> Bool {
+  change_unless_stale(next => approving.approve(edit next, seen, name, date))
+}
+
+// `try_change` works on a copy, and returns false if another tab has changed what it relied on.
+fn change_unless_stale(try_change: fn(edit Plant) -> Bool) -> Bool {
   var next = copy @current
-  if approving.approve(edit next, seen, name, date) { return change(plant => plant = copy next) }
+  if try_change(edit next) { return change(plant => plant = copy next) }
   say_changed_elsewhere()
   false
 }

@@ -16,6 +16,19 @@ pub fn reading_of(plant: Plant, id: Id, suggested: Map<Id, List<Suggestion>>) ->
   if suggested.has(id) { :doubted } else { :done }
 }
 
+// Why an item holds a review back.
+pub table GapCause | label: Str            | in_download: Str {
+  unread           | Reading.unread.label  | "Still to be read"
+  doubted          | Reading.doubted.label | "Still to be read"
+  no_recipe        | "No recipe"           | "No recipe"
+}
+
+// This takes one of a review's gaps, so a statement that was read must have an open suggestion.
+pub fn cause_of(plant: Plant, gap: Id) -> GapCause {
+  statement = plant.statement(gap) else return :no_recipe
+  if statement.is_read { :doubted } else { :unread }
+}
+
 pub fn review_products(plant: Plant, suggested: Map<Id, List<Suggestion>>) -> Map<Id, Review> {
   claim every id: Id {
     result.has(id) == (plant.kind(id) == :product and not plant.is_paused(id))

@@ -1,5 +1,6 @@
 // Writes the review for a spreadsheet, with a row for each finding and each gap.
 import csv
+import ./overview { cause_of }
 import ./plant { Id, Plant }
 import ./review { Review }
 
@@ -36,12 +37,7 @@ fn rows(plant: Plant, review: Review) -> List<List<Text>> {
   }
 
   for id in review.gaps {
-    cells: List<Text> = [
-      "",
-      if plant.kind(id) == :ingredient { "Still to be read" } else { "No recipe" },
-      "",
-      "",
-    ]
+    cells: List<Text> = ["", cause_of(plant, id).in_download, "", ""]
     found.push(cells + source_cells(plant, id))
   }
 

@@ -2,11 +2,13 @@
 import icons { Icon }
 import widgets/dialog
 import ../rules/allergens { Allergen }
+import ../rules/overview { cause_of }
 import ../rules/plant { Id }
 import ../rules/review { Finding, Sign }
 import ../rules/routes { Route, recipes_first }
 import ../rules/trace { upstream }
 import ../workspace
+import ./items { address_of }
 import ./quotation { Quotation }
 import ./signs { AllergenName, KindIcon, SignBadge }
 
@@ -53,7 +55,7 @@ pub view Evidence(product: Id, allergen: Allergen, on.close) {
 view Gap(id: Id, product: Id) {
   <section class="gap">
     <Byline id={id}>
-      <span class="badge warning">{workspace.reading(id)?.label else "No recipe"}</span>
+      <span class="badge warning">{cause_of(workspace.current, id).label}</span>
     </Byline>
     <SuppliersWords id={id}/>
     if id != product { <Routes source={id} product={product}/> }
@@ -72,13 +74,7 @@ view AllThatWasRead(product: Id, allergen: Allergen) {
 
 view Byline(id: Id, children: view()) {
   <div class="row">
-    <h3>
-      if workspace.current.kind(id) == :ingredient {
-        <a href="/statements/{id}">{workspace.current.name(id)}</a>
-      } else {
-        <a href="/recipes">{workspace.current.name(id)}</a>
-      }
-    </h3>
+    <h3><a href={address_of(id)}>{workspace.current.name(id)}</a></h3>
     <span class="muted">{workspace.current.ingredient(id)?.supplier else ""}</span>
     <span class="row end">children()</span>
   </div>

@@ -1,10 +1,15 @@
-// Naming and deleting, which are the same for every kind of item.
+// Linking, naming and deleting, which are the same for every kind of item.
 import unicode
 import widgets/dialog
 import ../rules/changes { delete_item }
 import ../rules/names { is_a_name }
 import ../rules/plant { Id }
 import ../workspace
+
+// The screen on which the item is read or changed.
+pub fn address_of(id: Id) -> Href {
+  if workspace.current.kind(id) == :ingredient { "/statements/{id}" } else { "/recipes" }
+}
 
 // Routes are told by names alone, so no two items may have the same one.
 fn is_taken(name: Str, owner: Id?) -> Bool {

@@ -4,10 +4,12 @@ import ../rules/allergens { Allergen }
 import ../rules/approving { can_be_approved }
 import ../rules/label { Difference }
 import ../rules/label_check { Check, Verdict }
+import ../rules/overview { cause_of }
 import ../rules/plant { Id }
 import ../workspace
 import ./approval { ApprovalLine, Changes }
 import ./declarations { Declarations, quoted }
+import ./items { address_of }
 import ./label_form { ask_to_remove_label }
 import ./signs { AllergenName, Signs }
 
@@ -97,11 +99,8 @@ view Gaps(ids: [Id]) {
     <ul>
       for id in ids {
         <li>
-          if workspace.reading(id) is some(reading) {
-            <a href="/statements/{id}">{workspace.current.name(id)}</a>": {reading.label}"
-          } else {
-            <a href="/recipes">{workspace.current.name(id)}</a>": No recipe"
-          }
+          <a href={address_of(id)}>{workspace.current.name(id)}</a>
+          ": {cause_of(workspace.current, id).label}"
         </li>
       }
     </ul>

@@ -97,13 +97,20 @@ view ReviewScreen() at "/" in Frame {
       }
     }
   </data_table.Table>
-  if @rows.size > min(@query.page_size, Query {}.page_size) {
+  if needs_footer(@rows.size, @query) {
     <data_table.Footer table={@table} class="paging"/>
   }
   <Legend/>
   if @opened is some((product, allergen)) {
     <Evidence product={product} allergen={allergen} on.close={@opened = none}/>
   }
+}
+
+// The footer has the page buttons and "Rows per page". It stays when a larger page size has made
+// room for every row, or there would be no way back to a smaller one.
+fn needs_footer(rows: Size, query: Query) -> Bool {
+  usual_page_size = Query {}.page_size
+  rows > query.page_size or rows > usual_page_size
 }
 
 fn download_findings() {

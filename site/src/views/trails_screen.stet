@@ -7,6 +7,7 @@ import ../rules/trail_layout { Layout, LinkPath, lay_out }
 import ../workspace
 import ./evidence { Evidence }
 import ./frame { Frame }
+import ./items { address_of }
 import ./notices { UnreadNotice }
 import ./signs { AllergenName, KindIcon, SignBadge }
 
@@ -118,16 +119,10 @@ view Stop(id: Id, allergen: Allergen, signs: [Sign], on.open) {
   <div class="box box-{item.kind().name}">
     <div class="name">
       <KindIcon kind={item.kind()}/>
-      match item.kind() {
-        :ingredient => <a href="/statements/{id}" data-tip={item.name}>{item.name}</a>
-        :product if not item.is_paused => <button
-          class="plain"
-          data-tip={item.name}
-          on.click={on.open()}
-        >
-          {item.name}
-        </button>
-        :seasoning | :product | :fryer => <a href="/recipes" data-tip={item.name}>{item.name}</a>
+      if item.kind() == :product and not item.is_paused {
+        <button class="plain" data-tip={item.name} on.click={on.open()}>{item.name}</button>
+      } else {
+        <a href={address_of(id)} data-tip={item.name}>{item.name}</a>
       }
     </div>
     if item.is_paused { <span class="badge paused">"Paused"</span> }
