@@ -34,7 +34,7 @@ A product is [being made](#what-pausing-does) if it isn't paused, or goes into o
 
 Writing the CSV is only tested.
 
-### Suggestions ([suggestions.stet](site/src/rules/suggestions.stet), [changes.stet](site/src/rules/changes.stet), [doubt_promises.stet](site/src/rules/doubt_promises.stet))
+### Suggestions ([suggestions.stet](site/src/rules/suggestions.stet), [item_edits.stet](site/src/rules/item_edits.stet), [doubt_promises.stet](site/src/rules/doubt_promises.stet))
 
 - **None is left out.** Wherever a statement has a word from the vocabulary, or a phrase that's marked anywhere, it has been answered, or a suggestion of that allergen is open there and is at least as certain. Nothing that has been answered is suggested.
 - **An unanswered suggestion counts as unread.** Its statement doesn't say "Read", and no product that it reaches is called clear of anything.

@@ -1,7 +1,7 @@
 import calls { CallError }
 import widgets/dialog
 import ./rules/approving
-import ./rules/changes
+import ./rules/item_edits
 import ./rules/plant { Plant }
 import ./rules/revision
 import ./views/frame { Frame }
@@ -15,8 +15,8 @@ import ./views/trails_screen
 claim before Plant.remove(_, _) { dialog.confirm returned true }
 
 // No screen revises or deletes except by the rules that keep other statements' suggestions open.
-claim never uses revision.revised except [changes.revise_statement]
-claim never uses Plant.remove except [changes.delete_item]
+claim never uses revision.revised except [item_edits.revise_statement]
+claim never uses Plant.remove except [item_edits.delete_item]
 
 // No screen records an approval except by the rule that checks it.
 claim never uses Plant.set_approval except [approving.approve]

@@ -1,6 +1,6 @@
 // What an unanswered suggestion does, proved from the plant itself to the table and the badges.
 import ./allergens { Allergen, Certainty }
-import ./changes { awaits_answer, delete_item, revise_statement }
+import ./item_edits { awaits_answer, delete_item, revise_statement }
 import ./lessons { Lesson, is_taught, stem, teaches }
 import ./overview { reading_of, review_products }
 import ./plant { Id, Plant }

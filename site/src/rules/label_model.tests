@@ -24,11 +24,11 @@ pub data Sheet {
 }
 
 pub fn sheets(plant: Plant) -> List<Sheet> {
-  all = model.verdicts(plant).map((id, review) => sheet(plant, id, review))
+  all = model.reviews(plant).map((id, review) => sheet(plant, id, review))
   verdicts_in_order.flat_map(verdict => all.filter(it => it.verdict == verdict))
 }
 
-fn sheet(plant: Plant, product: Id, review: model.Verdict) -> Sheet {
+fn sheet(plant: Plant, product: Id, review: model.Review) -> Sheet {
   lines = Allergen.all.map(allergen => line(plant, product, review, allergen))
   verdict: Text = if lines.any(it => it.difference is "Missing" | "Too weak") {
     "Undeclared allergen"
@@ -71,7 +71,7 @@ fn said(declared: Str) -> Text {
   if declared == "Nothing" { "nothing" } else { "“{declared}”" }
 }
 
-fn line(plant: Plant, product: Id, review: model.Verdict, allergen: Allergen) -> Line {
+fn line(plant: Plant, product: Id, review: model.Review, allergen: Allergen) -> Line {
   signs = review.entry(allergen)
   needed: Text = match signs {
     "Clear" => "Nothing"

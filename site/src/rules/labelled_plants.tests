@@ -16,7 +16,7 @@ pub fn labelled_plant(seed: Int, products: Int = 4) -> Plant {
   var rng = random.new(seed)
   var plant = generated_plant(seed, products: products)
   if rng.below(3) > 0 { finish_reading(edit plant) }
-  for product, review in model.verdicts(plant) {
+  for product, review in model.reviews(plant) {
     if rng.below(6) == 0 { continue }
     var declared: Declared = Map()
     for it in review.cited { declared[it.mark.allergen] = :possible }

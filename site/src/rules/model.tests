@@ -97,11 +97,11 @@ pub fn Cited.sign(self) -> (Text, Text) {
   }
 }
 
-pub data Verdict { cited: List<Cited> = [], gaps: List<Id> = [] }
+pub data Review { cited: List<Cited> = [], gaps: List<Id> = [] }
 
-pub fn verdicts(plant: Plant) -> Map<Id, Verdict> {
+pub fn reviews(plant: Plant) -> Map<Id, Review> {
   var found =
-    Map.of(plant.ids(:product).filter(id => not plant.items[id].is_paused), id => (id, Verdict {}))
+    Map.of(plant.ids(:product).filter(id => not plant.items[id].is_paused), id => (id, Review {}))
   for source, item in plant.items {
     (by_recipe, by_any_way) = (steps_from(plant, source, false), steps_from(plant, source, true))
     is_gap = match item.body {
@@ -110,11 +110,11 @@ pub fn verdicts(plant: Plant) -> Map<Id, Verdict> {
       :fryer(_) => false
     }
 
-    for product, edit verdict in found {
+    for product, edit review in found {
       if not by_any_way.has(product) { continue }
-      if is_gap { verdict.gaps.push(source) }
+      if is_gap { review.gaps.push(source) }
       for mark in (plant.statement(source) else continue).marks {
-        verdict.cited.push(Cited { source, mark, by_oil: not by_recipe.has(product) })
+        review.cited.push(Cited { source, mark, by_oil: not by_recipe.has(product) })
       }
     }
   }
@@ -122,12 +122,12 @@ pub fn verdicts(plant: Plant) -> Map<Id, Verdict> {
   found
 }
 
-pub fn Verdict.status(self) -> Text {
+pub fn Review.status(self) -> Text {
   if not @gaps.is_empty() { return "Review incomplete" }
   if @cited.is_empty() { "Clear of all 14" } else { "Allergens found" }
 }
 
-pub fn Verdict.entry(self, allergen: Allergen) -> Text {
+pub fn Review.entry(self, allergen: Allergen) -> Text {
   signs = @cited.filter(it => it.mark.allergen == allergen).map(it => it.sign().0)
   if signs.is_empty() {
     return if @gaps.is_empty() { "Clear" } else { "?" }

@@ -14,11 +14,11 @@ test "the suggestions, the badges and the signs agree with the model" (seed: Int
   }
 
   reviews = review_products(plant, suggested)
-  expect reviews.keys() == model.verdicts(plant).keys()
-  for id, verdict in model.verdicts(plant) {
-    expect reviews[id].standing().label == verdict.status()
+  expect reviews.keys() == model.reviews(plant).keys()
+  for id, modeled in model.reviews(plant) {
+    expect reviews[id].standing().label == modeled.status()
     for allergen in Allergen.all {
-      expect reviews[id].signs(allergen).map(it => it.short).join(" ") == verdict.entry(allergen)
+      expect reviews[id].signs(allergen).map(it => it.short).join(" ") == modeled.entry(allergen)
     }
   }
 }
@@ -28,9 +28,9 @@ test "a few generated plants are enough to meet every badge, status and sign" {
   for seed in 0..20 {
     plant = generated_plant(seed)
     for id in plant.ids(:ingredient) { seen.add(model.badge(plant, id)) }
-    for _, verdict in model.verdicts(plant) {
-      seen.add(verdict.status())
-      for allergen in Allergen.all { seen.add(verdict.entry(allergen)) }
+    for _, modeled in model.reviews(plant) {
+      seen.add(modeled.status())
+      for allergen in Allergen.all { seen.add(modeled.entry(allergen)) }
     }
   }
 

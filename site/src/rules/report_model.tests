@@ -38,16 +38,16 @@ fn expect_shortest(plant: Plant, route: Str, source: Str, product: Str, by_oil: 
 
 fn models_rows(plant: Plant) -> List<List<Text>> {
   var expected = List<List<Text>>()
-  for product, verdict in model.verdicts(plant) {
-    start: List<Text> = [plant.items[product].name, verdict.status()]
-    for it in verdict.cited {
+  for product, review in model.reviews(plant) {
+    start: List<Text> = [plant.items[product].name, review.status()]
+    for it in review.cited {
       source = described(plant, it.source)
       phrase = source[2][it.mark.span.start..it.mark.span.end]
       finding: List<Text> = [it.mark.allergen.label, it.sign().1, phrase]
       expected.push(start + finding + source)
     }
 
-    for id in verdict.gaps {
+    for id in review.gaps {
       gap: List<Text> = [
         "",
         if plant.statement(id) is none { "No recipe" } else { "Still to be read" },
@@ -56,7 +56,7 @@ fn models_rows(plant: Plant) -> List<List<Text>> {
       expected.push(start + gap + described(plant, id))
     }
 
-    if verdict == model.Verdict {} { expected.push(start + List<Text>.filled(6, "")) }
+    if review == model.Review {} { expected.push(start + List<Text>.filled(6, "")) }
   }
 
   expected

@@ -59,17 +59,17 @@ test "a highlight's tag names its allergen, with a question mark if it's only po
 test "a generated plant's entry opens each phrase that it rests on, and each gap" (seed: Int) {
   set_time_limit(120s)
   plant = generated_plant(seed)
-  verdicts = model.verdicts(plant)
-  product = verdicts.keys().max_by(id => verdicts[id].cited.size) else panic("it has products")
-  verdict = verdicts[product]
-  allergen = verdict.cited.first()?.mark.allergen else :milk
-  cited = verdict.cited.filter(it => it.mark.allergen == allergen)
+  reviews = model.reviews(plant)
+  product = reviews.keys().max_by(id => reviews[id].cited.size) else panic("it has products")
+  review = reviews[product]
+  allergen = review.cited.first()?.mark.allergen else :milk
+  cited = review.cited.filter(it => it.mark.allergen == allergen)
 
   tab = open_plant(plant)
   tab.click("{allergen.label} in {plant.name(product)}")
   sources = plant.ids(:ingredient).filter(id => cited.any(it => it.source == id))
   expect tab.texts(css(".cited h3")).sorted() == plant.names(sources).sorted()
-  expect tab.texts(css(".gap h3")).sorted() == plant.names(verdict.gaps).sorted()
+  expect tab.texts(css(".gap h3")).sorted() == plant.names(review.gaps).sorted()
   for certainty in Certainty.all {
     phrases = cited
       .filter(it => it.mark.certainty == certainty)

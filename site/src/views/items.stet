@@ -1,7 +1,7 @@
 // Linking, naming and deleting, which are the same for every kind of item.
 import unicode
 import widgets/dialog
-import ../rules/changes { delete_item }
+import ../rules/item_edits { delete_item }
 import ../rules/names { is_a_name }
 import ../rules/plant { Id }
 import ../workspace

@@ -1,7 +1,7 @@
 // One statement, with its marks, its suggestions and its sign-off.
 import icons { Icon }
 import router
-import ../rules/changes { remove_mark }
+import ../rules/item_edits { remove_mark_and_its_leftovers }
 import ../rules/lessons { Source }
 import ../rules/plant { Id, Ingredient }
 import ../rules/statement { Mark, Statement }
@@ -192,7 +192,9 @@ view Marks(id: Id, statement: Statement) {
           <button
             class="small ghost icon"
             aria-label="Remove {statement.phrase(mark.span)}: {mark.label()}"
-            on.click={workspace.change(plant => remove_mark(edit plant, id, mark))}
+            on.click={workspace.change(
+              plant => remove_mark_and_its_leftovers(edit plant, id, mark)
+            )}
           >
             <Icon name={icons.x}/>
           </button>

@@ -119,8 +119,8 @@ fn drawn_rows(tab: BrowserTab) -> List<List<Text>> {
 }
 
 fn models_table(plant: Plant) -> List<List<Text>> {
-  model.verdicts(plant).map((id, verdict) => {
-    [plant.items[id].name, verdict.status()] + Allergen.all.map(allergen => verdict.entry(allergen))
+  model.reviews(plant).map((id, review) => {
+    [plant.items[id].name, review.status()] + Allergen.all.map(allergen => review.entry(allergen))
   })
 }
 

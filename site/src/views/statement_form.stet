@@ -3,7 +3,7 @@ import router
 import unicode
 import widgets/dialog
 import widgets/toasts
-import ../rules/changes { revise_statement }
+import ../rules/item_edits { revise_statement }
 import ../rules/plant { Id }
 import ../rules/wording
 import ../workspace

@@ -1,4 +1,5 @@
-// The changes to one item that bear on what's suggested in the others.
+// Revising, deleting and removing a mark, as the page does them. Each loses marks in one item, and
+// so decides which leftovers the other statements have.
 import ./leftovers { leave_suggestions, others_have_inherited }
 import ./lessons { Lesson, Lessons, Source, is_taught, knows, lessons_from, lost_marks, teaches }
 import ./plant { Id, Plant }
@@ -87,7 +88,7 @@ proof fn inheriting_is_enough(before: Plant, after: Plant, changed: Id, lost: Le
 }
 
 // A mark that outlasted a revision may have left suggestions behind then, and they go with it.
-pub fn remove_mark(edit plant: Plant, marked: Id, mark: Mark) {
+pub fn remove_mark_and_its_leftovers(edit plant: Plant, marked: Id, mark: Mark) {
   claim keeps_other_entries(old plant, plant, marked)
   claim if (old plant).statement(marked) is some(was) {
     plant.statement(marked) is some(now)

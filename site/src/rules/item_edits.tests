@@ -121,7 +121,7 @@ fn plant_with_leftover() -> Plant {
   }
 
   delete_item(edit plant, 2)
-  remove_mark(edit plant, 3, filberts)
+  remove_mark_and_its_leftovers(edit plant, 3, filberts)
   plant
 }
 
