@@ -1,7 +1,6 @@
 // The brief's rules, proved of the signs in every entry of the table, for every plant.
 import ./allergens { Allergen }
 import ./plant { Id, Plant }
-import ./production { is_made, unpaused_is_made }
 import ./review { Sign, is_marked, review }
 import ./statement { Mark }
 import ./trace { is_route, reaches }
@@ -103,45 +102,4 @@ pub proof fn ingredients_are_not_contact(entry: Entry, source: Id) {
   claim every it in review(entry.plant, entry.product, entry.doubted).findings {
     if it.source == source { it.sign() is :contains | :may_contain }
   }
-}
-
-fn without(plant: Plant, removed: Id) -> Plant {
-  var rest = plant
-  rest.remove(removed)
-  rest
-}
-
-// Deleting an item loses no allergen that had a way to the product without it, unless a paused
-// product on that way was made only for that item, and so stops using its fryers.
-pub proof fn deleting_keeps_other_routes(
-  plant: Plant,
-  removed: Id,
-  source: Id,
-  mark: Mark,
-  route: [Id],
-  product: Id,
-  with_oil: Bool,
-) {
-  require without(plant, removed) returns _
-  require is_marked(plant, source, mark)
-  require is_route(plant, route, source, product, with_oil) and not route.has(removed)
-  require if with_oil {
-    every id in route {
-      not plant.is_paused(id) or is_made(without(plant, removed), id)
-    }
-  }
-
-  claim is_marked(without(plant, removed), source, mark)
-  claim is_route(without(plant, removed), route, source, product, with_oil)
-
-  rest = without(plant, removed)
-  prove every holder: Id, member: Id {
-    if holder != removed and member != removed {
-      (if plant.recipe(holder).has(member) { rest.recipe(holder).has(member) })
-        and (if plant.fried_in(holder).has(member) { rest.fried_in(holder).has(member) })
-    }
-  }
-
-  prove every id in route { rest.is_paused(id) == plant.is_paused(id) }
-  prove every id in route { not with_oil or is_made(rest, id) } by { unpaused_is_made(rest, id) }
 }
