@@ -1,9 +1,9 @@
 import json
-import test_tabs { css, open_tab, role }
+import test_tabs { css, in_row, open_tab }
 import ./rules/plant { Plant }
 import ./rules/sample { sample_plant }
-import ./test_helpers/reading_back { row }
-import ./test_helpers/steps { add_item, paste, type_and_enter }
+import ./test_helpers/reading_back { approval, approved_by_qa, outcome, row }
+import ./test_helpers/steps { add_item, approve, declare, paste, type_and_enter }
 
 with test_tabs
 
@@ -11,6 +11,50 @@ test "a wrong address leads back to the review" {
   tab = open_tab("/nowhere")
   tab.click("Go to the review")
   expect tab.address() == "/"
+}
+
+test "the example in README.md runs as shown" {
+  set_time_limit(120s)
+  tab = open_tab("/")
+  expect tab.texts(in_row("Barbecue popcorn", css("small"))) == ["Review incomplete"]
+  tab.click("Read Smoke flavor")
+
+  expect tab.count(css(".suggestions q")) == 6
+  for step in [
+    "Accept barley: Contains gluten",
+    "Accept anchovies: Contains fish",
+    "Accept whey: Contains milk",
+    "Accept yeast extract: May contain gluten",
+    "Accept mustard: May contain mustard",
+    "Dismiss butter: Contains milk",
+    "Mark as read",
+    "See the review",
+  ] {
+    tab.click(step)
+  }
+
+  expect row(tab, "Barbecue popcorn")
+    == "Milk Contains, Gluten Contains May, Mustard May, Celery May, Fish Contains"
+  tab.click("Fish in Barbecue popcorn")
+  expect tab.texts(css("mark")) == ["anchovies"]
+  expect tab.texts(css(".route li")) == ["Smoke flavor", "Barbecue rub", "Barbecue popcorn"]
+  tab.click("Close")
+
+  type_and_enter(tab, "Main fryer", "Barbecue popcorn")
+  tab.click("Trails")
+  tab.click("Fish")
+  expect tab.texts(css(".box-product")).sorted()
+    == ["Barbecue popcorn Contains", "Nacho triangles Oil", "Party mix Oil", "Sea salt chips Oil"]
+  tab.click("Undo")
+
+  expect outcome(tab, "Barbecue popcorn")
+    == "Undeclared allergen, Gluten Missing, Mustard Missing, Fish Missing"
+  declare(tab, "Barbecue popcorn", [
+    ("Gluten", "Contains"), ("Fish", "Contains"), ("Mustard", "May contain"),
+  ])
+  expect outcome(tab, "Barbecue popcorn") == "Matches"
+  approve(tab, "Barbecue popcorn")
+  expect approval(tab, "Barbecue popcorn") == [approved_by_qa]
 }
 
 test "a plant is built from nothing, and its milk is followed into shared oil" {
